@@ -1,0 +1,29 @@
+# Notes
+
+## Open questions about the spec
+- **Should a scaled fee have a ceiling?** The brief gives none, so there is none. If the drawn pages happen to be ones that the engraver graded far too low, the scaled fee can be more than the whole score would cost at the top grade, and only the engraver can ask for a full grading.
+- **May the editor regrade the sample during a full grading?** Here they may not. Those grades were given without sight of the engraver's, so they stand, and the editor grades the other pages.
+- **Should a full grading be blind too?** The brief hides the engraver's grades only until the sample is finished, so from then on the editor can look them up. The grading desk doesn't show them.
+
+## Rules that must always hold
+Who may see and do what:
+- An **engraver** sees the scores that were commissioned from them. They grade those scores' pages, lock the grades, and then accept the fee or ask for every page to be graded. Nobody can do that for them.
+- An **editor** sees the scores that they've been given to check. They grade the sample, and the other pages if the engraver asks. Nobody can do that for them.
+- A **manager** sees every score, sets the rate card, commissions scores, chooses their editors, records payments and invites people. A manager may also be a score's editor. An **admin** is a manager who also gives out roles.
+- Anyone else can't tell that a score exists.
+- Nobody checks or manages a score that they engraved.
+
+The grades:
+- An engraver can't lock their grades until every page has one, and locked grades never change.
+- The sample is drawn once, at random, as the grades are locked. It has as many different pages of the score as was agreed, or all of them if there are fewer.
+- Until the editor has finished the sample, nobody but the engraver can see the engraver's grades, or what they add up to.
+- Nobody but the editor can see the editor's grades until they're handed in, and after that they never change.
+
+The fee:
+- A more crowded page is always worth more than a simpler one, and no page is worth nothing.
+- A score keeps the prices and the sample size that it was commissioned with.
+- The scaled fee is the engraver's value for the whole score, times the editor's value for the sample, over the engraver's value for the sample. It's rounded once, to the nearest cent, and half a cent goes to the engraver.
+- The engraver chooses once. An accepted fee is final, and asking for a full grading gives up the scaled fee for good.
+- After a full grading, the fee is exactly the sum of the editor's page prices, even if that's lower.
+- Only a settled fee is paid, and nobody is paid twice for a score.
+- No score is ever erased, and none can be withdrawn once its sample is drawn.
