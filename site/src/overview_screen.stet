@@ -1,0 +1,40 @@
+// The first screen, which lists the scores that someone has a part in.
+import extra/data_table { DataTable, column }
+import ../../src/overview { ScoreRow }
+import ./layout { Shell }
+
+view OverviewScreen() at "/" in Shell {
+  live scores = await Server.overview.scores()
+
+  <title>"Scores"</title>
+  <header><h1>"Scores"</h1></header>
+  if @scores.is_empty() {
+    <div class="empty">
+      <h2>"No scores yet"</h2>
+      <p>"When a manager gives you a score to engrave or to check, it appears here."</p>
+    </div>
+  } else {
+    <ScoreTable scores={@scores}/>
+  }
+}
+
+view ScoreTable(scores: List<ScoreRow>) {
+  live columns = [
+    column("title", "Score", also_shows: ["composer"]),
+    column("engraver", "Engraver"),
+    column("editor", "Editor"),
+    column("page_count", "Pages", numeric: true),
+  ]
+  live table = data_table.table(scores, score => score.id, @columns)
+
+  <DataTable table={@table} label="Scores">
+    view cell(score, field) {
+      match field {
+        "title" => <div class="two-lines">
+          <strong>{score.title}</strong><small>{score.composer}</small>
+        </div>
+        else => "{@table.cell_text(score, field)}"
+      }
+    }
+  </DataTable>
+}

@@ -1,0 +1,13 @@
+// A score as it's saved.
+
+// A form shows the message that follows each `where`.
+pub type Title = Text
+  where not it.is_blank() and it.char_count() <= 120, "Enter a title of up to 120 characters."
+
+pub type Composer = Text where it.char_count() <= 100, "Keep the name to 100 characters."
+pub type PageCount = Int where 1 <= it <= 2_000, "Enter a number of pages from 1 to 2,000."
+
+pub data Details { title: Title, composer: Composer, page_count: PageCount }
+
+pub data Score { details: Details, engraver_id: Text, editor_id: Text }
+  where engraver_id != editor_id
