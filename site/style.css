@@ -8,10 +8,18 @@
   --radius: 6px;
 }
 
+/* A grade's color darkens as its page fills with ink. */
+.grade-open { --grade: #f6edd3; --on-grade: #3d3420 }
+.grade-light { --grade: #cfe3cf; --on-grade: #1f3a2a }
+.grade-moderate { --grade: #86bcc0; --on-grade: #0f2f36 }
+.grade-dense { --grade: #3c74a3; --on-grade: #fff }
+.grade-crowded { --grade: light-dark(#232f5c, #3b3f8c); --on-grade: #fff }
+
 .brand { font-family: var(--font-heading); font-size: 1.25rem }
 .me { display: flex; align-items: center; gap: .5rem; color: inherit; text-decoration: none; line-height: 1.2 }
 .me small { display: block; text-transform: capitalize }
 .short-form { max-width: 30rem }
+.pairs { display: grid; grid-template-columns: 1fr 1fr; gap: 1rem }
 .two-lines small { display: block; color: var(--muted-foreground) }
 
 /* Signing in */

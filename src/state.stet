@@ -3,6 +3,7 @@
 import server/members
 import server/saved_state
 import server/store
+import ../share/rates { Rates, starting_rates }
 import ./roles { Role }
 import ./score { Score }
 
@@ -19,6 +20,7 @@ pub ScoreIndexes is store.Indexes<Text, Score> {
 }
 
 pub type State {
+  pub rate_card: Rates = starting_rates,
   pub names: store.Table<Text, UserName> = store.Table(),                              // by user id
   pub scores: store.Table<Text, Score, store.InMemory, ScoreIndexes> = store.Table(),  // by id
 }
@@ -45,8 +47,13 @@ pub State is saved_state.Stored {
   // is saved.
   fn rules(before: State, after: State, edit tx: saved_state.Tx) {
     // A new table won't compile until it's listed here.
-    State { names, scores } = after
+    State { rate_card, names, scores } = after
     is_manager = tx.role >= Role.manager.rank()
+
+    tx.guard_rule(
+      "only a manager changes the rate card",
+      rate_card == before.rate_card or is_manager,
+    )
 
     only_own_name = names.all_changes(before.names, (member_id, _, _) => member_id == tx.user_id)
     tx.guard_rule("only a manager can set someone else's name", only_own_name or is_manager)

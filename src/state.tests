@@ -37,3 +37,10 @@ test "only a manager can set someone else's name" {
 test "no score is erased" {
   expect broken_rule(new_score(), "mo", db => db.scores.remove("trio")) == "no score is erased"
 }
+
+test "only a manager changes the rate card" {
+  raised = Rates { ..starting_rates, crowded: 99.00 }
+  expect broken_rule(new_score(), "mo", db => { db.rate_card = raised }) == ""
+  expect broken_rule(new_score(), each("ann", "ed"), db => { db.rate_card = raised })
+    == "only a manager changes the rate card"
+}

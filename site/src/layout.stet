@@ -39,6 +39,10 @@ pub view Shell(children: view()) in Layout {
           <Icon name={icons.library}/>
           "Scores"
         </a>
+        <a href="/rates" aria-current={if @section == "rates" { "page" }}>
+          <Icon name={icons.scale}/>
+          "Rate card"
+        </a>
         if @me.is_manager {
           <a href="/people" aria-current={if @section == "people" { "page" }}>
             <Icon name={icons.users}/>

@@ -1,0 +1,56 @@
+// How grades and money are shown.
+import locale
+import ../../share/grades { Grade }
+import ../../share/rates { Cents, Currency }
+
+pub fn money(amount: Cents, currency: Currency) -> Text {
+  locale.money_minor(amount, currency.code)
+}
+
+// A grade's letter, on its color.
+pub view GradeMark(grade: Grade) {
+  <span class="grade-mark grade-{grade.name}">{grade.letter}</span>
+}
+
+// The notes of a specimen, as steps down from the staff's top line.
+table melody(grade: Grade) -> List<Int> {
+  :open     => [5, 3]
+  :light    => [6, 4, 5, 3]
+  :moderate => [7, 5, 4, 3, 4, 6, 5, 3]
+  :dense    => [6, 4, 3, 5, 4, 2, 3, 5, 6, 4, 5, 3]
+  :crowded  => [2, 1, 3, 2, 0, 2, 1, 3, 2, 3, 1, 0, 1, 3, 2, 1]
+}
+
+// A bar of music that's about as crowded as the grade describes.
+pub view Specimen(grade: Grade) {
+  live notes = melody(grade)
+  live gap = 144 / @notes.size
+  live beams = max(0, Int(grade) - 1)
+
+  <svg class="specimen" viewBox="0 -20 160 64" aria-hidden="true">
+    <path class="staff" d="M1 0h158M1 6h158M1 12h158M1 18h158M1 24h158M1 0v24M159 0v24"/>
+    for i, step in @notes key i {
+      (x, y) = (8 + i * @gap + @gap / 2, step * 3)
+      <Notehead x={x} y={y} is_hollow={grade is :open}/>
+      <path d="M{x + 3} {y}V{if @beams > 0 { -17 } else { y - 20 }}"/>
+      if i % 4 == 0 {
+        for beam in 0..@beams { <path class="beam" d="M{x + 3} {beam * 4 - 16}h{3 * @gap}"/> }
+      }
+      if grade is :dense {
+        <Notehead x={x} y={y + 6}/>
+        <path d="M{x + 3} {y}v6"/>
+      }
+      if grade is :crowded {
+        <Notehead x={x} y={24 - y / 2}/>
+        <path d="M{x - 3} {24 - y / 2}V41"/>
+        if i % 4 == 0 {
+          <path class="beam" d="M{x - 3} 40h{3 * @gap}m0 -4h{-3 * @gap}"/>
+        }
+      }
+    }
+  </svg>
+}
+
+view Notehead(x: Int, y: Int, is_hollow: Bool = false) {
+  <ellipse class.hollow={is_hollow} rx="3.3" ry="2.3" transform="translate({x} {y}) rotate(-20)"/>
+}
