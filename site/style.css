@@ -22,6 +22,15 @@
 .pairs { display: grid; grid-template-columns: 1fr 1fr; gap: 1rem }
 .two-lines small { display: block; color: var(--muted-foreground) }
 
+.with-aside { display: grid; grid-template-columns: minmax(0, 1fr) 18rem; gap: 2.5rem; align-items: start }
+@media (max-width: 52rem) { .with-aside { grid-template-columns: minmax(0, 1fr) } }
+
+/* A short list of names and their values. */
+.facts { display: grid; gap: .4rem; margin: 0 }
+.facts > div { display: flex; align-items: center; justify-content: space-between; gap: 1rem }
+.facts dt { display: flex; align-items: center; gap: .5rem; color: var(--muted-foreground) }
+.facts dd { margin: 0; text-align: end; overflow-wrap: anywhere }
+
 /* Signing in */
 .sign-in { width: 100%; max-width: 24rem; margin-inline: auto }
 .signed-out { visibility: hidden }

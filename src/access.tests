@@ -1,9 +1,12 @@
+import calls { Seen }
 import server/access_test { Customer }
 import server/scenarios { anonymous }
 import server/two_worlds
 import ./account { joined, signed_in }
+import ./commissions { Commission }
 import ./main { play }
 import ./people { invited }
+import ./rate_card
 
 // This fails if a user can see or change what's another's, or use what's only for staff. It finds
 // each export by itself.
@@ -40,14 +43,28 @@ const only_for_admins = """
 // This is called for each of two users, on one server. If the test can't make an export work, it
 // prints a line to add here, and a release waits for that.
 fn set_up_users(name: Str) -> Customer {
-  (user, signed_out, admin) = (joined(name), joined("old-{name}"), signed_in("admin"))
+  (signed_out, admin) = (joined("old-{name}"), signed_in("admin"))
   expect signed_out.post("/_calls/sign_out", "").status() == 204
   ((clerk, _), (leaver, leaver_id)) =
     (invited("clerk-{name}", :manager), invited("left-{name}", :manager))
+  ((engraver, engraver_id), (editor, editor_id)) =
+    (invited(name), invited("editor-{name}", :editor))
+  commission = Commission {
+    title: "Trio by {name}",
+    composer: name,
+    page_count: 3,
+    sample_size: 1,
+    engraver_id,
+    editor_id,
+  }
+
+  _ = admin.send(
+    Server.commissions.add(Seen.of(admin.send(Server.rate_card.current())), commission)
+  )
   Customer {
-    people: [user],
+    people: [engraver, editor],
     staff: [copy admin, copy clerk],  // They may see every user's data.
-    staff_only: ["/_calls/people/*", "/_calls/rate_card/update"],
+    staff_only: ["/_calls/people/*", "/_calls/commissions/*", "/_calls/rate_card/update"],
     refused: [(signed_out, "/_calls/account/me"), (clerk, only_for_admins)],
     leavers: [(leaver, admin.new_call(Server.people.set_disabled(leaver_id, true)))],
   }

@@ -3,6 +3,7 @@ import server/backend
 import server/http
 import ./account
 import ./account_mail
+import ./commissions
 import ./overview
 import ./people
 import ./rate_card
@@ -19,6 +20,7 @@ pub fn config() -> http.Config {
 // A file's add_routes serves its queries and mutations.
 pub fn add(edit router: backend.Router) {
   account.add_routes(edit router)
+  commissions.add_routes(edit router)
   overview.add_routes(edit router)
   people.add_routes(edit router)
   rate_card.add_routes(edit router)

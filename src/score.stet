@@ -1,4 +1,5 @@
 // A score as it's saved.
+import ../share/rates { Rates }
 
 // A form shows the message that follows each `where`.
 pub type Title = Text
@@ -6,8 +7,12 @@ pub type Title = Text
 
 pub type Composer = Text where it.char_count() <= 100, "Keep the name to 100 characters."
 pub type PageCount = Int where 1 <= it <= 2_000, "Enter a number of pages from 1 to 2,000."
+pub type SampleSize = Int where 1 <= it <= 50, "Draw from 1 to 50 pages."
 
 pub data Details { title: Title, composer: Composer, page_count: PageCount }
 
-pub data Score { details: Details, engraver_id: Text, editor_id: Text }
+// What was agreed when the score was commissioned.
+pub data Terms { rates: Rates, sample_size: SampleSize }
+
+pub data Score { details: Details, terms: Terms, engraver_id: Text, editor_id: Text }
   where engraver_id != editor_id

@@ -62,5 +62,22 @@ pub State is saved_state.Stored {
       "no score is erased",
       scores.all_changes(before.scores, (_, _, now) => now is not none),
     )
+
+    by_manager = scores.all_changes(before.scores, (_, was, _) => was is not none or is_manager)
+    tx.guard_rule("only a manager commissions a score", by_manager)
+
+    terms_kept = after.every_edit(before, (_, was, now) => {
+      now.terms == was.terms and now.engraver_id == was.engraver_id
+    })
+
+    tx.guard_rule("a score keeps its terms and its engraver", terms_kept)
   }
+}
+
+// Tests each score that a change has edited, given its id, what it was and what it is now.
+fn State.every_edit(self, before: State, is_allowed: fn(Str, Score, Score) -> Bool) -> Bool {
+  @scores.all_changes(before.scores, (id, old_row, new_row) => {
+    (some(was), some(now)) = (old_row, new_row) else return true
+    is_allowed(id, was, now)
+  })
 }

@@ -1,11 +1,12 @@
 // These tests break each rule in `State.rules` on purpose. The mutations never do, so nothing else
 // would notice if a rule were weakened or removed.
-import ./score { Details }
+import ./score { Details, Terms }
 
 // Ann engraves this score, and Ed checks it.
 fn new_score() -> Score {
   Score {
     details: Details { title: "Trio", composer: "", page_count: 3 },
+    terms: Terms { rates: starting_rates, sample_size: 2 },
     engraver_id: "ann",
     editor_id: "ed",
   }
@@ -43,4 +44,24 @@ test "only a manager changes the rate card" {
   expect broken_rule(new_score(), "mo", db => { db.rate_card = raised }) == ""
   expect broken_rule(new_score(), each("ann", "ed"), db => { db.rate_card = raised })
     == "only a manager changes the rate card"
+}
+
+test "only a manager commissions a score" {
+  expect broken_rule(new_score(), "mo", db => db.scores.put("duo", new_score())) == ""
+  expect broken_rule(new_score(), each("ann", "ed"), db => db.scores.put("duo", new_score()))
+    == "only a manager commissions a score"
+}
+
+fn broken_by_edit(was: Score, user_id: Str, now: Score) -> Text {
+  broken_rule(was, user_id, db => db.scores.put("trio", now))
+}
+
+test "a score keeps its terms and its engraver" {
+  cheaper = Rates { ..starting_rates, open: 1.00 }
+  changed = each(
+    Score { ..new_score(), terms: Terms { rates: cheaper, sample_size: 2 } },
+    Score { ..new_score(), terms: Terms { rates: starting_rates, sample_size: 1 } },
+    Score { ..new_score(), engraver_id: "bo" },
+  )
+  expect broken_by_edit(new_score(), "mo", changed) == "a score keeps its terms and its engraver"
 }

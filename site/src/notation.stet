@@ -1,7 +1,7 @@
 // How grades and money are shown.
 import locale
 import ../../share/grades { Grade }
-import ../../share/rates { Cents, Currency }
+import ../../share/rates { Cents, Currency, Rates }
 
 pub fn money(amount: Cents, currency: Currency) -> Text {
   locale.money_minor(amount, currency.code)
@@ -10,6 +10,17 @@ pub fn money(amount: Cents, currency: Currency) -> Text {
 // A grade's letter, on its color.
 pub view GradeMark(grade: Grade) {
   <span class="grade-mark grade-{grade.name}">{grade.letter}</span>
+}
+
+pub view PriceList(rates: Rates) {
+  <dl class="facts prices">
+    for grade in Grade.all {
+      <div>
+        <dt><GradeMark grade={grade}/> {grade.label}</dt>
+        <dd class="number">{money(rates.price(grade), rates.currency)}</dd>
+      </div>
+    }
+  </dl>
 }
 
 // The notes of a specimen, as steps down from the staff's top line.

@@ -1,17 +1,29 @@
 // The first screen, which lists the scores that someone has a part in.
+import icons { Icon }
 import extra/data_table { DataTable, column }
+import ../../src/account
 import ../../src/overview { ScoreRow }
 import ./layout { Shell }
 
 view OverviewScreen() at "/" in Shell {
   live scores = await Server.overview.scores()
+  live me = await Server.account.me()
 
   <title>"Scores"</title>
-  <header><h1>"Scores"</h1></header>
+  <header>
+    <h1>"Scores"</h1>
+    if @me.is_manager {
+      <a class="button primary" href="/commission"><Icon name={icons.plus}/>"Commission a score"</a>
+    }
+  </header>
   if @scores.is_empty() {
     <div class="empty">
       <h2>"No scores yet"</h2>
-      <p>"When a manager gives you a score to engrave or to check, it appears here."</p>
+      if @me.is_manager {
+        <p>"Check the rate card, invite an engraver, and then commission the first."</p>
+      } else {
+        <p>"When a manager gives you a score to engrave or to check, it appears here."</p>
+      }
     </div>
   } else {
     <ScoreTable scores={@scores}/>

@@ -1,0 +1,91 @@
+// What a manager does to set a score going.
+import calls { Seen }
+import server/backend { Staff, Tx }
+import ../share/rates { Rates }
+import ./account { name_of }
+import ./roles { Role }
+import ./score { Composer, Details, PageCount, SampleSize, Score, Terms, Title }
+import ./state { database, State }
+
+pub data Candidate { id: Text, name: Text, email: Text }
+pub data Roster { engravers: List<Candidate> = [], editors: List<Candidate> = [] }
+
+// The people who can be given a score.
+export query roster(_: Staff) -> Roster {
+  var roster = Roster {}
+  for member in database.members().list().items {
+    if member.disabled { continue }
+    candidate = Candidate {
+      id: member.id,
+      name: name_of(database.state(), member.id),
+      email: member.name,
+    }
+
+    if can_check(member.role) {
+      roster.editors.push(candidate)
+    } else {
+      roster.engravers.push(candidate)
+    }
+  }
+
+  roster
+}
+
+fn can_check(rank: Int) -> Bool { rank >= Role.editor.rank() }
+
+fn check_engraver(tx: Tx, id: Str) {
+  if tx.members.get(id) is some(member) and not member.disabled and not can_check(member.role) {
+    return
+  }
+
+  fail calls.invalid("Choose one of the house's engravers.", field: "engraver_id")
+}
+
+fn check_editor(tx: Tx, id: Str, engraver_id: Str) {
+  if id == engraver_id {
+    fail calls.invalid("Nobody can check their own engraving.", field: "editor_id")
+  }
+
+  if tx.members.get(id) is some(member) and not member.disabled and can_check(member.role) {
+    return
+  }
+
+  fail calls.invalid("Choose one of the house's editors.", field: "editor_id")
+}
+
+pub data Commission {
+  title: Title,
+  composer: Composer,
+  page_count: PageCount,
+  sample_size: SampleSize,
+  engraver_id: Text,
+  editor_id: Text,
+}
+
+// Returns the new score's id.
+// allow(mass-assignment): `shown_rates` is only compared.
+export mutation add(
+  _: Staff,
+  edit db: State,
+  edit tx: Tx,
+  shown_rates: Seen<Rates>,
+  commission: Commission,
+) -> Text {
+  Commission { title, composer, page_count, sample_size, engraver_id, editor_id } = commission
+  check_engraver(tx, engraver_id)
+  check_editor(tx, editor_id, engraver_id)
+  shown_rates.check_unchanged(
+    db.rate_card,
+    message: "The rate card has just changed. Check the prices, and try again.",
+  )
+
+  id = tx.new_id()
+  db.scores.insert(id, Score {
+    details: Details { title, composer, page_count },
+    terms: Terms { rates: db.rate_card, sample_size },
+    engraver_id,
+    editor_id,
+  })
+
+  id
+}

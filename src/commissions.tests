@@ -1,0 +1,89 @@
+import calls { Edit }
+import test_tabs { css }
+import server/scenarios { kill, start }
+import ../share/rates { starting_rates }
+import ./account { joined }
+import ./house { House }
+import ./main { play }
+import ./people { invited }
+import ./overview
+import ./rate_card
+
+with scenarios
+
+test "a manager commissions a score, and only its own people are shown it" with test_tabs {
+  play(() => {
+    house = House()
+    office = house.office.open_tab("/")
+    office.click("Commission a score")
+    office.type("Title", "Nonet")
+    office.type("Composer", "Farrenc")
+    office.type("Pages", "48")
+    office.type("Engraver", "Ann (ann@example.com)")
+    office.type("Editor", "Ed (ed@example.com)")
+    office.click("Commission")
+
+    for client in [copy house.office, copy house.ann, copy house.ed] {
+      expect client.send(Server.overview.scores())
+          .map(row => (row.title, row.engraver, row.editor, row.page_count))
+        == [("Nonet", "Ann", "Ed", 48)]
+    }
+
+    expect joined("bo").send(Server.overview.scores()).is_empty()
+    expect invited("cy", :editor).0.send(Server.overview.scores()).is_empty()
+    expect not house.ann.open_tab("/").is_visible("Commission a score")
+  })
+}
+
+test "only a manager commissions a score" {
+  play(() => {
+    house = House()
+    adding = Server.commissions.add(Seen.of(starting_rates), house.trio())
+    expect house.ann.send(adding) fails e and e.kind is :forbidden
+    expect house.ed.send(adding) fails e and e.kind is :forbidden
+  })
+}
+
+test "a score needs an engraver and an editor who can still sign in" {
+  play(() => {
+    house = House()
+    expect house.commission(Commission { ..house.trio(), editor_id: house.ann_id }) fails e
+      and e.message == "Nobody can check their own engraving."
+    expect house.commission(Commission { ..house.trio(), editor_id: invited("bo").1 }) fails e
+      and e.field == "editor_id"
+    expect house.commission(Commission {
+      ..house.trio(),
+      engraver_id: invited("cy", :manager).1,
+    }) fails e and e.field == "engraver_id"
+
+    house.office.send(Server.people.set_disabled(house.ed_id, true))
+    expect house.new_score() fails e and e.field == "editor_id"
+    house.office.send(Server.people.set_disabled(house.ann_id, true))
+    expect house.new_score() fails e and e.field == "engraver_id"
+    roster = house.office.send(Server.commissions.roster())
+    expect roster.engravers.map(it => it.name) == ["bo"]
+    expect roster.editors.map(it => it.name).sorted() == ["Admin", "cy"]
+  })
+}
+
+test "a score isn't commissioned at prices that the manager hasn't seen" {
+  play(() => {
+    house = House()
+    raised = Rates { ..starting_rates, crowded: 50.00 }
+    _ = house.office.send(Server.rate_card.update(Edit.of(starting_rates, raised)))
+    expect house.new_score() fails e and e.message.starts_with("The rate card has just changed.")
+  })
+}
+
+test "a score is commissioned once, even if the call is repeated after a restart" {
+  play(() => {
+    house = House()
+    same_call = house.office.with_header("idempotency-key", "trio")
+    adding = Server.commissions.add(Seen.of(starting_rates), house.trio())
+    id = same_call.send(adding)
+    kill()
+    start([])
+    expect same_call.send(adding) == id
+    expect house.ann.send(Server.overview.scores()).size == 1
+  })
+}
