@@ -1,6 +1,8 @@
 // Who may see and do what. Queries and mutations get their rows from these functions, and don't
 // test the user themselves.
-import server/backend { User }
+import calls
+import server/backend { Tx, User }
+import ../share/stages { Deed, Stage }
 import ./roles { Role }
 import ./score { Score }
 import ./state { State }
@@ -10,17 +12,57 @@ pub type Caller { pub readonly id: Text, rank: Int }
 
 pub fn Caller.new(user: User) -> Caller { Caller { id: user.id, rank: user.role } }
 
+// In a mutation, this is the caller that `State.rules` will judge.
+pub fn Caller.of(tx: Tx) -> Caller { Caller { id: tx.user_id, rank: tx.role } }
+
 pub fn Caller.is_manager(self) -> Bool { @rank >= Role.manager.rank() }
 
-fn Caller.engraves(self, score: Score) -> Bool { @id == score.engraver_id }
+// What someone can be to a score.
+pub type Part = engraver | editor | manager
 
-// Someone who is no longer an editor loses the scores that they were checking.
-fn Caller.checks(self, score: Score) -> Bool {
-  @id == score.editor_id and @rank >= Role.editor.rank()
+// People's roles can change. An editor who is demoted loses the scores that they were checking, and
+// an engraver who is promoted gets no say over their own.
+pub fn Caller.plays(self, part: Part, score: Score) -> Bool {
+  match part {
+    :engraver => @id == score.engraver_id
+    :editor => @id == score.editor_id and @rank >= Role.editor.rank()
+    :manager => @id != score.engraver_id and @is_manager()
+  }
 }
 
 fn Caller.may_see(self, score: Score) -> Bool {
-  @engraves(score) or @checks(score) or @is_manager()
+  @plays(:engraver, score) or @plays(:editor, score) or @plays(:manager, score)
+}
+
+table done_by(deed: Deed) -> Part { :commission or :withdraw => :manager }
+
+table is_timely(deed: Deed, stage: Stage) -> Bool {
+  :withdraw | :grading => true
+  _         | _        => false
+}
+
+// The page asks this, so it offers only what `score_for` would allow.
+pub fn Caller.may_do(self, deed: Deed, score: Score) -> Bool {
+  @plays(done_by(deed), score) and is_timely(deed, score.stage())
+}
+
+pub fn score(db: State, caller: Caller, id: Str) -> Score {
+  if db.scores.get(id) is some(found) and caller.may_see(found) { return found }
+  fail calls.not_found("There's no such score among yours.")
+}
+
+// Returns the score if the caller may do this to it now, and otherwise tells them why not.
+pub fn score_for(deed: Deed, db: State, caller: Caller, id: Str) -> Score {
+  found = score(db, caller, id)
+  if not caller.plays(done_by(deed), found) {
+    fail calls.forbidden("Only the score's {done_by(deed).name} can {deed.verb}.")
+  }
+
+  if not is_timely(deed, found.stage()) {
+    fail calls.invalid("You can't {deed.verb} now. {found.stage().summary}")
+  }
+
+  found
 }
 
 // The scores that the caller may see, with their ids, newest first.
@@ -31,5 +73,5 @@ pub fn scores(db: State, caller: Caller) -> List<(Text, Score)> {
     db.scores.all_with_key(it => it.person, caller.id).to_list()
   }
 
-  rows.filter(((_, score)) => caller.may_see(score)).reversed()
+  rows.filter(((_, row)) => caller.may_see(row)).reversed()
 }

@@ -1,7 +1,8 @@
-// What a manager does to set a score going.
+// What a manager does to set a score going, and to alter it later.
 import calls { Seen }
 import server/backend { Staff, Tx }
 import ../share/rates { Rates }
+import ./access { Caller }
 import ./account { name_of }
 import ./roles { Role }
 import ./score { Composer, Details, PageCount, SampleSize, Score, Terms, Title }
@@ -80,7 +81,7 @@ export mutation add(
   )
 
   id = tx.new_id()
-  db.scores.insert(id, Score {
+  db.record(tx, :commission, id, Score {
     details: Details { title, composer, page_count },
     terms: Terms { rates: db.rate_card, sample_size },
     engraver_id,
@@ -88,4 +89,10 @@ export mutation add(
   })
 
   id
+}
+
+// This is only possible before the draw, so that nobody gets a second sample by starting again.
+export mutation withdraw(_: Staff, edit db: State, edit tx: Tx, id: Text) {
+  score = access.score_for(:withdraw, db, Caller.of(tx), id)
+  db.record(tx, :withdraw, id, Score { ..score, progress: :withdrawn })
 }

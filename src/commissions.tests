@@ -87,3 +87,29 @@ test "a score is commissioned once, even if the call is repeated after a restart
     expect house.ann.send(Server.overview.scores()).size == 1
   })
 }
+
+test "a manager withdraws a commission, once" with test_tabs {
+  play(() => {
+    house = House()
+    id = house.new_score()
+    expect house.ann.send(Server.commissions.withdraw(id)) fails e and e.kind is :forbidden
+    expect not house.ed.open_tab("/scores/{id}").is_visible("Withdraw")
+
+    office = house.office.open_tab("/scores/{id}")
+    office.click("Withdraw")
+    office.click("Withdraw it")
+    expect office.has_text(css(".history"), "Admin withdrew the commission")
+    expect house.ann.send(Server.overview.scores())[0].stage is :withdrawn
+    expect house.office.send(Server.commissions.withdraw(id)) fails e
+      and e.message == "You can't withdraw it now. This commission has been withdrawn."
+  })
+}
+
+test "an engraver who becomes a manager has no say over their own score" {
+  play(() => {
+    house = House()
+    id = house.new_score()
+    house.office.send(Server.people.set_role(house.ann_id, :manager))
+    expect house.ann.send(Server.commissions.withdraw(id)) fails e and e.kind is :forbidden
+  })
+}

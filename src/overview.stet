@@ -1,6 +1,7 @@
 // The list of scores that someone starts from.
 import fields
 import server/backend { User }
+import ../share/stages { Stage }
 import ./access { Caller }
 import ./account { name_of }
 import ./score { Score }
@@ -13,6 +14,7 @@ pub data ScoreRow {
   page_count: Int,
   engraver: Text,
   editor: Text,
+  stage: Stage,
 }
 
 pub ScoreRow is fields.Fields
@@ -29,5 +31,6 @@ fn row(db: State, id: Str, score: Score) -> ScoreRow {
     page_count: score.details.page_count,
     engraver: name_of(db, score.engraver_id),
     editor: name_of(db, score.editor_id),
+    stage: score.stage(),
   }
 }

@@ -1,5 +1,6 @@
 // A score as it's saved.
 import ../share/rates { Rates }
+import ../share/stages { Deed, Stage }
 
 // A form shows the message that follows each `where`.
 pub type Title = Text
@@ -14,5 +15,25 @@ pub data Details { title: Title, composer: Composer, page_count: PageCount }
 // What was agreed when the score was commissioned.
 pub data Terms { rates: Rates, sample_size: SampleSize }
 
-pub data Score { details: Details, terms: Terms, engraver_id: Text, editor_id: Text }
-  where engraver_id != editor_id
+// A score's stage, with all that has been handed in by then.
+pub type Progress = grading | withdrawn
+
+pub data Event { deed: Deed, by: Text, at: Moment }
+
+pub data Score {
+  details: Details,
+  terms: Terms,
+  engraver_id: Text,
+  editor_id: Text,
+  progress: Progress = :grading,
+  history: List<Event> = [],
+} where engraver_id != editor_id
+
+pub fn Score.stage(self) -> Stage {
+  match @progress {
+    :grading => :grading
+    :withdrawn => :withdrawn
+  }
+}
+
+pub fn Score.sample_size(self) -> Size { min(@terms.sample_size, @details.page_count) }

@@ -4,8 +4,10 @@ import server/members
 import server/saved_state
 import server/store
 import ../share/rates { Rates, starting_rates }
+import ../share/stages { Deed }
 import ./roles { Role }
-import ./score { Score }
+import ./rules
+import ./score { Event, Score }
 
 pub type UserName = Text
   where not it.is_blank() and it.char_count() <= 100, "Enter a name of up to 100 characters."
@@ -26,6 +28,12 @@ pub type State {
 }
 
 pub State is store.Tables
+
+// Saves a score, with a line in its history for what was just done.
+pub fn State.record(edit self, tx: saved_state.Tx, deed: Deed, id: Str, take score: Score) {
+  score.history.push(Event { deed, by: tx.user_id, at: tx.now })
+  @scores.put(id, score)
+}
 
 pub const database = saved_state.Database<State>.new()
 
@@ -63,14 +71,21 @@ pub State is saved_state.Stored {
       scores.all_changes(before.scores, (_, _, now) => now is not none),
     )
 
-    by_manager = scores.all_changes(before.scores, (_, was, _) => was is not none or is_manager)
-    tx.guard_rule("only a manager commissions a score", by_manager)
+    by_manager = scores.all_changes(before.scores, (_, was, now) => {
+      was is not none or (is_manager and now?.progress == :grading)
+    })
+
+    tx.guard_rule("only a manager commissions a score, and it starts ungraded", by_manager)
 
     terms_kept = after.every_edit(before, (_, was, now) => {
       now.terms == was.terms and now.engraver_id == was.engraver_id
     })
 
     tx.guard_rule("a score keeps its terms and its engraver", terms_kept)
+
+    in_turn =
+      after.every_edit(before, (_, was, now) => rules.is_in_turn(was, now, tx.user_id, tx.role))
+    tx.guard_rule("each step is taken once, in order, by the right person", in_turn)
   }
 }
 

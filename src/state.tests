@@ -1,6 +1,6 @@
 // These tests break each rule in `State.rules` on purpose. The mutations never do, so nothing else
 // would notice if a rule were weakened or removed.
-import ./score { Details, Terms }
+import ./score { Details, Progress, Terms }
 
 // Ann engraves this score, and Ed checks it.
 fn new_score() -> Score {
@@ -11,6 +11,8 @@ fn new_score() -> Score {
     editor_id: "ed",
   }
 }
+
+fn at(progress: Progress) -> Score { Score { ..new_score(), progress } }
 
 // Returns the name of the rule that stops `user_id` from making this edit to a State that has just
 // this score, or "" if none does. Mo is the manager.
@@ -46,10 +48,12 @@ test "only a manager changes the rate card" {
     == "only a manager changes the rate card"
 }
 
-test "only a manager commissions a score" {
+test "only a manager commissions a score, and it starts ungraded" {
   expect broken_rule(new_score(), "mo", db => db.scores.put("duo", new_score())) == ""
   expect broken_rule(new_score(), each("ann", "ed"), db => db.scores.put("duo", new_score()))
-    == "only a manager commissions a score"
+    == "only a manager commissions a score, and it starts ungraded"
+  expect broken_rule(new_score(), "mo", db => db.scores.put("duo", at(:withdrawn)))
+    == "only a manager commissions a score, and it starts ungraded"
 }
 
 fn broken_by_edit(was: Score, user_id: Str, now: Score) -> Text {
@@ -64,4 +68,12 @@ test "a score keeps its terms and its engraver" {
     Score { ..new_score(), engraver_id: "bo" },
   )
   expect broken_by_edit(new_score(), "mo", changed) == "a score keeps its terms and its engraver"
+}
+
+const out_of_turn = "each step is taken once, in order, by the right person"
+
+test "only a manager withdraws a score, and that's final" {
+  expect broken_by_edit(at(:grading), "mo", at(:withdrawn)) == ""
+  expect broken_by_edit(at(:grading), each("ann", "ed"), at(:withdrawn)) == out_of_turn
+  expect broken_by_edit(at(:withdrawn), "mo", at(:grading)) == out_of_turn
 }

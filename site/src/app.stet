@@ -8,6 +8,7 @@ import ./overview_screen
 import ./people_screen
 import ./rates_screen
 import ./reset_screens
+import ./score_screen
 import ./sign_in { SignInForm }
 
 const config = site.Config {}

@@ -19,8 +19,8 @@ view CommissionScreen() at "/commission" in Shell {
     <form
       class="card"
       on.submit={
-        _ = await Server.commissions.add(@decision.seen, form)
-        router.push("/")
+        id = await Server.commissions.add(@decision.seen, form)
+        router.push("/scores/{id}")
       }
     >
       <Field label="Title" name="title" required autofocus autocomplete="off"/>

@@ -1,7 +1,8 @@
-// How grades and money are shown.
+// How grades, stages and money are shown.
 import locale
 import ../../share/grades { Grade }
 import ../../share/rates { Cents, Currency, Rates }
+import ../../share/stages { Stage }
 
 pub fn money(amount: Cents, currency: Currency) -> Text {
   locale.money_minor(amount, currency.code)
@@ -11,6 +12,15 @@ pub fn money(amount: Cents, currency: Currency) -> Text {
 pub view GradeMark(grade: Grade) {
   <span class="grade-mark grade-{grade.name}">{grade.letter}</span>
 }
+
+table tone(stage: Stage) -> HtmlName {
+  :grading or :withdrawn     => "idle"
+  :sampling or :full_grading => "primary"
+  :offered                   => "warning"
+  :settled or :paid          => "success"
+}
+
+pub view StageBadge(stage: Stage) { <span class="badge {tone(stage)}">{stage.label}</span> }
 
 pub view PriceList(rates: Rates) {
   <dl class="facts prices">

@@ -1,9 +1,11 @@
 // The first screen, which lists the scores that someone has a part in.
 import icons { Icon }
-import extra/data_table { DataTable, column }
+import extra/data_table { DataTable, FilterOption, column }
+import ../../share/stages { Stage }
 import ../../src/account
 import ../../src/overview { ScoreRow }
 import ./layout { Shell }
+import ./notation { StageBadge }
 
 view OverviewScreen() at "/" in Shell {
   live scores = await Server.overview.scores()
@@ -31,11 +33,13 @@ view OverviewScreen() at "/" in Shell {
 }
 
 view ScoreTable(scores: List<ScoreRow>) {
+  live stages = Stage.all.map(stage => FilterOption { value: stage.name, label: stage.label })
   live columns = [
     column("title", "Score", also_shows: ["composer"]),
     column("engraver", "Engraver"),
     column("editor", "Editor"),
     column("page_count", "Pages", numeric: true),
+    column("stage", "Stage", filter: true, options: @stages),
   ]
   live table = data_table.table(scores, score => score.id, @columns)
 
@@ -43,8 +47,10 @@ view ScoreTable(scores: List<ScoreRow>) {
     view cell(score, field) {
       match field {
         "title" => <div class="two-lines">
-          <strong>{score.title}</strong><small>{score.composer}</small>
+          <a class="row-link" href="/scores/{score.id}">{score.title}</a>
+          <small>{score.composer}</small>
         </div>
+        "stage" => <StageBadge stage={score.stage}/>
         else => "{@table.cell_text(score, field)}"
       }
     }

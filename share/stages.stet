@@ -1,0 +1,18 @@
+// Where a score has got to, and the deeds that take it there.
+
+// `summary` is what someone is told who tries to do something at the wrong time.
+pub table Stage | label: Str      | summary: Str {
+  grading       | "With engraver" | "The engraver hasn't locked their grades yet."
+  sampling      | "Sample check"  | "The engraver's grades are locked, and the sample is drawn."
+  offered       | "Fee offered"   | "The sample is finished, and the engraver has yet to choose."
+  full_grading  | "Full grading"  | "The engraver has asked for every page to be graded."
+  settled       | "Settled"       | "The fee is settled."
+  paid          | "Paid"          | "The fee has been paid."
+  withdrawn     | "Withdrawn"     | "This commission has been withdrawn."
+}
+
+// The history tells of a deed with `told`, after the name of whoever did it.
+pub table Deed | verb: Str       | told: Str {
+  commission   | "commission it" | "commissioned the score"
+  withdraw     | "withdraw it"   | "withdrew the commission"
+}

@@ -1,0 +1,7 @@
+.score-body, aside { --gap: 2rem }
+aside > div { --gap: .6rem; font-size: .92rem }
+aside h2 { font-size: 1.1rem }
+
+.history { display: grid; gap: .7rem; margin: 0; padding: 0; list-style: none }
+.history li { margin: 0; padding-inline-start: .8rem; border-inline-start: 2px solid var(--border) }
+.history :global(time) { font-size: .8rem }

@@ -1,0 +1,55 @@
+// One score: where it has got to, what's to be done next, and its terms.
+import widgets/relative_time { RelativeTime }
+import ../../src/scores { HistoryLine, ScoreView }
+import ./layout { Shell }
+import ./manager_tools { ManagerTools }
+import ./notation { PriceList, StageBadge }
+
+view ScoreScreen(id: Text) at "/scores/{id}" in Shell {
+  live score = await Server.scores.one(id)
+
+  <title>{@score.title}</title>
+  <header>
+    <hgroup><h1>{@score.title}</h1><p>{@score.composer}</p></hgroup>
+    <ManagerTools score={@score}/>
+  </header>
+  <div class="with-aside">
+    <div class="stack score-body">
+      <p><StageBadge stage={@score.stage}/></p>
+    </div>
+    <aside class="stack">
+      <Terms score={@score}/>
+      <History lines={@score.history}/>
+    </aside>
+  </div>
+}
+
+view Terms(score: ScoreView) {
+  <div class="stack">
+    <h2>"Terms"</h2>
+    <dl class="facts terms">
+      <div><dt>"Engraver"</dt><dd>{score.engraver}</dd></div>
+      <div><dt>"Editor"</dt><dd>{score.editor}</dd></div>
+      <div><dt>"Pages"</dt><dd>{score.page_count.with_commas()}</dd></div>
+      <div><dt>"Pages in the sample"</dt><dd>"{score.sample_size}"</dd></div>
+    </dl>
+  </div>
+  <div class="stack">
+    <h2>"Price of a page"</h2>
+    <PriceList rates={score.rates}/>
+  </div>
+}
+
+view History(lines: List<HistoryLine>) {
+  <div class="stack">
+    <h2>"History"</h2>
+    <ol class="history">
+      for i, line in lines key i {
+        <li>
+          <p><strong>{line.who}</strong> " {line.deed.told}"</p>
+          <RelativeTime class="muted" at={line.at} is_past={true}/>
+        </li>
+      }
+    </ol>
+  </div>
+}
