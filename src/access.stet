@@ -46,6 +46,13 @@ pub fn Caller.may_do(self, deed: Deed, score: Score) -> Bool {
   @plays(done_by(deed), score) and is_timely(deed, score.stage())
 }
 
+pub fn Caller.may_grade(self, score: Score) -> Bool {
+  match score.stage() {
+    :grading => @plays(:engraver, score)
+    else => false
+  }
+}
+
 pub fn score(db: State, caller: Caller, id: Str) -> Score {
   if db.scores.get(id) is some(found) and caller.may_see(found) { return found }
   fail calls.not_found("There's no such score among yours.")
@@ -63,6 +70,12 @@ pub fn score_for(deed: Deed, db: State, caller: Caller, id: Str) -> Score {
   }
 
   found
+}
+
+pub fn score_to_grade(db: State, caller: Caller, id: Str) -> Score {
+  found = score(db, caller, id)
+  if caller.may_grade(found) { return found }
+  fail calls.forbidden("It isn't your turn to grade. {found.stage().summary}")
 }
 
 // The scores that the caller may see, with their ids, newest first.

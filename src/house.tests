@@ -4,6 +4,7 @@ import server/scenarios { TestClient }
 import ../share/rates { starting_rates }
 import ./account { signed_in }
 import ./commissions { Commission }
+import ./desk
 import ./people { invited }
 
 // Ann is an engraver and Ed is an editor.
@@ -31,3 +32,8 @@ pub fn House.commission(self, commission: Commission) -> Text {
 
 // Returns the id of a score of six pages, of which two will be drawn.
 pub fn House.new_score(self) -> Text { @commission(@trio()) }
+
+// The grades on someone's desk, as in "AB-E", where the third page has none yet.
+pub fn letters(grader: TestClient, id: Str) -> Text {
+  grader.send(Server.desk.open(id)).marks.map(mark => Text(mark.grade?.letter else "-")).join("")
+}

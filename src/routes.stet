@@ -4,6 +4,7 @@ import server/http
 import ./account
 import ./account_mail
 import ./commissions
+import ./desk
 import ./overview
 import ./people
 import ./rate_card
@@ -22,6 +23,7 @@ pub fn config() -> http.Config {
 pub fn add(edit router: backend.Router) {
   account.add_routes(edit router)
   commissions.add_routes(edit router)
+  desk.add_routes(edit router)
   overview.add_routes(edit router)
   people.add_routes(edit router)
   rate_card.add_routes(edit router)

@@ -10,3 +10,10 @@ pub fn is_in_turn(was: Score, now: Score, user_id: Str, rank: Int) -> Bool {
     else => now.progress == was.progress
   }
 }
+
+pub fn is_grader(score: Score, user_id: Str) -> Bool {
+  match score.progress {
+    :grading => user_id == score.engraver_id
+    else => false
+  }
+}

@@ -8,6 +8,7 @@ pub type Title = Text
 
 pub type Composer = Text where it.char_count() <= 100, "Keep the name to 100 characters."
 pub type PageCount = Int where 1 <= it <= 2_000, "Enter a number of pages from 1 to 2,000."
+pub type PageNumber = Int  // The first page is 1.
 pub type SampleSize = Int where 1 <= it <= 50, "Draw from 1 to 50 pages."
 
 pub data Details { title: Title, composer: Composer, page_count: PageCount }
@@ -37,3 +38,15 @@ pub fn Score.stage(self) -> Stage {
 }
 
 pub fn Score.sample_size(self) -> Size { min(@terms.sample_size, @details.page_count) }
+
+pub fn Score.pages(self) -> List<PageNumber> {
+  List.filled_by(@details.page_count, index => index + 1)
+}
+
+// The pages that are waiting to be graded at this stage, by whoever's turn it is.
+pub fn Score.pages_to_grade(self) -> List<PageNumber> {
+  match @progress {
+    :grading => @pages()
+    else => []
+  }
+}

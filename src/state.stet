@@ -1,6 +1,7 @@
 // What the server saves. Rows are held in memory, and each change is synced to a log on disk before
 // the reply is sent.
 import server/members
+import server/private_rows { Private }
 import server/saved_state
 import server/store
 import ../share/rates { Rates, starting_rates }
@@ -8,6 +9,7 @@ import ../share/stages { Deed }
 import ./roles { Role }
 import ./rules
 import ./score { Event, Score }
+import ./sheets { Sheet }
 
 pub type UserName = Text
   where not it.is_blank() and it.char_count() <= 100, "Enter a name of up to 100 characters."
@@ -25,6 +27,9 @@ pub type State {
   pub rate_card: Rates = starting_rates,
   pub names: store.Table<Text, UserName> = store.Table(),                              // by user id
   pub scores: store.Table<Text, Score, store.InMemory, ScoreIndexes> = store.Table(),  // by id
+
+  // By score and grader.
+  pub sheets: store.Table<(Text, Text), Private<Sheet>> = store.Table(),
 }
 
 pub State is store.Tables
@@ -55,7 +60,7 @@ pub State is saved_state.Stored {
   // is saved.
   fn rules(before: State, after: State, edit tx: saved_state.Tx) {
     // A new table won't compile until it's listed here.
-    State { rate_card, names, scores } = after
+    State { rate_card, names, scores, sheets } = after
     is_manager = tx.role >= Role.manager.rank()
 
     tx.guard_rule(
@@ -86,6 +91,15 @@ pub State is saved_state.Stored {
     in_turn =
       after.every_edit(before, (_, was, now) => rules.is_in_turn(was, now, tx.user_id, tx.role))
     tx.guard_rule("each step is taken once, in order, by the right person", in_turn)
+
+    own_turn = sheets.all_changes(before.sheets, ((score_id, grader_id), _, now) => {
+      grader_id == tx.user_id
+        and now?.owner == grader_id
+        and before.scores.get(score_id) is some(score)
+        and rules.is_grader(score, grader_id)
+    })
+
+    tx.guard_rule("only their grader changes grades, and only until they're handed in", own_turn)
   }
 }
 

@@ -77,3 +77,18 @@ test "only a manager withdraws a score, and that's final" {
   expect broken_by_edit(at(:grading), each("ann", "ed"), at(:withdrawn)) == out_of_turn
   expect broken_by_edit(at(:withdrawn), "mo", at(:grading)) == out_of_turn
 }
+
+fn broken_by_grading(score: Score, user_id: Str, grader_id: Str) -> Text {
+  broken_rule(
+    score,
+    user_id,
+    db => db.sheets.put(("trio", grader_id), Private(grader_id, Sheet {})),
+  )
+}
+
+test "only their grader changes grades, and only until they're handed in" {
+  rule = "only their grader changes grades, and only until they're handed in"
+  expect broken_by_grading(at(:grading), "ann", "ann") == ""
+  expect broken_by_grading(at(:grading), each("ed", "mo"), each("ann", "ed")) == rule
+  expect broken_by_grading(at(:withdrawn), "ann", "ann") == rule
+}

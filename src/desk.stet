@@ -1,0 +1,51 @@
+// Grading pages, which engravers and editors both do in the same way. The desk shows someone only
+// their own grades.
+import calls
+import server/backend { Tx, User }
+import ../share/grades { Grade }
+import ../share/rates { Rates }
+import ../share/stages { Stage }
+import ./access { Caller }
+import ./score { Score }
+import ./sheets { Sheet }
+import ./state { State }
+
+pub data Mark { key page: Int, grade: Grade? }
+
+// `marks` has the pages that are the user's to grade, and is empty if it isn't their turn.
+pub data Desk { id: Text, title: Text, rates: Rates, stage: Stage, marks: List<Mark> }
+
+export query open(user: User, db: State, id: Text) -> Desk {
+  caller = Caller(user)
+  score = access.score(db, caller, id)
+  Desk {
+    id,
+    title: score.details.title,
+    rates: score.terms.rates,
+    stage: score.stage(),
+    marks: if caller.may_grade(score) { marks(score, sheets.own(db, caller, id)) } else { [] },
+  }
+}
+
+pub fn marks(score: Score, sheet: Sheet) -> List<Mark> {
+  score.pages_to_grade().map(page => Mark { page, grade: sheet.grades.get(page) })
+}
+
+// Gives one grade to all of the user's pages from `first` to `last`.
+export mutation set_grade(
+  edit db: State,
+  edit tx: Tx,
+  id: Text,
+  first: Int,
+  last: Int,
+  grade: Grade,
+) {
+  caller = Caller.of(tx)
+  score = access.score_to_grade(db, caller, id)
+  pages = score.pages_to_grade().filter(page => first <= page <= last)
+  if pages.is_empty() { fail calls.invalid("None of those pages is yours to grade.") }
+
+  var sheet = sheets.own(db, caller, id)
+  for page in pages { sheet.grades[page] = grade }
+  sheets.save_own(edit db, caller, id, sheet)
+}
