@@ -25,6 +25,26 @@
 .with-aside { display: grid; grid-template-columns: minmax(0, 1fr) 18rem; gap: 2.5rem; align-items: start }
 @media (max-width: 52rem) { .with-aside { grid-template-columns: minmax(0, 1fr) } }
 
+/* A score's pages, as little sheets in their grades' colors. */
+.page-map { display: grid; grid-template-columns: repeat(auto-fill, minmax(2.1rem, 1fr)); gap: .35rem; margin: 0; padding: 0; list-style: none }
+
+.tile {
+  display: grid;
+  grid-template-rows: auto 1fr;
+  place-items: center;
+  aspect-ratio: 3 / 4;
+  margin: 0;
+  padding: .15rem 0;
+  border: 1px solid #0002;
+  border-radius: 3px;
+  background: var(--grade);
+  color: var(--on-grade);
+  line-height: 1;
+}
+
+.tile small { color: inherit; font-size: .65rem }
+.tile.grade-none { border: 1px dashed var(--input); background: none; color: var(--muted-foreground) }
+
 /* A short list of names and their values. */
 .facts { display: grid; gap: .4rem; margin: 0 }
 .facts > div { display: flex; align-items: center; justify-content: space-between; gap: 1rem }

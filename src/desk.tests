@@ -1,5 +1,6 @@
 import tasks
-import server/scenarios { kill, start }
+import test_tabs { css }
+import server/scenarios { kill, start, wait }
 import ./account { joined }
 import ./commissions
 import ./house { House, letters }
@@ -58,5 +59,58 @@ test "nobody else grades for the engraver, and nor can they once it's withdrawn"
     house.office.send(Server.commissions.withdraw(id))
     expect house.ann.send(grading) fails e
       and e.message == "It isn't your turn to grade. This commission has been withdrawn."
+  })
+}
+
+// ## Through the page
+
+test "an engraver grades by button, by key and by the run, and sees what it's worth"
+    with test_tabs {
+  play(() => {
+    house = House()
+    id = house.new_score()
+    tab = house.ann.open_tab("/scores/{id}")
+    tab.click("Open the desk")
+    expect tab.texts(css(".tally p")) == ["0 of 6 graded", "Worth €0.00"]
+    tab.click("B · Light")
+    tab.press("e")
+    tab.press("left")
+    expect tab.is_visible("Page 2") and tab.attribute("E · Crowded", "aria-pressed") == "true"
+    tab.press("4")
+    tab.click("Grade a run of pages")
+    tab.type("From page", "4")
+    tab.type("To page", "5")
+    tab.type("Grade", "open")
+    tab.click("Apply")
+
+    expect letters(house.ann, id) == "BD-AA-"
+    expect tab.texts(css(".tile b")).join("") == "BDAA"
+    expect tab.texts(css(".tally p")) == ["4 of 6 graded", "Worth €54.00"]
+    tab.click("Page 6, not graded")
+    expect tab.is_visible("Page 6") and tab.is_disabled("Next page")
+    tab.reload()
+    expect tab.is_visible("Page 3")
+  })
+}
+
+test "a grade shows at once, and goes back if it can't be saved" with test_tabs {
+  play(() => {
+    house = House()
+    tab = house.ann.open_tab("/scores/{house.new_score()}/desk")
+    tab.set_network(:offline)
+    tab.press("c")
+    expect tab.is_visible("Page 1, Moderate")
+    wait(1m)
+    expect tab.is_visible("Page 1, not graded")
+    expect tab.has_text(css("body"), "The server can't be reached")
+  })
+}
+
+test "the desk explains when it isn't someone's turn" with test_tabs {
+  play(() => {
+    house = House()
+    tab = house.ed.open_tab("/scores/{house.new_score()}/desk")
+    expect tab.is_visible("The engraver hasn't locked their grades yet.")
+    expect not tab.is_visible("A · Open")
   })
 }

@@ -22,6 +22,7 @@ pub data ScoreView {
   stage: Stage,
   history: List<HistoryLine>,
   deeds: List<Deed>,
+  may_grade: Bool,
 }
 
 export query one(user: User, db: State, id: Text) -> ScoreView {
@@ -39,6 +40,7 @@ export query one(user: User, db: State, id: Text) -> ScoreView {
     stage: score.stage(),
     history: history(db, score),
     deeds: Deed.all.filter(deed => caller.may_do(deed, score)),
+    may_grade: caller.may_grade(score),
   }
 }
 

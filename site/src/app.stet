@@ -3,6 +3,7 @@ import calls { CallError }
 import site
 import ./account_screen
 import ./commission_screen
+import ./desk_screen
 import ./layout { Layout }
 import ./overview_screen
 import ./people_screen

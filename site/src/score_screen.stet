@@ -3,7 +3,8 @@ import widgets/relative_time { RelativeTime }
 import ../../src/scores { HistoryLine, ScoreView }
 import ./layout { Shell }
 import ./manager_tools { ManagerTools }
-import ./notation { PriceList, StageBadge }
+import ./next_step { NextStep }
+import ./notation { PriceList }
 
 view ScoreScreen(id: Text) at "/scores/{id}" in Shell {
   live score = await Server.scores.one(id)
@@ -15,7 +16,7 @@ view ScoreScreen(id: Text) at "/scores/{id}" in Shell {
   </header>
   <div class="with-aside">
     <div class="stack score-body">
-      <p><StageBadge stage={@score.stage}/></p>
+      <NextStep score={@score}/>
     </div>
     <aside class="stack">
       <Terms score={@score}/>

@@ -1,0 +1,27 @@
+.picker { display: grid; gap: .35rem }
+
+.picker button {
+  display: grid;
+  grid-template-columns: auto 1fr 7rem;
+  align-items: center;
+  gap: .75rem;
+  padding: .4rem .75rem;
+  border: 1px solid var(--border);
+  border-radius: var(--radius);
+  background: var(--card);
+  line-height: 1.25;
+  text-align: start;
+}
+
+.picker button:hover { border-color: var(--primary) }
+.picker button[aria-pressed=true] { border-color: var(--primary); box-shadow: 0 0 0 2px var(--primary) }
+.hint { font-size: .8rem }
+
+.tally { display: grid; grid-template-columns: 1fr auto; gap: .3rem; font-weight: 500 }
+.tally progress { grid-column: 1 / -1; width: 100% }
+
+.strip { max-height: 15rem; margin: -4px; padding: 4px; overflow-y: auto }
+.strip [aria-current] { box-shadow: 0 0 0 2px var(--background), 0 0 0 4px var(--primary) }
+
+.range { display: grid; grid-template-columns: 1fr 1fr 1.8fr auto; align-items: end; gap: .5rem }
+.range > :global([role=alert]) { grid-column: 1 / -1 }

@@ -1,0 +1,90 @@
+// The desk, where an engraver or an editor goes through pages and grades each.
+import icons { Icon }
+import widgets/shortcuts { Command }
+import ../../share/grades { Grade }
+import ../../src/desk { Desk, Mark }
+import ./desk_parts { GradePicker, PageStrip, RangeForm, Tally }
+import ./layout { Shell }
+import ./page_viewer { PageViewer }
+
+type Key = give(Grade) | previous | next
+
+fn key_commands() -> List<Command<Key>> {
+  var commands: List<Command<Key>> = [
+    Command { id: Key.previous, label: "Previous page", keys: "left" },
+    Command { id: Key.next, label: "Next page", keys: "right" },
+  ]
+
+  for grade in Grade.all {
+    commands.push(Command {
+      id: :give(grade),
+      label: grade.label,
+      keys: grade.letter.lower_ascii(),
+    })
+
+    commands.push(Command { id: :give(grade), label: grade.label, keys: "{Int(grade) + 1}" })
+  }
+
+  commands
+}
+
+// A grade shows as soon as it's chosen, and goes back if it can't be saved.
+fn with_unsaved(id: Str, take marks: List<Mark>) -> List<Mark> {
+  for call in Server.desk.set_grade.pending {
+    if call.args.id != id { continue }
+    for edit mark in marks {
+      if call.args.first <= mark.page <= call.args.last { mark.grade = call.args.grade }
+    }
+  }
+
+  marks
+}
+
+view DeskScreen(id: Text) at "/scores/{id}/desk" in Shell {
+  live desk = await Server.desk.open(id)
+  live marks = with_unsaved(id, @desk.marks)
+  var chosen = @desk.marks.find_where(mark => mark.grade is none) else 0
+  live position = max(0, min(@chosen, @marks.size - 1))
+  var listener = shortcuts.Listener()
+
+  fn give(grade: Grade) {
+    page = @marks.get(@position)?.page else return
+    Server.desk.set_grade(id, page, page, grade)
+    turn(1)
+  }
+
+  fn turn(step: Int) { @chosen = max(0, min(@position + step, @marks.size - 1)) }
+
+  <div
+    class="stack"
+    on.keydown={match @listener.press(event, key_commands()) else return {
+      :give(grade) => give(grade)
+      :previous => turn(-1)
+      :next => turn(1)
+    }}
+  >
+    <title>"Grading {@desk.title}"</title>
+    <header class="row">
+      <hgroup>
+        <a class="back" href="/scores/{id}"><Icon name={icons.arrow_left}/>{@desk.title}</a>
+        <h1>"Grade your pages"</h1>
+      </hgroup>
+    </header>
+    if @marks.get(@position) is some(mark) {
+      <div class="desk">
+        <PageViewer mark={mark} position={@position} count={@marks.size} on.turn={turn(value)}/>
+        <div class="stack">
+          <GradePicker rates={@desk.rates} chosen={mark.grade} on.pick={give(value)}/>
+          <Tally desk={@desk} marks={@marks}/>
+          <PageStrip marks={@marks} position={@position} on.pick={@chosen = value}/>
+          <RangeForm id={id}/>
+        </div>
+      </div>
+    } else {
+      <div class="empty">
+        <h2>"There's nothing for you to grade here"</h2>
+        <p>{@desk.stage.summary}</p>
+      </div>
+    }
+  </div>
+}
