@@ -12,7 +12,8 @@ pub table Stage | label: Str      | summary: Str {
 }
 
 // The history tells of a deed with `told`, after the name of whoever did it.
-pub table Deed | verb: Str       | told: Str {
-  commission   | "commission it" | "commissioned the score"
-  withdraw     | "withdraw it"   | "withdrew the commission"
+pub table Deed | verb: Str         | told: Str {
+  commission   | "commission it"   | "commissioned the score"
+  withdraw     | "withdraw it"     | "withdrew the commission"
+  lock         | "lock the grades" | "locked their grades, and the sample was drawn"
 }

@@ -5,6 +5,7 @@
 
 :root {
   --font-heading: "Iowan Old Style", "Palatino Linotype", Palatino, Georgia, "Liberation Serif", serif;
+  --drawn: light-dark(#b4451f, #f0926d);  /* the editor's red pencil */
   --radius: 6px;
 }
 

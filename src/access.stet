@@ -34,11 +34,14 @@ fn Caller.may_see(self, score: Score) -> Bool {
   @plays(:engraver, score) or @plays(:editor, score) or @plays(:manager, score)
 }
 
-table done_by(deed: Deed) -> Part { :commission or :withdraw => :manager }
+table done_by(deed: Deed) -> Part {
+  :commission or :withdraw => :manager
+  :lock                    => :engraver
+}
 
 table is_timely(deed: Deed, stage: Stage) -> Bool {
-  :withdraw | :grading => true
-  _         | _        => false
+  :withdraw or :lock | :grading => true
+  _                  | _        => false
 }
 
 // The page asks this, so it offers only what `score_for` would allow.
@@ -49,6 +52,7 @@ pub fn Caller.may_do(self, deed: Deed, score: Score) -> Bool {
 pub fn Caller.may_grade(self, score: Score) -> Bool {
   match score.stage() {
     :grading => @plays(:engraver, score)
+    :sampling => @plays(:editor, score)
     else => false
   }
 }

@@ -1,6 +1,6 @@
 // Grading pages, which engravers and editors both do in the same way. The desk shows someone only
 // their own grades.
-import calls
+import calls { Seen }
 import server/backend { Tx, User }
 import ../share/grades { Grade }
 import ../share/rates { Rates }
@@ -27,7 +27,7 @@ export query open(user: User, db: State, id: Text) -> Desk {
   }
 }
 
-pub fn marks(score: Score, sheet: Sheet) -> List<Mark> {
+fn marks(score: Score, sheet: Sheet) -> List<Mark> {
   score.pages_to_grade().map(page => Mark { page, grade: sheet.grades.get(page) })
 }
 
@@ -48,4 +48,24 @@ export mutation set_grade(
   var sheet = sheets.own(db, caller, id)
   for page in pages { sheet.grades[page] = grade }
   sheets.save_own(edit db, caller, id, sheet)
+}
+
+// Returns the caller's sheet if it's ready to hand in, and is just as their screen showed it.
+pub fn finished_sheet(
+  db: State,
+  caller: Caller,
+  id: Str,
+  score: Score,
+  shown: Seen<List<Mark>>,
+) -> Sheet {
+  sheet = sheets.own(db, caller, id)
+  shown.check_unchanged(
+    marks(score, sheet),
+    message: "These pages have changed since you saw them. Look them over, and try again.",
+  )
+  if score.pages_to_grade().first_where(page => not sheet.grades.has(page)) is some(ungraded) {
+    fail calls.invalid("Page {ungraded} has no grade yet.")
+  }
+
+  sheet
 }

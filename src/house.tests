@@ -1,11 +1,15 @@
 // The people and the score that most scenes begin with.
-import calls { Seen }
+import calls { ExportCall, Seen }
 import server/scenarios { TestClient }
+import ../share/grades { Grade }
 import ../share/rates { starting_rates }
+import ../share/stages { Deed }
 import ./account { signed_in }
 import ./commissions { Commission }
-import ./desk
+import ./desk { Mark }
 import ./people { invited }
+import ./sampling
+import ./scores
 
 // Ann is an engraver and Ed is an editor.
 pub data House { office: TestClient, ann: TestClient, ann_id: Text, ed: TestClient, ed_id: Text }
@@ -36,4 +40,29 @@ pub fn House.new_score(self) -> Text { @commission(@trio()) }
 // The grades on someone's desk, as in "AB-E", where the third page has none yet.
 pub fn letters(grader: TestClient, id: Str) -> Text {
   grader.send(Server.desk.open(id)).marks.map(mark => Text(mark.grade?.letter else "-")).join("")
+}
+
+// Grades the pages on someone's desk in order, skipping any whose letter is a dash.
+pub fn grade(grader: TestClient, id: Str, grades: Str) {
+  for i, mark in grader.send(Server.desk.open(id)).marks {
+    given =
+      Grade.all.first_where(it => it.letter.bytes.first() == grades.bytes.get(i)) else continue
+    grader.send(Server.desk.set_grade(id, mark.page, mark.page, given))
+  }
+}
+
+fn on_desk(grader: TestClient, id: Str) -> Seen<List<Mark>> {
+  Seen.of(grader.send(Server.desk.open(id)).marks)
+}
+
+pub fn locking(engraver: TestClient, id: Str) -> ExportCall<()> {
+  Server.sampling.lock(id, on_desk(engraver, id))
+}
+
+pub fn House.drawn(self, id: Str) -> List<Int> {
+  @office.send(Server.scores.one(id)).pages.filter(page => page.is_drawn).map(page => page.number)
+}
+
+pub fn House.deeds(self, id: Str) -> List<Deed> {
+  @office.send(Server.scores.one(id)).history.map(line => line.deed)
 }

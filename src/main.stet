@@ -17,8 +17,8 @@ import ./routes
 import ./sheets
 import ./state { database }
 
-// Only its grader can look inside a sheet of grades.
-claim never uses private_rows.read_as except [sheets.open_own]
+// Only its grader can look inside a sheet of grades. The rules do too, but they send nothing.
+claim never uses private_rows.read_as except [sheets.open_own, state.State.rules]
 
 fn main() {
   system.private_file_modes()  // so that this machine's other users can't read what it saves

@@ -9,6 +9,7 @@ import ./overview
 import ./people
 import ./rate_card
 import ./reset
+import ./sampling
 import ./scores
 import ./state { database }
 
@@ -28,6 +29,7 @@ pub fn add(edit router: backend.Router) {
   people.add_routes(edit router)
   rate_card.add_routes(edit router)
   reset.add_routes(edit router)
+  sampling.add_routes(edit router)
   scores.add_routes(edit router)
   backend.add_sign_out(edit router, database)
   router.background(() => account_mail.send_codes(database))

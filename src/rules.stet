@@ -1,12 +1,17 @@
 // How a saved score may change, as `State.rules` tests after every change. This is written apart
 // from access.stet and the mutations, so that one slip can't be in both.
+import server/private_rows
 import ./roles { Role }
 import ./score { Score }
+import ./sheets { Sheet }
+import ./state { State }
 
 pub fn is_in_turn(was: Score, now: Score, user_id: Str, rank: Int) -> Bool {
+  by_engraver = user_id == was.engraver_id
   by_manager = user_id != was.engraver_id and rank >= Role.manager.rank()
   match (was.progress, now.progress) {
     (:grading, :withdrawn) => by_manager
+    (:grading, :sampling(_)) => by_engraver
     else => now.progress == was.progress
   }
 }
@@ -14,6 +19,24 @@ pub fn is_in_turn(was: Score, now: Score, user_id: Str, rank: Int) -> Bool {
 pub fn is_grader(score: Score, user_id: Str) -> Bool {
   match score.progress {
     :grading => user_id == score.engraver_id
+    :sampling(_) => user_id == score.editor_id
     else => false
   }
+}
+
+fn sheet_of(db: State, score_id: Str, grader_id: Str) -> Sheet {
+  stored = db.sheets.get((score_id, grader_id)) else return Sheet {}
+  stored.read(private_rows.read_as(grader_id)) else Sheet {}
+}
+
+// `is_in_turn` has already said that a sample only comes with the lock, and then never changes.
+pub fn is_fair_draw(db: State, id: Str, was: Score, now: Score) -> Bool {
+  (:grading, :sampling(sample)) = (was.progress, now.progress) else return true
+  (locked, page_count) = (sheet_of(db, id, now.engraver_id), now.details.page_count)
+  (now.pages().all(page => locked.grades.has(page)))
+    and sample.size == min(now.terms.sample_size, page_count)
+    and (sample.all(page => 1 <= page <= page_count))
+    and every j in 0..sample.size {
+      every i in 0..j { sample[i] != sample[j] }
+    }
 }

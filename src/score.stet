@@ -17,7 +17,7 @@ pub data Details { title: Title, composer: Composer, page_count: PageCount }
 pub data Terms { rates: Rates, sample_size: SampleSize }
 
 // A score's stage, with all that has been handed in by then.
-pub type Progress = grading | withdrawn
+pub type Progress = grading | withdrawn | sampling(sample: List<PageNumber>)
 
 pub data Event { deed: Deed, by: Text, at: Moment }
 
@@ -34,6 +34,7 @@ pub fn Score.stage(self) -> Stage {
   match @progress {
     :grading => :grading
     :withdrawn => :withdrawn
+    :sampling(_) => :sampling
   }
 }
 
@@ -47,6 +48,7 @@ pub fn Score.pages(self) -> List<PageNumber> {
 pub fn Score.pages_to_grade(self) -> List<PageNumber> {
   match @progress {
     :grading => @pages()
+    :sampling(sample) => sample.sorted()
     else => []
   }
 }

@@ -100,6 +100,9 @@ pub State is saved_state.Stored {
     })
 
     tx.guard_rule("only their grader changes grades, and only until they're handed in", own_turn)
+
+    fair_draw = after.every_edit(before, (id, was, now) => rules.is_fair_draw(after, id, was, now))
+    tx.guard_rule("a whole sample is drawn, and only once every page is graded", fair_draw)
   }
 }
 

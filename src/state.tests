@@ -1,5 +1,6 @@
 // These tests break each rule in `State.rules` on purpose. The mutations never do, so nothing else
 // would notice if a rule were weakened or removed.
+import ../share/grades { Grade }
 import ./score { Details, Progress, Terms }
 
 // Ann engraves this score, and Ed checks it.
@@ -14,11 +15,18 @@ fn new_score() -> Score {
 
 fn at(progress: Progress) -> Score { Score { ..new_score(), progress } }
 
+fn sheet(owner: Str, grades: [Grade]) -> Private<Sheet> {
+  var filled = Sheet {}
+  for i, grade in grades { filled.grades[i + 1] = grade }
+  Private(owner, filled)
+}
+
 // Returns the name of the rule that stops `user_id` from making this edit to a State that has just
-// this score, or "" if none does. Mo is the manager.
+// this score and Ann's grades for it, or "" if none does. Mo is the manager.
 fn broken_rule(score: Score, user_id: Str, make_edit: fn(edit State)) -> Text {
   var before = State {}
   before.scores.insert("trio", score)
+  before.sheets.insert(("trio", "ann"), sheet("ann", [:open, :light, :crowded]))
   role = match user_id {
     "mo" => Role.manager
     "ed" => Role.editor
@@ -90,5 +98,35 @@ test "only their grader changes grades, and only until they're handed in" {
   rule = "only their grader changes grades, and only until they're handed in"
   expect broken_by_grading(at(:grading), "ann", "ann") == ""
   expect broken_by_grading(at(:grading), each("ed", "mo"), each("ann", "ed")) == rule
-  expect broken_by_grading(at(:withdrawn), "ann", "ann") == rule
+  expect broken_by_grading(at(each(:withdrawn, :sampling([1, 3]))), "ann", "ann") == rule
+  expect broken_by_grading(at(:sampling([1, 3])), "ed", "ed") == ""
+}
+
+test "the sample is drawn once, when the engraver locks" {
+  expect broken_by_edit(at(:grading), "ann", at(:sampling([3, 1]))) == ""
+  expect broken_by_edit(at(:grading), each("ed", "mo"), at(:sampling([3, 1]))) == out_of_turn
+  second_thoughts = at(each(:sampling([1, 2]), :grading, :withdrawn))
+  expect broken_by_edit(at(:sampling([3, 1])), each("ann", "ed", "mo"), second_thoughts)
+    == out_of_turn
+}
+
+test "a whole sample is drawn, and only once every page is graded" {
+  rule = "a whole sample is drawn, and only once every page is graded"
+  unfair = at(
+    each(
+      :sampling([1]),
+      :sampling([1, 2, 3]),
+      :sampling([2, 2]),
+      :sampling([0, 1]),
+      :sampling([1, 4]),
+    )
+  )
+  expect broken_by_edit(at(:grading), "ann", unfair) == rule
+
+  broken = broken_rule(at(:grading), "ann", db => {
+    db.sheets.put(("trio", "ann"), sheet("ann", [:open, :light]))
+    db.scores.put("trio", at(:sampling([1, 2])))
+  })
+
+  expect broken == rule
 }

@@ -4,6 +4,7 @@ import widgets/shortcuts { Command }
 import ../../share/grades { Grade }
 import ../../src/desk { Desk, Mark }
 import ./desk_parts { GradePicker, PageStrip, RangeForm, Tally }
+import ./hand_in { HandIn }
 import ./layout { Shell }
 import ./page_viewer { PageViewer }
 
@@ -67,8 +68,11 @@ view DeskScreen(id: Text) at "/scores/{id}/desk" in Shell {
     <header class="row">
       <hgroup>
         <a class="back" href="/scores/{id}"><Icon name={icons.arrow_left}/>{@desk.title}</a>
-        <h1>"Grade your pages"</h1>
+        <h1>
+          if @desk.stage is :grading { "Grade your pages" } else { "Grade the sample" }
+        </h1>
       </hgroup>
+      if @desk.stage is :grading and not @marks.is_empty() { <HandIn desk={@desk}/> }
     </header>
     if @marks.get(@position) is some(mark) {
       <div class="desk">

@@ -2,22 +2,32 @@
 import ../../src/scores { ScoreView }
 
 pub view NextStep(score: ScoreView) {
-  <div class="card next-step" class.yours={score.may_grade}>
-    match score.stage {
-      :grading if score.may_grade => {
-        <div>
-          <h2>"Grade your pages"</h2>
-          <p>
-            "Give every page a grade, and then lock them. {score.editor} will grade a few that are drawn at random, without seeing yours."
-          </p>
-        </div>
-        <a class="button primary" href="/scores/{score.id}/desk">"Open the desk"</a>
-      }
-      :grading => <div>
-        <h2>"{score.engraver} is grading the pages"</h2>
-        <p>"The sample is drawn when those grades are locked."</p>
-      </div>
-      else => <div><h2>{score.stage.label}</h2><p>{score.stage.summary}</p></div>
-    }
+  live drawn = score.sample_size.with_noun("page", "pages")
+
+  match score.stage {
+    :grading if score.may_grade => <ToTheDesk title="Grade your pages" id={score.id}>
+      "Give every page a grade, and then lock them. {score.editor} will grade {@drawn} drawn at random, without seeing your grades."
+    </ToTheDesk>
+    :grading => <News title="{score.engraver} is grading the pages">
+      "The sample is drawn when those grades are locked."
+    </News>
+    :sampling if score.may_grade => <ToTheDesk title="Grade the sample" id={score.id}>
+      "You have {@drawn} to grade. You'll see {score.engraver}'s grades once you've finished."
+    </ToTheDesk>
+    :sampling => <News title="{score.editor} is grading the sample">
+      "The fee is worked out as soon as that's finished."
+    </News>
+    else => <News title={score.stage.label}>{score.stage.summary}</News>
+  }
+}
+
+view News(title: Str, children: view()) {
+  <div class="card next-step"><div><h2>{title}</h2><p>children()</p></div></div>
+}
+
+view ToTheDesk(title: Str, id: Str, children: view()) {
+  <div class="card next-step yours">
+    <div><h2>{title}</h2><p>children()</p></div>
+    <a class="button primary" href="/scores/{id}/desk">"Open the desk"</a>
   </div>
 }

@@ -5,6 +5,7 @@ import ./layout { Shell }
 import ./manager_tools { ManagerTools }
 import ./next_step { NextStep }
 import ./notation { PriceList }
+import ./page_map { PageMap }
 
 view ScoreScreen(id: Text) at "/scores/{id}" in Shell {
   live score = await Server.scores.one(id)
@@ -17,6 +18,7 @@ view ScoreScreen(id: Text) at "/scores/{id}" in Shell {
   <div class="with-aside">
     <div class="stack score-body">
       <NextStep score={@score}/>
+      <PageMap score={@score}/>
     </div>
     <aside class="stack">
       <Terms score={@score}/>

@@ -1,0 +1,127 @@
+import tasks
+import test_tabs { css }
+import server/scenarios { becomes_true, kill, start, wait }
+import ../share/stages { Deed }
+import ./commissions { Commission }
+import ./house { House, grade, letters, locking }
+import ./main { play }
+
+with scenarios
+
+test "locking draws a sample, and puts just those pages on the editor's desk" with test_tabs {
+  play(() => {
+    house = House()
+    id = house.new_score()
+    grade(house.ann, id, "ABCDE")
+    tab = house.ann.open_tab("/scores/{id}/desk")
+    expect tab.is_disabled("Lock my grades")
+    tab.press("e")
+    tab.click("Lock my grades")
+    expect tab.has_text(css("dialog"), "You value these 6 pages at €140.00.")
+    tab.click("Lock and draw")
+
+    drawn = house.drawn(id)
+    expect drawn.size == 2 and tab.address() == "/scores/{id}"
+    expect tab.texts(css(".drawn small")) == drawn.map(page => "{page}")
+    expect tab.texts(css(".tile b")).join("") == "ABCDEE"
+    expect house.ed.send(Server.desk.open(id)).marks
+      == drawn.map(page => Mark { page, grade: none })
+
+    undrawn = if drawn.has(1) {
+      if drawn.has(2) { 3 } else { 2 }
+    } else {
+      1
+    }
+
+    expect house.ed.send(Server.desk.set_grade(id, undrawn, undrawn, :open)) fails e
+      and e.kind is :invalid
+  })
+}
+
+test "grades can't be locked while a page has none, or by anyone but the engraver" {
+  play(() => {
+    house = House()
+    id = house.new_score()
+    grade(house.ann, id, "ABC-EE")
+    expect house.ann.send(locking(house.ann, id)) fails e
+      and e.message == "Page 4 has no grade yet."
+    grade(house.ann, id, "ABCDEE")
+    for other in [copy house.ed, copy house.office] {
+      expect other.send(locking(house.ann, id)) fails e
+        and e.message == "Only the score's engraver can lock the grades."
+    }
+  })
+}
+
+test "a screen that's out of date can't lock grades that it hasn't shown" {
+  play(() => {
+    house = House()
+    id = house.new_score()
+    grade(house.ann, id, "ABCDEE")
+    from_old_screen = locking(house.ann, id)
+    grade(house.ann, id, "AAAAAA")
+    expect house.ann.send(from_old_screen) fails e and e.code == "changed_elsewhere"
+  })
+}
+
+test "once locked, the grades and the sample stay, and the score can't be withdrawn" {
+  play(() => {
+    house = House()
+    id = house.commission(Commission { ..house.trio(), page_count: 200 })
+    house.ann.send(Server.desk.set_grade(id, 1, 200, :light))
+    lock = locking(house.ann, id)
+    house.ann.send(lock)
+    drawn = house.drawn(id)
+    kill()
+    start([])
+    expect house.ann.send(lock) fails e and e.message.starts_with("You can't lock the grades now.")
+    expect house.ann.send(Server.desk.set_grade(id, 1, 200, :crowded)) fails e
+      and e.kind is :forbidden
+    expect house.office.send(Server.commissions.withdraw(id)) fails e and e.kind is :invalid
+    expect house.drawn(id) == drawn
+  })
+}
+
+test "each score gets a draw of its own" {
+  play(() => {
+    house = House()
+    var draws = Set<List<Int>>()
+    for _ in 0..3 {
+      id = house.commission(Commission { ..house.trio(), page_count: 200 })
+      house.ann.send(Server.desk.set_grade(id, 1, 200, :light))
+      house.ann.send(locking(house.ann, id))
+      draws.add(house.drawn(id))
+    }
+
+    expect draws.size == 3
+  })
+}
+
+test "of several locks at the same time, one draws the sample" {
+  play(() => {
+    simulate(only: [], () => {
+      house = House()
+      id = house.new_score()
+      grade(house.ann, id, "ABCDEE")
+      lock = locking(house.ann, id)
+      replies = tasks.map_index(4, _ => house.ann.post_call(lock))
+      expect replies.count(reply => reply.status() == 200) == 1
+      expect house.deeds(id) == [Deed.commission, Deed.lock]
+    })
+  })
+}
+
+test "a lock whose reply is lost draws one sample" with test_tabs {
+  play(() => {
+    house = House()
+    id = house.new_score()
+    grade(house.ann, id, "ABCDEE")
+    tab = house.ann.open_tab("/scores/{id}/desk")
+    tab.click("Lock my grades")
+    tab.set_network(each(:lost_request(1), :lost_reply(1), :repeat(5s)))
+    tab.click("Lock and draw")
+    wait(45s)
+    expect tab.is_visible("Ed is grading the sample")
+    expect house.deeds(id) == [Deed.commission, Deed.lock]
+  })
+}
