@@ -1,0 +1,51 @@
+// The arithmetic of a fee.
+import ../share/grades { Grade }
+import ../share/rates { Cents, Rates }
+
+// `in_sample` is the editor's grade, for a page that was drawn.
+pub data GradedPage { by_engraver: Grade, in_sample: Grade? }
+
+// What the engraver says that the whole score is worth.
+pub fn claimed_value(rates: Rates, pages: [GradedPage]) -> Cents {
+  pages.sum(page => rates.price(page.by_engraver))
+}
+
+pub fn engravers_sample_value(rates: Rates, pages: [GradedPage]) -> Cents {
+  pages.sum(page => if page.in_sample is not none { rates.price(page.by_engraver) } else { 0 })
+}
+
+pub fn editors_sample_value(rates: Rates, pages: [GradedPage]) -> Cents {
+  pages.sum(page => if page.in_sample is some(grade) { rates.price(grade) } else { 0 })
+}
+
+pub fn scaled_fee(rates: Rates, pages: [GradedPage]) -> Cents {
+  require pages.any(page => page.in_sample is not none)
+
+  spec whole = claimed_value(rates, pages)
+  spec engravers = engravers_sample_value(rates, pages)
+  spec editors = editors_sample_value(rates, pages)
+
+  // It's whole × editors ÷ engravers to the nearest cent, and half a cent goes to the engraver.
+  claim -engravers < 2 * (result * engravers - whole * editors) <= engravers
+
+  // The fee only falls if the editor values the sample lower, and only rises if they value it
+  // higher. So when the two agree, not a cent is lost to rounding.
+  claim if editors >= engravers { result >= whole }
+  claim if editors <= engravers { result <= whole }
+
+  // The engraver always gets at least what the editor says that the drawn pages alone are worth.
+  claim result >= editors
+
+  scale(
+    claimed_value(rates, pages),
+    editors_sample_value(rates, pages),
+    engravers_sample_value(rates, pages),
+  )
+}
+
+fn scale(amount: Cents, numerator: Cents, denominator: Cents) -> Cents {
+  (2 * amount * numerator + denominator) / (2 * denominator)
+}
+
+// The fee after a full grading.
+pub fn exact_fee(rates: Rates, grades: [Grade]) -> Cents { grades.sum(grade => rates.price(grade)) }
