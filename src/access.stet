@@ -37,11 +37,13 @@ fn Caller.may_see(self, score: Score) -> Bool {
 table done_by(deed: Deed) -> Part {
   :commission or :withdraw => :manager
   :lock                    => :engraver
+  :finish_sample           => :editor
 }
 
 table is_timely(deed: Deed, stage: Stage) -> Bool {
-  :withdraw or :lock | :grading => true
-  _                  | _        => false
+  :withdraw or :lock | :grading  => true
+  :finish_sample     | :sampling => true
+  _                  | _         => false
 }
 
 // The page asks this, so it offers only what `score_for` would allow.

@@ -59,6 +59,27 @@ pub fn locking(engraver: TestClient, id: Str) -> ExportCall<()> {
   Server.sampling.lock(id, on_desk(engraver, id))
 }
 
+pub fn finishing_sample(editor: TestClient, id: Str) -> ExportCall<()> {
+  Server.sampling.finish(id, on_desk(editor, id), "")
+}
+
+// Returns the id of a new score that Ann has given these grades, and locked.
+pub fn House.locked_score(self, grades: Str = "DDDDDD") -> Text {
+  id = @new_score()
+  grade(@ann, id, grades)
+  @ann.send(locking(@ann, id))
+  id
+}
+
+// Ann has claimed €156 for six dense pages. Whichever two were drawn, they're worth €52 to her and
+// €44 to Ed, so she's offered €132.
+pub fn House.offered_score(self) -> Text {
+  id = @locked_score()
+  grade(@ed, id, "CD")
+  @ed.send(finishing_sample(@ed, id))
+  id
+}
+
 pub fn House.drawn(self, id: Str) -> List<Int> {
   @office.send(Server.scores.one(id)).pages.filter(page => page.is_drawn).map(page => page.number)
 }

@@ -14,11 +14,13 @@ import server/private_rows
 import server/saved_state
 import ./people
 import ./routes
+import ./sampling
 import ./sheets
 import ./state { database }
 
-// Only its grader can look inside a sheet of grades. The rules do too, but they send nothing.
-claim never uses private_rows.read_as except [sheets.open_own, state.State.rules]
+// Only its grader can look inside a sheet of grades, until finishing the sample unseals the
+// engraver's. The rules look too, but they send nothing.
+claim never uses private_rows.read_as except [sheets.open_own, sampling.finish, state.State.rules]
 
 fn main() {
   system.private_file_modes()  // so that this machine's other users can't read what it saves

@@ -1,6 +1,7 @@
 // How a saved score may change, as `State.rules` tests after every change. This is written apart
 // from access.stet and the mutations, so that one slip can't be in both.
 import server/private_rows
+import ./fees
 import ./roles { Role }
 import ./score { Score }
 import ./sheets { Sheet }
@@ -8,10 +9,12 @@ import ./state { State }
 
 pub fn is_in_turn(was: Score, now: Score, user_id: Str, rank: Int) -> Bool {
   by_engraver = user_id == was.engraver_id
+  by_editor = user_id == was.editor_id
   by_manager = user_id != was.engraver_id and rank >= Role.manager.rank()
   match (was.progress, now.progress) {
     (:grading, :withdrawn) => by_manager
     (:grading, :sampling(_)) => by_engraver
+    (:sampling(_), :offered(_)) => by_editor
     else => now.progress == was.progress
   }
 }
@@ -39,4 +42,17 @@ pub fn is_fair_draw(db: State, id: Str, was: Score, now: Score) -> Bool {
     and every j in 0..sample.size {
       every i in 0..j { sample[i] != sample[j] }
     }
+}
+
+pub fn is_true_offer(db: State, id: Str, was: Score, now: Score) -> Bool {
+  (:sampling(sample), :offered(offer)) = (was.progress, now.progress) else return true
+  (locked, checked) = (sheet_of(db, id, was.engraver_id), sheet_of(db, id, was.editor_id))
+  offer.pages.size == was.details.page_count
+    and (every i in 0..offer.pages.size {
+      offer.pages[i].by_engraver == locked.grades.get(i + 1)
+        and offer.pages[i].in_sample
+          == if sample.has(i + 1) { checked.grades.get(i + 1) } else { none }
+    })
+    and sample.all(page => checked.grades.has(page))
+    and offer.fee == fees.scaled_fee(was.terms.rates, offer.pages)
 }

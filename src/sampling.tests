@@ -1,10 +1,15 @@
+import calls { Edit }
 import tasks
 import test_tabs { css }
 import server/scenarios { becomes_true, kill, start, wait }
+import ../share/grades { Grade }
+import ../share/rates { Rates, starting_rates }
 import ../share/stages { Deed }
 import ./commissions { Commission }
-import ./house { House, grade, letters, locking }
+import ./house { House, finishing_sample, grade, letters, locking }
 import ./main { play }
+import ./rate_card
+import ./scores { Scaling }
 
 with scenarios
 
@@ -123,5 +128,70 @@ test "a lock whose reply is lost draws one sample" with test_tabs {
     wait(45s)
     expect tab.is_visible("Ed is grading the sample")
     expect house.deeds(id) == [Deed.commission, Deed.lock]
+  })
+}
+
+// ## Finishing the sample
+
+test "the editor sees the engraver's grades only after finishing the sample" with test_tabs {
+  play(() => {
+    house = House()
+    id = house.locked_score("ABCDEE")
+    tab = house.ed.open_tab("/scores/{id}")
+    expect tab.texts(css(".tile b")).join("") == ""
+    tab.click("Open the desk")
+    tab.press("c")
+    expect tab.is_disabled("Finish the sample")
+    tab.press("d")
+    expect house.ed.send(Server.scores.one(id)).pages.all(page => page.by_engraver is none)
+
+    tab.click("Finish the sample")
+    tab.type("Remark for the engraver (optional)", "Lovely spacing.")
+    tab.click("Hand in")
+    expect tab.texts(css(".tile b")).join("") == "ABCDEE"
+    expect house.ann.open_tab("/scores/{id}").texts(css(".history blockquote"))
+      == ["Lovely spacing."]
+  })
+}
+
+test "the fee is scaled by the very pages that were drawn, at the score's own prices" {
+  play(() => {
+    house = House()
+    id = house.locked_score("ABCDEE")
+    raised = Rates { ..starting_rates, crowded: 50.00 }
+    _ = house.office.send(Server.rate_card.update(Edit.of(starting_rates, raised)))
+    drawn = house.drawn(id)
+    house.ed.send(Server.desk.set_grade(id, 1, 6, :crowded))
+    house.ed.send(Server.desk.set_grade(id, drawn[1], drawn[1], :open))
+    house.ed.send(finishing_sample(house.ed, id))
+
+    prices = [800, 1200, 1800, 2600, 3800, 3800]
+    engravers_sample = prices[drawn[0] - 1] + prices[drawn[1] - 1]
+    fee = (14_000.0 * 4_600.0 / F64(engravers_sample)).round().to_int() else never
+    score = house.ann.send(Server.scores.one(id))
+    expect score.scaling
+      == Scaling { claimed: 14_000, editors_sample: 4_600, engravers_sample, fee }
+    expect score.pages.filter_map(page => page.by_editor) == [Grade.crowded, Grade.open]
+    expect house.drawn(id) == drawn
+  })
+}
+
+test "only the editor finishes the sample, when it's all graded, and then can't change it" {
+  play(() => {
+    house = House()
+    id = house.locked_score()
+    grade(house.ed, id, "C-")
+    expect house.ed.send(finishing_sample(house.ed, id)) fails e
+      and e.message == "Page {house.drawn(id)[1]} has no grade yet."
+    grade(house.ed, id, "CD")
+    finish = finishing_sample(house.ed, id)
+    for other in [copy house.ann, copy house.office] {
+      expect other.send(finish) fails e and e.kind is :forbidden
+      expect other.send(Server.desk.set_grade(id, 1, 6, :crowded)) fails e and e.kind is :forbidden
+    }
+
+    house.ed.send(finish)
+    expect house.ed.send(finish) fails e and e.kind is :invalid
+    expect house.ed.send(Server.desk.set_grade(id, 1, 6, :open)) fails e and e.kind is :forbidden
   })
 }

@@ -1,12 +1,14 @@
 // A score as it's saved.
-import ../share/rates { Rates }
+import ../share/rates { Cents, Rates }
 import ../share/stages { Deed, Stage }
+import ./fees { GradedPage }
 
 // A form shows the message that follows each `where`.
 pub type Title = Text
   where not it.is_blank() and it.char_count() <= 120, "Enter a title of up to 120 characters."
 
 pub type Composer = Text where it.char_count() <= 100, "Keep the name to 100 characters."
+pub type Remark = Text where it.char_count() <= 1_000, "Keep the remark to 1,000 characters."
 pub type PageCount = Int where 1 <= it <= 2_000, "Enter a number of pages from 1 to 2,000."
 pub type PageNumber = Int  // The first page is 1.
 pub type SampleSize = Int where 1 <= it <= 50, "Draw from 1 to 50 pages."
@@ -16,10 +18,13 @@ pub data Details { title: Title, composer: Composer, page_count: PageCount }
 // What was agreed when the score was commissioned.
 pub data Terms { rates: Rates, sample_size: SampleSize }
 
-// A score's stage, with all that has been handed in by then.
-pub type Progress = grading | withdrawn | sampling(sample: List<PageNumber>)
+// What the sample showed. `pages` has every page of the score, in order.
+pub data Offer { pages: List<GradedPage>, fee: Cents }
 
-pub data Event { deed: Deed, by: Text, at: Moment }
+// A score's stage, with all that has been handed in by then.
+pub type Progress = grading | withdrawn | sampling(sample: List<PageNumber>) | offered(Offer)
+
+pub data Event { deed: Deed, by: Text, at: Moment, remark: Remark }
 
 pub data Score {
   details: Details,
@@ -35,6 +40,14 @@ pub fn Score.stage(self) -> Stage {
     :grading => :grading
     :withdrawn => :withdrawn
     :sampling(_) => :sampling
+    :offered(_) => :offered
+  }
+}
+
+pub fn Score.offer(self) -> Offer? {
+  match @progress {
+    :grading | :withdrawn | :sampling(_) => none
+    :offered(offer) => offer
   }
 }
 

@@ -1,18 +1,22 @@
 // All that a score's own screen shows.
 import server/backend { User }
 import ../share/grades { Grade }
-import ../share/rates { Rates }
+import ../share/rates { Cents, Rates }
 import ../share/stages { Deed, Stage }
 import ./access { Caller }
 import ./account { name_of }
-import ./score { Score }
+import ./fees
+import ./score { Offer, Score }
 import ./sheets { Sheet }
 import ./state { State }
 
 // A grade is none if it hasn't been given, or if the user may not see it yet.
-pub data PageView { key number: Int, is_drawn: Bool, by_engraver: Grade? }
+pub data PageView { key number: Int, is_drawn: Bool, by_engraver: Grade?, by_editor: Grade? = none }
 
-pub data HistoryLine { who: Text, deed: Deed, at: Moment }
+// How the scaled fee was worked out.
+pub data Scaling { claimed: Cents, editors_sample: Cents, engravers_sample: Cents, fee: Cents }
+
+pub data HistoryLine { who: Text, deed: Deed, at: Moment, remark: Text }
 
 // `deeds` are those that the user may do now.
 pub data ScoreView {
@@ -26,6 +30,7 @@ pub data ScoreView {
   editor: Text,
   stage: Stage,
   pages: List<PageView>,
+  scaling: Scaling?,
   history: List<HistoryLine>,
   deeds: List<Deed>,
   may_grade: Bool,
@@ -45,7 +50,12 @@ export query one(user: User, db: State, id: Text) -> ScoreView {
     engraver: name_of(db, score.engraver_id),
     editor: name_of(db, score.editor_id),
     stage: score.stage(),
-    pages: sealed_pages(score, own_grades),
+    pages: if score.offer() is some(offer) {
+      open_pages(offer)
+    } else {
+      sealed_pages(score, own_grades)
+    },
+    scaling: score.offer().map(offer => scaling(score.terms.rates, offer)),
     history: history(db, score),
     deeds: Deed.all.filter(deed => caller.may_do(deed, score)),
     may_grade: caller.may_grade(score),
@@ -60,10 +70,29 @@ fn sealed_pages(score: Score, own_grades: Sheet) -> List<PageView> {
   })
 }
 
+fn open_pages(offer: Offer) -> List<PageView> {
+  List.filled_by(offer.pages.size, i => PageView {
+    number: i + 1,
+    is_drawn: offer.pages[i].in_sample is not none,
+    by_engraver: offer.pages[i].by_engraver,
+    by_editor: offer.pages[i].in_sample,
+  })
+}
+
+fn scaling(rates: Rates, offer: Offer) -> Scaling {
+  Scaling {
+    claimed: fees.claimed_value(rates, offer.pages),
+    editors_sample: fees.editors_sample_value(rates, offer.pages),
+    engravers_sample: fees.engravers_sample_value(rates, offer.pages),
+    fee: offer.fee,
+  }
+}
+
 fn history(db: State, score: Score) -> List<HistoryLine> {
   score.history.map(event => HistoryLine {
     who: name_of(db, event.by),
     deed: event.deed,
     at: event.at,
+    remark: event.remark,
   })
 }

@@ -2,7 +2,7 @@
 import server/private_rows { Private }
 import ../share/grades { Grade }
 import ./access { Caller }
-import ./score { PageNumber }
+import ./score { PageNumber, Score }
 import ./state { State }
 
 pub data Sheet { grades: Map<PageNumber, Grade> = Map() }
@@ -17,6 +17,13 @@ pub fn open_own(caller: Caller, stored: Private<Sheet>) -> Sheet? {
   claim if result is not none { stored.owner == caller.id }
 
   stored.read(private_rows.read_as(caller.id))
+}
+
+// Returns the engraver's locked grades, whoever is asking. A claim in main.stet lets only the
+// mutation that finishes the sample call this.
+pub fn unseal(db: State, score_id: Str, score: Score) -> Sheet {
+  stored = db.sheets.get((score_id, score.engraver_id)) else panic("locking needs a sheet")
+  stored.read(private_rows.read_as(score.engraver_id)) else panic("a sheet is its grader's")
 }
 
 pub fn save_own(edit db: State, caller: Caller, score_id: Str, take sheet: Sheet) {

@@ -8,7 +8,7 @@ import ../share/rates { Rates, starting_rates }
 import ../share/stages { Deed }
 import ./roles { Role }
 import ./rules
-import ./score { Event, Score }
+import ./score { Event, Remark, Score }
 import ./sheets { Sheet }
 
 pub type UserName = Text
@@ -35,8 +35,15 @@ pub type State {
 pub State is store.Tables
 
 // Saves a score, with a line in its history for what was just done.
-pub fn State.record(edit self, tx: saved_state.Tx, deed: Deed, id: Str, take score: Score) {
-  score.history.push(Event { deed, by: tx.user_id, at: tx.now })
+pub fn State.record(
+  edit self,
+  tx: saved_state.Tx,
+  deed: Deed,
+  id: Str,
+  take score: Score,
+  remark: Remark = "",
+) {
+  score.history.push(Event { deed, by: tx.user_id, at: tx.now, remark })
   @scores.put(id, score)
 }
 
@@ -103,6 +110,10 @@ pub State is saved_state.Stored {
 
     fair_draw = after.every_edit(before, (id, was, now) => rules.is_fair_draw(after, id, was, now))
     tx.guard_rule("a whole sample is drawn, and only once every page is graded", fair_draw)
+
+    true_offer =
+      after.every_edit(before, (id, was, now) => rules.is_true_offer(before, id, was, now))
+    tx.guard_rule("the fee on offer is scaled from the grades that were handed in", true_offer)
   }
 }
 

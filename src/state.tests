@@ -1,7 +1,8 @@
 // These tests break each rule in `State.rules` on purpose. The mutations never do, so nothing else
 // would notice if a rule were weakened or removed.
 import ../share/grades { Grade }
-import ./score { Details, Progress, Terms }
+import ./fees { GradedPage }
+import ./score { Details, Offer, Progress, Terms }
 
 // Ann engraves this score, and Ed checks it.
 fn new_score() -> Score {
@@ -22,11 +23,12 @@ fn sheet(owner: Str, grades: [Grade]) -> Private<Sheet> {
 }
 
 // Returns the name of the rule that stops `user_id` from making this edit to a State that has just
-// this score and Ann's grades for it, or "" if none does. Mo is the manager.
+// this score and both graders' sheets for it, or "" if none does. Mo is the manager.
 fn broken_rule(score: Score, user_id: Str, make_edit: fn(edit State)) -> Text {
   var before = State {}
   before.scores.insert("trio", score)
   before.sheets.insert(("trio", "ann"), sheet("ann", [:open, :light, :crowded]))
+  before.sheets.insert(("trio", "ed"), sheet("ed", [:light, :moderate, :dense]))
   role = match user_id {
     "mo" => Role.manager
     "ed" => Role.editor
@@ -129,4 +131,33 @@ test "a whole sample is drawn, and only once every page is graded" {
   })
 
   expect broken == rule
+}
+
+// Pages 1 and 3 were drawn, so the fee is 58 × 38 ÷ 46.
+fn true_offer() -> Offer {
+  pages: List<GradedPage> = [
+    GradedPage { by_engraver: :open, in_sample: :light },
+    GradedPage { by_engraver: :light, in_sample: none },
+    GradedPage { by_engraver: :crowded, in_sample: :dense },
+  ]
+  Offer { pages, fee: 47_91 }
+}
+
+test "the fee on offer is scaled from the grades that were handed in" {
+  rule = "the fee on offer is scaled from the grades that were handed in"
+  sampling = at(:sampling([3, 1]))
+  expect broken_by_edit(sampling, "ed", at(:offered(true_offer()))) == ""
+  expect broken_by_edit(sampling, each("ann", "mo"), at(:offered(true_offer()))) == out_of_turn
+  expect broken_by_edit(sampling, "ed", at(:offered(Offer { ..true_offer(), fee: 47_92 }))) == rule
+
+  var forged = true_offer()
+  match each(0..4) {
+    0 => forged.pages[1].by_engraver = :open
+    1 => forged.pages[0].in_sample = :open
+    2 => forged.pages[1].in_sample = :moderate
+    else => forged.pages.truncate(2)
+  }
+
+  forged.fee = fees.scaled_fee(starting_rates, forged.pages)
+  expect broken_by_edit(sampling, "ed", at(:offered(forged))) == rule
 }

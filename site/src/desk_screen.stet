@@ -4,7 +4,7 @@ import widgets/shortcuts { Command }
 import ../../share/grades { Grade }
 import ../../src/desk { Desk, Mark }
 import ./desk_parts { GradePicker, PageStrip, RangeForm, Tally }
-import ./hand_in { HandIn }
+import ./hand_in { HandIn, round_of }
 import ./layout { Shell }
 import ./page_viewer { PageViewer }
 
@@ -69,10 +69,10 @@ view DeskScreen(id: Text) at "/scores/{id}/desk" in Shell {
       <hgroup>
         <a class="back" href="/scores/{id}"><Icon name={icons.arrow_left}/>{@desk.title}</a>
         <h1>
-          if @desk.stage is :grading { "Grade your pages" } else { "Grade the sample" }
+          if @marks.is_empty() { "The desk" } else { {round_of(@desk).heading} }
         </h1>
       </hgroup>
-      if @desk.stage is :grading and not @marks.is_empty() { <HandIn desk={@desk}/> }
+      if not @marks.is_empty() { <HandIn desk={@desk}/> }
     </header>
     if @marks.get(@position) is some(mark) {
       <div class="desk">

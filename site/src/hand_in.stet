@@ -7,32 +7,51 @@ import ../../src/desk { Desk }
 import ../../src/sampling
 import ./notation { money }
 
+pub table Round | heading: Str       | button: Str         | confirm: Str    | warning: Str {
+  own           | "Grade your pages" | "Lock my grades"    | "Lock and draw" | "The sample is drawn at once, and nothing can be changed."
+  sample        | "Grade the sample" | "Finish the sample" | "Hand in"       | "Your grades become final, and set the fee on offer."
+}
+
+pub fn round_of(desk: Desk) -> Round {
+  if desk.stage is :grading { :own } else { :sample }
+}
+
 pub view HandIn(desk: Desk) {
+  live round = round_of(desk)
   live decision = calls.deciding_on(desk.marks)
   live given = desk.marks.filter_map(mark => mark.grade)
   live is_ready = @given.size == desk.marks.size and Server.desk.set_grade.pending.is_empty()
   live worth = money(@given.sum(grade => desk.rates.price(grade)), desk.rates.currency)
   var is_asking = false
+  var remark = ""
 
   fn hand_in() {
-    await Server.sampling.lock(desk.id, @decision.seen)
+    match @round {
+      :own => await Server.sampling.lock(desk.id, @decision.seen)
+      :sample => await Server.sampling.finish(desk.id, @decision.seen, @remark)
+    }
+
     router.push("/scores/{desk.id}")
   }
 
   <button class="primary" disabled={not @is_ready} on.click={@is_asking = true}>
     <Icon name={icons.lock}/>
-    "Lock my grades"
+    {@round.button}
   </button>
   if @is_asking {
-    <dialog.Dialog aria-label="Lock my grades" on.close={@is_asking = false}>
-      <h2>"Lock your grades?"</h2>
+    <dialog.Dialog aria-label="Hand in your grades" on.close={@is_asking = false}>
+      <h2>"{@round.button}?"</h2>
       <form on.submit={await hand_in()}>
-        <p>
-          "You value {these_pages(desk.marks.size)} at {@worth}. The sample is drawn as soon as you lock, and nothing can be changed after that."
-        </p>
+        <p>"You value {these_pages(desk.marks.size)} at {@worth}. {@round.warning}"</p>
+        if @round is not :own {
+          <label>
+            "Remark for the engraver (optional)"
+            <textarea maxlength="1000" value={edit @remark}></textarea>
+          </label>
+        }
         <footer>
           <button type="button" on.click={@is_asking = false}>"Not yet"</button>
-          <button class="primary">"Lock and draw"</button>
+          <button class="primary">{@round.confirm}</button>
         </footer>
       </form>
     </dialog.Dialog>

@@ -50,6 +50,7 @@ view History(lines: List<HistoryLine>) {
       for i, line in lines key i {
         <li>
           <p><strong>{line.who}</strong> " {line.deed.told}"</p>
+          if not line.remark.is_blank() { <blockquote>{line.remark}</blockquote> }
           <RelativeTime class="muted" at={line.at} is_past={true}/>
         </li>
       }
