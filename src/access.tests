@@ -4,9 +4,9 @@ import server/scenarios { anonymous }
 import server/two_worlds
 import ./account { joined, signed_in }
 import ./commissions { Commission }
+import ./house { House, grade, locking, finishing_sample }
 import ./main { play }
 import ./people { invited }
-import ./rate_card
 
 // This fails if a user can see or change what's another's, or use what's only for staff. It finds
 // each export by itself.
@@ -58,9 +58,22 @@ fn set_up_users(name: Str) -> Customer {
     editor_id,
   }
 
-  _ = admin.send(
-    Server.commissions.add(Seen.of(admin.send(Server.rate_card.current())), commission)
-  )
+  house = House {
+    office: copy admin,
+    ann: copy engraver,
+    ann_id: engraver_id,
+    ed: copy editor,
+    ed_id: editor_id,
+  }
+
+  // One score is left at each stage, ready for its next step.
+  grade(engraver, house.commission(commission), "ABC")
+  sampled = house.commission(commission)
+  grade(engraver, sampled, "ABC")
+  engraver.send(locking(engraver, sampled))
+  grade(editor, sampled, "D")
+  editor.send(finishing_sample(editor, sampled))
+
   Customer {
     people: [engraver, editor],
     staff: [copy admin, copy clerk],  // They may see every user's data.

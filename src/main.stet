@@ -15,6 +15,7 @@ import server/saved_state
 import ./people
 import ./routes
 import ./sampling
+import ./secrecy  // for its proof
 import ./sheets
 import ./state { database }
 

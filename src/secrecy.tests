@@ -1,0 +1,43 @@
+// Each of these plays a scene twice, changing only some grades, and fails if any route then sends
+// an outsider something different.
+import server/scenarios { anonymous }
+import server/two_worlds
+import ./house { House, finishing_sample, grade, locking }
+import ./main { play }
+
+with scenarios
+
+test "until the sample is finished, only the engraver can tell what their grades are" {
+  set_time_limit(5m)
+  is_locked = each(false, true)
+  two_worlds.run(play, except: ["POST /_calls/sampling/finish"], worlds => {
+    house = House()
+    id = house.new_score()
+    _ = worlds.secretly_either(
+      owner: house.ann,
+      outsiders: [copy house.ed, copy house.office, anonymous()],
+      () => house.ann.post_call(Server.desk.set_grade(id, 1, 6, :open)),
+      () => house.ann.post_call(Server.desk.set_grade(id, 1, 6, :crowded)),
+    )
+
+    if not is_locked { return }
+    house.ann.send(locking(house.ann, id))
+    grade(house.ed, id, "C-")
+    expect house.ed.send(finishing_sample(house.ed, id)) fails _
+    grade(house.ed, id, "CD")
+  })
+}
+
+test "until they're handed in, only the editor can tell what their grades are" {
+  set_time_limit(5m)
+  two_worlds.run(play, worlds => {
+    house = House()
+    id = house.locked_score()
+    _ = worlds.secretly_either(
+      owner: house.ed,
+      outsiders: [copy house.ann, copy house.office],
+      () => house.ed.post_call(Server.desk.set_grade(id, 1, 6, :open)),
+      () => house.ed.post_call(Server.desk.set_grade(id, 1, 6, :crowded)),
+    )
+  })
+}
