@@ -4,11 +4,11 @@ import server/scenarios
 import ../share/rates { starting_rates }
 import ./account { joined }
 import ./commissions { Commission }
-import ./house { House }
+import ./house { House, finishing_sample, grade }
 import ./main { play }
+import ./overview
 import ./people { invited }
 import ./rate_card
-import ./overview
 
 with scenarios
 
@@ -44,5 +44,37 @@ test "a stranger can't tell that a score exists, and nor can its editor once dem
       expect stranger.send(Server.scores.one(id)) fails e and e.kind is :not_found
       expect stranger.send(Server.overview.scores()).is_empty()
     }
+  })
+}
+
+test "all three people are shown the fee, its working, and the pages behind it" with test_tabs {
+  play(() => {
+    house = House()
+    id = house.offered_score()
+    drawn = house.drawn(id)
+    for client in [copy house.ann, copy house.ed, copy house.office] {
+      tab = client.open_tab("/scores/{id}")
+      expect tab.texts(css(".fee")) == ["€132.00"]
+      expect tab.texts(css(".compared")) == ["−€24.00 against the engraver's grades"]
+      expect tab.texts(css(".working b")) == ["€156.00", "€44.00", "€52.00", "€132.00"]
+      expect tab.texts(css("#sample tbody td")) == [
+        "Page {drawn[0]}", "D Dense €26.00", "C Moderate €18.00", "−€8.00",
+        "Page {drawn[1]}", "D Dense €26.00", "D Dense €26.00", "Agreed",
+      ]
+      expect tab.texts(css(".drawn i")) == ["C", "D"] and tab.count(css(".tile i")) == 2
+      expect tab.has_text(css(".legend"), "The engraver's grades add up to €156.00.")
+    }
+  })
+}
+
+test "the fee goes up if the editor values the sample higher" with test_tabs {
+  play(() => {
+    house = House()
+    id = house.locked_score("BBBBBB")
+    grade(house.ed, id, "BC")
+    house.ed.send(finishing_sample(house.ed, id))
+    tab = house.ann.open_tab("/scores/{id}")
+    expect tab.texts(css(".working b")) == ["€72.00", "€30.00", "€24.00", "€90.00"]
+    expect tab.texts(css(".compared")) == ["+€18.00 against the engraver's grades"]
   })
 }

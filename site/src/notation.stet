@@ -8,6 +8,10 @@ pub fn money(amount: Cents, currency: Currency) -> Text {
   locale.money_minor(amount, currency.code)
 }
 
+pub fn signed_money(amount: Cents, currency: Currency) -> Text {
+  "{if amount < 0 { "−" } else { "+" }}{money(amount.abs(), currency)}"
+}
+
 // A grade's letter, on its color.
 pub view GradeMark(grade: Grade) {
   <span class="grade-mark grade-{grade.name}">{grade.letter}</span>

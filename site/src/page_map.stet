@@ -1,17 +1,24 @@
 // Every page of a score at a glance, with whichever grades the reader may see.
 import ../../src/scores { PageView, ScoreView }
+import ./notation { money }
 
 pub view PageMap(score: ScoreView) {
+  live claimed = score.pages.filter_map(page => page.by_engraver)
+  live worth = money(@claimed.sum(grade => score.rates.price(grade)), score.rates.currency)
+
   <div class="stack">
     <hgroup>
       <h2>"Pages"</h2>
-      <p>
-        if score.pages.any(page => page.by_engraver is not none) {
-          "The letters are the engraver's grades. "
-        } else {
-          "The engraver's grades are sealed until the sample is finished. "
+      <p class="legend">
+        if not @claimed.is_empty() {
+          "The engraver's grades add up to {@worth}."
+        } else if not score.may_grade or score.stage is :sampling {
+          "Only the engraver can see their grades until the sample is finished."
         }
-        if score.pages.any(page => page.is_drawn) { "Ringed pages were drawn for the sample." }
+        if score.pages.any(page => page.is_drawn) { " Ringed pages were drawn." }
+        if score.pages.any(page => page.by_editor is not none) {
+          " The editor's grade is underneath."
+        }
       </p>
     </hgroup>
     <ol class="page-map">
@@ -25,5 +32,9 @@ view Tile(page: PageView) {
     <small>"{page.number}"</small>
     <b>{page.by_engraver?.letter else ""}</b>
     if page.is_drawn { <span class="sr-only">"drawn"</span> }
+    if page.by_editor is some(grade) {
+      <span class="sr-only">"editor's grade"</span>
+      <i class="grade-{grade.name}">{grade.letter}</i>
+    }
   </li>
 }

@@ -1,6 +1,8 @@
 // One score: where it has got to, what's to be done next, and its terms.
 import widgets/relative_time { RelativeTime }
 import ../../src/scores { HistoryLine, ScoreView }
+import ./comparison { Comparison }
+import ./fee_statement { FeeStatement }
 import ./layout { Shell }
 import ./manager_tools { ManagerTools }
 import ./next_step { NextStep }
@@ -18,6 +20,15 @@ view ScoreScreen(id: Text) at "/scores/{id}" in Shell {
   <div class="with-aside">
     <div class="stack score-body">
       <NextStep score={@score}/>
+      if @score.scaling is some(scaling) {
+        <FeeStatement score={@score} scaling={scaling}/>
+        <Comparison
+          id="sample"
+          title="The sample"
+          pages={@score.pages.filter(page => page.is_drawn)}
+          rates={@score.rates}
+        />
+      }
       <PageMap score={@score}/>
     </div>
     <aside class="stack">

@@ -1,0 +1,1 @@
+.verdict { display: inline-flex; align-items: center; gap: .5rem }
