@@ -1,6 +1,6 @@
 // Who may see and do what. Queries and mutations get their rows from these functions, and don't
 // test the user themselves.
-import calls
+import calls { CallError }
 import server/backend { Tx, User }
 import ../share/stages { Deed, Stage }
 import ./roles { Role }
@@ -35,28 +35,37 @@ fn Caller.may_see(self, score: Score) -> Bool {
 }
 
 table done_by(deed: Deed) -> Part {
-  :commission or :withdraw => :manager
-  :lock                    => :engraver
-  :finish_sample           => :editor
+  :commission or :withdraw          => :manager
+  :lock or :accept or :ask_for_full => :engraver
+  :finish_sample or :finish_full    => :editor
 }
 
 table is_timely(deed: Deed, stage: Stage) -> Bool {
-  :withdraw or :lock | :grading  => true
-  :finish_sample     | :sampling => true
-  _                  | _         => false
+  :withdraw or :lock       | :grading      => true
+  :finish_sample           | :sampling     => true
+  :accept or :ask_for_full | :offered      => true
+  :finish_full             | :full_grading => true
+  _                        | _             => false
+}
+
+// Returns why the caller can't do this to the score now, or none if they can.
+fn Caller.refusal(self, deed: Deed, score: Score) -> CallError? {
+  if not @plays(done_by(deed), score) {
+    calls.forbidden("Only the score's {done_by(deed).name} can {deed.verb}.")
+  } else if not is_timely(deed, score.stage()) {
+    calls.invalid("You can't {deed.verb} now. {score.stage().summary}")
+  } else if deed is :ask_for_full and score.is_drawn_whole() {
+    calls.invalid("Every page was in the sample, so this fee is already the exact sum.")
+  } else {
+    none
+  }
 }
 
 // The page asks this, so it offers only what `score_for` would allow.
-pub fn Caller.may_do(self, deed: Deed, score: Score) -> Bool {
-  @plays(done_by(deed), score) and is_timely(deed, score.stage())
-}
+pub fn Caller.may_do(self, deed: Deed, score: Score) -> Bool { @refusal(deed, score) is none }
 
 pub fn Caller.may_grade(self, score: Score) -> Bool {
-  match score.stage() {
-    :grading => @plays(:engraver, score)
-    :sampling => @plays(:editor, score)
-    else => false
-  }
+  @may_do(:lock, score) or @may_do(:finish_sample, score) or @may_do(:finish_full, score)
 }
 
 pub fn score(db: State, caller: Caller, id: Str) -> Score {
@@ -67,14 +76,7 @@ pub fn score(db: State, caller: Caller, id: Str) -> Score {
 // Returns the score if the caller may do this to it now, and otherwise tells them why not.
 pub fn score_for(deed: Deed, db: State, caller: Caller, id: Str) -> Score {
   found = score(db, caller, id)
-  if not caller.plays(done_by(deed), found) {
-    fail calls.forbidden("Only the score's {done_by(deed).name} can {deed.verb}.")
-  }
-
-  if not is_timely(deed, found.stage()) {
-    fail calls.invalid("You can't {deed.verb} now. {found.stage().summary}")
-  }
-
+  if caller.refusal(deed, found) is some(refusal) { fail refusal }
   found
 }
 

@@ -4,9 +4,10 @@ import server/scenarios { anonymous }
 import server/two_worlds
 import ./account { joined, signed_in }
 import ./commissions { Commission }
-import ./house { House, grade, locking, finishing_sample }
+import ./house { House, finishing_full, finishing_sample, grade, locking }
 import ./main { play }
 import ./people { invited }
+import ./settling
 
 // This fails if a user can see or change what's another's, or use what's only for staff. It finds
 // each export by itself.
@@ -66,19 +67,31 @@ fn set_up_users(name: Str) -> Customer {
     ed_id: editor_id,
   }
 
-  // One score is left at each stage, ready for its next step.
-  grade(engraver, house.commission(commission), "ABC")
-  sampled = house.commission(commission)
-  grade(engraver, sampled, "ABC")
-  engraver.send(locking(engraver, sampled))
-  grade(editor, sampled, "D")
-  editor.send(finishing_sample(editor, sampled))
-
+  settle_scores(house, commission)
   Customer {
     people: [engraver, editor],
     staff: [copy admin, copy clerk],  // They may see every user's data.
     staff_only: ["/_calls/people/*", "/_calls/commissions/*", "/_calls/rate_card/update"],
     refused: [(signed_out, "/_calls/account/me"), (clerk, only_for_admins)],
     leavers: [(leaver, admin.new_call(Server.people.set_disabled(leaver_id, true)))],
+  }
+}
+
+// Sends every call that the test couldn't make up by itself, and leaves one score to be graded.
+fn settle_scores(house: House, commission: Commission) {
+  grade(house.ann, house.commission(commission), "ABC")
+  for wants_full in [false, true] {
+    id = house.commission(commission)
+    grade(house.ann, id, "ABC")
+    house.ann.send(locking(house.ann, id))
+    grade(house.ed, id, "D")
+    house.ed.send(finishing_sample(house.ed, id))
+    if wants_full {
+      house.ann.send(Server.settling.ask_for_full(id, ""))
+      grade(house.ed, id, "AA")
+      house.ed.send(finishing_full(house.ed, id))
+    } else {
+      house.ann.send(Server.settling.accept(id))
+    }
   }
 }

@@ -10,6 +10,7 @@ import ./desk { Mark }
 import ./people { invited }
 import ./sampling
 import ./scores
+import ./settling
 
 // Ann is an engraver and Ed is an editor.
 pub data House { office: TestClient, ann: TestClient, ann_id: Text, ed: TestClient, ed_id: Text }
@@ -61,6 +62,10 @@ pub fn locking(engraver: TestClient, id: Str) -> ExportCall<()> {
 
 pub fn finishing_sample(editor: TestClient, id: Str) -> ExportCall<()> {
   Server.sampling.finish(id, on_desk(editor, id), "")
+}
+
+pub fn finishing_full(editor: TestClient, id: Str) -> ExportCall<()> {
+  Server.settling.finish_full(id, on_desk(editor, id), "")
 }
 
 // Returns the id of a new score that Ann has given these grades, and locked.

@@ -11,6 +11,7 @@ import ./rate_card
 import ./reset
 import ./sampling
 import ./scores
+import ./settling
 import ./state { database }
 
 // To keep one user from filling the server, add `calls_per_tenant` (`stet doc OVERLOAD`).
@@ -31,6 +32,7 @@ pub fn add(edit router: backend.Router) {
   reset.add_routes(edit router)
   sampling.add_routes(edit router)
   scores.add_routes(edit router)
+  settling.add_routes(edit router)
   backend.add_sign_out(edit router, database)
   router.background(() => account_mail.send_codes(database))
   router.background(() => account_mail.send_links(database))

@@ -15,6 +15,9 @@ pub fn is_in_turn(was: Score, now: Score, user_id: Str, rank: Int) -> Bool {
     (:grading, :withdrawn) => by_manager
     (:grading, :sampling(_)) => by_engraver
     (:sampling(_), :offered(_)) => by_editor
+    (:offered(offer), :full_grading(kept)) => by_engraver and kept == offer
+    (:offered(offer), :settled(settlement)) => by_engraver and settlement.offer == offer
+    (:full_grading(offer), :settled(settlement)) => by_editor and settlement.offer == offer
     else => now.progress == was.progress
   }
 }
@@ -22,7 +25,7 @@ pub fn is_in_turn(was: Score, now: Score, user_id: Str, rank: Int) -> Bool {
 pub fn is_grader(score: Score, user_id: Str) -> Bool {
   match score.progress {
     :grading => user_id == score.engraver_id
-    :sampling(_) => user_id == score.editor_id
+    :sampling(_) | :full_grading(_) => user_id == score.editor_id
     else => false
   }
 }
@@ -55,4 +58,25 @@ pub fn is_true_offer(db: State, id: Str, was: Score, now: Score) -> Bool {
     })
     and sample.all(page => checked.grades.has(page))
     and offer.fee == fees.scaled_fee(was.terms.rates, offer.pages)
+}
+
+pub fn is_true_settlement(db: State, id: Str, was: Score, now: Score) -> Bool {
+  match (was.progress, now.progress) {
+    (:offered(offer), :settled(settlement)) =>
+      settlement.fee == offer.fee and settlement.full_grades is none
+    (:full_grading(offer), :settled(settlement)) => {
+      grades = settlement.full_grades else return false
+      checked = sheet_of(db, id, was.editor_id)
+      grades.size == offer.pages.size
+        and (every i in 0..grades.size {
+          if offer.pages[i].in_sample is some(stands) {
+            grades[i] == stands
+          } else {
+            grades[i] == checked.grades.get(i + 1)
+          }
+        })
+        and settlement.fee == grades.sum(grade => was.terms.rates.price(grade))
+    }
+    else => true
+  }
 }

@@ -1,4 +1,5 @@
 // A score as it's saved.
+import ../share/grades { Grade }
 import ../share/rates { Cents, Rates }
 import ../share/stages { Deed, Stage }
 import ./fees { GradedPage }
@@ -21,8 +22,17 @@ pub data Terms { rates: Rates, sample_size: SampleSize }
 // What the sample showed. `pages` has every page of the score, in order.
 pub data Offer { pages: List<GradedPage>, fee: Cents }
 
+// `full_grades` has the editor's grade for every page, and is none if the offer was accepted.
+pub data Settlement { offer: Offer, full_grades: List<Grade>?, fee: Cents }
+
 // A score's stage, with all that has been handed in by then.
-pub type Progress = grading | withdrawn | sampling(sample: List<PageNumber>) | offered(Offer)
+pub type Progress =
+  | grading
+  | withdrawn
+  | sampling(sample: List<PageNumber>)
+  | offered(Offer)
+  | full_grading(Offer)
+  | settled(Settlement)
 
 pub data Event { deed: Deed, by: Text, at: Moment, remark: Remark }
 
@@ -41,17 +51,31 @@ pub fn Score.stage(self) -> Stage {
     :withdrawn => :withdrawn
     :sampling(_) => :sampling
     :offered(_) => :offered
+    :full_grading(_) => :full_grading
+    :settled(_) => :settled
   }
 }
 
 pub fn Score.offer(self) -> Offer? {
   match @progress {
     :grading | :withdrawn | :sampling(_) => none
-    :offered(offer) => offer
+    :offered(offer) | :full_grading(offer) => offer
+    :settled(settlement) => settlement.offer
   }
 }
 
+pub fn Score.settlement(self) -> Settlement? {
+  if @progress is :settled(settlement) { settlement } else { none }
+}
+
+// The fee that's on offer or settled. During a full grading there's neither.
+pub fn Score.fee(self) -> Cents? {
+  if @progress is :offered(offer) { offer.fee } else { @settlement()?.fee }
+}
+
 pub fn Score.sample_size(self) -> Size { min(@terms.sample_size, @details.page_count) }
+
+pub fn Score.is_drawn_whole(self) -> Bool { @sample_size() == @details.page_count }
 
 pub fn Score.pages(self) -> List<PageNumber> {
   List.filled_by(@details.page_count, index => index + 1)
@@ -62,6 +86,7 @@ pub fn Score.pages_to_grade(self) -> List<PageNumber> {
   match @progress {
     :grading => @pages()
     :sampling(sample) => sample.sorted()
+    :full_grading(offer) => @pages().filter(page => offer.pages[page - 1].in_sample is none)
     else => []
   }
 }

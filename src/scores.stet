@@ -31,6 +31,8 @@ pub data ScoreView {
   stage: Stage,
   pages: List<PageView>,
   scaling: Scaling?,
+  fee: Cents?,
+  is_fully_graded: Bool,
   history: List<HistoryLine>,
   deeds: List<Deed>,
   may_grade: Bool,
@@ -40,6 +42,7 @@ export query one(user: User, db: State, id: Text) -> ScoreView {
   caller = Caller(user)
   score = access.score(db, caller, id)
   own_grades = if caller.plays(:engraver, score) { sheets.own(db, caller, id) } else { Sheet {} }
+  full_grades = score.settlement()?.full_grades
   ScoreView {
     id,
     title: score.details.title,
@@ -51,11 +54,13 @@ export query one(user: User, db: State, id: Text) -> ScoreView {
     editor: name_of(db, score.editor_id),
     stage: score.stage(),
     pages: if score.offer() is some(offer) {
-      open_pages(offer)
+      open_pages(offer, full_grades)
     } else {
       sealed_pages(score, own_grades)
     },
     scaling: score.offer().map(offer => scaling(score.terms.rates, offer)),
+    fee: score.fee(),
+    is_fully_graded: full_grades is not none,
     history: history(db, score),
     deeds: Deed.all.filter(deed => caller.may_do(deed, score)),
     may_grade: caller.may_grade(score),
@@ -70,12 +75,12 @@ fn sealed_pages(score: Score, own_grades: Sheet) -> List<PageView> {
   })
 }
 
-fn open_pages(offer: Offer) -> List<PageView> {
+fn open_pages(offer: Offer, full_grades: List<Grade>?) -> List<PageView> {
   List.filled_by(offer.pages.size, i => PageView {
     number: i + 1,
     is_drawn: offer.pages[i].in_sample is not none,
     by_engraver: offer.pages[i].by_engraver,
-    by_editor: offer.pages[i].in_sample,
+    by_editor: if full_grades is some(grades) { grades[i] } else { offer.pages[i].in_sample },
   })
 }
 

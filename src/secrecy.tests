@@ -4,6 +4,7 @@ import server/scenarios { anonymous }
 import server/two_worlds
 import ./house { House, finishing_sample, grade, locking }
 import ./main { play }
+import ./settling
 
 with scenarios
 
@@ -30,9 +31,11 @@ test "until the sample is finished, only the engraver can tell what their grades
 
 test "until they're handed in, only the editor can tell what their grades are" {
   set_time_limit(5m)
+  is_full_grading = each(false, true)
   two_worlds.run(play, worlds => {
     house = House()
-    id = house.locked_score()
+    id = if is_full_grading { house.offered_score() } else { house.locked_score() }
+    if is_full_grading { house.ann.send(Server.settling.ask_for_full(id, "")) }
     _ = worlds.secretly_either(
       owner: house.ed,
       outsiders: [copy house.ann, copy house.office],

@@ -114,6 +114,13 @@ pub State is saved_state.Stored {
     true_offer =
       after.every_edit(before, (id, was, now) => rules.is_true_offer(before, id, was, now))
     tx.guard_rule("the fee on offer is scaled from the grades that were handed in", true_offer)
+
+    true_settlement =
+      after.every_edit(before, (id, was, now) => rules.is_true_settlement(before, id, was, now))
+    tx.guard_rule(
+      "a settled fee is the accepted offer, or the sum of the editor's prices",
+      true_settlement,
+    )
   }
 }
 

@@ -2,7 +2,7 @@
 // would notice if a rule were weakened or removed.
 import ../share/grades { Grade }
 import ./fees { GradedPage }
-import ./score { Details, Offer, Progress, Terms }
+import ./score { Details, Offer, Progress, Settlement, Terms }
 
 // Ann engraves this score, and Ed checks it.
 fn new_score() -> Score {
@@ -160,4 +160,40 @@ test "the fee on offer is scaled from the grades that were handed in" {
 
   forged.fee = fees.scaled_fee(starting_rates, forged.pages)
   expect broken_by_edit(sampling, "ed", at(:offered(forged))) == rule
+}
+
+fn settled(fee: Int, full_grades: List<Grade>? = none) -> Score {
+  at(:settled(Settlement { offer: true_offer(), full_grades, fee }))
+}
+
+test "the engraver chooses once, and the offer is kept as it was" {
+  (offered, in_full) = (at(:offered(true_offer())), at(:full_grading(true_offer())))
+  for choice in [copy in_full, settled(47_91)] {
+    expect broken_by_edit(offered, "ann", choice) == ""
+    expect broken_by_edit(offered, each("ed", "mo"), choice) == out_of_turn
+    expect broken_by_edit(choice, "ann", offered) == out_of_turn
+  }
+
+  expect broken_by_edit(in_full, "ann", settled(47_91)) == out_of_turn
+  expect broken_by_edit(settled(47_91), "ann", in_full) == out_of_turn
+  expect broken_by_edit(settled(47_91), "mo", settled(40_00)) == out_of_turn
+  expect broken_by_edit(offered, "ann", at(:full_grading(Offer { ..true_offer(), fee: 1 })))
+    == out_of_turn
+}
+
+test "a settled fee is the accepted offer, or the sum of the editor's prices" {
+  rule = "a settled fee is the accepted offer, or the sum of the editor's prices"
+  expect broken_by_edit(at(:offered(true_offer())), "ann", settled(58_00)) == rule
+
+  in_full = at(:full_grading(true_offer()))
+  expect broken_by_edit(in_full, "ed", settled(56_00, full_grades: [:light, :moderate, :dense]))
+    == ""
+  wrong = each(
+    settled(47_91),
+    settled(47_91, full_grades: [:light, :moderate, :dense]),
+    settled(52_00, full_grades: [:open, :moderate, :dense]),
+    settled(50_00, full_grades: [:light, :light, :dense]),
+    settled(30_00, full_grades: [:light, :moderate]),
+  )
+  expect broken_by_edit(in_full, "ed", wrong) == rule
 }

@@ -1,0 +1,127 @@
+import tasks
+import server/scenarios { kill, start }
+import ../share/stages { Deed }
+import ./commissions { Commission }
+import ./house { House, finishing_full, finishing_sample, grade, letters, locking }
+import ./main { play }
+import ./scores
+
+with scenarios
+
+fn fee(house: House, id: Str) -> Int? { house.ann.send(Server.scores.one(id)).fee }
+
+test "an accepted fee is final" {
+  play(() => {
+    house = House()
+    id = house.offered_score()
+    house.ann.send(Server.settling.accept(id))
+    expect house.ann.send(Server.settling.ask_for_full(id, "")) fails e
+      and e.message == "You can't ask for a full grading now. The fee is settled."
+    expect letters(house.ed, id) == "" and fee(house, id) == 132_00
+  })
+}
+
+test "a full grading gives the exact sum, whether that's lower or higher" {
+  (rest, exact) = each(("AABB", 84_00), ("EEED", 184_00))
+  play(() => {
+    house = House()
+    id = house.offered_score()
+    house.ann.send(Server.settling.ask_for_full(id, ""))
+    expect fee(house, id) is none
+    grade(house.ed, id, rest)
+    house.ed.send(finishing_full(house.ed, id))
+    kill()
+    start([])
+    expect fee(house, id) == exact
+    expect house.ann.send(Server.settling.accept(id)) fails e and e.kind is :invalid
+  })
+}
+
+test "asking for a full grading gives up the scaled fee at once" {
+  play(() => {
+    house = House()
+    id = house.offered_score()
+    house.ann.send(Server.settling.ask_for_full(id, ""))
+    expect house.ann.send(Server.settling.accept(id)) fails e
+      and e.message
+        == "You can't accept the fee now. The engraver has asked for every page to be graded."
+  })
+}
+
+test "in a full grading the sample's grades stand, and every other page needs one" {
+  play(() => {
+    house = House()
+    id = house.offered_score()
+    house.ann.send(Server.settling.ask_for_full(id, ""))
+    expect letters(house.ed, id) == "----"
+    grade(house.ed, id, "AAA-")
+    expect house.ed.send(finishing_full(house.ed, id)) fails e
+      and e.message.ends_with("has no grade yet.")
+
+    house.ed.send(Server.desk.set_grade(id, 1, 6, :open))
+    house.ed.send(finishing_full(house.ed, id))
+    expect fee(house, id) == 18_00 + 26_00 + 4 * 8_00
+    expect house.ed.send(Server.desk.set_grade(id, 1, 6, :crowded)) fails e and e.kind is :forbidden
+  })
+}
+
+test "only the engraver chooses, once there's an offer, and only the editor grades in full" {
+  play(() => {
+    house = House()
+    expect house.ann.send(Server.settling.accept(house.locked_score())) fails e
+      and e.kind is :invalid
+    id = house.offered_score()
+    for other in [copy house.ed, copy house.office] {
+      expect other.send(Server.settling.accept(id)) fails e and e.kind is :forbidden
+      expect other.send(Server.settling.ask_for_full(id, "")) fails e and e.kind is :forbidden
+    }
+
+    expect house.ed.send(finishing_full(house.ed, id)) fails e and e.kind is :invalid
+    house.ann.send(Server.settling.ask_for_full(id, ""))
+    grade(house.ed, id, "AAAA")
+    for other in [copy house.ann, copy house.office] {
+      expect other.send(finishing_full(house.ed, id)) fails e and e.kind is :forbidden
+      expect other.send(Server.desk.set_grade(id, 1, 6, :crowded)) fails e and e.kind is :forbidden
+    }
+  })
+}
+
+test "if both choices arrive at the same time, just one is taken" {
+  play(() => {
+    simulate(only: [], () => {
+      house = House()
+      id = house.offered_score()
+      choices = [Server.settling.accept(id), Server.settling.ask_for_full(id, "")]
+      replies = tasks.map_index(2, i => house.ann.post_call(choices[i]))
+      expect replies.count(reply => reply.status() == 200) == 1
+      expect fee(house, id) == if replies[0].status() == 200 { some(132_00) } else { none }
+    })
+  })
+}
+
+test "a fee is accepted once, even if the server crashes or its disk fails" {
+  play(() => {
+    house = House()
+    id = house.offered_score()
+    same_call = house.ann.with_header("idempotency-key", "accepting")
+    _ = simulate(() => same_call.post_call(Server.settling.accept(id)))
+    same_call.send(Server.settling.accept(id))
+    expect fee(house, id) == 132_00 and house.deeds(id).count(deed => deed is :accept) == 1
+  })
+}
+
+test "if every page was drawn, the fee is already exact" {
+  play(() => {
+    house = House()
+    id = house.commission(Commission { ..house.trio(), page_count: 2 })
+    grade(house.ann, id, "AE")
+    house.ann.send(locking(house.ann, id))
+    grade(house.ed, id, "BC")
+    house.ed.send(finishing_sample(house.ed, id))
+    expect house.ann.send(Server.scores.one(id)).deeds == [Deed.accept]
+    expect house.ann.send(Server.settling.ask_for_full(id, "")) fails e
+      and e.message == "Every page was in the sample, so this fee is already the exact sum."
+    house.ann.send(Server.settling.accept(id))
+    expect fee(house, id) == 30_00
+  })
+}
