@@ -1,5 +1,6 @@
 import tasks
-import server/scenarios { kill, start }
+import test_tabs { css }
+import server/scenarios { becomes_true, kill, start, wait }
 import ../share/stages { Deed }
 import ./commissions { Commission }
 import ./house { House, finishing_full, finishing_sample, grade, letters, locking }
@@ -123,5 +124,71 @@ test "if every page was drawn, the fee is already exact" {
       and e.message == "Every page was in the sample, so this fee is already the exact sum."
     house.ann.send(Server.settling.accept(id))
     expect fee(house, id) == 30_00
+  })
+}
+
+// ## Through the page
+
+test "the engraver accepts, and the editor's screen follows" with test_tabs {
+  play(() => {
+    house = House()
+    id = house.offered_score()
+    (studio, reading_room) = (house.ann.open_tab("/scores/{id}"), house.ed.open_tab("/scores/{id}"))
+    expect not reading_room.is_visible("Accept €132.00")
+    studio.click("Accept €132.00")
+    studio.click("Not yet")
+    expect studio.texts(css("[aria-current=step]")) == ["Fee offered"]
+    studio.click("Accept €132.00")
+    studio.click("Accept")
+    expect becomes_true(5s, () => reading_room.is_visible("Accepted fee"))
+    expect reading_room.texts(css(".fee")) == ["€132.00"]
+    expect reading_room.texts(css(".reached"))
+      == ["With engraver", "Sample check", "Fee offered", "Settled"]
+  })
+}
+
+test "the engraver is warned, asks for a full grading, and gets the lower sum" with test_tabs {
+  play(() => {
+    house = House()
+    id = house.offered_score()
+    studio = house.ann.open_tab("/scores/{id}")
+    studio.click("Ask for a full grading")
+    expect studio.is_visible("even if that's less than €132.00.")
+    expect studio.texts(css(".outcomes dd")) == ["€148.00", "€76.00", "€196.00"]
+    studio.type("Remark for the editor (optional)", "See the cadenza.")
+    studio.click("Give up the offer and ask")
+    expect studio.count(css(".fee")) == 0 and studio.is_visible("Ed is grading the other pages")
+
+    reading_room = house.ed.open_tab("/scores/{id}")
+    expect reading_room.is_visible("See the cadenza.")
+    reading_room.click("Open the desk")
+    for key in ["a", "b", "b", "d"] { reading_room.press(key) }
+    reading_room.click("Finish the full grading")
+    reading_room.click("Hand in")
+
+    expect becomes_true(5s, () => studio.texts(css(".fee")) == ["€102.00"])
+    expect studio.texts(css(".compared")) == ["−€54.00 against the engraver's grades"]
+    expect studio.texts(css(".working small"))
+      == ["1 open at €8.00", "2 light at €12.00", "1 moderate at €18.00", "2 dense at €26.00"]
+    expect studio.texts(css(".working b")) == ["€8.00", "€24.00", "€18.00", "€52.00"]
+    expect studio.texts(css(".given-up del")) == ["€132.00"]
+    expect studio.texts(css("#others tbody .danger")) == ["−€18.00", "−€14.00", "−€14.00"]
+    expect not studio.has_text(css("#others"), "Agreed")
+    expect studio.texts(css(".tile:not(.drawn) i")) == ["A", "B", "B", "D"]
+  })
+}
+
+test "an acceptance that's overtaken from another device is refused, in words" with test_tabs {
+  play(() => {
+    house = House()
+    id = house.offered_score()
+    laptop = house.ann.open_tab("/scores/{id}")
+    laptop.click("Accept €132.00")
+    laptop.set_network(:late_request(2s))
+    laptop.click("Accept")
+    house.ann.send(Server.settling.ask_for_full(id, ""))
+    wait(5s)
+    expect laptop.has_text(css("body"), "You can't accept the fee now.")
+    expect fee(house, id) is none
   })
 }

@@ -4,7 +4,7 @@ import widgets/shortcuts { Command }
 import ../../share/grades { Grade }
 import ../../src/desk { Desk, Mark }
 import ./desk_parts { GradePicker, PageStrip, RangeForm, Tally }
-import ./hand_in { HandIn, round_of }
+import ./hand_in { HandIn, round_at }
 import ./layout { Shell }
 import ./page_viewer { PageViewer }
 
@@ -69,7 +69,7 @@ view DeskScreen(id: Text) at "/scores/{id}/desk" in Shell {
       <hgroup>
         <a class="back" href="/scores/{id}"><Icon name={icons.arrow_left}/>{@desk.title}</a>
         <h1>
-          if @marks.is_empty() { "The desk" } else { {round_of(@desk).heading} }
+          if @marks.is_empty() { "The desk" } else { {round_at(@desk.stage).heading} }
         </h1>
       </hgroup>
       if not @marks.is_empty() { <HandIn desk={@desk}/> }

@@ -1,4 +1,5 @@
 // A score's fee, with the working that anyone could check by hand.
+import ../../share/grades { Grade }
 import ../../share/rates { Cents, Currency }
 import ../../src/scores { Scaling, ScoreView }
 import ./notation { money, signed_money }
@@ -7,12 +8,49 @@ pub view FeeStatement(score: ScoreView, scaling: Scaling) {
   live currency = score.rates.currency
 
   <div class="card stack statement">
-    <hgroup>
-      <h2>"Fee on offer"</h2>
-      <p class="fee">{money(scaling.fee, @currency)}</p>
-      <p class="compared">{against_claim(scaling.fee, scaling.claimed, @currency)}</p>
-    </hgroup>
-    <Working scaling={scaling} currency={@currency}/>
+    if score.fee is some(fee) {
+      <hgroup>
+        <h2>{heading(score)}</h2>
+        <p class="fee">{money(fee, @currency)}</p>
+        <p class="compared">{against_claim(fee, scaling.claimed, @currency)}</p>
+      </hgroup>
+    }
+    if score.is_fully_graded { <ExactSum score={score}/> }
+    if score.is_fully_graded or score.fee is none {
+      <p class="muted given-up">
+        "The scaled fee of "
+        <del>{money(scaling.fee, @currency)}</del>
+        " was given up for a full grading."
+      </p>
+    } else {
+      <Working scaling={scaling} currency={@currency}/>
+    }
+  </div>
+}
+
+fn heading(score: ScoreView) -> Str {
+  if score.stage is :offered {
+    "Fee on offer"
+  } else if score.is_fully_graded {
+    "Fee after a full grading"
+  } else {
+    "Accepted fee"
+  }
+}
+
+view ExactSum(score: ScoreView) {
+  live given = Grade.all.filter(grade => score.pages.any(page => page.by_editor == grade))
+
+  <div class="working">
+    for i, grade in @given key grade {
+      (count, price) =
+        (score.pages.count(page => page.by_editor == grade), score.rates.price(grade))
+      if i > 0 { <span class="sign">"+"</span> }
+      <Term
+        amount={money(count * price, score.rates.currency)}
+        label="{count} {grade.label.lower_ascii()} at {money(price, score.rates.currency)}"
+      />
+    }
   </div>
 }
 

@@ -3,32 +3,39 @@ import calls
 import icons { Icon }
 import router
 import widgets/dialog
+import ../../share/stages { Stage }
 import ../../src/desk { Desk }
 import ../../src/sampling
+import ../../src/score { Remark }
+import ../../src/settling
+import ./layout { RemarkField }
 import ./notation { money }
 
-pub table Round | heading: Str       | button: Str         | confirm: Str    | warning: Str {
-  own           | "Grade your pages" | "Lock my grades"    | "Lock and draw" | "The sample is drawn at once, and nothing can be changed."
-  sample        | "Grade the sample" | "Finish the sample" | "Hand in"       | "Your grades become final, and set the fee on offer."
+pub table Round | heading: Str            | button: Str               | confirm: Str    | warning: Str {
+  own           | "Grade your pages"      | "Lock my grades"          | "Lock and draw" | "The sample is drawn at once, and nothing can be changed."
+  sample        | "Grade the sample"      | "Finish the sample"       | "Hand in"       | "Your grades become final, and set the fee on offer."
+  full          | "Grade the other pages" | "Finish the full grading" | "Hand in"       | "With the sample, that settles the fee."
 }
 
-pub fn round_of(desk: Desk) -> Round {
-  if desk.stage is :grading { :own } else { :sample }
+pub table round_at(stage: Stage) -> Round {
+  :grading  => :own
+  :sampling => :sample
+  else      => :full
 }
 
 pub view HandIn(desk: Desk) {
-  live round = round_of(desk)
+  live round = round_at(desk.stage)
   live decision = calls.deciding_on(desk.marks)
   live given = desk.marks.filter_map(mark => mark.grade)
   live is_ready = @given.size == desk.marks.size and Server.desk.set_grade.pending.is_empty()
   live worth = money(@given.sum(grade => desk.rates.price(grade)), desk.rates.currency)
   var is_asking = false
-  var remark = ""
 
-  fn hand_in() {
+  fn hand_in(remark: Remark = "") {
     match @round {
       :own => await Server.sampling.lock(desk.id, @decision.seen)
-      :sample => await Server.sampling.finish(desk.id, @decision.seen, @remark)
+      :sample => await Server.sampling.finish(desk.id, @decision.seen, remark)
+      :full => await Server.settling.finish_full(desk.id, @decision.seen, remark)
     }
 
     router.push("/scores/{desk.id}")
@@ -41,13 +48,10 @@ pub view HandIn(desk: Desk) {
   if @is_asking {
     <dialog.Dialog aria-label="Hand in your grades" on.close={@is_asking = false}>
       <h2>"{@round.button}?"</h2>
-      <form on.submit={await hand_in()}>
+      <form on.submit={await hand_in(form)}>
         <p>"You value {these_pages(desk.marks.size)} at {@worth}. {@round.warning}"</p>
         if @round is not :own {
-          <label>
-            "Remark for the engraver (optional)"
-            <textarea maxlength="1000" value={edit @remark}></textarea>
-          </label>
+          <RemarkField reader="engraver"/>
         }
         <footer>
           <button type="button" on.click={@is_asking = false}>"Not yet"</button>

@@ -65,3 +65,8 @@ pub view Shell(children: view()) in Layout {
 // An input and its label. If what's typed is refused, Stet puts the reason after the label, inside
 // the div.
 pub view Field(label: Str, ...input) {<div><label>{label} <input .../></label></div>}
+
+// A few words that go into a score's history.
+pub view RemarkField(reader: Str) {
+  <div><label>"Remark for the {reader} (optional)" <textarea name="remark"></textarea></label></div>
+}

@@ -8,6 +8,7 @@ import ./manager_tools { ManagerTools }
 import ./next_step { NextStep }
 import ./notation { PriceList }
 import ./page_map { PageMap }
+import ./stage_line { StageLine }
 
 view ScoreScreen(id: Text) at "/scores/{id}" in Shell {
   live score = await Server.scores.one(id)
@@ -19,6 +20,7 @@ view ScoreScreen(id: Text) at "/scores/{id}" in Shell {
   </header>
   <div class="with-aside">
     <div class="stack score-body">
+      if @score.stage is not :withdrawn { <StageLine score={@score}/> }
       <NextStep score={@score}/>
       if @score.scaling is some(scaling) {
         <FeeStatement score={@score} scaling={scaling}/>
@@ -26,6 +28,16 @@ view ScoreScreen(id: Text) at "/scores/{id}" in Shell {
           id="sample"
           title="The sample"
           pages={@score.pages.filter(page => page.is_drawn)}
+          rates={@score.rates}
+        />
+      }
+      if @score.is_fully_graded {
+        <Comparison
+          id="others"
+          title="Other pages that were graded differently"
+          pages={@score.pages.filter(
+            page => not page.is_drawn and page.by_editor != page.by_engraver
+          )}
           rates={@score.rates}
         />
       }

@@ -1,0 +1,73 @@
+// The engraver's choice between the scaled fee and a full grading.
+import widgets/dialog
+import ../../share/rates { Cents }
+import ../../src/scores { Scaling, ScoreView }
+import ../../src/settling
+import ./layout { RemarkField }
+import ./notation { money }
+
+pub view FeeChoice(score: ScoreView, scaling: Scaling) {
+  live fee = money(scaling.fee, score.rates.currency)
+  var is_asking = false
+
+  fn accept() {
+    detail = "This settles the fee. You won't be able to ask for a full grading afterwards."
+    if await dialog.confirm(
+      "Accept {@fee}?",
+      detail: detail,
+      accept: "Accept",
+      decline: "Not yet",
+    ) {
+      await Server.settling.accept(score.id)
+    }
+  }
+
+  <div class="row">
+    if score.deeds.has(:ask_for_full) {
+      <button on.click={@is_asking = true}>"Ask for a full grading"</button>
+    }
+    <button class="primary" on.click={await accept()}>"Accept {@fee}"</button>
+  </div>
+  if @is_asking {
+    <FullGradingRequest score={score} scaling={scaling} on.close={@is_asking = false}/>
+  }
+}
+
+// The choice can't be taken back, so this spells out what could come of it.
+view FullGradingRequest(score: ScoreView, scaling: Scaling, on.close) {
+  live others = score.page_count - score.sample_size
+
+  // The sample's grades stand, so only the other pages' value is unknown.
+  fn outcome(others_value: Cents) -> Text {
+    money(scaling.editors_sample + others_value, score.rates.currency)
+  }
+
+  <dialog.Dialog aria-label="Ask for a full grading" on.close={on.close()}>
+    <h2>"Have every page graded?"</h2>
+    <form on.submit={await Server.settling.ask_for_full(score.id, form)}>
+      <p>
+        "{score.editor} will grade the other {@others.with_noun("page", "pages")}. You'll be paid the exact sum of the editor's prices, "
+        <strong>"even if that's less than {money(scaling.fee, score.rates.currency)}."</strong>
+      </p>
+      <dl class="facts outcomes">
+        <div>
+          <dt>"If your other grades all stand"</dt>
+          <dd class="number">{outcome(scaling.claimed - scaling.engravers_sample)}</dd>
+        </div>
+        <div>
+          <dt>"The least it could be"</dt>
+          <dd class="number">{outcome(@others * score.rates.price(:open))}</dd>
+        </div>
+        <div>
+          <dt>"The most it could be"</dt>
+          <dd class="number">{outcome(@others * score.rates.price(:crowded))}</dd>
+        </div>
+      </dl>
+      <RemarkField reader="editor"/>
+      <footer>
+        <button type="button" on.click={on.close()}>"Not yet"</button>
+        <button class="primary">"Give up the offer and ask"</button>
+      </footer>
+    </form>
+  </dialog.Dialog>
+}
