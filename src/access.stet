@@ -35,9 +35,9 @@ fn Caller.may_see(self, score: Score) -> Bool {
 }
 
 table done_by(deed: Deed) -> Part {
-  :commission or :withdraw          => :manager
-  :lock or :accept or :ask_for_full => :engraver
-  :finish_sample or :finish_full    => :editor
+  :commission or :withdraw or :record_payment => :manager
+  :lock or :accept or :ask_for_full           => :engraver
+  :finish_sample or :finish_full              => :editor
 }
 
 table is_timely(deed: Deed, stage: Stage) -> Bool {
@@ -45,6 +45,7 @@ table is_timely(deed: Deed, stage: Stage) -> Bool {
   :finish_sample           | :sampling     => true
   :accept or :ask_for_full | :offered      => true
   :finish_full             | :full_grading => true
+  :record_payment          | :settled      => true
   _                        | _             => false
 }
 

@@ -6,6 +6,7 @@ import ./account { joined, signed_in }
 import ./commissions { Commission }
 import ./house { House, finishing_full, finishing_sample, grade, locking }
 import ./main { play }
+import ./payments
 import ./people { invited }
 import ./settling
 
@@ -71,7 +72,9 @@ fn set_up_users(name: Str) -> Customer {
   Customer {
     people: [engraver, editor],
     staff: [copy admin, copy clerk],  // They may see every user's data.
-    staff_only: ["/_calls/people/*", "/_calls/commissions/*", "/_calls/rate_card/update"],
+    staff_only: [
+      "/_calls/people/*", "/_calls/commissions/*", "/_calls/payments/*", "/_calls/rate_card/update",
+    ],
     refused: [(signed_out, "/_calls/account/me"), (clerk, only_for_admins)],
     leavers: [(leaver, admin.new_call(Server.people.set_disabled(leaver_id, true)))],
   }
@@ -92,6 +95,7 @@ fn settle_scores(house: House, commission: Commission) {
       house.ed.send(finishing_full(house.ed, id))
     } else {
       house.ann.send(Server.settling.accept(id))
+      house.office.send(Server.payments.record(id, ""))
     }
   }
 }

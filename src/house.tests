@@ -85,6 +85,12 @@ pub fn House.offered_score(self) -> Text {
   id
 }
 
+pub fn House.accepted_score(self) -> Text {
+  id = @offered_score()
+  @ann.send(Server.settling.accept(id))
+  id
+}
+
 pub fn House.drawn(self, id: Str) -> List<Int> {
   @office.send(Server.scores.one(id)).pages.filter(page => page.is_drawn).map(page => page.number)
 }

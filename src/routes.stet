@@ -6,6 +6,7 @@ import ./account_mail
 import ./commissions
 import ./desk
 import ./overview
+import ./payments
 import ./people
 import ./rate_card
 import ./reset
@@ -27,6 +28,7 @@ pub fn add(edit router: backend.Router) {
   commissions.add_routes(edit router)
   desk.add_routes(edit router)
   overview.add_routes(edit router)
+  payments.add_routes(edit router)
   people.add_routes(edit router)
   rate_card.add_routes(edit router)
   reset.add_routes(edit router)

@@ -18,6 +18,7 @@ pub fn is_in_turn(was: Score, now: Score, user_id: Str, rank: Int) -> Bool {
     (:offered(offer), :full_grading(kept)) => by_engraver and kept == offer
     (:offered(offer), :settled(settlement)) => by_engraver and settlement.offer == offer
     (:full_grading(offer), :settled(settlement)) => by_editor and settlement.offer == offer
+    (:settled(settlement), :paid(kept)) => by_manager and kept == settlement
     else => now.progress == was.progress
   }
 }

@@ -33,6 +33,7 @@ pub type Progress =
   | offered(Offer)
   | full_grading(Offer)
   | settled(Settlement)
+  | paid(Settlement)
 
 pub data Event { deed: Deed, by: Text, at: Moment, remark: Remark }
 
@@ -53,6 +54,7 @@ pub fn Score.stage(self) -> Stage {
     :offered(_) => :offered
     :full_grading(_) => :full_grading
     :settled(_) => :settled
+    :paid(_) => :paid
   }
 }
 
@@ -60,12 +62,12 @@ pub fn Score.offer(self) -> Offer? {
   match @progress {
     :grading | :withdrawn | :sampling(_) => none
     :offered(offer) | :full_grading(offer) => offer
-    :settled(settlement) => settlement.offer
+    :settled(settlement) | :paid(settlement) => settlement.offer
   }
 }
 
 pub fn Score.settlement(self) -> Settlement? {
-  if @progress is :settled(settlement) { settlement } else { none }
+  if @progress is :settled(settlement) | :paid(settlement) { settlement } else { none }
 }
 
 // The fee that's on offer or settled. During a full grading there's neither.

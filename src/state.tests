@@ -197,3 +197,13 @@ test "a settled fee is the accepted offer, or the sum of the editor's prices" {
   )
   expect broken_by_edit(in_full, "ed", wrong) == rule
 }
+
+test "a manager records the payment of just what was settled, and that's final" {
+  settlement = Settlement { offer: true_offer(), full_grades: none, fee: 47_91 }
+  paid = at(:paid(settlement))
+  expect broken_by_edit(settled(47_91), "mo", paid) == ""
+  expect broken_by_edit(settled(47_91), each("ann", "ed"), paid) == out_of_turn
+  expect broken_by_edit(settled(50_00), "mo", paid) == out_of_turn
+  expect broken_by_edit(at(:offered(true_offer())), "mo", paid) == out_of_turn
+  expect broken_by_edit(paid, "mo", settled(47_91)) == out_of_turn
+}

@@ -1,59 +1,74 @@
 // What's happening to a score, and the way on for whoever's turn it is.
 import ../../src/scores { ScoreView }
 import ./fee_choice { FeeChoice }
+import ./notation { money }
+import ./payment { RecordPayment }
 
-pub view NextStep(score: ScoreView) {
-  live drawn = score.sample_size.with_noun("page", "pages")
-  live others = (score.page_count - score.sample_size).with_noun("page", "pages")
-
+// A heading and a sentence, for someone who is waiting on others.
+fn news(score: ScoreView) -> (Text, Text) {
   match score.stage {
-    :grading if score.may_grade => <ToTheDesk title="Grade your pages" id={score.id}>
-      "Give every page a grade, and then lock them. {score.editor} will grade {@drawn} drawn at random, without seeing your grades."
-    </ToTheDesk>
-    :grading => <News title="{score.engraver} is grading the pages">
-      "The sample is drawn when those grades are locked."
-    </News>
-    :sampling if score.may_grade => <ToTheDesk title="Grade the sample" id={score.id}>
-      "You have {@drawn} to grade. You'll see {score.engraver}'s grades once you've finished."
-    </ToTheDesk>
-    :sampling => <News title="{score.editor} is grading the sample">
-      "The fee is worked out as soon as that's finished."
-    </News>
-    :offered
-      if score.deeds.has(:accept)
-        and score.scaling is some(scaling) => <div class="card next-step yours">
-          <div>
-            <h2>"The choice is yours"</h2>
-            <p>
-              if score.deeds.has(:ask_for_full) {
-                "Accept the scaled fee, or have every page graded."
-              } else {
-                "Every page was drawn, so this is the exact sum."
-              }
-            </p>
-          </div>
-          <FeeChoice score={score} scaling={scaling}/>
-        </div>
-    :offered => <News title="{score.engraver} is considering the fee">
-      "They can accept it, or ask for every page to be graded."
-    </News>
-    :full_grading if score.may_grade => <ToTheDesk title="Grade the other pages" id={score.id}>
-      "{score.engraver} has asked for a full grading. The sample's grades stand, which leaves {@others}."
-    </ToTheDesk>
-    :full_grading => <News title="{score.editor} is grading the other pages">
-      "The fee will be the exact sum of the editor's page prices."
-    </News>
-    else => <News title={score.stage.label}>{score.stage.summary}</News>
+    :grading =>
+      ("{score.engraver} is grading the pages", "The sample is drawn when those grades are locked.")
+    :sampling =>
+      ("{score.editor} is grading the sample", "The fee is worked out as soon as that's finished.")
+    :offered => (
+      "{score.engraver} is considering the fee",
+      "Only the engraver can accept it, or ask for every page to be graded.",
+    )
+    :full_grading => (
+      "{score.editor} is grading the other pages",
+      "The fee will be the exact sum of the editor's page prices.",
+    )
+    :settled => ("The fee is settled", "The house has yet to record its payment.")
+    :paid => ("The fee has been paid", "There's nothing more to do.")
+    :withdrawn => ("This commission was withdrawn", "No fee is due.")
   }
 }
 
-view News(title: Str, children: view()) {
-  <div class="card next-step"><div><h2>{title}</h2><p>children()</p></div></div>
+// The same for someone whose turn it is, or none if it isn't.
+fn errand(score: ScoreView) -> (Text, Text)? {
+  drawn = score.sample_size.with_noun("page", "pages")
+  others = (score.page_count - score.sample_size).with_noun("page", "pages")
+  if score.deeds.has(:lock) {
+    (
+      "Grade your pages",
+      "Grade every page, and then lock your grades. {score.editor} will grade {drawn} drawn at random, without seeing yours.",
+    )
+  } else if score.deeds.has(:finish_sample) {
+    (
+      "Grade the sample",
+      "You have {drawn} to grade. You'll see the engraver's grades once you've finished.",
+    )
+  } else if score.deeds.has(:ask_for_full) {
+    ("The choice is yours", "Accept the scaled fee, or have every page graded.")
+  } else if score.deeds.has(:accept) {
+    ("Your fee is ready", "Every page was drawn, so this is the exact sum.")
+  } else if score.deeds.has(:finish_full) {
+    (
+      "Grade the other pages",
+      "{score.engraver} has asked for a full grading. The sample's grades stand, which leaves {others}.",
+    )
+  } else if score.deeds.has(:record_payment) {
+    ("Pay {score.engraver}", "The fee is settled. Record it here once it has been paid.")
+  } else {
+    none
+  }
 }
 
-view ToTheDesk(title: Str, id: Str, children: view()) {
-  <div class="card next-step yours">
-    <div><h2>{title}</h2><p>children()</p></div>
-    <a class="button primary" href="/scores/{id}/desk">"Open the desk"</a>
+pub view NextStep(score: ScoreView) {
+  live own_turn = errand(score)
+  live words = @own_turn else news(score)
+
+  <div class="card next-step" class.yours={@own_turn is not none}>
+    <div><h2>{@words.0}</h2><p>{@words.1}</p></div>
+    if score.may_grade {
+      <a class="button primary" href="/scores/{score.id}/desk">"Open the desk"</a>
+    }
+    if score.deeds.has(:accept) and score.scaling is some(scaling) {
+      <FeeChoice score={score} scaling={scaling}/>
+    }
+    if score.deeds.has(:record_payment) and score.fee is some(fee) {
+      <RecordPayment score={score} fee={money(fee, score.rates.currency)}/>
+    }
   </div>
 }

@@ -1,0 +1,24 @@
+// The button with which a manager records that a fee has been paid.
+import widgets/dialog
+import ../../src/payments
+import ../../src/scores { ScoreView }
+import ./layout { RemarkField }
+
+pub view RecordPayment(score: ScoreView, fee: Text) {
+  var is_asking = false
+
+  <button class="primary" on.click={@is_asking = true}>"Record the payment"</button>
+  if @is_asking {
+    <dialog.Dialog aria-label="Payment" on.close={@is_asking = false}>
+      <h2>"Has {score.engraver} been paid {fee}?"</h2>
+      <form on.submit={await Server.payments.record(score.id, form)}>
+        <p>"This sends no money. It only records the payment, and can't be undone."</p>
+        <RemarkField reader="engraver"/>
+        <footer>
+          <button type="button" on.click={@is_asking = false}>"Not yet"</button>
+          <button class="primary">"Mark as paid"</button>
+        </footer>
+      </form>
+    </dialog.Dialog>
+  }
+}
