@@ -21,4 +21,6 @@ pub table Deed   | verb: Str                 | told: Str {
   ask_for_full   | "ask for a full grading"  | "asked for a full grading"
   finish_full    | "finish the full grading" | "finished the full grading"
   record_payment | "record a payment"        | "recorded the payment"
+  amend          | "edit the details"        | "edited the details"
+  change_editor  | "change the editor"       | "changed the editor"
 }

@@ -1,5 +1,5 @@
 // What a manager does to set a score going, and to alter it later.
-import calls { Seen }
+import calls { Edit, Seen }
 import server/backend { Staff, Tx }
 import ../share/rates { Rates }
 import ./access { Caller }
@@ -89,6 +89,30 @@ export mutation add(
   })
 
   id
+}
+
+// A score's length is often not known until it's engraved.
+// allow(mass-assignment): a manager is meant to set all of the details.
+export mutation amend(
+  _: Staff,
+  edit db: State,
+  edit tx: Tx,
+  id: Text,
+  change: Edit<Details>,
+) -> Details {
+  score = access.score_for(:amend, db, Caller.of(tx), id)
+  details = change.over(score.details)
+  if details != score.details { db.record(tx, :amend, id, Score { ..score, details }) }
+  details
+}
+
+// Without this, a score would be stuck if its editor left.
+export mutation change_editor(_: Staff, edit db: State, edit tx: Tx, id: Text, editor_id: Text) {
+  score = access.score_for(:change_editor, db, Caller.of(tx), id)
+  check_editor(tx, editor_id, score.engraver_id)
+  if editor_id != score.editor_id {
+    db.record(tx, :change_editor, id, Score { ..score, editor_id })
+  }
 }
 
 // This is only possible before the draw, so that nobody gets a second sample by starting again.

@@ -3,11 +3,12 @@ import test_tabs { css }
 import server/scenarios { kill, start }
 import ../share/rates { starting_rates }
 import ./account { joined }
-import ./house { House }
+import ./house { House, finishing_sample, grade, letters, locking }
 import ./main { play }
-import ./people { invited }
 import ./overview
+import ./people { invited }
 import ./rate_card
+import ./scores
 
 with scenarios
 
@@ -111,5 +112,70 @@ test "an engraver who becomes a manager has no say over their own score" {
     id = house.new_score()
     house.office.send(Server.people.set_role(house.ann_id, :manager))
     expect house.ann.send(Server.commissions.withdraw(id)) fails e and e.kind is :forbidden
+  })
+}
+
+test "a manager corrects the page count, until the grades are locked" with test_tabs {
+  play(() => {
+    house = House()
+    id = house.new_score()
+    grade(house.ann, id, "ABCDEE")
+    lock_of_six = locking(house.ann, id)
+    office = house.office.open_tab("/scores/{id}")
+    office.click("Edit details")
+    office.type("Pages", "7")
+    office.click("Save")
+    expect house.ann.send(lock_of_six) fails e and e.code == "changed_elsewhere"
+    expect letters(house.ann, id) == "ABCDEE-"
+
+    seven = Details { title: "Trio", composer: "Farrenc", page_count: 7 }
+    _ = house.office.send(Server.commissions.amend(id, Edit.of(seven, Details {
+      ..seven,
+      page_count: 3,
+    })))
+
+    house.ann.send(locking(house.ann, id))
+    expect house.office.send(Server.commissions.amend(id, Edit.of(seven, seven))) fails e
+      and e.message.starts_with("You can't edit the details now.")
+    grade(house.ed, id, "AA")
+    house.ed.send(finishing_sample(house.ed, id))
+    expect house.ann.send(Server.scores.one(id)).scaling?.claimed == 38_00
+  })
+}
+
+test "a new editor gets the same sample, and none of the last one's unfinished grades"
+    with test_tabs {
+  play(() => {
+    house = House()
+    ((flo, _), id) = (invited("Flo", :editor), house.locked_score())
+    drawn = house.drawn(id)
+    grade(house.ed, id, "AA")
+    eds_finish = finishing_sample(house.ed, id)
+    office = house.office.open_tab("/scores/{id}")
+    office.click("Change editor")
+    office.type("New editor", "Flo (flo@example.com)")
+    office.click("Hand it over")
+
+    expect house.ed.send(eds_finish) fails e and e.kind is :not_found
+    expect house.ed.send(Server.overview.scores()).is_empty()
+    expect letters(flo, id) == "--" and house.drawn(id) == drawn
+    grade(flo, id, "EE")
+    flo.send(finishing_sample(flo, id))
+    expect house.ann.send(Server.scores.one(id)).fee == 228_00
+  })
+}
+
+test "an engraver is never made their own editor, and a settled score keeps its editor" {
+  play(() => {
+    house = House()
+    (id, settled) = (house.locked_score(), house.accepted_score())
+    house.office.send(Server.people.set_role(house.ann_id, :editor))
+    expect house.office.send(Server.commissions.change_editor(id, house.ann_id)) fails e
+      and e.message == "Nobody can check their own engraving."
+    flo_id = invited("Flo", :editor).1
+    expect house.ed.send(Server.commissions.change_editor(id, flo_id)) fails e
+      and e.kind is :forbidden
+    expect house.office.send(Server.commissions.change_editor(settled, flo_id)) fails e
+      and e.kind is :invalid
   })
 }

@@ -7,10 +7,20 @@ import ./score { Score }
 import ./sheets { Sheet }
 import ./state { State }
 
+fn manages(score: Score, user_id: Str, rank: Int) -> Bool {
+  user_id != score.engraver_id and rank >= Role.manager.rank()
+}
+
+pub fn is_fair_alteration(was: Score, now: Score, user_id: Str, rank: Int) -> Bool {
+  is_unlocked = was.progress is :grading and now.progress is :grading
+  (now.details == was.details or (manages(was, user_id, rank) and is_unlocked))
+    and (now.editor_id == was.editor_id or manages(was, user_id, rank))
+}
+
 pub fn is_in_turn(was: Score, now: Score, user_id: Str, rank: Int) -> Bool {
   by_engraver = user_id == was.engraver_id
   by_editor = user_id == was.editor_id
-  by_manager = user_id != was.engraver_id and rank >= Role.manager.rank()
+  by_manager = manages(was, user_id, rank)
   match (was.progress, now.progress) {
     (:grading, :withdrawn) => by_manager
     (:grading, :sampling(_)) => by_engraver

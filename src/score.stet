@@ -1,4 +1,5 @@
 // A score as it's saved.
+import json { Json }
 import ../share/grades { Grade }
 import ../share/rates { Cents, Rates }
 import ../share/stages { Deed, Stage }
@@ -15,6 +16,9 @@ pub type PageNumber = Int  // The first page is 1.
 pub type SampleSize = Int where 1 <= it <= 50, "Draw from 1 to 50 pages."
 
 pub data Details { title: Title, composer: Composer, page_count: PageCount }
+
+// A manager sets all of this, and everyone on the score may read it.
+pub Details is Json
 
 // What was agreed when the score was commissioned.
 pub data Terms { rates: Rates, sample_size: SampleSize }

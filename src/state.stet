@@ -95,6 +95,15 @@ pub State is saved_state.Stored {
 
     tx.guard_rule("a score keeps its terms and its engraver", terms_kept)
 
+    fair_alteration = after.every_edit(
+      before,
+      (_, was, now) => rules.is_fair_alteration(was, now, tx.user_id, tx.role),
+    )
+    tx.guard_rule(
+      "only a manager changes a score's editor, or its details until the lock",
+      fair_alteration,
+    )
+
     in_turn =
       after.every_edit(before, (_, was, now) => rules.is_in_turn(was, now, tx.user_id, tx.role))
     tx.guard_rule("each step is taken once, in order, by the right person", in_turn)

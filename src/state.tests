@@ -207,3 +207,15 @@ test "a manager records the payment of just what was settled, and that's final" 
   expect broken_by_edit(at(:offered(true_offer())), "mo", paid) == out_of_turn
   expect broken_by_edit(paid, "mo", settled(47_91)) == out_of_turn
 }
+
+test "only a manager changes a score's editor, or its details until the lock" {
+  rule = "only a manager changes a score's editor, or its details until the lock"
+  longer = Score { ..new_score(), details: Details { title: "Trio", composer: "", page_count: 4 } }
+  altered = each(copy longer, Score { ..new_score(), editor_id: "flo" })
+  expect broken_by_edit(new_score(), "mo", altered) == ""
+  expect broken_by_edit(new_score(), each("ann", "ed"), altered) == rule
+  expect broken_by_edit(at(:sampling([1, 2])), "mo", Score {
+    ..longer,
+    progress: :sampling([1, 2]),
+  }) == rule
+}

@@ -1,12 +1,11 @@
 // The form with which a manager commissions a score.
 import calls
 import router
-import text_search
-import widgets/combobox { Option, SearchableSelect }
-import ../../src/commissions { Candidate }
+import ../../src/commissions
 import ../../src/rate_card
 import ./layout { Field, Shell }
 import ./notation { PriceList }
+import ./person_picker { PersonPicker }
 
 view CommissionScreen() at "/commission" in Shell {
   live roster = await Server.commissions.roster()
@@ -52,20 +51,5 @@ view CommissionScreen() at "/commission" in Shell {
       <PriceList rates={@rates}/>
       <p class="muted">"The score keeps these prices, even if the rate card changes later."</p>
     </aside>
-  </div>
-}
-
-// Two people can have the same name, so each is shown with their address.
-pub view PersonPicker(label: Str, name: HtmlName, people: List<Candidate>) {
-  var search = ""
-  live options = people
-    .map(person => Option { value: person.id, label: "{person.name} ({person.email})" })
-    .filter(option => text_search.contains(option.label, @search))
-
-  <div>
-    <label>
-      {label}
-      <SearchableSelect name={name} options={@options} on.search={@search = value} required/>
-    </label>
   </div>
 }
