@@ -70,6 +70,11 @@ pub fn Caller.may_grade(self, score: Score) -> Bool {
   @may_do(:lock, score) or @may_do(:finish_sample, score) or @may_do(:finish_full, score)
 }
 
+// Whether the score can't go on until the caller does something.
+pub fn Caller.is_awaited(self, score: Score) -> Bool {
+  @may_grade(score) or @may_do(:accept, score) or @may_do(:record_payment, score)
+}
+
 pub fn score(db: State, caller: Caller, id: Str) -> Score {
   if db.scores.get(id) is some(found) and caller.may_see(found) { return found }
   fail calls.not_found("There's no such score among yours.")

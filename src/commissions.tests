@@ -72,7 +72,8 @@ test "a score isn't commissioned at prices that the manager hasn't seen" {
     house = House()
     raised = Rates { ..starting_rates, crowded: 50.00 }
     _ = house.office.send(Server.rate_card.update(Edit.of(starting_rates, raised)))
-    expect house.new_score() fails e and e.message.starts_with("The rate card has just changed.")
+    expect house.office.send(Server.commissions.add(Seen.of(starting_rates), house.trio())) fails e
+      and e.message.starts_with("The rate card has just changed.")
   })
 }
 

@@ -2,12 +2,12 @@
 import calls { ExportCall, Seen }
 import server/scenarios { TestClient }
 import ../share/grades { Grade }
-import ../share/rates { starting_rates }
 import ../share/stages { Deed }
 import ./account { signed_in }
 import ./commissions { Commission }
 import ./desk { Mark }
 import ./people { invited }
+import ./rate_card
 import ./sampling
 import ./scores
 import ./settling
@@ -32,7 +32,9 @@ pub fn House.trio(self) -> Commission {
 }
 
 pub fn House.commission(self, commission: Commission) -> Text {
-  @office.send(Server.commissions.add(Seen.of(starting_rates), commission))
+  @office.send(
+    Server.commissions.add(Seen.of(@office.send(Server.rate_card.current())), commission)
+  )
 }
 
 // Returns the id of a score of six pages, of which two will be drawn.

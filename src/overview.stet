@@ -1,6 +1,7 @@
 // The list of scores that someone starts from.
 import fields
 import server/backend { User }
+import ../share/rates { Cents, Currency }
 import ../share/stages { Stage }
 import ./access { Caller }
 import ./account { name_of }
@@ -15,15 +16,19 @@ pub data ScoreRow {
   engraver: Text,
   editor: Text,
   stage: Stage,
+  fee: Cents?,
+  currency: Currency,
+  is_my_turn: Bool,
 }
 
 pub ScoreRow is fields.Fields
 
 export query scores(user: User, db: State) -> List<ScoreRow> {
-  access.scores(db, Caller(user)).map(((id, score)) => row(db, id, score))
+  caller = Caller(user)
+  access.scores(db, caller).map(((id, score)) => row(db, caller, id, score))
 }
 
-fn row(db: State, id: Str, score: Score) -> ScoreRow {
+fn row(db: State, caller: Caller, id: Str, score: Score) -> ScoreRow {
   ScoreRow {
     id,
     title: score.details.title,
@@ -32,5 +37,8 @@ fn row(db: State, id: Str, score: Score) -> ScoreRow {
     engraver: name_of(db, score.engraver_id),
     editor: name_of(db, score.editor_id),
     stage: score.stage(),
+    fee: score.fee(),
+    currency: score.terms.rates.currency,
+    is_my_turn: caller.is_awaited(score),
   }
 }

@@ -1,11 +1,12 @@
-// The first screen, which lists the scores that someone has a part in.
+// The first screen: what's waiting for someone, the fees, and the scores that they have a part in.
 import icons { Icon }
-import extra/data_table { DataTable, FilterOption, column }
+import ../../share/rates { Currency }
 import ../../share/stages { Stage }
 import ../../src/account
 import ../../src/overview { ScoreRow }
 import ./layout { Shell }
-import ./notation { StageBadge }
+import ./notation { money }
+import ./score_table { ScoreTable }
 
 view OverviewScreen() at "/" in Shell {
   live scores = await Server.overview.scores()
@@ -28,31 +29,52 @@ view OverviewScreen() at "/" in Shell {
       }
     </div>
   } else {
+    <Errands scores={@scores.filter(score => score.is_my_turn).reversed()}/>
+    // The fees aren't an editor's to earn or to pay.
+    if @me.role is not :editor { <Totals scores={@scores}/> }
     <ScoreTable scores={@scores}/>
   }
 }
 
-view ScoreTable(scores: List<ScoreRow>) {
-  live stages = Stage.all.map(stage => FilterOption { value: stage.name, label: stage.label })
-  live columns = [
-    column("title", "Score", also_shows: ["composer"]),
-    column("engraver", "Engraver"),
-    column("editor", "Editor"),
-    column("page_count", "Pages", numeric: true),
-    column("stage", "Stage", filter: true, options: @stages),
-  ]
-  live table = data_table.table(scores, score => score.id, @columns)
+table errand(stage: Stage) -> Str {
+  :grading      => "Grade your pages"
+  :sampling     => "Grade the sample"
+  :offered      => "Decide on the fee"
+  :full_grading => "Grade the other pages"
+  else          => "Record the payment"
+}
 
-  <DataTable table={@table} label="Scores">
-    view cell(score, field) {
-      match field {
-        "title" => <div class="two-lines">
-          <a class="row-link" href="/scores/{score.id}">{score.title}</a>
-          <small>{score.composer}</small>
-        </div>
-        "stage" => <StageBadge stage={score.stage}/>
-        else => "{@table.cell_text(score, field)}"
-      }
+view Errands(scores: List<ScoreRow>) {
+  if scores.is_empty() { return }
+  <ul class="errands" aria-label="Waiting for you">
+    for score in scores {
+      <li>
+        <a class="card" href="/scores/{score.id}">
+          <small>"Your turn"</small>
+          <strong>{errand(score.stage)}</strong>
+          <span>{score.title}</span>
+        </a>
+      </li>
     }
-  </DataTable>
+  </ul>
+}
+
+view Totals(scores: List<ScoreRow>) {
+  <dl class="stats">
+    <div><dt>"On offer"</dt><dd>{total(scores, :offered)}</dd></div>
+    <div><dt>"Settled, to be paid"</dt><dd>{total(scores, :settled)}</dd></div>
+    <div><dt>"Paid"</dt><dd>{total(scores, :paid)}</dd></div>
+  </dl>
+}
+
+// Fees in different currencies aren't added together.
+fn total(scores: [ScoreRow], stage: Stage) -> Text {
+  sums = Currency.all.filter_map(currency => {
+    sum = scores
+      .filter(score => score.stage == stage and score.currency == currency)
+      .sum(score => score.fee else 0)
+    if sum > 0 { money(sum, currency) } else { none }
+  })
+
+  if sums.is_empty() { "—" } else { sums.join(" + ") }
 }
