@@ -11,16 +11,18 @@ pub table Stage | label: Str      | summary: Str {
   withdrawn     | "Withdrawn"     | "This commission has been withdrawn."
 }
 
-// The history tells of a deed with `told`, after the name of whoever did it.
-pub table Deed   | verb: Str                 | told: Str {
-  commission     | "commission it"           | "commissioned the score"
-  withdraw       | "withdraw it"             | "withdrew the commission"
-  lock           | "lock the grades"         | "locked their grades, and the sample was drawn"
-  finish_sample  | "finish the sample"       | "finished the sample"
-  accept         | "accept the fee"          | "accepted the scaled fee"
-  ask_for_full   | "ask for a full grading"  | "asked for a full grading"
-  finish_full    | "finish the full grading" | "finished the full grading"
-  record_payment | "record a payment"        | "recorded the payment"
-  amend          | "edit the details"        | "edited the details"
-  change_editor  | "change the editor"       | "changed the editor"
+// The history tells of a deed with `told`, after the name of whoever did it. It leaves out
+// pictures, which come by the hundred.
+pub table Deed    | verb: Str                 | told: Str {
+  commission      | "commission it"           | "commissioned the score"
+  withdraw        | "withdraw it"             | "withdrew the commission"
+  lock            | "lock the grades"         | "locked their grades, and the sample was drawn"
+  finish_sample   | "finish the sample"       | "finished the sample"
+  accept          | "accept the fee"          | "accepted the scaled fee"
+  ask_for_full    | "ask for a full grading"  | "asked for a full grading"
+  finish_full     | "finish the full grading" | "finished the full grading"
+  record_payment  | "record a payment"        | "recorded the payment"
+  amend           | "edit the details"        | "edited the details"
+  change_editor   | "change the editor"       | "changed the editor"
+  change_pictures | "change the pictures"     | "changed the pictures"
 }

@@ -8,6 +8,7 @@ import ./house { House, finishing_full, finishing_sample, grade, locking }
 import ./main { play }
 import ./payments
 import ./people { invited }
+import ./pictures { adding_picture }
 import ./settling
 
 // This fails if a user can see or change what's another's, or use what's only for staff. It finds
@@ -82,7 +83,10 @@ fn set_up_users(name: Str) -> Customer {
 
 // Sends every call that the test couldn't make up by itself, and leaves one score to be graded.
 fn settle_scores(house: House, commission: Commission) {
-  grade(house.ann, house.commission(commission), "ABC")
+  unlocked = house.commission(commission)
+  grade(house.ann, unlocked, "ABC")
+  for page in 1..=3 { house.ann.send(adding_picture(unlocked, page)) }
+  expect house.ann.get("/pictures/{unlocked}/1").status() == 200
   for wants_full in [false, true] {
     id = house.commission(commission)
     grade(house.ann, id, "ABC")

@@ -6,11 +6,12 @@ import ../share/grades { Grade }
 import ../share/rates { Rates }
 import ../share/stages { Stage }
 import ./access { Caller }
+import ./pictures
 import ./score { Score }
 import ./sheets { Sheet }
 import ./state { State }
 
-pub data Mark { key page: Int, grade: Grade? }
+pub data Mark { key page: Int, grade: Grade?, picture: Text? = none }
 
 // `marks` has the pages that are the user's to grade, and is empty if it isn't their turn.
 pub data Desk { id: Text, title: Text, rates: Rates, stage: Stage, marks: List<Mark> }
@@ -23,12 +24,20 @@ export query open(user: User, db: State, id: Text) -> Desk {
     title: score.details.title,
     rates: score.terms.rates,
     stage: score.stage(),
-    marks: if caller.may_grade(score) { marks(score, sheets.own(db, caller, id)) } else { [] },
+    marks: if caller.may_grade(score) {
+      marks(db, id, score, sheets.own(db, caller, id))
+    } else {
+      []
+    },
   }
 }
 
-fn marks(score: Score, sheet: Sheet) -> List<Mark> {
-  score.pages_to_grade().map(page => Mark { page, grade: sheet.grades.get(page) })
+fn marks(db: State, id: Str, score: Score, sheet: Sheet) -> List<Mark> {
+  score.pages_to_grade().map(page => Mark {
+    page,
+    grade: sheet.grades.get(page),
+    picture: pictures.version(db, id, page),
+  })
 }
 
 // Gives one grade to all of the user's pages from `first` to `last`.
@@ -60,7 +69,7 @@ pub fn finished_sheet(
 ) -> Sheet {
   sheet = sheets.own(db, caller, id)
   shown.check_unchanged(
-    marks(score, sheet),
+    marks(db, id, score, sheet),
     message: "These pages have changed since you saw them. Look them over, and try again.",
   )
   if score.pages_to_grade().first_where(page => not sheet.grades.has(page)) is some(ungraded) {

@@ -1,6 +1,7 @@
 // The server's routes.
 import server/backend
 import server/http
+import server/verbs { Verbs }
 import ./account
 import ./account_mail
 import ./commissions
@@ -8,6 +9,7 @@ import ./desk
 import ./overview
 import ./payments
 import ./people
+import ./pictures
 import ./rate_card
 import ./reset
 import ./sampling
@@ -30,11 +32,13 @@ pub fn add(edit router: backend.Router) {
   overview.add_routes(edit router)
   payments.add_routes(edit router)
   people.add_routes(edit router)
+  pictures.add_routes(edit router)
   rate_card.add_routes(edit router)
   reset.add_routes(edit router)
   sampling.add_routes(edit router)
   scores.add_routes(edit router)
   settling.add_routes(edit router)
+  router.stream("GET /pictures/:id/:page", pictures.send)
   backend.add_sign_out(edit router, database)
   router.background(() => account_mail.send_codes(database))
   router.background(() => account_mail.send_links(database))

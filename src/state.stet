@@ -1,5 +1,6 @@
 // What the server saves. Rows are held in memory, and each change is synced to a log on disk before
 // the reply is sent.
+import server/backend_uploads { SavedFile }
 import server/members
 import server/private_rows { Private }
 import server/saved_state
@@ -30,6 +31,9 @@ pub type State {
 
   // By score and grader.
   pub sheets: store.Table<(Text, Text), Private<Sheet>> = store.Table(),
+
+  // By score and page.
+  pub pictures: store.Table<(Text, Int), SavedFile> = store.Table(),
 }
 
 pub State is store.Tables
@@ -61,13 +65,14 @@ pub const store_options: saved_state.Options = saved_state.Options {
 pub State is saved_state.Stored {
   keeps_members = true
   keeps_jobs = true
+  keeps_files = true
   staff_role = Role.manager.rank()  // The lowest rank for an export that takes `Staff`.
 
   // This runs after every change, whichever mutation or job made it. If a rule is broken, nothing
   // is saved.
   fn rules(before: State, after: State, edit tx: saved_state.Tx) {
     // A new table won't compile until it's listed here.
-    State { rate_card, names, scores, sheets } = after
+    State { rate_card, names, scores, sheets, pictures } = after
     is_manager = tx.role >= Role.manager.rank()
 
     tx.guard_rule(
@@ -116,6 +121,14 @@ pub State is saved_state.Stored {
     })
 
     tx.guard_rule("only their grader changes grades, and only until they're handed in", own_turn)
+
+    before_lock = pictures.all_changes(before.pictures, ((score_id, _), _, _) => {
+      before.scores.get(score_id) is some(score)
+        and score.progress is :grading
+        and score.engraver_id == tx.user_id
+    })
+
+    tx.guard_rule("only the engraver changes pictures, and only until the lock", before_lock)
 
     fair_draw = after.every_edit(before, (id, was, now) => rules.is_fair_draw(after, id, was, now))
     tx.guard_rule("a whole sample is drawn, and only once every page is graded", fair_draw)

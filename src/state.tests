@@ -1,5 +1,6 @@
 // These tests break each rule in `State.rules` on purpose. The mutations never do, so nothing else
 // would notice if a rule were weakened or removed.
+import server/attachments
 import ../share/grades { Grade }
 import ./fees { GradedPage }
 import ./score { Details, Offer, Progress, Settlement, Terms }
@@ -218,4 +219,15 @@ test "only a manager changes a score's editor, or its details until the lock" {
     ..longer,
     progress: :sampling([1, 2]),
   }) == rule
+}
+
+test "only the engraver changes pictures, and only until the lock" {
+  rule = "only the engraver changes pictures, and only until the lock"
+  picture = SavedFile { file: attachments.fake_file(), name: "1.png", media_type: "image/png" }
+  (score, user_id, broken) = each(
+    (at(:grading), "ann", ""),
+    (at(:grading), "ed", rule),
+    (at(:sampling([1, 2])), "ann", rule),
+  )
+  expect broken_rule(score, user_id, db => db.pictures.put(("trio", 1), picture)) == broken
 }

@@ -1,5 +1,6 @@
 // The desk, where an engraver or an editor goes through pages and grades each.
 import icons { Icon }
+import uploads
 import widgets/shortcuts { Command }
 import ../../share/grades { Grade }
 import ../../src/desk { Desk, Mark }
@@ -7,6 +8,7 @@ import ./desk_parts { GradePicker, PageStrip, RangeForm, Tally }
 import ./hand_in { HandIn, round_at }
 import ./layout { Shell }
 import ./page_viewer { PageViewer }
+import ./picture_tools { PictureTools, send_by_name }
 
 type Key = give(Grade) | previous | next
 
@@ -76,7 +78,20 @@ view DeskScreen(id: Text) at "/scores/{id}/desk" in Shell {
     </header>
     if @marks.get(@position) is some(mark) {
       <div class="desk">
-        <PageViewer mark={mark} position={@position} count={@marks.size} on.turn={turn(value)}/>
+        <uploads.DropZone
+          class="stack easel"
+          on.files={if @desk.stage is :grading { send_by_name(id, value) }}
+        >
+          <PageViewer
+            score_id={id}
+            page={mark.page}
+            picture={mark.picture}
+            is_first={@position == 0}
+            is_last={@position + 1 == @marks.size}
+            on.turn={turn(value)}
+          />
+          if @desk.stage is :grading { <PictureTools score_id={id} mark={mark}/> }
+        </uploads.DropZone>
         <div class="stack">
           <GradePicker rates={@desk.rates} chosen={mark.grade} on.pick={give(value)}/>
           <Tally desk={@desk} marks={@marks}/>

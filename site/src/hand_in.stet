@@ -2,6 +2,7 @@
 import calls
 import icons { Icon }
 import router
+import uploads
 import widgets/dialog
 import ../../share/stages { Stage }
 import ../../src/desk { Desk }
@@ -27,7 +28,9 @@ pub view HandIn(desk: Desk) {
   live round = round_at(desk.stage)
   live decision = calls.deciding_on(desk.marks)
   live given = desk.marks.filter_map(mark => mark.grade)
-  live is_ready = @given.size == desk.marks.size and Server.desk.set_grade.pending.is_empty()
+  live is_ready = @given.size == desk.marks.size
+    and Server.desk.set_grade.pending.is_empty()
+    and not uploads.is_sending(group: desk.id)
   live worth = money(@given.sum(grade => desk.rates.price(grade)), desk.rates.currency)
   var is_asking = false
 

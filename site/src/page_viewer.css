@@ -1,5 +1,10 @@
-figure { position: sticky; top: 4.5rem; margin: 0; padding: .5rem 1rem 1rem; border-radius: var(--radius); background: var(--muted) }
+figure { margin: 0; padding: .5rem 1rem 1rem; border-radius: var(--radius); background: var(--muted) }
 figcaption { justify-content: space-between; margin: 0 0 .5rem; color: var(--foreground) }
+
+.picture { height: min(68vh, 44rem) }
+
+/* A page is often exported with no paper behind its ink. */
+.picture img { background: #fff }
 
 /* Empty staves stand in for a page that has no picture. */
 .blank-page {
@@ -20,6 +25,6 @@ figcaption { justify-content: space-between; margin: 0 0 .5rem; color: var(--for
 .blank-page p { max-width: 16rem; padding: 1rem; background: #fffdf8; color: #5c5546; text-align: center }
 
 @media (max-width: 56rem) {
-  figure { position: static }
+  .picture { height: 45vh }
   .blank-page { width: 100%; height: 8rem; padding: 0 1rem; aspect-ratio: auto }
 }
