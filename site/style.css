@@ -19,6 +19,7 @@
 .brand { font-family: var(--font-heading); font-size: 1.25rem }
 .me { display: flex; align-items: center; gap: .5rem; color: inherit; text-decoration: none; line-height: 1.2 }
 .me small { display: block; text-transform: capitalize }
+.back { display: inline-flex; align-items: center; gap: .3rem; text-decoration: none }
 .short-form { max-width: 30rem }
 .pairs { display: grid; grid-template-columns: 1fr 1fr; gap: 1rem }
 .two-lines small { display: block; color: var(--muted-foreground) }

@@ -6,12 +6,19 @@ import ../share/stages { Deed, Stage }
 import ./access { Caller }
 import ./account { name_of }
 import ./fees
+import ./pictures
 import ./score { Offer, Score }
 import ./sheets { Sheet }
 import ./state { State }
 
 // A grade is none if it hasn't been given, or if the user may not see it yet.
-pub data PageView { key number: Int, is_drawn: Bool, by_engraver: Grade?, by_editor: Grade? = none }
+pub data PageView {
+  key number: Int,
+  is_drawn: Bool,
+  by_engraver: Grade?,
+  by_editor: Grade? = none,
+  picture: Text? = none,
+}
 
 // How the scaled fee was worked out.
 pub data Scaling { claimed: Cents, editors_sample: Cents, engravers_sample: Cents, fee: Cents }
@@ -41,8 +48,6 @@ pub data ScoreView {
 export query one(user: User, db: State, id: Text) -> ScoreView {
   caller = Caller(user)
   score = access.score(db, caller, id)
-  own_grades = if caller.plays(:engraver, score) { sheets.own(db, caller, id) } else { Sheet {} }
-  full_grades = score.settlement()?.full_grades
   ScoreView {
     id,
     title: score.details.title,
@@ -53,18 +58,23 @@ export query one(user: User, db: State, id: Text) -> ScoreView {
     engraver: name_of(db, score.engraver_id),
     editor: name_of(db, score.editor_id),
     stage: score.stage(),
-    pages: if score.offer() is some(offer) {
-      open_pages(offer, full_grades)
-    } else {
-      sealed_pages(score, own_grades)
-    },
+    pages: pages(db, caller, id, score)
+      .map(page => PageView { ..page, picture: pictures.version(db, id, page.number) }),
     scaling: score.offer().map(offer => scaling(score.terms.rates, offer)),
     fee: score.fee(),
-    is_fully_graded: full_grades is not none,
+    is_fully_graded: score.settlement()?.full_grades is not none,
     history: history(db, score),
     deeds: Deed.all.filter(deed => caller.may_do(deed, score)),
     may_grade: caller.may_grade(score),
   }
+}
+
+fn pages(db: State, caller: Caller, id: Str, score: Score) -> List<PageView> {
+  if score.offer() is some(offer) { return open_pages(offer, score.settlement()?.full_grades) }
+  sealed_pages(
+    score,
+    if caller.plays(:engraver, score) { sheets.own(db, caller, id) } else { Sheet {} },
+  )
 }
 
 fn sealed_pages(score: Score, own_grades: Sheet) -> List<PageView> {

@@ -4,10 +4,11 @@ import server/scenarios
 import ../share/rates { starting_rates }
 import ./account { joined }
 import ./commissions { Commission }
-import ./house { House, finishing_sample, grade }
+import ./house { House, finishing_sample, grade, locking }
 import ./main { play }
 import ./overview
 import ./people { invited }
+import ./pictures { adding_picture }
 import ./rate_card
 
 with scenarios
@@ -76,5 +77,31 @@ test "the fee goes up if the editor values the sample higher" with test_tabs {
     tab = house.ann.open_tab("/scores/{id}")
     expect tab.texts(css(".working b")) == ["€72.00", "€30.00", "€24.00", "€90.00"]
     expect tab.texts(css(".compared")) == ["+€18.00 against the engraver's grades"]
+  })
+}
+
+test "a page's screen has its picture, and its grades once they're unsealed" with test_tabs {
+  play(() => {
+    house = House()
+    id = house.new_score()
+    for page in 1..=6 { house.ann.send(adding_picture(id, page)) }
+    grade(house.ann, id, "DDDDDD")
+    house.ann.send(locking(house.ann, id))
+    first = house.drawn(id)[0]
+    tab = house.ed.open_tab("/scores/{id}/pages/{first}")
+    expect tab.texts(css("dd")) == ["—", "—"]
+
+    grade(house.ed, id, "CD")
+    house.ed.send(finishing_sample(house.ed, id))
+    tab.visit("/scores/{id}")
+    tab.click("Page {first}")
+    expect tab.texts(css("dd")) == ["D Dense €26.00", "C Moderate €18.00"]
+    tab.click("Next page")
+    expect tab.is_visible("Page {first + 1} of 6")
+    expect (tab.attribute(css("figure img"), "src") else "").starts_with(
+      "/pictures/{id}/{first + 1}?"
+    )
+    tab.visit("/scores/{id}/pages/7")
+    expect tab.is_visible("This score has no page 7.")
   })
 }

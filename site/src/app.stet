@@ -6,6 +6,7 @@ import ./commission_screen
 import ./desk_screen
 import ./layout { Layout }
 import ./overview_screen
+import ./page_screen
 import ./people_screen
 import ./rates_screen
 import ./reset_screens

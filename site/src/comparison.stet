@@ -3,8 +3,8 @@ import fields
 import extra/data_table { column }
 import ../../share/grades { Grade }
 import ../../share/rates { Cents, Rates }
-import ../../src/scores { PageView }
-import ./notation { GradeMark, money, signed_money }
+import ../../src/scores { PageView, ScoreView }
+import ./notation { Verdict, signed_money }
 
 data Row { page: Int, by_engraver: Grade, by_editor: Grade, difference: Cents }
 
@@ -20,8 +20,9 @@ fn row(page: PageView, rates: Rates) -> Row? {
   }
 }
 
-pub view Comparison(title: Str, pages: List<PageView>, rates: Rates, ...div) {
-  live rows = pages.filter_map(page => row(page, rates))
+pub view Comparison(title: Str, score: ScoreView, pages: List<PageView>, ...div) {
+  live rates = score.rates
+  live rows = pages.filter_map(page => row(page, @rates))
   live columns = [
     column("page", "Page"),
     column("by_engraver", "Engraver"),
@@ -40,23 +41,15 @@ pub view Comparison(title: Str, pages: List<PageView>, rates: Rates, ...div) {
     >
       view cell(shown, field) {
         match field {
-          "page" => "Page {shown.page}"
-          "by_engraver" => <Verdict grade={shown.by_engraver} rates={rates}/>
-          "by_editor" => <Verdict grade={shown.by_editor} rates={rates}/>
+          "page" => <a href="/scores/{score.id}/pages/{shown.page}">"Page {shown.page}"</a>
+          "by_engraver" => <Verdict grade={shown.by_engraver} rates={@rates}/>
+          "by_editor" => <Verdict grade={shown.by_editor} rates={@rates}/>
           _ if shown.difference == 0 => <span class="muted">"Agreed"</span>
           else => <span class={if shown.difference > 0 { "success" } else { "danger" }}>
-            {signed_money(shown.difference, rates.currency)}
+            {signed_money(shown.difference, @rates.currency)}
           </span>
         }
       }
     </data_table.Table>
   </div>
-}
-
-view Verdict(grade: Grade, rates: Rates) {
-  <span class="verdict">
-    <GradeMark grade={grade}/>
-    " {grade.label} "
-    <span class="muted number">{money(rates.price(grade), rates.currency)}</span>
-  </span>
 }

@@ -1,5 +1,4 @@
 header { justify-content: space-between; align-items: end }
-.back { display: inline-flex; align-items: center; gap: .3rem; text-decoration: none }
 .desk { display: grid; grid-template-columns: minmax(0, 1fr) 27rem; gap: 2rem; align-items: start }
 .easel { --gap: .5rem }
 

@@ -1,12 +1,11 @@
 // The desk, where an engraver or an editor goes through pages and grades each.
-import icons { Icon }
 import uploads
 import widgets/shortcuts { Command }
 import ../../share/grades { Grade }
 import ../../src/desk { Desk, Mark }
 import ./desk_parts { GradePicker, PageStrip, RangeForm, Tally }
 import ./hand_in { HandIn, round_at }
-import ./layout { Shell }
+import ./layout { BackLink, Shell }
 import ./page_viewer { PageViewer }
 import ./picture_tools { PictureTools, send_by_name }
 
@@ -69,7 +68,7 @@ view DeskScreen(id: Text) at "/scores/{id}/desk" in Shell {
     <title>"Grading {@desk.title}"</title>
     <header class="row">
       <hgroup>
-        <a class="back" href="/scores/{id}"><Icon name={icons.arrow_left}/>{@desk.title}</a>
+        <BackLink href="/scores/{id}">{@desk.title}</BackLink>
         <h1>
           if @marks.is_empty() { "The desk" } else { {round_at(@desk.stage).heading} }
         </h1>

@@ -10,6 +10,8 @@
   font: 600 .85rem/1 var(--font-sans);
 }
 
+.verdict { display: inline-flex; align-items: center; gap: .5rem }
+
 .specimen { display: block; width: 100%; fill: none; stroke: currentColor; stroke-width: .8 }
 .staff { stroke-width: .5; opacity: .6 }
 .beam { stroke-width: 2.4 }

@@ -17,6 +17,15 @@ pub view GradeMark(grade: Grade) {
   <span class="grade-mark grade-{grade.name}">{grade.letter}</span>
 }
 
+// A grade with its name and its price.
+pub view Verdict(grade: Grade, rates: Rates) {
+  <span class="verdict">
+    <GradeMark grade={grade}/>
+    " {grade.label} "
+    <span class="muted number">{money(rates.price(grade), rates.currency)}</span>
+  </span>
+}
+
 table tone(stage: Stage) -> HtmlName {
   :grading or :withdrawn     => "idle"
   :sampling or :full_grading => "primary"

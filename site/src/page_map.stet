@@ -22,13 +22,17 @@ pub view PageMap(score: ScoreView) {
       </p>
     </hgroup>
     <ol class="page-map">
-      for page in score.pages { <Tile page={page}/> }
+      for page in score.pages { <li><Tile score_id={score.id} page={page}/></li> }
     </ol>
   </div>
 }
 
-view Tile(page: PageView) {
-  <li class="tile grade-{page.by_engraver?.name else "none"}" class.drawn={page.is_drawn}>
+view Tile(score_id: Str, page: PageView) {
+  <a
+    href="/scores/{score_id}/pages/{page.number}"
+    class="tile grade-{page.by_engraver?.name else "none"}"
+    class.drawn={page.is_drawn}
+  >
     <small>"{page.number}"</small>
     <b>{page.by_engraver?.letter else ""}</b>
     if page.is_drawn { <span class="sr-only">"drawn"</span> }
@@ -36,5 +40,5 @@ view Tile(page: PageView) {
       <span class="sr-only">"editor's grade"</span>
       <i class="grade-{grade.name}">{grade.letter}</i>
     }
-  </li>
+  </a>
 }

@@ -12,6 +12,9 @@ import ./stage_line { StageLine }
 
 view ScoreScreen(id: Text) at "/scores/{id}" in Shell {
   live score = await Server.scores.one(id)
+  live drawn = @score.pages.filter(page => page.is_drawn)
+  live disputed =
+    @score.pages.filter(page => not page.is_drawn and page.by_editor != page.by_engraver)
 
   <title>{@score.title}</title>
   <header>
@@ -24,21 +27,14 @@ view ScoreScreen(id: Text) at "/scores/{id}" in Shell {
       <NextStep score={@score}/>
       if @score.scaling is some(scaling) {
         <FeeStatement score={@score} scaling={scaling}/>
-        <Comparison
-          id="sample"
-          title="The sample"
-          pages={@score.pages.filter(page => page.is_drawn)}
-          rates={@score.rates}
-        />
+        <Comparison id="sample" title="The sample" score={@score} pages={@drawn}/>
       }
       if @score.is_fully_graded {
         <Comparison
           id="others"
           title="Other pages that were graded differently"
-          pages={@score.pages.filter(
-            page => not page.is_drawn and page.by_editor != page.by_engraver
-          )}
-          rates={@score.rates}
+          score={@score}
+          pages={@disputed}
         />
       }
       <PageMap score={@score}/>

@@ -1,1 +1,0 @@
-.verdict { display: inline-flex; align-items: center; gap: .5rem }
