@@ -81,7 +81,7 @@ export mutation add(
   )
 
   id = tx.new_id()
-  db.record(tx, :commission, id, Score {
+  db.record(edit tx, :commission, id, Score {
     details: Details { title, composer, page_count },
     terms: Terms { rates: db.rate_card, sample_size },
     engraver_id,
@@ -102,7 +102,7 @@ export mutation amend(
 ) -> Details {
   score = access.score_for(:amend, db, Caller.of(tx), id)
   details = change.over(score.details)
-  if details != score.details { db.record(tx, :amend, id, Score { ..score, details }) }
+  if details != score.details { db.record(edit tx, :amend, id, Score { ..score, details }) }
   details
 }
 
@@ -111,12 +111,12 @@ export mutation change_editor(_: Staff, edit db: State, edit tx: Tx, id: Text, e
   score = access.score_for(:change_editor, db, Caller.of(tx), id)
   check_editor(tx, editor_id, score.engraver_id)
   if editor_id != score.editor_id {
-    db.record(tx, :change_editor, id, Score { ..score, editor_id })
+    db.record(edit tx, :change_editor, id, Score { ..score, editor_id })
   }
 }
 
 // This is only possible before the draw, so that nobody gets a second sample by starting again.
 export mutation withdraw(_: Staff, edit db: State, edit tx: Tx, id: Text) {
   score = access.score_for(:withdraw, db, Caller.of(tx), id)
-  db.record(tx, :withdraw, id, Score { ..score, progress: :withdrawn })
+  db.record(edit tx, :withdraw, id, Score { ..score, progress: :withdrawn })
 }

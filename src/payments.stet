@@ -8,5 +8,11 @@ import ./state { State }
 export mutation record(_: Staff, edit db: State, edit tx: Tx, id: Text, remark: Remark) {
   score = access.score_for(:record_payment, db, Caller.of(tx), id)
   settlement = score.settlement() else panic("access has tested the stage")
-  db.record(tx, :record_payment, id, Score { ..score, progress: :paid(settlement) }, remark: remark)
+  db.record(
+    edit tx,
+    :record_payment,
+    id,
+    Score { ..score, progress: :paid(settlement) },
+    remark: remark,
+  )
 }

@@ -23,7 +23,10 @@ Lock is backend.Change {
     caller = Caller.of(tx)
     score = access.score_for(:lock, db, caller, @id)
     _ = desk.finished_sheet(db, caller, @id, score, @shown)
-    db.record(tx, :lock, @id, Score { ..score, progress: :sampling(draw.sample(score, @seed)) })
+    db.record(edit tx, :lock, @id, Score {
+      ..score,
+      progress: :sampling(draw.sample(score, @seed)),
+    })
   }
 }
 
@@ -39,7 +42,13 @@ export mutation finish(
   checked = desk.finished_sheet(db, caller, id, score, shown)
   pages = side_by_side(score, sheets.unseal(db, id, score), checked)
   offer = Offer { fee: fees.scaled_fee(score.terms.rates, pages), pages }
-  db.record(tx, :finish_sample, id, Score { ..score, progress: :offered(offer) }, remark: remark)
+  db.record(
+    edit tx,
+    :finish_sample,
+    id,
+    Score { ..score, progress: :offered(offer) },
+    remark: remark,
+  )
 }
 
 fn side_by_side(score: Score, locked: Sheet, checked: Sheet) -> List<GradedPage> {

@@ -14,13 +14,13 @@ export mutation accept(edit db: State, edit tx: Tx, id: Text) {
   score = access.score_for(:accept, db, Caller.of(tx), id)
   offer = offer_in(score)
   settlement = Settlement { fee: offer.fee, offer, full_grades: none }
-  db.record(tx, :accept, id, Score { ..score, progress: :settled(settlement) })
+  db.record(edit tx, :accept, id, Score { ..score, progress: :settled(settlement) })
 }
 
 export mutation ask_for_full(edit db: State, edit tx: Tx, id: Text, remark: Remark) {
   score = access.score_for(:ask_for_full, db, Caller.of(tx), id)
   db.record(
-    tx,
+    edit tx,
     :ask_for_full,
     id,
     Score { ..score, progress: :full_grading(offer_in(score)) },
@@ -45,7 +45,13 @@ export mutation finish_full(
     full_grades: grades,
   }
 
-  db.record(tx, :finish_full, id, Score { ..score, progress: :settled(settlement) }, remark: remark)
+  db.record(
+    edit tx,
+    :finish_full,
+    id,
+    Score { ..score, progress: :settled(settlement) },
+    remark: remark,
+  )
 }
 
 fn offer_in(score: Score) -> Offer { score.offer() else panic("access has tested the stage") }

@@ -7,6 +7,7 @@ import server/saved_state
 import server/store
 import ../share/rates { Rates, starting_rates }
 import ../share/stages { Deed }
+import ./notices
 import ./roles { Role }
 import ./rules
 import ./score { Event, Remark, Score }
@@ -38,16 +39,17 @@ pub type State {
 
 pub State is store.Tables
 
-// Saves a score, with a line in its history for what was just done.
+// Saves a score, with a line in its history for what was just done, and tells whoever is next.
 pub fn State.record(
   edit self,
-  tx: saved_state.Tx,
+  edit tx: saved_state.Tx,
   deed: Deed,
   id: Str,
   take score: Score,
   remark: Remark = "",
 ) {
   score.history.push(Event { deed, by: tx.user_id, at: tx.now, remark })
+  notices.queue(edit tx, id, @scores.get(id), score)
   @scores.put(id, score)
 }
 

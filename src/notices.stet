@@ -1,0 +1,75 @@
+// Email that tells an engraver or an editor when a score has moved. It never has a grade or a fee
+// in it, but only a link.
+import error
+import json { Json }
+import smtp
+import server/jobs
+import server/mail
+import server/saved_state { Tx }
+import ../share/stages { Stage }
+import ./mail_settings { Mailer }
+import ./score { Score }
+import ./state { database }
+
+// The score is read when the mail is sent, so news that has been overtaken isn't.
+data Notice { score_id: Text, reader_id: Text, stage: Text }
+
+Notice is Json { is_saved = true }
+
+data Notices {}
+
+Notices is jobs.Queue {
+  name = "notices"
+  Value = Notice
+}
+
+table news(stage: Stage) -> Str {
+  :grading      => "You have a new commission"
+  :sampling     => "A sample is ready for you to grade"
+  :offered      => "Your fee is ready for your decision"
+  :full_grading => "The engraver has asked for a full grading"
+  :settled      => "The full grading has settled your fee"
+  :paid         => "Your fee has been paid"
+  :withdrawn    => "Your commission has been withdrawn"
+}
+
+fn reader_of(score: Score) -> Text {
+  if score.stage() is :sampling | :full_grading { score.editor_id } else { score.engraver_id }
+}
+
+// Call this in the change that turns `was` into `now`. Nobody is told of their own deed.
+pub fn queue(edit tx: Tx, score_id: Str, was: Score?, now: Score) {
+  reader_id = reader_of(now)
+  if reader_id == tx.user_id { return }
+  if was is some(earlier) and earlier.stage() == now.stage() and reader_of(earlier) == reader_id {
+    return
+  }
+
+  Notices {}.add(edit tx, reader_id, Notice { score_id, reader_id, stage: now.stage().name })
+}
+
+// Sends the notices until the server stops. `account_mail` logs what's wrong with the settings.
+pub fn send_all() {
+  (mailer, site_url) = (mail_settings.mailer(), mail_settings.site_url()) catch _ { return }
+  Notices {}.run_calls(database, :one_peer, job => send(mailer, site_url, job.value))
+}
+
+fn send(mailer: Mailer, site_url: Href, notice: Notice) {
+  score = database.state().scores.get(notice.score_id) else return
+  reader = database.members().get(notice.reader_id) else return
+  if reader.disabled or reader_of(score) != reader.id or score.stage().name != notice.stage {
+    return
+  }
+
+  address =
+    smtp.Address.parse_international(reader.name) else fail jobs.give_up(error.other("bad address"))
+  link: Href = "{site_url}/scores/{notice.score_id}"
+  message = smtp.Mail {
+    sender: smtp.Mailbox { name: "Fair Copy", address: mailer.sender },
+    to: [smtp.Mailbox { name: "", address }],
+    subject: news(score.stage()),
+    text: "{news(score.stage())}: {score.details.title}\n\n{link}\n",
+  }
+
+  with mail.Transport = mailer.relay { jobs.require_sent(mail.try_send("", message)) }
+}

@@ -1,0 +1,59 @@
+import server/scenarios { Checkpoint, checkpoint, wait }
+import ./commissions
+import ./house { House, finishing_full, finishing_sample, grade, locking }
+import ./main { play }
+import ./payments
+import ./people { invited }
+import ./settling
+
+with scenarios
+
+// The first line of each mail that someone has been sent.
+fn mail_to(name: Str, since: Checkpoint) -> List<Text> {
+  wait(10s)
+  since.outgoing_calls("MAIL {name}@example.com").map(call => Text(call.body.lines()[0]))
+}
+
+test "each step is mailed to the person who was waiting for it" {
+  play(() => {
+    house = House()
+    since = checkpoint()
+    id = house.new_score()
+    expect mail_to("ann", since) == ["You have a new commission: Trio"]
+    expect since.outgoing_calls("MAIL ann@example.com")[0]
+      .contains("https://app.example/scores/{id}")
+
+    grade(house.ann, id, "DDDDDD")
+    house.ann.send(locking(house.ann, id))
+    expect mail_to("ed", since) == ["A sample is ready for you to grade: Trio"]
+    grade(house.ed, id, "CD")
+    house.ed.send(finishing_sample(house.ed, id))
+    wait(10s)
+    house.ann.send(Server.settling.ask_for_full(id, ""))
+    expect mail_to("ed", since)[1..] == ["The engraver has asked for a full grading: Trio"]
+    grade(house.ed, id, "AAAA")
+    house.ed.send(finishing_full(house.ed, id))
+    wait(10s)
+    house.office.send(Server.payments.record(id, ""))
+    expect mail_to("ann", since)[1..] == [
+      "Your fee is ready for your decision: Trio",
+      "The full grading has settled your fee: Trio",
+      "Your fee has been paid: Trio",
+    ]
+  })
+}
+
+test "a new editor is told of a waiting sample, and nobody of what doesn't concern them" {
+  play(() => {
+    house = House()
+    ((_, flo_id), sampled, offered) =
+      (invited("Flo", :editor), house.locked_score(), house.offered_score())
+    wait(10s)
+    since = checkpoint()
+    house.office.send(Server.commissions.change_editor(sampled, flo_id))
+    house.office.send(Server.commissions.change_editor(offered, flo_id))
+    house.ann.send(Server.settling.accept(offered))
+    expect mail_to("flo", since) == ["A sample is ready for you to grade: Trio"]
+    expect mail_to("ann", since).is_empty() and mail_to("ed", since).is_empty()
+  })
+}
