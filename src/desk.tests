@@ -88,6 +88,8 @@ test "an engraver grades by button, by key and by the run, and sees what it's wo
     expect tab.texts(css(".tally p")) == ["4 of 6 graded", "Worth €54.00"]
     tab.click("Page 6, not graded")
     expect tab.is_visible("Page 6") and tab.is_disabled("Next page")
+    tab.press("b")
+    expect tab.is_visible("Page 3")
     tab.reload()
     expect tab.is_visible("Page 3")
   })

@@ -23,6 +23,7 @@ test "locking draws a sample, and puts just those pages on the editor's desk" wi
     tab.press("e")
     tab.click("Lock my grades")
     expect tab.has_text(css("dialog"), "You value these 6 pages at €140.00.")
+    expect tab.has_text(css("dialog"), "6 pages with no picture")
     tab.click("Lock and draw")
 
     drawn = house.drawn(id)

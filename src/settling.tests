@@ -169,7 +169,7 @@ test "the engraver is warned, asks for a full grading, and gets the lower sum" w
     expect becomes_true(5s, () => studio.texts(css(".fee")) == ["€102.00"])
     expect studio.texts(css(".compared")) == ["−€54.00 against the engraver's grades"]
     expect studio.texts(css(".working small"))
-      == ["1 open at €8.00", "2 light at €12.00", "1 moderate at €18.00", "2 dense at €26.00"]
+      == ["1 × A at €8.00", "2 × B at €12.00", "1 × C at €18.00", "2 × D at €26.00"]
     expect studio.texts(css(".working b")) == ["€8.00", "€24.00", "€18.00", "€52.00"]
     expect studio.texts(css(".given-up del")) == ["€132.00"]
     expect studio.texts(css("#others tbody .danger")) == ["−€18.00", "−€14.00", "−€14.00"]

@@ -29,14 +29,14 @@ pub view Comparison(title: Str, score: ScoreView, pages: List<PageView>, ...div)
     column("by_editor", "Editor"),
     column("difference", "Difference", numeric: true),
   ]
-  live table = data_table.table(@rows, it => "{it.page}", @columns, is_paged: false)
+  live table = data_table.table(@rows, it => "{it.page}", @columns)
 
-  <div class="stack" ...>
+  <div class="stack comparison" ...>
     <h2>{title}</h2>
     <data_table.Table
       table={@table}
       label={title}
-      style.max-height="30rem"
+      cards={false}
       empty="The two agree on all of them."
     >
       view cell(shown, field) {
@@ -51,5 +51,6 @@ pub view Comparison(title: Str, score: ScoreView, pages: List<PageView>, ...div)
         }
       }
     </data_table.Table>
+    if @table.page_count > 1 { <data_table.Footer table={@table}/> }
   </div>
 }

@@ -20,8 +20,16 @@
 .tally { display: grid; grid-template-columns: 1fr auto; gap: .3rem; font-weight: 500 }
 .tally progress { grid-column: 1 / -1; width: 100% }
 
-.strip { max-height: 15rem; margin: -4px; padding: 4px; overflow-y: auto }
 .strip [aria-current] { box-shadow: 0 0 0 2px var(--background), 0 0 0 4px var(--primary) }
 
 .range { display: grid; grid-template-columns: 1fr 1fr 1.8fr auto; align-items: end; gap: .5rem }
 .range > :global([role=alert]) { grid-column: 1 / -1 }
+
+/* On a phone the grades go in one row, so that they fit on the screen with the page. */
+@media (max-width: 40rem) {
+  .picker { grid-template-columns: repeat(5, 1fr); gap: .25rem }
+  .picker button { grid-template-columns: minmax(0, 1fr); justify-items: center; gap: .2rem; padding: .4rem .15rem; font-size: .75rem; text-align: center }
+  .picker strong { display: block }
+  .picker small { display: none }
+  .range { grid-template-columns: 1fr 1fr }
+}

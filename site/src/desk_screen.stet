@@ -49,10 +49,13 @@ view DeskScreen(id: Text) at "/scores/{id}/desk" in Shell {
   live position = max(0, min(@chosen, @marks.size - 1))
   var listener = shortcuts.Listener()
 
+  // After the last page, this goes back for any that were skipped.
   fn give(grade: Grade) {
     page = @marks.get(@position)?.page else return
     Server.desk.set_grade(id, page, page, grade)
-    turn(1)
+    is_last = @position + 1 == @marks.size
+    skipped = @marks.find_where(mark => mark.grade is none and mark.page != page)
+    @chosen = if is_last { skipped else @position } else { @position + 1 }
   }
 
   fn turn(step: Int) { @chosen = max(0, min(@position + step, @marks.size - 1)) }
@@ -94,8 +97,8 @@ view DeskScreen(id: Text) at "/scores/{id}/desk" in Shell {
         <div class="stack">
           <GradePicker rates={@desk.rates} chosen={mark.grade} on.pick={give(value)}/>
           <Tally desk={@desk} marks={@marks}/>
-          <PageStrip marks={@marks} position={@position} on.pick={@chosen = value}/>
           <RangeForm id={id}/>
+          <PageStrip marks={@marks} position={@position} on.pick={@chosen = value}/>
         </div>
       </div>
     } else {

@@ -5,7 +5,7 @@
   flex-wrap: wrap;
   align-items: center;
   justify-content: center;
-  gap: .5rem 1.25rem;
+  gap: .5rem .9rem;
   padding: 1rem;
   border-radius: var(--radius);
   background: var(--muted);

@@ -48,7 +48,7 @@ view ExactSum(score: ScoreView) {
       if i > 0 { <span class="sign">"+"</span> }
       <Term
         amount={money(count * price, score.rates.currency)}
-        label="{count} {grade.label.lower_ascii()} at {money(price, score.rates.currency)}"
+        label="{count} × {grade.letter} at {money(price, score.rates.currency)}"
       />
     }
   </div>

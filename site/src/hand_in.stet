@@ -32,6 +32,7 @@ pub view HandIn(desk: Desk) {
     and Server.desk.set_grade.pending.is_empty()
     and not uploads.is_sending(group: desk.id)
   live worth = money(@given.sum(grade => desk.rates.price(grade)), desk.rates.currency)
+  live unpictured = desk.marks.count(mark => mark.picture is none)
   var is_asking = false
 
   fn hand_in(remark: Remark = "") {
@@ -53,6 +54,11 @@ pub view HandIn(desk: Desk) {
       <h2>"{@round.button}?"</h2>
       <form on.submit={await hand_in(form)}>
         <p>"You value {these_pages(desk.marks.size)} at {@worth}. {@round.warning}"</p>
+        if @round is :own and @unpictured > 0 {
+          <p class="muted">
+            "The editor will need your proofs for {@unpictured.with_noun("page", "pages")} with no picture."
+          </p>
+        }
         if @round is not :own {
           <RemarkField reader="engraver"/>
         }

@@ -10,7 +10,7 @@
   font: 600 .85rem/1 var(--font-sans);
 }
 
-.verdict { display: inline-flex; align-items: center; gap: .5rem }
+.verdict { display: inline-flex; align-items: center; gap: .5rem; white-space: nowrap }
 
 .specimen { display: block; width: 100%; fill: none; stroke: currentColor; stroke-width: .8 }
 .staff { stroke-width: .5; opacity: .6 }

@@ -21,7 +21,7 @@ pub view GradeMark(grade: Grade) {
 pub view Verdict(grade: Grade, rates: Rates) {
   <span class="verdict">
     <GradeMark grade={grade}/>
-    " {grade.label} "
+    <span class="wide-only">" {grade.label} "</span>
     <span class="muted number">{money(rates.price(grade), rates.currency)}</span>
   </span>
 }

@@ -5,3 +5,4 @@
 .errands small { color: var(--primary-text); font-weight: 600 }
 .errands strong { font: 600 1.25rem var(--font-heading) }
 .errands span { color: var(--muted-foreground); overflow-wrap: anywhere }
+.errands, .stats { margin-bottom: 2rem }

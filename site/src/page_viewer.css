@@ -25,6 +25,6 @@ figcaption { justify-content: space-between; margin: 0 0 .5rem; color: var(--for
 .blank-page p { max-width: 16rem; padding: 1rem; background: #fffdf8; color: #5c5546; text-align: center }
 
 @media (max-width: 56rem) {
-  .picture { height: 45vh }
+  .picture { height: 38vh }
   .blank-page { width: 100%; height: 8rem; padding: 0 1rem; aspect-ratio: auto }
 }

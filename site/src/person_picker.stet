@@ -13,7 +13,13 @@ pub view PersonPicker(label: Str, name: HtmlName, people: List<Candidate>) {
   <div>
     <label>
       {label}
-      <SearchableSelect name={name} options={@options} on.search={@search = value} required/>
+      <SearchableSelect
+        placeholder="Type a name or an address"
+        name={name}
+        options={@options}
+        on.search={@search = value}
+        required
+      />
     </label>
   </div>
 }

@@ -42,7 +42,7 @@ pub view PictureTools(score_id: Text, mark: Mark) {
       on.files={send_by_name(score_id, value)}
     >
       <Icon name={icons.images}/>
-      "Add all the pictures"
+      "Add pictures"
     </uploads.FileButton>
     <uploads.FileButton
       class="ghost small"
@@ -50,7 +50,7 @@ pub view PictureTools(score_id: Text, mark: Mark) {
       multiple={false}
       on.files={for file in value { send(score_id, mark.page, file) }}
     >
-      "Just this page's"
+      "For this page"
     </uploads.FileButton>
     if mark.picture is not none {
       <button class="ghost small end" on.click={await Server.pictures.remove(score_id, mark.page)}>
@@ -58,7 +58,7 @@ pub view PictureTools(score_id: Text, mark: Mark) {
       </button>
     }
   </div>
-  <small class="muted">
+  <small class="muted wide-only">
     "Choose or drop one picture for each page. The last number in a file's name says which page it is."
   </small>
   <uploads.UploadList group={score_id}/>

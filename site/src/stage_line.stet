@@ -15,8 +15,8 @@ pub view StageLine(score: ScoreView) {
         aria-current={if stage == score.stage { "step" }}
       >
         <svg viewBox="-12 -10 24 42" aria-hidden="true">
-          <ellipse rx="4.2" ry="2.9" transform="translate(0 {27 - 3 * step}) rotate(-20)"/>
-          <path d="M3.8 {26 - 3 * step}v-20"/>
+          <ellipse rx="4.2" ry="2.9" transform="translate(0 {24 - 3 * step}) rotate(-20)"/>
+          <path d="M3.8 {23 - 3 * step}v-18"/>
         </svg>
         {stage.label}
       </li>
