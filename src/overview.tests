@@ -15,6 +15,7 @@ with scenarios
 test "a newcomer has no scores, and signing out clears every tab" with test_tabs {
   play(() => {
     tab = open_tab("/")
+    expect tab.count(css(".steps li")) == 4
     join_by_form(tab, "ann")
     expect tab.is_visible("No scores yet")
     open_tab("/").click("Sign out")

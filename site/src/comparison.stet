@@ -24,7 +24,7 @@ pub view Comparison(title: Str, score: ScoreView, pages: List<PageView>, ...div)
   live rates = score.rates
   live rows = pages.filter_map(page => row(page, @rates))
   live columns = [
-    column("page", "Page"),
+    column("page", "Page", sortable: false),
     column("by_engraver", "Engraver"),
     column("by_editor", "Editor"),
     column("difference", "Difference", numeric: true),

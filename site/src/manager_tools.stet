@@ -27,13 +27,13 @@ pub view ManagerTools(score: ScoreView) {
 
   <div class="row">
     if score.deeds.has(:amend) {
-      <button class="ghost" on.click={@open = :details}>"Edit details"</button>
+      <button class="small" on.click={@open = :details}>"Edit details"</button>
     }
     if score.deeds.has(:change_editor) {
-      <button class="ghost" on.click={@open = :editor}>"Change editor"</button>
+      <button class="small" on.click={@open = :editor}>"Change editor"</button>
     }
     if score.deeds.has(:withdraw) {
-      <button class="ghost" on.click={await withdraw()}>"Withdraw"</button>
+      <button class="small" on.click={await withdraw()}>"Withdraw"</button>
     }
   </div>
   if @open is some(:details) { <DetailsDialog score={score} on.close={@open = none}/> }

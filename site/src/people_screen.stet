@@ -1,4 +1,7 @@
-// The staff's list of accounts. For anyone else the query is refused, and they get the error page.
+// The managers' list of accounts. For anyone else the query is refused, and they get the error
+// page.
+import avatar { Avatar }
+import widgets/toasts
 import ../../src/account
 import ../../src/people { Person }
 import ../../src/roles { Role }
@@ -11,46 +14,52 @@ view PeopleScreen() at "/people" in Shell {
 
   <title>"People"</title>
   <h1>"People"</h1>
-  <ul class="list">
-    for person in @everyone { <PersonRow person={person} is_admin={@is_admin}/> }
-  </ul>
-  <h2>"Invite someone"</h2>
-  <form
-    class="card short-form"
-    on.submit={
-      await Server.people.invite(form)
-      form.reset()
-    }
-  >
-    <Field label="Their name" name="name" required autocomplete="off"/>
-    <Field label="Their email" name="email" type="email" required autocomplete="off"/>
-    <label>
-      "Their role"
-      <select name="role">
-        for role in Role.all.filter(it => @is_admin or it is :engraver) key role {
-          <option value={role}>{role.name}</option>
-        }
-      </select>
-    </label>
-    if @is_admin {
-      <p class="muted">"An admin can demote or disable any other admin, including you."</p>
-    }
-    <button class="primary">"Invite"</button>
-  </form>
+  <div class="with-aside">
+    <ul class="list">
+      for person in @everyone { <PersonRow person={person} is_admin={@is_admin}/> }
+    </ul>
+    <form
+      class="card"
+      on.submit={
+        await Server.people.invite(form)
+        form.reset()
+        toasts.show("The invitation is on its way.", kind: :success)
+      }
+    >
+      <h2>"Invite someone"</h2>
+      <Field label="Their name" name="name" required autocomplete="off"/>
+      <Field label="Their email" name="email" type="email" required autocomplete="off"/>
+      <label>
+        "Their role"
+        <select name="role">
+          for role in Role.all.filter(it => @is_admin or it is :engraver) key role {
+            <option value={role}>{role.name}</option>
+          }
+        </select>
+      </label>
+      if @is_admin {
+        <p class="muted">"An admin can demote or disable any other admin, including you."</p>
+      }
+      <button class="primary">"Invite"</button>
+    </form>
+  </div>
 }
 
 view PersonRow(person: Person, is_admin: Bool) {
   <li tabindex="-1">
+    <Avatar name={person.name}/>
     <div>
-      "{person.name} ({person.email})"
+      {person.name}
       <small>
-        {person.role.name}
+        "{person.email} · {person.role.name}"
         if person.is_invited { ", invited" }
+        if person.is_disabled { ", disabled" }
       </small>
     </div>
     if person.may_change {
       for role in Role.all.filter(it => is_admin and it != person.role) key role {
         <button
+          class="ghost small"
           aria-label="Make {person.email} {role.name}"
           on.click={await Server.people.set_role(person.id, role)}
         >
@@ -59,6 +68,7 @@ view PersonRow(person: Person, is_admin: Bool) {
       }
       verb = if person.is_disabled { "Enable" } else { "Disable" }
       <button
+        class="ghost small"
         aria-label="{verb} {person.email}"
         on.click={await Server.people.set_disabled(person.id, not person.is_disabled)}
       >
@@ -66,6 +76,7 @@ view PersonRow(person: Person, is_admin: Bool) {
       </button>
       if person.is_invited {
         <button
+          class="ghost small"
           aria-label="Delete {person.email}"
           on.click={await Server.people.withdraw(person.id)}
         >

@@ -5,6 +5,7 @@ import ../../share/grades { Grade }
 import ../../share/rates { Currency, Rates }
 import ../../src/account
 import ../../src/rate_card
+import ./how_it_works { HowItWorks }
 import ./layout { Field, Shell }
 import ./notation { GradeMark, Specimen, money }
 
@@ -33,6 +34,7 @@ view RatesScreen() at "/rates" in Shell {
       </li>
     }
   </ul>
+  <section><h2>"How a fee is settled"</h2><HowItWorks/></section>
   if @is_editing {
     <RatesEditor rates={@rates} on.close={@is_editing = false}/>
   }
