@@ -75,7 +75,18 @@ pub fn Caller.is_awaited(self, score: Score) -> Bool {
   @may_grade(score) or @may_do(:accept, score) or @may_do(:record_payment, score)
 }
 
+spec fn is_insider(caller: Caller, score: Score) -> Bool {
+  caller.id == score.engraver_id
+    or (caller.id == score.editor_id and caller.rank >= Role.editor.rank())
+    or caller.rank >= Role.manager.rank()
+}
+
 pub fn score(db: State, caller: Caller, id: Str) -> Score {
+  claim succeeds == (db.scores.row(id) is some(saved) and is_insider(caller, saved))
+  claim if succeeds {
+    db.scores.row(id) is some(saved) and identical(result, saved)
+  }
+
   if db.scores.get(id) is some(found) and caller.may_see(found) { return found }
   fail calls.not_found("There's no such score among yours.")
 }
@@ -95,6 +106,8 @@ pub fn score_to_grade(db: State, caller: Caller, id: Str) -> Score {
 
 // The scores that the caller may see, with their ids, newest first.
 pub fn scores(db: State, caller: Caller) -> List<(Text, Score)> {
+  claim every listed in result { is_insider(caller, listed.1) }
+
   rows = if caller.is_manager() {
     db.scores.all().to_list()
   } else {

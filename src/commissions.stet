@@ -81,6 +81,7 @@ export mutation add(
   )
 
   id = tx.new_id()
+  if db.scores.has(id) { panic("a new id is in use") }  // The rules' proofs need to know this.
   db.record(edit tx, :commission, id, Score {
     details: Details { title, composer, page_count },
     terms: Terms { rates: db.rate_card, sample_size },

@@ -21,9 +21,10 @@ pub fn editors_sample_value(rates: Rates, pages: [GradedPage]) -> Cents {
 pub fn scaled_fee(rates: Rates, pages: [GradedPage]) -> Cents {
   require pages.any(page => page.in_sample is not none)
 
-  spec whole = claimed_value(rates, pages)
-  spec engravers = engravers_sample_value(rates, pages)
-  spec editors = editors_sample_value(rates, pages)
+  spec drawn = pages.filter(page => page.in_sample is not none)
+  spec whole = pages.sum(page => rates.price(page.by_engraver))
+  spec engravers = drawn.sum(page => rates.price(page.by_engraver))
+  spec editors = drawn.sum(page => rates.price(page.in_sample else page.by_engraver))
 
   // It's whole × editors ÷ engravers to the nearest cent, and half a cent goes to the engraver.
   claim -engravers < 2 * (result * engravers - whole * editors) <= engravers
@@ -36,11 +37,11 @@ pub fn scaled_fee(rates: Rates, pages: [GradedPage]) -> Cents {
   // The engraver always gets at least what the editor says that the drawn pages alone are worth.
   claim result >= editors
 
-  scale(
-    claimed_value(rates, pages),
-    editors_sample_value(rates, pages),
-    engravers_sample_value(rates, pages),
-  )
+  (by_editor, by_engraver) =
+    (editors_sample_value(rates, pages), engravers_sample_value(rates, pages))
+  prove by_editor == editors and by_engraver == engravers
+  prove 1 <= engravers <= whole
+  scale(claimed_value(rates, pages), by_editor, by_engraver)
 }
 
 fn scale(amount: Cents, numerator: Cents, denominator: Cents) -> Cents {

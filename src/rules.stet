@@ -1,93 +1,161 @@
-// How a saved score may change, as `State.rules` tests after every change. This is written apart
-// from access.stet and the mutations, so that one slip can't be in both.
+// How the saved data may change. `State.rules` gives each of these its name, and has it proved for
+// every mutation. They're written apart from access.stet and the mutations, so that one slip can't
+// be in both.
 import server/private_rows
+import server/saved_state { Tx }
 import ./fees
 import ./roles { Role }
 import ./score { Score }
 import ./sheets { Sheet }
 import ./state { State }
 
-fn manages(score: Score, user_id: Str, rank: Int) -> Bool {
-  user_id != score.engraver_id and rank >= Role.manager.rank()
-}
+fn is_manager(tx: Tx) -> Bool { tx.role >= Role.manager.rank() }
 
-pub fn is_fair_alteration(was: Score, now: Score, user_id: Str, rank: Int) -> Bool {
-  is_unlocked = was.progress is :grading and now.progress is :grading
-  (now.details == was.details or (manages(was, user_id, rank) and is_unlocked))
-    and (now.editor_id == was.editor_id or manages(was, user_id, rank))
-}
-
-pub fn is_in_turn(was: Score, now: Score, user_id: Str, rank: Int) -> Bool {
-  by_engraver = user_id == was.engraver_id
-  by_editor = user_id == was.editor_id
-  by_manager = manages(was, user_id, rank)
-  match (was.progress, now.progress) {
-    (:grading, :withdrawn) => by_manager
-    (:grading, :sampling(_)) => by_engraver
-    (:sampling(_), :offered(_)) => by_editor
-    (:offered(offer), :full_grading(kept)) => by_engraver and kept == offer
-    (:offered(offer), :settled(settlement)) => by_engraver and settlement.offer == offer
-    (:full_grading(offer), :settled(settlement)) => by_editor and settlement.offer == offer
-    (:settled(settlement), :paid(kept)) => by_manager and kept == settlement
-    else => now.progress == was.progress
-  }
-}
-
-pub fn is_grader(score: Score, user_id: Str) -> Bool {
-  match score.progress {
-    :grading => user_id == score.engraver_id
-    :sampling(_) | :full_grading(_) => user_id == score.editor_id
-    else => false
-  }
-}
+fn manages(tx: Tx, score: Score) -> Bool { is_manager(tx) and tx.user_id != score.engraver_id }
 
 fn sheet_of(db: State, score_id: Str, grader_id: Str) -> Sheet {
   stored = db.sheets.get((score_id, grader_id)) else return Sheet {}
   stored.read(private_rows.read_as(grader_id)) else Sheet {}
 }
 
-// `is_in_turn` has already said that a sample only comes with the lock, and then never changes.
-pub fn is_fair_draw(db: State, id: Str, was: Score, now: Score) -> Bool {
-  (:grading, :sampling(sample)) = (was.progress, now.progress) else return true
-  (locked, page_count) = (sheet_of(db, id, now.engraver_id), now.details.page_count)
-  (now.pages().all(page => locked.grades.has(page)))
-    and sample.size == min(now.terms.sample_size, page_count)
-    and (sample.all(page => 1 <= page <= page_count))
-    and every j in 0..sample.size {
-      every i in 0..j { sample[i] != sample[j] }
-    }
+// Tests each score that a change has edited, given its id, what it was and what it is now.
+fn every_edit(before: State, after: State, is_allowed: fn(Str, Score, Score) -> Bool) -> Bool {
+  after.scores.all_changes(before.scores, (id, old_row, new_row) => {
+    (some(was), some(now)) = (old_row, new_row) else return true
+    is_allowed(id, was, now)
+  })
 }
 
-pub fn is_true_offer(db: State, id: Str, was: Score, now: Score) -> Bool {
-  (:sampling(sample), :offered(offer)) = (was.progress, now.progress) else return true
-  (locked, checked) = (sheet_of(db, id, was.engraver_id), sheet_of(db, id, was.editor_id))
-  offer.pages.size == was.details.page_count
-    and (every i in 0..offer.pages.size {
+// ## The house
+
+pub fn rate_card(before: State, after: State, tx: Tx) -> Bool {
+  after.rate_card == before.rate_card or is_manager(tx)
+}
+
+pub fn names(before: State, after: State, tx: Tx) -> Bool {
+  is_manager(tx) or after.names.all_changes(before.names, (id, _, _) => id == tx.user_id)
+}
+
+// ## Commissions
+
+pub fn new_scores(before: State, after: State, tx: Tx) -> Bool {
+  after.scores.all_changes(before.scores, (_, was, now) => {
+    was is not none or (is_manager(tx) and now?.progress == :grading)
+  })
+}
+
+pub fn erasures(before: State, after: State) -> Bool {
+  after.scores.all_changes(before.scores, (_, _, now) => now is not none)
+}
+
+pub fn terms(before: State, after: State) -> Bool {
+  every_edit(
+    before,
+    after,
+    (_, was, now) => now.terms == was.terms and now.engraver_id == was.engraver_id,
+  )
+}
+
+pub fn alterations(before: State, after: State, tx: Tx) -> Bool {
+  every_edit(before, after, (_, was, now) => {
+    is_unlocked = was.progress is :grading and now.progress is :grading
+    (now.details == was.details or (manages(tx, was) and is_unlocked))
+      and (now.editor_id == was.editor_id or manages(tx, was))
+  })
+}
+
+// What has been handed in is part of the progress, so this also keeps a sample, an offer or a
+// settled fee from ever changing.
+pub fn steps(before: State, after: State, tx: Tx) -> Bool {
+  every_edit(before, after, (_, was, now) => {
+    (by_engraver, by_editor) = (tx.user_id == was.engraver_id, tx.user_id == was.editor_id)
+    match (was.progress, now.progress) {
+      (:grading, :withdrawn) => manages(tx, was)
+      (:grading, :sampling(_)) => by_engraver
+      (:sampling(_), :offered(_)) => by_editor
+      (:offered(offer), :full_grading(kept)) => by_engraver and kept == offer
+      (:offered(offer), :settled(settlement)) => by_engraver and settlement.offer == offer
+      (:full_grading(offer), :settled(settlement)) => by_editor and settlement.offer == offer
+      (:settled(settlement), :paid(kept)) => manages(tx, was) and kept == settlement
+      else => now.progress == was.progress
+    }
+  })
+}
+
+// ## Grading
+
+pub fn grades(before: State, after: State, tx: Tx) -> Bool {
+  after.sheets.all_changes(before.sheets, ((score_id, grader_id), _, now) => {
+    score = before.scores.get(score_id) else return false
+    is_their_turn = match score.progress {
+      :grading => grader_id == score.engraver_id
+      :sampling(_) | :full_grading(_) => grader_id == score.editor_id
+      else => false
+    }
+
+    is_their_turn and grader_id == tx.user_id and now?.owner == grader_id
+  })
+}
+
+pub fn pictures(before: State, after: State, tx: Tx) -> Bool {
+  after.pictures.all_changes(before.pictures, ((score_id, _), _, _) => {
+    score = before.scores.get(score_id) else return false
+    score.progress is :grading and score.engraver_id == tx.user_id
+  })
+}
+
+pub fn draws(before: State, after: State) -> Bool {
+  every_edit(before, after, (id, was, now) => {
+    (:grading, :sampling(sample)) = (was.progress, now.progress) else return true
+    (locked, page_count) = (sheet_of(after, id, now.engraver_id), now.details.page_count)
+    (every i in 0..page_count { locked.grades.has(i + 1) })
+      and sample.size == min(now.terms.sample_size, page_count)
+      and sample.all(page => 1 <= page <= page_count)
+      and every j in 0..sample.size {
+        every i in 0..j { sample[i] != sample[j] }
+      }
+  })
+}
+
+// ## Fees
+
+pub fn offers(before: State, after: State) -> Bool {
+  every_edit(before, after, (id, was, now) => {
+    (:sampling(sample), :offered(offer)) = (was.progress, now.progress) else return true
+    (locked, checked) = (sheet_of(before, id, was.engraver_id), sheet_of(before, id, was.editor_id))
+    has_their_grades = every i in 0..offer.pages.size {
+      editors_grade = if sample.has(i + 1) { checked.grades.get(i + 1) } else { none }
       offer.pages[i].by_engraver == locked.grades.get(i + 1)
-        and offer.pages[i].in_sample
-          == if sample.has(i + 1) { checked.grades.get(i + 1) } else { none }
-    })
-    and sample.all(page => checked.grades.has(page))
-    and offer.fee == fees.scaled_fee(was.terms.rates, offer.pages)
+        and offer.pages[i].in_sample == editors_grade
+    }
+
+    offer.pages.size == was.details.page_count
+      and sample.all(page => checked.grades.has(page))
+      and has_their_grades
+      and offer.fee == fees.scaled_fee(was.terms.rates, offer.pages)
+  })
 }
 
-pub fn is_true_settlement(db: State, id: Str, was: Score, now: Score) -> Bool {
-  match (was.progress, now.progress) {
-    (:offered(offer), :settled(settlement)) =>
-      settlement.fee == offer.fee and settlement.full_grades is none
-    (:full_grading(offer), :settled(settlement)) => {
-      grades = settlement.full_grades else return false
-      checked = sheet_of(db, id, was.editor_id)
-      grades.size == offer.pages.size
-        and (every i in 0..grades.size {
-          if offer.pages[i].in_sample is some(stands) {
-            grades[i] == stands
-          } else {
-            grades[i] == checked.grades.get(i + 1)
-          }
-        })
-        and settlement.fee == grades.sum(grade => was.terms.rates.price(grade))
-    }
-    else => true
-  }
+pub fn acceptances(before: State, after: State) -> Bool {
+  every_edit(before, after, (_, was, now) => {
+    (:offered(offer), :settled(settlement)) = (was.progress, now.progress) else return true
+    settlement.fee == offer.fee and settlement.full_grades is none
+  })
+}
+
+pub fn full_gradings(before: State, after: State) -> Bool {
+  every_edit(before, after, (id, was, now) => {
+    (:full_grading(offer), :settled(settlement)) = (was.progress, now.progress) else return true
+    given = settlement.full_grades else return false
+    checked = sheet_of(before, id, was.editor_id)
+    given.size == offer.pages.size
+      and (every i in 0..given.size {
+        if offer.pages[i].in_sample is some(stands) {
+          given[i] == stands
+        } else {
+          given[i] == checked.grades.get(i + 1)
+        }
+      })
+      and settlement.fee == given.sum(grade => was.terms.rates.price(grade))
+  })
 }

@@ -22,7 +22,11 @@ Lock is backend.Change {
   fn save(self, _user: User, edit db: State, edit tx: Tx) {
     caller = Caller.of(tx)
     score = access.score_for(:lock, db, caller, @id)
-    _ = desk.finished_sheet(db, caller, @id, score, @shown)
+    _locked = desk.finished_sheet(db, caller, @id, score, @shown)
+    prove every i in 0..score.details.page_count {
+      score.pages()[i] == i + 1 and _locked.grades.has(i + 1)
+    }
+
     db.record(edit tx, :lock, @id, Score {
       ..score,
       progress: :sampling(draw.sample(score, @seed)),
@@ -40,7 +44,12 @@ export mutation finish(
   caller = Caller.of(tx)
   score = access.score_for(:finish_sample, db, caller, id)
   checked = desk.finished_sheet(db, caller, id, score, shown)
-  pages = side_by_side(score, sheets.unseal(db, id, score), checked)
+  :sampling(sample) = score.progress else panic("access has tested the stage")
+  prove every page in sample {
+    score.pages_to_grade().has(page) and checked.grades.has(page)
+  }
+
+  pages = side_by_side(score, sample, sheets.unseal(db, id, score), checked)
   offer = Offer { fee: fees.scaled_fee(score.terms.rates, pages), pages }
   db.record(
     edit tx,
@@ -51,8 +60,13 @@ export mutation finish(
   )
 }
 
-fn side_by_side(score: Score, locked: Sheet, checked: Sheet) -> List<GradedPage> {
-  sample = score.pages_to_grade()
+fn side_by_side(score: Score, sample: [Int], locked: Sheet, checked: Sheet) -> List<GradedPage> {
+  claim result.size == score.details.page_count
+  claim every i in 0..result.size {
+    result[i].by_engraver == locked.grades.get(i + 1)
+      and result[i].in_sample == if sample.has(i + 1) { checked.grades.get(i + 1) } else { none }
+  }
+
   score.pages().map(page => GradedPage {
     by_engraver: locked.grades.get(page) else panic("locking needs a grade for every page"),
     in_sample: if sample.has(page) { checked.grades.get(page) } else { none },

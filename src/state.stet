@@ -71,87 +71,76 @@ pub State is saved_state.Stored {
   staff_role = Role.manager.rank()  // The lowest rank for an export that takes `Staff`.
 
   // This runs after every change, whichever mutation or job made it. If a rule is broken, nothing
-  // is saved.
+  // is saved. `proved require` has the prover show that none ever is.
   fn rules(before: State, after: State, edit tx: saved_state.Tx) {
-    // A new table won't compile until it's listed here.
-    State { rate_card, names, scores, sheets, pictures } = after
-    is_manager = tx.role >= Role.manager.rank()
+    // A new table won't compile until it's listed here. Give it a rule too.
+    State { rate_card: _, names: _, scores: _, sheets: _, pictures: _ } = after
 
-    tx.guard_rule(
-      "only a manager changes the rate card",
-      rate_card == before.rate_card or is_manager,
+    kept_rate_card =
+      tx.keeps_rule("only a manager changes the rate card", rules.rate_card(before, after, tx))
+    proved require kept_rate_card
+
+    kept_names =
+      tx.keeps_rule("only a manager can set someone else's name", rules.names(before, after, tx))
+    proved require kept_names
+
+    kept_new_scores = tx.keeps_rule(
+      "only a manager commissions a score, and it starts ungraded",
+      rules.new_scores(before, after, tx),
     )
+    proved require kept_new_scores
 
-    only_own_name = names.all_changes(before.names, (member_id, _, _) => member_id == tx.user_id)
-    tx.guard_rule("only a manager can set someone else's name", only_own_name or is_manager)
+    kept_erasures = tx.keeps_rule("no score is erased", rules.erasures(before, after))
+    proved require kept_erasures
 
-    tx.guard_rule(
-      "no score is erased",
-      scores.all_changes(before.scores, (_, _, now) => now is not none),
-    )
+    kept_terms =
+      tx.keeps_rule("a score keeps its terms and its engraver", rules.terms(before, after))
+    proved require kept_terms
 
-    by_manager = scores.all_changes(before.scores, (_, was, now) => {
-      was is not none or (is_manager and now?.progress == :grading)
-    })
-
-    tx.guard_rule("only a manager commissions a score, and it starts ungraded", by_manager)
-
-    terms_kept = after.every_edit(before, (_, was, now) => {
-      now.terms == was.terms and now.engraver_id == was.engraver_id
-    })
-
-    tx.guard_rule("a score keeps its terms and its engraver", terms_kept)
-
-    fair_alteration = after.every_edit(
-      before,
-      (_, was, now) => rules.is_fair_alteration(was, now, tx.user_id, tx.role),
-    )
-    tx.guard_rule(
+    kept_alterations = tx.keeps_rule(
       "only a manager changes a score's editor, or its details until the lock",
-      fair_alteration,
+      rules.alterations(before, after, tx),
     )
+    proved require kept_alterations
 
-    in_turn =
-      after.every_edit(before, (_, was, now) => rules.is_in_turn(was, now, tx.user_id, tx.role))
-    tx.guard_rule("each step is taken once, in order, by the right person", in_turn)
-
-    own_turn = sheets.all_changes(before.sheets, ((score_id, grader_id), _, now) => {
-      grader_id == tx.user_id
-        and now?.owner == grader_id
-        and before.scores.get(score_id) is some(score)
-        and rules.is_grader(score, grader_id)
-    })
-
-    tx.guard_rule("only their grader changes grades, and only until they're handed in", own_turn)
-
-    before_lock = pictures.all_changes(before.pictures, ((score_id, _), _, _) => {
-      before.scores.get(score_id) is some(score)
-        and score.progress is :grading
-        and score.engraver_id == tx.user_id
-    })
-
-    tx.guard_rule("only the engraver changes pictures, and only until the lock", before_lock)
-
-    fair_draw = after.every_edit(before, (id, was, now) => rules.is_fair_draw(after, id, was, now))
-    tx.guard_rule("a whole sample is drawn, and only once every page is graded", fair_draw)
-
-    true_offer =
-      after.every_edit(before, (id, was, now) => rules.is_true_offer(before, id, was, now))
-    tx.guard_rule("the fee on offer is scaled from the grades that were handed in", true_offer)
-
-    true_settlement =
-      after.every_edit(before, (id, was, now) => rules.is_true_settlement(before, id, was, now))
-    tx.guard_rule(
-      "a settled fee is the accepted offer, or the sum of the editor's prices",
-      true_settlement,
+    kept_steps = tx.keeps_rule(
+      "each step is taken once, in order, by the right person",
+      rules.steps(before, after, tx),
     )
+    proved require kept_steps
+
+    kept_grades = tx.keeps_rule(
+      "only their grader changes grades, and only until they're handed in",
+      rules.grades(before, after, tx),
+    )
+    proved require kept_grades
+
+    kept_pictures = tx.keeps_rule(
+      "only the engraver changes pictures, and only until the lock",
+      rules.pictures(before, after, tx),
+    )
+    proved require kept_pictures
+
+    kept_draws = tx.keeps_rule(
+      "a whole sample is drawn, and only once every page is graded",
+      rules.draws(before, after),
+    )
+    proved require kept_draws
+
+    kept_offers = tx.keeps_rule(
+      "the fee on offer is scaled from the grades that were handed in",
+      rules.offers(before, after),
+    )
+    proved require kept_offers
+
+    kept_acceptances =
+      tx.keeps_rule("an accepted fee is the one that was offered", rules.acceptances(before, after))
+    proved require kept_acceptances
+
+    kept_full_gradings = tx.keeps_rule(
+      "a full grading's fee is the sum of the editor's prices",
+      rules.full_gradings(before, after),
+    )
+    proved require kept_full_gradings
   }
-}
-
-// Tests each score that a change has edited, given its id, what it was and what it is now.
-fn State.every_edit(self, before: State, is_allowed: fn(Str, Score, Score) -> Bool) -> Bool {
-  @scores.all_changes(before.scores, (id, old_row, new_row) => {
-    (some(was), some(now)) = (old_row, new_row) else return true
-    is_allowed(id, was, now)
-  })
 }

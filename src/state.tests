@@ -182,10 +182,13 @@ test "the engraver chooses once, and the offer is kept as it was" {
     == out_of_turn
 }
 
-test "a settled fee is the accepted offer, or the sum of the editor's prices" {
-  rule = "a settled fee is the accepted offer, or the sum of the editor's prices"
-  expect broken_by_edit(at(:offered(true_offer())), "ann", settled(58_00)) == rule
+test "an accepted fee is the one that was offered" {
+  expect broken_by_edit(at(:offered(true_offer())), "ann", settled(58_00))
+    == "an accepted fee is the one that was offered"
+}
 
+test "a full grading's fee is the sum of the editor's prices" {
+  rule = "a full grading's fee is the sum of the editor's prices"
   in_full = at(:full_grading(true_offer()))
   expect broken_by_edit(in_full, "ed", settled(56_00, full_grades: [:light, :moderate, :dense]))
     == ""
