@@ -1,0 +1,90 @@
+#!/usr/bin/env python3
+"""Takes the longest score, at the most extreme prices, through the built server to a full grading."""
+import json
+import os
+import re
+import subprocess
+import time
+import urllib.error
+import urllib.request
+import uuid
+from pathlib import Path
+
+URL = os.environ["URL"]
+PAGES, SAMPLE, TOP_PRICE = 2_000, 50, 1_000_000
+PASSWORD = "a-long-password"
+LOG = Path("server.log")
+
+
+class Person:
+    def __init__(self):
+        self.browser = urllib.request.build_opener(urllib.request.HTTPCookieProcessor())
+
+    def call(self, export, **arguments):
+        headers = {"content-type": "application/json", "origin": URL, "idempotency-key": uuid.uuid4().hex}
+        request = urllib.request.Request(f"{URL}/_calls/{export}", json.dumps(arguments).encode(), headers)
+        try:
+            return json.loads(self.browser.open(request, timeout=30).read() or "null")
+        except urllib.error.HTTPError as refusal:
+            raise SystemExit(f"{export} was refused: {refusal.read().decode()}")
+
+    def hand_in(self, export, score_id, grade, **remark):
+        self.call("desk/set_grade", id=score_id, first=1, last=PAGES, grade=grade)
+        self.call(export, id=score_id, shown=self.call("desk/open", id=score_id)["marks"], **remark)
+
+
+def wait_for(find):
+    for _ in range(300):
+        try:
+            if found := find():
+                return found
+        except OSError:
+            pass
+        time.sleep(0.1)
+    raise SystemExit(f"Gave up waiting. The server's log:\n{LOG.read_text()}")
+
+
+def signed_in(name):
+    person = Person()
+    person.call("account/sign_in", email=f"{name}@example.com", password=PASSWORD)
+    return person
+
+
+def invited(admin, name, role):
+    def codes():
+        return re.findall(r"/reset#(\w+)", LOG.read_text())
+
+    earlier = len(codes())
+    admin.call("people/invite", name=name, email=f"{name}@example.com", role=role)
+    Person().call("reset/set_password", code=wait_for(lambda: codes()[earlier:])[0], password=PASSWORD)
+    account = next(person for person in admin.call("people/list") if person["name"] == name)
+    return signed_in(name), account["id"]
+
+
+def settle_longest_score():
+    admin = signed_in("admin")
+    (ann, ann_id), (ed, ed_id) = invited(admin, "ann", "engraver"), invited(admin, "ed", "editor")
+    usual = admin.call("rate_card/current")
+    steep = admin.call("rate_card/update", change={"was": usual, "now": {**usual, "open": 0.01, "crowded": 10_000}})
+    commission = dict(title="Ring", composer="", page_count=PAGES, sample_size=SAMPLE, engraver_id=ann_id, editor_id=ed_id)
+    score_id = admin.call("commissions/add", shown_rates=steep, commission=commission)
+
+    ann.hand_in("sampling/lock", score_id, "crowded")
+    ed.hand_in("sampling/finish", score_id, "crowded", remark="")
+    assert ann.call("scores/one", id=score_id)["fee"] == PAGES * TOP_PRICE
+
+    ann.call("settling/ask_for_full", id=score_id, remark="")
+    ed.hand_in("settling/finish_full", score_id, "open", remark="")
+    assert ann.call("scores/one", id=score_id)["fee"] == SAMPLE * TOP_PRICE + (PAGES - SAMPLE)
+
+
+if __name__ == "__main__":
+    settings = {**os.environ, "SMTP": "log", "ADMIN_EMAIL": "admin@example.com", "ADMIN_PASSWORD": PASSWORD}
+    with LOG.open("w") as log:
+        server = subprocess.Popen([os.environ["PROGRAM"]], env=settings, stdout=log, stderr=log)
+    try:
+        wait_for(lambda: urllib.request.urlopen(f"{URL}/healthz", timeout=5))
+        settle_longest_score()
+    finally:
+        server.terminate()
+        server.wait()
