@@ -5,6 +5,7 @@ import ./account { joined }
 import ./commissions
 import ./house { House, letters }
 import ./main { play }
+import ./pictures { adding_picture }
 
 with scenarios
 
@@ -114,5 +115,28 @@ test "the desk explains when it isn't someone's turn" with test_tabs {
     tab = house.ed.open_tab("/scores/{house.new_score()}/desk")
     expect tab.is_visible("The engraver hasn't locked their grades yet.")
     expect not tab.is_visible("A · Open")
+  })
+}
+
+test "keys that are meant for something else don't grade or turn a page" with test_tabs {
+  play(() => {
+    house = House()
+    id = house.new_score()
+    house.ann.send(adding_picture(id, 2))
+    tab = house.ann.open_tab("/scores/{id}/desk")
+    tab.key_down("a")
+    tab.key_repeat("a")
+    tab.key_up("a")
+    tab.press("ctrl+c")
+    expect letters(house.ann, id) == "A-----"
+
+    tab.click("Grade a run of pages")
+    tab.press_in("From page", "3")
+    tab.press_in("Grade", "b")
+    expect letters(house.ann, id) == "A-----"
+
+    tab.click("Zoom in")
+    tab.press_in(css(".zoomable-frame"), "right")
+    expect tab.is_visible("Page 2")
   })
 }

@@ -60,14 +60,17 @@ view DeskScreen(id: Text) at "/scores/{id}/desk" in Shell {
 
   fn turn(step: Int) { @chosen = max(0, min(@position + step, @marks.size - 1)) }
 
-  <div
-    class="stack"
-    on.keydown={match @listener.press(event, key_commands()) else return {
-      :give(grade) => give(grade)
+  fn press(key: KeyEvent) {
+    command = @listener.press(key, key_commands()) else return
+    match command {
+      // A key that's held a moment too long mustn't grade the next pages unseen.
+      :give(grade) => if not key.repeat { give(grade) }
       :previous => turn(-1)
       :next => turn(1)
-    }}
-  >
+    }
+  }
+
+  <div class="stack" on.keydown={press(event)}>
     <title>"Grading {@desk.title}"</title>
     <header class="row">
       <hgroup>

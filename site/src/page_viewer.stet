@@ -1,6 +1,6 @@
 // One page of a score, with buttons to turn to its neighbors.
 import icons { Icon }
-import extra/zoomable { Zoomable }
+import extra/zoomable { Zoom, Zoomable }
 
 pub view PageViewer(
   score_id: Str,
@@ -26,13 +26,25 @@ pub view PageViewer(
       </button>
     </figcaption>
     if picture is some(version) {
-      <div class="picture">
-        <Zoomable label="Picture of the page" fills={true} key={page}>
-          <img src="/pictures/{score_id}/{page}?version={version}" alt="The music on page {page}"/>
-        </Zoomable>
-      </div>
+      <Picture score_id={score_id} page={page} version={version} key={page}/>
     } else {
       <div class="blank-page"><p>"There's no picture of this page, so go by the proofs."</p></div>
     }
   </figure>
+}
+
+view Picture(score_id: Str, page: Int, version: Str) {
+  var zoom = Zoom()
+
+  // While it's zoomed in, the arrow keys move the picture, and mustn't also turn the page.
+  <div
+    class="picture"
+    on.keydown={
+      if @zoom.scale > 1.0 and event.key.starts_with("Arrow") { event.stop_propagation() }
+    }
+  >
+    <Zoomable label="Picture of the page" fills={true} zoom={edit @zoom}>
+      <img src="/pictures/{score_id}/{page}?version={version}" alt="The music on page {page}"/>
+    </Zoomable>
+  </div>
 }
