@@ -87,6 +87,7 @@ view DeskScreen(id: Text) at "/scores/{id}/desk" in Shell {
           class="stack easel"
           on.files={if @desk.stage is :grading { send_by_name(id, value) }}
         >
+          <uploads.UploadList class="upload-queue" group={id}/>
           <PageViewer
             score_id={id}
             page={mark.page}

@@ -50,7 +50,7 @@ pub view PictureTools(score_id: Text, mark: Mark) {
       multiple={false}
       on.files={for file in value { send(score_id, mark.page, file) }}
     >
-      "For this page"
+      if mark.picture is none { "Add this page's" } else { "Replace" }
     </uploads.FileButton>
     if mark.picture is not none {
       <button class="ghost small end" on.click={await Server.pictures.remove(score_id, mark.page)}>
@@ -61,5 +61,4 @@ pub view PictureTools(score_id: Text, mark: Mark) {
   <small class="muted wide-only">
     "Choose or drop one picture for each page. The last number in a file's name says which page it is."
   </small>
-  <uploads.UploadList group={score_id}/>
 }
