@@ -1,6 +1,8 @@
 import test_tabs { open_tab }
 import server/scenarios { TestClient, anonymous, checkpoint }
 import ./account { mailed_code, signed_in }
+import ./commissions { Commission }
+import ./house { House }
 import ./main { play }
 import ./people
 import ./reset
@@ -57,5 +59,22 @@ test "an admin can disable another, even the first, but not themselves" with sce
     ann.send(Server.people.set_disabled(id_of(ann, "admin"), true))
     expect first.send(Server.people.list()) fails e and e.kind is :signed_out
     expect ann.send(Server.people.set_disabled(ann_id, true)) fails e and e.kind is :forbidden
+  })
+}
+
+test "someone who was invited can be deleted, unless they've been given a score" with scenarios {
+  play(() => {
+    house = House()
+    for name in ["bo", "cy"] {
+      house.office.send(Server.people.invite(name, "{name}@example.com", :engraver))
+    }
+
+    (bo_id, cy_id) = (id_of(house.office, "bo"), id_of(house.office, "cy"))
+    _ = house.commission(Commission { ..house.trio(), engraver_id: bo_id })
+    house.office.send(Server.people.withdraw(cy_id))
+    expect house.office.send(Server.people.withdraw(bo_id)) fails e
+      and e.message.ends_with("Disable them instead.")
+    expect house.office.send(Server.people.list()).map(it => it.name).sorted()
+      == ["Admin", "Ann", "Ed", "bo"]
   })
 }
