@@ -1,5 +1,6 @@
-import calls { Seen }
+import calls { Edit, Seen }
 import server/access_test { Customer }
+import server/request_search
 import server/scenarios { anonymous }
 import server/two_worlds
 import ./account { joined, signed_in }
@@ -9,6 +10,7 @@ import ./main { play }
 import ./payments
 import ./people { invited }
 import ./pictures { adding_picture }
+import ./score { Details }
 import ./settling
 
 // This fails if a user can see or change what's another's, or use what's only for staff. It finds
@@ -35,6 +37,13 @@ test "only staff can tell what a member's email address is" with scenarios {
       () => admin.post_call(Server.people.invite("Ann", "amy@example.com", :engraver)),
     )
   })
+}
+
+// This sends generated calls as all of those people, and fails if one panics or gets a 500. Each
+// seed takes some twenty seconds, so there are only four.
+test "no request breaks a rule" with scenarios {
+  set_time_limit(10m)
+  request_search.run(play, each(1, 2, 3, 4), set_up_users)
 }
 
 // List what a lower role may use after `except`, so that a route that's added later is refused too.
@@ -84,6 +93,12 @@ fn set_up_users(name: Str) -> Customer {
 // Sends every call that the test couldn't make up by itself, and leaves one score to be graded.
 fn settle_scores(house: House, commission: Commission) {
   unlocked = house.commission(commission)
+  details = Details { title: commission.title, composer: commission.composer, page_count: 3 }
+  _ = house.office.send(Server.commissions.amend(unlocked, Edit.of(details, Details {
+    ..details,
+    composer: "",
+  })))
+
   grade(house.ann, unlocked, "ABC")
   for page in 1..=3 { house.ann.send(adding_picture(unlocked, page)) }
   expect house.ann.get("/pictures/{unlocked}/1").status() == 200
