@@ -17,6 +17,7 @@ test "a manager commissions a score, and only its own people are shown it" with 
     house = House()
     office = house.office.open_tab("/")
     office.click("Commission a score")
+    expect office.texts(css(".prices dd")) == ["€8.00", "€12.00", "€18.00", "€26.00", "€38.00"]
     office.type("Title", "Nonet")
     office.type("Composer", "Farrenc")
     office.type("Pages", "48")

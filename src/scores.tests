@@ -25,6 +25,10 @@ test "a score's screen shows the terms that it began with" with test_tabs {
     expect tab.texts(css(".terms dd")) == ["Ann", "Ed", "6", "2"]
     expect tab.texts(css(".prices dd")) == ["€8.00", "€12.00", "€18.00", "€26.00", "€38.00"]
     expect tab.texts(css(".history p")) == ["Admin commissioned the score"]
+    tab.click("Open the desk")
+    tab.press("e")
+    expect tab.texts(css(".picker .number")) == ["€8.00", "€12.00", "€18.00", "€26.00", "€38.00"]
+    expect tab.is_visible("Worth €38.00")
   })
 }
 
@@ -63,6 +67,8 @@ test "all three people are shown the fee, its working, and the pages behind it" 
         "Page {drawn[1]}", "D Dense €26.00", "D Dense €26.00", "Agreed",
       ]
       expect tab.texts(css(".drawn i")) == ["C", "D"] and tab.count(css(".tile i")) == 2
+      expect tab.count(css(".tile.grade-dense")) == 6
+        and tab.texts(css("i.grade-moderate")) == ["C"]
       expect tab.has_text(css(".legend"), "The engraver's grades add up to €156.00.")
     }
   })

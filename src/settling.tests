@@ -161,6 +161,7 @@ test "the engraver is warned, asks for a full grading, and gets the lower sum" w
 
     reading_room = house.ed.open_tab("/scores/{id}")
     expect reading_room.is_visible("See the cadenza.")
+    expect reading_room.has_text(css(".next-step"), "which leaves 4 pages.")
     reading_room.click("Open the desk")
     for key in ["a", "b", "b", "d"] { reading_room.press(key) }
     reading_room.click("Finish the full grading")
@@ -171,6 +172,7 @@ test "the engraver is warned, asks for a full grading, and gets the lower sum" w
     expect studio.texts(css(".working small"))
       == ["1 × A at €8.00", "2 × B at €12.00", "1 × C at €18.00", "2 × D at €26.00"]
     expect studio.texts(css(".working b")) == ["€8.00", "€24.00", "€18.00", "€52.00"]
+    expect studio.texts(css(".reached"))[3..] == ["Full grading", "Settled"]
     expect studio.texts(css(".given-up del")) == ["€132.00"]
     expect studio.texts(css("#others tbody .danger")) == ["−€18.00", "−€14.00", "−€14.00"]
     expect not studio.has_text(css("#others"), "Agreed")
