@@ -35,19 +35,23 @@ fn Caller.may_see(self, score: Score) -> Bool {
 }
 
 table done_by(deed: Deed) -> Part {
-  :commission or :amend or :change_editor or :withdraw or :record_payment => :manager
-  :change_pictures or :lock or :accept or :ask_for_full => :engraver
-  :finish_sample or :finish_full                        => :editor
+  :commission or :amend or :withdraw => :manager
+  :change_editor or :record_payment  => :manager
+  :change_pictures or :lock          => :engraver
+  :accept or :ask_for_full           => :engraver
+  :finish_sample or :finish_full     => :editor
 }
 
 table is_timely(deed: Deed, stage: Stage) -> Bool {
-  :amend or :withdraw or :change_pictures or :lock | :grading => true
-  :finish_sample           | :sampling                        => true
-  :accept or :ask_for_full | :offered                         => true
-  :finish_full             | :full_grading                    => true
-  :record_payment          | :settled                         => true
-  :change_editor           | :grading or :sampling or :offered or :full_grading => true
-  _                        | _                                => false
+  :amend or :withdraw       | :grading                  => true
+  :change_pictures or :lock | :grading                  => true
+  :finish_sample            | :sampling                 => true
+  :accept or :ask_for_full  | :offered                  => true
+  :finish_full              | :full_grading             => true
+  :record_payment           | :settled                  => true
+  :change_editor            | :grading or :sampling     => true
+  :change_editor            | :offered or :full_grading => true
+  _                         | _                         => false
 }
 
 // Returns why the caller can't do this to the score now, or none if they can.
