@@ -25,5 +25,20 @@ The fee:
 - The scaled fee is the engraver's value for the whole score, times the editor's value for the sample, over the engraver's value for the sample. It's rounded once, to the nearest cent, and half a cent goes to the engraver.
 - The engraver chooses once. An accepted fee is final, and asking for a full grading gives up the scaled fee for good.
 - After a full grading, the fee is exactly the sum of the editor's page prices, even if that's lower.
-- Only a settled fee is paid, and nobody is paid twice for a score.
+- Only a settled fee is paid, and its payment is recorded once.
 - No score is ever erased, and none can be withdrawn once its sample is drawn.
+
+## Other rules that a user would notice
+- Anyone can join, and starts as an engraver with no scores. Everyone who is signed in can read the rate card.
+- Managers can invite only engravers. An admin invites or appoints editors, managers and admins.
+- A score can be commissioned only from someone whose role is engraver. An editor who is made an engraver loses sight of the scores that they were checking.
+- A score has 1 to 2,000 pages, a sample has 1 to 50, and a page's price is from 0.01 to 10,000 in euros, pounds, dollars or francs. Totals in different currencies aren't added together.
+- Until the lock, a manager can correct a score's title, composer and page count. The engraver's grades stay with their page numbers.
+- Until the fee is settled, a manager can change the editor. The sample and any grades that were handed in stay, and unfinished grades aren't passed on.
+- If the sample was the whole score, its fee is already the exact sum, so a full grading can't be asked for.
+- Grades are handed in only as the screen showed them. If they, the pictures or the page count have changed meanwhile, the grader is asked to look again.
+- Pictures are optional. Each is a PNG, JPEG, GIF or WebP of up to 8 MB, everyone on the score can see it, and it's locked with the grades.
+- Everyone on a score sees its history, with any remarks. Mail has only the score's title, its news and a link.
+- There are no deadlines. An offer stands until the engraver chooses.
+- Recording a payment sends no money, and can't be undone.
+- Someone who was invited can't be deleted while a score is theirs, but can be disabled.
