@@ -1,12 +1,29 @@
 // Each of these plays a scene twice, changing only some grades, and fails if any route then sends
 // an outsider something different.
-import server/scenarios { anonymous }
+import calls { Edit, Seen }
+import server/scenarios { TestClient, anonymous }
 import server/two_worlds
+import ./commissions
 import ./house { House, finishing_sample, grade, locking }
 import ./main { play }
+import ./payments
+import ./pictures { adding_picture }
+import ./score { Details }
 import ./settling
 
 with scenarios
+
+// The test can't make these calls up by itself. Each is refused, or changes nothing, and it
+// compares the replies.
+fn pry(outsider: TestClient, id: Str) {
+  details = Details { title: "Trio", composer: "Farrenc", page_count: 6 }
+  _ = outsider.post_call(adding_picture(id, 1))
+  _ = outsider.post_call(Server.commissions.amend(id, Edit.of(details, details)))
+  _ = outsider.post_call(Server.settling.accept(id))
+  _ = outsider.post_call(Server.settling.ask_for_full(id, ""))
+  _ = outsider.post_call(Server.settling.finish_full(id, Seen.of([]), ""))
+  _ = outsider.post_call(Server.payments.record(id, ""))
+}
 
 test "until the sample is finished, only the engraver can tell what their grades are" {
   set_time_limit(5m)
@@ -21,8 +38,9 @@ test "until the sample is finished, only the engraver can tell what their grades
       () => house.ann.post_call(Server.desk.set_grade(id, 1, 6, :crowded)),
     )
 
+    if is_locked { house.ann.send(locking(house.ann, id)) }
+    for outsider in [copy house.ed, copy house.office] { pry(outsider, id) }
     if not is_locked { return }
-    house.ann.send(locking(house.ann, id))
     grade(house.ed, id, "C-")
     expect house.ed.send(finishing_sample(house.ed, id)) fails _
     grade(house.ed, id, "CD")
@@ -42,5 +60,7 @@ test "until they're handed in, only the editor can tell what their grades are" {
       () => house.ed.post_call(Server.desk.set_grade(id, 1, 6, :open)),
       () => house.ed.post_call(Server.desk.set_grade(id, 1, 6, :crowded)),
     )
+
+    for outsider in [copy house.ann, copy house.office] { pry(outsider, id) }
   })
 }
