@@ -4,7 +4,7 @@ figcaption { justify-content: space-between; margin: 0 0 .5rem; color: var(--for
 .picture { height: min(68vh, 44rem) }
 
 /* A page is often exported with no paper behind its ink. */
-.picture img { background: #fff }
+.picture img { background: #fff; color: #000 }
 
 /* Empty staves stand in for a page that has no picture. */
 .blank-page {
