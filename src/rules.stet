@@ -13,6 +13,13 @@ fn is_manager(tx: Tx) -> Bool { tx.role >= Role.manager.rank() }
 
 fn manages(tx: Tx, score: Score) -> Bool { is_manager(tx) and tx.user_id != score.engraver_id }
 
+fn engraves(tx: Tx, score: Score) -> Bool { tx.user_id == score.engraver_id }
+
+// A score goes on naming an editor who has been demoted, until a manager replaces them.
+fn checks(tx: Tx, score: Score) -> Bool {
+  tx.user_id == score.editor_id and tx.role >= Role.editor.rank()
+}
+
 fn sheet_of(db: State, score_id: Str, grader_id: Str) -> Sheet {
   stored = db.sheets.get((score_id, grader_id)) else return Sheet {}
   stored.read(private_rows.read_as(grader_id)) else Sheet {}
@@ -64,11 +71,17 @@ pub fn alterations(before: State, after: State, tx: Tx) -> Bool {
   })
 }
 
+pub fn closed_scores(before: State, after: State) -> Bool {
+  every_edit(before, after, (_, was, now) => {
+    now.editor_id == was.editor_id or now.progress is not :withdrawn | :settled(_) | :paid(_)
+  })
+}
+
 // What has been handed in is part of the progress, so this also keeps a sample, an offer or a
 // settled fee from ever changing.
 pub fn steps(before: State, after: State, tx: Tx) -> Bool {
   every_edit(before, after, (_, was, now) => {
-    (by_engraver, by_editor) = (tx.user_id == was.engraver_id, tx.user_id == was.editor_id)
+    (by_engraver, by_editor) = (engraves(tx, was), checks(tx, was))
     match (was.progress, now.progress) {
       (:grading, :withdrawn) => manages(tx, was)
       (:grading, :sampling(_)) => by_engraver
@@ -88,8 +101,8 @@ pub fn grades(before: State, after: State, tx: Tx) -> Bool {
   after.sheets.all_changes(before.sheets, ((score_id, grader_id), _, now) => {
     score = before.scores.get(score_id) else return false
     is_their_turn = match score.progress {
-      :grading => grader_id == score.engraver_id
-      :sampling(_) | :full_grading(_) => grader_id == score.editor_id
+      :grading => engraves(tx, score)
+      :sampling(_) | :full_grading(_) => checks(tx, score)
       else => false
     }
 
@@ -100,7 +113,7 @@ pub fn grades(before: State, after: State, tx: Tx) -> Bool {
 pub fn pictures(before: State, after: State, tx: Tx) -> Bool {
   after.pictures.all_changes(before.pictures, ((score_id, _), _, _) => {
     score = before.scores.get(score_id) else return false
-    score.progress is :grading and score.engraver_id == tx.user_id
+    score.progress is :grading and engraves(tx, score)
   })
 }
 

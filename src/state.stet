@@ -103,6 +103,12 @@ pub State is saved_state.Stored {
     )
     proved require kept_alterations
 
+    kept_closed_scores = tx.keeps_rule(
+      "a settled or withdrawn score keeps its editor",
+      rules.closed_scores(before, after),
+    )
+    proved require kept_closed_scores
+
     kept_steps = tx.keeps_rule(
       "each step is taken once, in order, by the right person",
       rules.steps(before, after, tx),

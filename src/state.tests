@@ -24,7 +24,8 @@ fn sheet(owner: Str, grades: [Grade]) -> Private<Sheet> {
 }
 
 // Returns the name of the rule that stops `user_id` from making this edit to a State that has just
-// this score and both graders' sheets for it, or "" if none does. Mo is the manager.
+// this score and both graders' sheets for it, or "" if none does. Mo is a manager, Ed is an editor,
+// and anyone else is an engraver.
 fn broken_rule(score: Score, user_id: Str, make_edit: fn(edit State)) -> Text {
   var before = State {}
   before.scores.insert("trio", score)
@@ -233,4 +234,31 @@ test "only the engraver changes pictures, and only until the lock" {
     (at(:sampling([1, 2])), "ann", rule),
   )
   expect broken_rule(score, user_id, db => db.pictures.put(("trio", 1), picture)) == broken
+}
+
+test "a settled or withdrawn score keeps its editor" {
+  rule = "a settled or withdrawn score keeps its editor"
+  settlement = Settlement { offer: true_offer(), full_grades: none, fee: 47_91 }
+  (score, broken) = each(
+    (at(:sampling([1, 3])), ""),
+    (at(:offered(true_offer())), ""),
+    (at(:full_grading(true_offer())), ""),
+    (at(:settled(settlement)), rule),
+    (at(:paid(settlement)), rule),
+    (at(:withdrawn), rule),
+  )
+  expect broken_by_edit(score, "mo", Score { ..score, editor_id: "flo" }) == broken
+}
+
+// Dee was this score's editor, and has since been made an engraver.
+fn given_to_dee(score: Score) -> Score { Score { ..score, editor_id: "dee" } }
+
+test "an editor who has been demoted can't grade, or hand grades in" {
+  (was, now) = each(
+    (at(:sampling([3, 1])), at(:offered(true_offer()))),
+    (at(:full_grading(true_offer())), settled(56_00, full_grades: [:light, :moderate, :dense])),
+  )
+  expect broken_by_grading(given_to_dee(was), "dee", "dee")
+    == "only their grader changes grades, and only until they're handed in"
+  expect broken_by_edit(given_to_dee(was), "dee", given_to_dee(now)) == out_of_turn
 }
