@@ -3,6 +3,7 @@
 // be in both.
 import server/private_rows
 import server/saved_state { Tx }
+import ../share/stages { Deed }
 import ./fees
 import ./roles { Role }
 import ./score { Score }
@@ -93,6 +94,45 @@ pub fn steps(before: State, after: State, tx: Tx) -> Bool {
       else => now.progress == was.progress
     }
   })
+}
+
+// ## History
+
+pub fn old_history(before: State, after: State) -> Bool {
+  every_edit(before, after, (_, was, now) => {
+    was.history.size <= now.history.size
+      and every i in 0..was.history.size { now.history[i] == was.history[i] }
+  })
+}
+
+pub fn new_history(before: State, after: State, tx: Tx) -> Bool {
+  after.scores.all_changes(before.scores, (_, was, new_row) => {
+    now = new_row else return true
+    if was == now { return true }
+    line = now.history.last() else return false
+    now.history.size == (was?.history.size else 0) + 1
+      and line.by == tx.user_id
+      and line.at == tx.now
+      and tells_of(line.deed, was, now)
+  })
+}
+
+fn tells_of(deed: Deed, old_row: Score?, now: Score) -> Bool {
+  was = old_row else return deed is :commission
+  step: Deed? = match (was.progress, now.progress) {
+    (:grading, :withdrawn) => :withdraw
+    (:grading, :sampling(_)) => :lock
+    (:sampling(_), :offered(_)) => :finish_sample
+    (:offered(_), :settled(_)) => :accept
+    (:offered(_), :full_grading(_)) => :ask_for_full
+    (:full_grading(_), :settled(_)) => :finish_full
+    (:settled(_), :paid(_)) => :record_payment
+    else => none
+  }
+
+  (deed is :amend) == (now.details != was.details)
+    and (deed is :change_editor) == (now.editor_id != was.editor_id)
+    and if deed is :amend | :change_editor { step is none } else { step == deed }
 }
 
 // ## Grading

@@ -148,5 +148,15 @@ pub State is saved_state.Stored {
       rules.full_gradings(before, after),
     )
     proved require kept_full_gradings
+
+    kept_old_history =
+      tx.keeps_rule("a score's history is only added to", rules.old_history(before, after))
+    proved require kept_old_history
+
+    kept_new_history = tx.keeps_rule(
+      "each change to a score adds a line that says who did what, and when",
+      rules.new_history(before, after, tx),
+    )
+    proved require kept_new_history
   }
 }

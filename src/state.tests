@@ -2,6 +2,7 @@
 // would notice if a rule were weakened or removed.
 import server/attachments
 import ../share/grades { Grade }
+import ../share/stages { Stage }
 import ./fees { GradedPage }
 import ./score { Details, Offer, Progress, Settlement, Terms }
 
@@ -61,15 +62,43 @@ test "only a manager changes the rate card" {
 }
 
 test "only a manager commissions a score, and it starts ungraded" {
-  expect broken_rule(new_score(), "mo", db => db.scores.put("duo", new_score())) == ""
+  commissioned = with_line(new_score(), :commission, "mo")
+  expect broken_rule(new_score(), "mo", db => db.scores.put("duo", commissioned)) == ""
   expect broken_rule(new_score(), each("ann", "ed"), db => db.scores.put("duo", new_score()))
     == "only a manager commissions a score, and it starts ungraded"
   expect broken_rule(new_score(), "mo", db => db.scores.put("duo", at(:withdrawn)))
     == "only a manager commissions a score, and it starts ungraded"
 }
 
-fn broken_by_edit(was: Score, user_id: Str, now: Score) -> Text {
+fn with_line(take score: Score, deed: Deed, by: Str, at: Moment = Moment.epoch()) -> Score {
+  score.history.push(Event { deed, by, at, remark: "" })
+  score
+}
+
+table deed_between(was: Stage, now: Stage) -> Deed {
+  :full_grading | :settled      => :finish_full
+  _             | :settled      => :accept
+  _             | :grading      => :amend
+  _             | :withdrawn    => :withdraw
+  _             | :sampling     => :lock
+  _             | :offered      => :finish_sample
+  _             | :full_grading => :ask_for_full
+  _             | :paid         => :record_payment
+}
+
+fn broken_by_saving(was: Score, user_id: Str, now: Score) -> Text {
   broken_rule(was, user_id, db => db.scores.put("trio", now))
+}
+
+// This adds a line to the history, as a mutation would.
+fn broken_by_edit(was: Score, user_id: Str, now: Score) -> Text {
+  deed = if now.editor_id == was.editor_id {
+    deed_between(was.stage(), now.stage())
+  } else {
+    :change_editor
+  }
+
+  broken_by_saving(was, user_id, with_line(now, deed, user_id))
 }
 
 test "a score keeps its terms and its engraver" {
@@ -261,4 +290,37 @@ test "an editor who has been demoted can't grade, or hand grades in" {
   expect broken_by_grading(given_to_dee(was), "dee", "dee")
     == "only their grader changes grades, and only until they're handed in"
   expect broken_by_edit(given_to_dee(was), "dee", given_to_dee(now)) == out_of_turn
+}
+
+test "a score's history is only added to" {
+  was = with_line(with_line(new_score(), :commission, "mo"), :amend, "mo")
+  var now = Score { ..was, progress: :withdrawn }
+  expect broken_by_edit(was, "mo", now) == ""
+  match each(0..6) {
+    0 => now.history.clear()
+    1 => now.history.truncate(1)
+    2 => now.history.reverse()
+    3 => now.history[0].by = "ed"
+    4 => now.history[1].at = Moment.epoch() + 1h
+    else => now.history[1].remark = "As agreed."
+  }
+
+  expect broken_by_edit(was, "mo", now) == "a score's history is only added to"
+}
+
+test "each change to a score adds a line that says who did what, and when" {
+  (withdrawn, handed_over) = (at(:withdrawn), Score { ..new_score(), editor_id: "flo" })
+  retitled = Details { title: "Duo", composer: "", page_count: 3 }
+  untrue = each(
+    copy withdrawn,
+    copy handed_over,
+    with_line(withdrawn, :withdraw, "ann"),
+    with_line(withdrawn, :withdraw, "mo", at: Moment.epoch() + 1h),
+    with_line(withdrawn, :amend, "mo"),
+    with_line(with_line(withdrawn, :lock, "ann"), :withdraw, "mo"),
+    with_line(new_score(), :record_payment, "mo"),
+    with_line(Score { ..handed_over, details: retitled }, :amend, "mo"),
+  )
+  expect broken_by_saving(new_score(), "mo", untrue)
+    == "each change to a score adds a line that says who did what, and when"
 }
