@@ -10,6 +10,8 @@ pub fn sample(score: Score, seed: u64) -> List<PageNumber> {
     every i in 0..j { result[i] != result[j] }
   }
 
+  claim before random.new(start) { start == seed }
+
   var generator = random.new(seed)
   generator.sample(score.pages(), score.sample_size())
 }

@@ -15,11 +15,22 @@ data Lock { id: Text, shown: Seen<List<Mark>>, seed: u64 }
 // A transaction can't ask for a random number, so the seed is made first. It's new for each call
 // and is never sent or saved, so nobody can foresee the draw, or learn of it by being refused.
 export mutation lock(_: User, id: Text, shown: Seen<List<Mark>>) -> After<Lock, ()> {
+  claim succeeds
+    and any Random.bytes(_) returned fresh {
+      fresh.size == 8 and result.value.seed == fresh.load_le64(0)
+    }
+
   After(Lock { id, shown, seed: Random.bytes(8).load_le64(0) })
 }
 
 Lock is backend.Change {
   fn save(self, _user: User, edit db: State, edit tx: Tx) {
+    // The sample that's saved is the one that the seed draws.
+    claim before draw.sample(_, seed) { seed == @seed }
+    claim if succeeds {
+      any draw.sample(_, _) returned drawn { db.scores.row(@id)?.progress == :sampling(drawn) }
+    }
+
     caller = Caller.of(tx)
     score = access.score_for(:lock, db, caller, @id)
     _locked = desk.finished_sheet(db, caller, @id, score, @shown)

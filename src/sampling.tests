@@ -1,6 +1,8 @@
 import calls { Edit }
 import tasks
 import test_tabs { css }
+import server/backend { fake_user }
+import server/saved_state { fake_tx }
 import server/scenarios { becomes_true, kill, start, wait }
 import ../share/grades { Grade }
 import ../share/rates { Rates, starting_rates }
@@ -9,6 +11,7 @@ import ./commissions { Commission }
 import ./house { House, finishing_sample, grade, letters, locking }
 import ./main { play }
 import ./rate_card
+import ./score { Details, Terms }
 import ./scores { Scaling }
 
 with scenarios
@@ -101,6 +104,30 @@ test "each score gets a draw of its own" {
 
     expect draws.size == 3
   })
+}
+
+// Every lock here has the same score, id, grades, people and time, so a draw that could be worked
+// out from those would always give one pair. Each of the 15 is expected 100 times, give or take 10.
+test "nothing that anyone knows before the lock decides the draw" {
+  var db = State {}, tx = fake_tx("ann", Moment.epoch())
+  id = tx.new_id()
+  db.scores.insert(id, Score {
+    details: Details { title: "Trio", composer: "", page_count: 6 },
+    terms: Terms { rates: starting_rates, sample_size: 2 },
+    engraver_id: "ann",
+    editor_id: "ed",
+  })
+
+  desk.set_grade(edit db, edit tx, id, 1, 6, :light)
+  shown = Seen.of(desk.open(fake_user("ann"), db, id).marks)
+  var counts = Map<List<Int>, Int>()
+  for _ in 0..1_500 {
+    var same_db = copy db, same_tx = fake_tx("ann", Moment.epoch())
+    lock(fake_user("ann"), id, shown).value.save(fake_user("ann"), edit same_db, edit same_tx)
+    counts.get_or_insert(same_db.scores.get(id)?.pages_to_grade() else [], 0) += 1
+  }
+
+  expect counts.size == 15 and counts.all((_, count) => 50 <= count <= 150)
 }
 
 test "of several locks at the same time, one draws the sample" {
