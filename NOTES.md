@@ -12,6 +12,8 @@ Who may see and do what:
 - A **manager** sees every score, sets the rate card, commissions scores, chooses their editors, records payments and invites people. A manager may also be a score's editor. An **admin** is a manager who also gives out roles.
 - Anyone else can't tell that a score exists.
 - Nobody checks or manages a score that they engraved.
+- An editor who has been demoted can't grade, and a settled or withdrawn score keeps its editor.
+- A score's history is only added to, and says who took each step or changed its details or its editor, and when.
 
 The grades:
 - An engraver can't lock their grades until every page has one, and locked grades never change.

@@ -19,19 +19,22 @@ The server is in src/, the page in site/, and what both use in share/. Start rea
 These hold for every change that the server can save (src/rules.stet):
 - The sample is drawn once, when the engraver locks a grade for every page. It has the agreed number of different pages of the score, or all of them if there are fewer. After that the engraver's grades, the pictures and the page count never change, and the score can't be withdrawn.
 - Only a grader changes their own grades, and only in their turn. Each step is taken once and in order. Only the engraver locks and chooses, only the editor finishes a grading, and only a manager who isn't the engraver records a payment.
-- A score keeps its prices, its sample size and its engraver, and is never erased.
+- An editor who has been demoted can't save grades or hand them in.
+- A score keeps its prices, its sample size and its engraver, and is never erased. Once it's settled or withdrawn, it keeps its editor too.
+- A score's history is only added to. Each commission, step, correction and change of editor adds one line, with the right deed, person and time.
 - The fee on offer is scaled from just the grades that were handed in, and an accepted fee is that one. After a full grading the fee is the sum of the editor's page prices. A settled fee never changes.
 
 And these hold for every input:
 - A scaled fee is right to the nearest cent. It's just what the engraver claimed if the two value the sample alike, and never less than the editor's value for the drawn pages (src/fees.stet). A more crowded page always pays more.
 - The list of scores, a score's screen and the desk get the same replies from the server, whatever is on another grader's private sheet (src/secrecy.stet). The offer, which shows the engraver's grades, can't be saved until the editor finishes the sample. That no mutation copies them anywhere else is only tested.
-- The functions that look up scores give one only to its engraver, its editor or a manager (src/access.stet).
+- The functions that look up scores give one only to its engraver, its editor or a manager (src/access.stet). They allow a deed, or grading, exactly when NOTES.md does (src/permissions.stet). That each mutation asks them the right question, and then goes through, is only tested.
+- The seed that a lock gives to the draw is eight fresh random bytes, and the sample that it saves is the one that the draw returned (src/sampling.stet).
 
-The proofs take Stet's store and accounts on trust, and don't say that a fair request is accepted.
+The proofs take Stet's store, accounts and random bytes on trust. They say nothing of timing, of a call that panics, or of rows that another release saved.
 
 ## What's only tested
-- That fair requests are accepted, and that unfair ones are refused in plain words, through races, lost replies, crashes and restarts.
-- That the draw is random and favors no page, and that each grade gets its own price from the rate card.
+- That the server accepts fair requests and refuses unfair ones. Every request about a score is tried by each kind of person at every stage (src/permissions.tests), and some through races, lost replies, crashes and restarts.
+- That the draw favors no page, even when the same score is locked again and again, and that each grade gets its own price from the rate card.
 - That every route asks who is calling, and that no other reply gives away a hidden grade.
 - Everything on the page, including its figures, and the mail, the uploads and the history.
 - A score of 2,000 pages, on the built server (test/longest_score.py).

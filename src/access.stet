@@ -3,12 +3,13 @@
 import calls { CallError }
 import server/backend { Tx, User }
 import ../share/stages { Deed, Stage }
+import ./permissions { is_allowed, is_grader }
 import ./roles { Role }
 import ./score { Score }
 import ./state { State }
 
 // Who is asking.
-pub type Caller { pub readonly id: Text, rank: Int }
+pub type Caller { pub readonly id: Text, pub readonly rank: Int }
 
 pub fn Caller.new(user: User) -> Caller { Caller { id: user.id, rank: user.role } }
 
@@ -68,9 +69,15 @@ fn Caller.refusal(self, deed: Deed, score: Score) -> CallError? {
 }
 
 // The page asks this, so it offers only what `score_for` would allow.
-pub fn Caller.may_do(self, deed: Deed, score: Score) -> Bool { @refusal(deed, score) is none }
+pub fn Caller.may_do(self, deed: Deed, score: Score) -> Bool {
+  claim result == is_allowed(deed, self, score)
+
+  @refusal(deed, score) is none
+}
 
 pub fn Caller.may_grade(self, score: Score) -> Bool {
+  claim result == is_grader(self, score)
+
   @may_do(:lock, score) or @may_do(:finish_sample, score) or @may_do(:finish_full, score)
 }
 
@@ -97,12 +104,18 @@ pub fn score(db: State, caller: Caller, id: Str) -> Score {
 
 // Returns the score if the caller may do this to it now, and otherwise tells them why not.
 pub fn score_for(deed: Deed, db: State, caller: Caller, id: Str) -> Score {
+  claim succeeds == (db.scores.row(id) is some(saved) and is_allowed(deed, caller, saved))
+  claim if succeeds { db.scores.row(id) is some(saved) and identical(result, saved) }
+
   found = score(db, caller, id)
   if caller.refusal(deed, found) is some(refusal) { fail refusal }
   found
 }
 
 pub fn score_to_grade(db: State, caller: Caller, id: Str) -> Score {
+  claim succeeds == (db.scores.row(id) is some(saved) and is_grader(caller, saved))
+  claim if succeeds { db.scores.row(id) is some(saved) and identical(result, saved) }
+
   found = score(db, caller, id)
   if caller.may_grade(found) { return found }
   fail calls.forbidden("It isn't your turn to grade. {found.stage().summary}")
