@@ -25,8 +25,10 @@ These hold for every change that the server can save (src/rules.stet):
 - The fee on offer is scaled from just the grades that were handed in, and an accepted fee is that one. After a full grading the fee is the sum of the editor's page prices. A settled fee never changes.
 
 And these hold for every input:
-- A scaled fee is right to the nearest cent. It's just what the engraver claimed if the two value the sample alike, and never less than the editor's value for the drawn pages (src/fees.stet). A more crowded page always pays more.
-- The list of scores, a score's screen and the desk get the same replies from the server, whatever is on another grader's private sheet (src/secrecy.stet). The offer, which shows the engraver's grades, can't be saved until the editor finishes the sample. That no mutation copies them anywhere else is only tested.
+- A scaled fee is right to the nearest cent. It's just what the engraver claimed if the two value the sample alike, and never less than the editor's value for the drawn pages (src/fees.stet). Each grade gets its own price, and a more crowded page always pays more.
+- The fee that's sent to the list and to a score's screen is the saved one, in the score's own currency. Once there's an offer, the working and each page's grades that the screen is sent are the saved ones too (src/figures.stet).
+- The list of scores, a score's screen and the desk get the same replies from the server, whatever is on another grader's private sheet (src/secrecy.stet). The offer, which shows the engraver's grades, can't be saved until the editor finishes the sample.
+- Each of the twelve mutations of an existing score gives the same reply or refusal, and saves the same rows, whatever is on another grader's sheet (src/blind_writes.stet). The one exception is finishing the sample, which unseals that score's engraver's grades if it succeeds. A mutation that's added later needs a proof of its own. For commissioning, the rate card, accounts and mail, this isn't proved.
 - The functions that look up scores give one only to its engraver, its editor or a manager (src/access.stet). They allow a deed, or grading, exactly when NOTES.md does (src/permissions.stet). That each mutation asks them the right question, and then goes through, is only tested.
 - The seed that a lock gives to the draw is eight fresh random bytes, and the sample that it saves is the one that the draw returned (src/sampling.stet).
 
@@ -34,7 +36,8 @@ The proofs take Stet's store, accounts and random bytes on trust. They say nothi
 
 ## What's only tested
 - That the server accepts fair requests and refuses unfair ones. Every request about a score is tried by each kind of person at every stage (src/permissions.tests), and some through races, lost replies, crashes and restarts.
-- That the draw favors no page, even when the same score is locked again and again, and that each grade gets its own price from the rate card.
+- That the draw favors no page, even when the same score is locked again and again.
+- That the list leaves out none of someone's scores.
 - That every route asks who is calling, and that no other reply gives away a hidden grade.
 - Everything on the page, including its figures, and the mail, the uploads and the history.
 - A score of 2,000 pages, on the built server (test/longest_score.py).

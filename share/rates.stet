@@ -50,6 +50,14 @@ pub fn Rates.price(self, grade: Grade) -> Cents {
   }
 }
 
+pub proof fn each_grade_has_its_price(rates: Rates) {
+  claim rates.price(:open) == rates.open.units
+    and rates.price(:light) == rates.light.units
+    and rates.price(:moderate) == rates.moderate.units
+    and rates.price(:dense) == rates.dense.units
+    and rates.price(:crowded) == rates.crowded.units
+}
+
 pub proof fn crowded_pages_pay_more(rates: Rates, simpler: Grade, harder: Grade) {
   claim if Int(simpler) < Int(harder) { rates.price(simpler) < rates.price(harder) }
 }

@@ -105,7 +105,9 @@ pub fn score(db: State, caller: Caller, id: Str) -> Score {
 // Returns the score if the caller may do this to it now, and otherwise tells them why not.
 pub fn score_for(deed: Deed, db: State, caller: Caller, id: Str) -> Score {
   claim succeeds == (db.scores.row(id) is some(saved) and is_allowed(deed, caller, saved))
-  claim if succeeds { db.scores.row(id) is some(saved) and identical(result, saved) }
+  claim if succeeds {
+    db.scores.row(id) is some(saved) and identical(result, saved)
+  }
 
   found = score(db, caller, id)
   if caller.refusal(deed, found) is some(refusal) { fail refusal }
@@ -114,7 +116,9 @@ pub fn score_for(deed: Deed, db: State, caller: Caller, id: Str) -> Score {
 
 pub fn score_to_grade(db: State, caller: Caller, id: Str) -> Score {
   claim succeeds == (db.scores.row(id) is some(saved) and is_grader(caller, saved))
-  claim if succeeds { db.scores.row(id) is some(saved) and identical(result, saved) }
+  claim if succeeds {
+    db.scores.row(id) is some(saved) and identical(result, saved)
+  }
 
   found = score(db, caller, id)
   if caller.may_grade(found) { return found }
@@ -124,6 +128,9 @@ pub fn score_to_grade(db: State, caller: Caller, id: Str) -> Score {
 // The scores that the caller may see, with their ids, newest first.
 pub fn scores(db: State, caller: Caller) -> List<(Text, Score)> {
   claim every listed in result { is_insider(caller, listed.1) }
+  claim every listed in result {
+    db.scores.row(listed.0) is some(saved) and identical(listed.1, saved)
+  }
 
   rows = if caller.is_manager() {
     db.scores.all().to_list()

@@ -54,9 +54,13 @@ export mutation set_grade(
   pages = score.pages_to_grade().filter(page => first <= page <= last)
   if pages.is_empty() { fail calls.invalid("None of those pages is yours to grade.") }
 
-  var sheet = sheets.own(db, caller, id)
-  for page in pages { sheet.grades[page] = grade }
+  sheet = with_grade(sheets.own(db, caller, id), pages, grade)
   sheets.save_own(edit db, caller, id, sheet)
+}
+
+fn with_grade(take sheet: Sheet, pages: [Int], grade: Grade) -> Sheet {
+  for page in pages { sheet.grades[page] = grade }
+  sheet
 }
 
 // Returns the caller's sheet if it's ready to hand in, and is just as their screen showed it.

@@ -5,6 +5,7 @@ import ../share/rates { Cents, Currency }
 import ../share/stages { Stage }
 import ./access { Caller }
 import ./account { name_of }
+import ./figures { is_its_fee }
 import ./score { Score }
 import ./state { State }
 
@@ -24,6 +25,12 @@ pub data ScoreRow {
 pub ScoreRow is fields.Fields
 
 export query scores(user: User, db: State) -> List<ScoreRow> {
+  claim succeeds and every listed in result {
+    db.scores.row(listed.id) is some(saved)
+      and is_its_fee(listed.fee, saved)
+      and listed.currency == saved.terms.rates.currency
+  }
+
   caller = Caller(user)
   access.scores(db, caller).map(((id, score)) => row(db, caller, id, score))
 }

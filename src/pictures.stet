@@ -13,7 +13,7 @@ pub fn version(db: State, score_id: Str, page: PageNumber) -> Text? {
   db.pictures.get((score_id, page)).map(saved => Text(saved.file.sha256.first_bytes(12)))
 }
 
-data NewPicture { id: Text, page: PageNumber, picture: calls.Upload<8_000_000> }
+pub type NewPicture { id: Text, page: PageNumber, picture: calls.Upload<8_000_000> }
 
 export mutation add(
   _: User,
@@ -26,7 +26,7 @@ export mutation add(
   After(NewPicture { id, page, picture })
 }
 
-NewPicture is backend_uploads.Change {
+pub NewPicture is backend_uploads.Change {
   fn save(self, _user: User, edit db: State, edit tx: Tx, file: SavedFile) {
     score = access.score_for(:change_pictures, db, Caller.of(tx), @id)
     if not score.pages().has(@page) { fail calls.invalid("This score has no page {@page}.") }

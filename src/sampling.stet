@@ -10,7 +10,7 @@ import ./score { Offer, Remark, Score }
 import ./sheets { Sheet }
 import ./state { State }
 
-data Lock { id: Text, shown: Seen<List<Mark>>, seed: u64 }
+pub type Lock { id: Text, shown: Seen<List<Mark>>, seed: u64 }
 
 // A transaction can't ask for a random number, so the seed is made first. It's new for each call
 // and is never sent or saved, so nobody can foresee the draw, or learn of it by being refused.
@@ -23,7 +23,7 @@ export mutation lock(_: User, id: Text, shown: Seen<List<Mark>>) -> After<Lock, 
   After(Lock { id, shown, seed: Random.bytes(8).load_le64(0) })
 }
 
-Lock is backend.Change {
+pub Lock is backend.Change {
   fn save(self, _user: User, edit db: State, edit tx: Tx) {
     // The sample that's saved is the one that the seed draws.
     claim before draw.sample(_, seed) { seed == @seed }

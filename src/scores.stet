@@ -6,6 +6,7 @@ import ../share/stages { Deed, Stage }
 import ./access { Caller }
 import ./account { name_of }
 import ./fees
+import ./figures { is_its_working, shows_truly }
 import ./pictures
 import ./score { Offer, Score }
 import ./sheets { Sheet }
@@ -46,6 +47,10 @@ pub data ScoreView {
 }
 
 export query one(user: User, db: State, id: Text) -> ScoreView {
+  claim if succeeds {
+    db.scores.row(id) is some(saved) and shows_truly(result, saved)
+  }
+
   caller = Caller(user)
   score = access.score(db, caller, id)
   ScoreView {
@@ -95,6 +100,8 @@ fn open_pages(offer: Offer, full_grades: List<Grade>?) -> List<PageView> {
 }
 
 fn scaling(rates: Rates, offer: Offer) -> Scaling {
+  claim is_its_working(result, rates, offer)
+
   Scaling {
     claimed: fees.claimed_value(rates, offer.pages),
     editors_sample: fees.editors_sample_value(rates, offer.pages),

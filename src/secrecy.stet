@@ -10,9 +10,9 @@ import ./scores
 import ./sheets { Sheet }
 import ./state { State }
 
-type Outcome<T, E> = replied(T) | refused(E)
+pub type Outcome<T, E> = replied(T) | refused(E)
 
-fn outcome<T, E>(query: fn() -> T fails E) -> Outcome<T, E> {
+pub fn outcome<T, E>(query: fn() -> T fails E) -> Outcome<T, E> {
   :replied(query() catch failure { return :refused(failure) })
 }
 

@@ -1,0 +1,49 @@
+// What a reply has to say about a score's fee and grades, given what's saved. The queries are
+// proved against these, which share none of their helpers.
+import ../share/grades { Grade }
+import ../share/rates { Rates }
+import ./score { Offer, Score }
+import ./scores { Scaling, ScoreView }
+
+pub spec fn is_its_fee(fee: Int?, score: Score) -> Bool {
+  match score.progress {
+    :offered(offer) => fee == offer.fee
+    :settled(settlement) | :paid(settlement) => fee == settlement.fee
+    else => fee is none
+  }
+}
+
+pub spec fn shows_truly(reply: ScoreView, score: Score) -> Bool {
+  reply.rates == score.terms.rates and is_its_fee(reply.fee, score) and match score.progress {
+    :offered(offer) | :full_grading(offer) =>
+      shows_working(reply, score.terms.rates, offer) and shows_grades(reply, offer, none)
+    :settled(settlement) | :paid(settlement) => shows_working(reply, score.terms.rates, settlement.offer)
+      and shows_grades(reply, settlement.offer, settlement.full_grades)
+    else => reply.scaling is none and not reply.is_fully_graded
+  }
+}
+
+spec fn shows_working(reply: ScoreView, rates: Rates, offer: Offer) -> Bool {
+  reply.scaling is some(working) and is_its_working(working, rates, offer)
+}
+
+pub spec fn is_its_working(working: Scaling, rates: Rates, offer: Offer) -> Bool {
+  drawn = offer.pages.filter(page => page.in_sample is not none)
+  working.claimed == offer.pages.sum(page => rates.price(page.by_engraver))
+    and working.engravers_sample == drawn.sum(page => rates.price(page.by_engraver))
+    and working.editors_sample
+      == drawn.sum(page => rates.price(page.in_sample else page.by_engraver))
+    and working.fee == offer.fee
+}
+
+spec fn shows_grades(reply: ScoreView, offer: Offer, full_grades: List<Grade>?) -> Bool {
+  reply.is_fully_graded == (full_grades is not none)
+    and reply.pages.size == offer.pages.size
+    and every i in 0..offer.pages.size {
+      reply.pages[i].number == i + 1
+        and reply.pages[i].is_drawn == (offer.pages[i].in_sample is not none)
+        and reply.pages[i].by_engraver == offer.pages[i].by_engraver
+        and reply.pages[i].by_editor
+          == if full_grades is some(grades) { grades.get(i) } else { offer.pages[i].in_sample }
+    }
+}
