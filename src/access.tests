@@ -30,11 +30,13 @@ test "only staff can tell what a member's email address is" with scenarios {
   set_time_limit(5m)
   two_worlds.run(play, worlds => {
     (admin, (bo, _)) = (signed_in("admin"), invited("bo"))
+    house = House()
+    settle_scores(house, Commission { ..house.trio(), page_count: 3, sample_size: 1 })
     _ = worlds.secretly_either(
       owner: admin,
       outsiders: [bo, anonymous()],
-      () => admin.post_call(Server.people.invite("Ann", "ann@example.com", :engraver)),
-      () => admin.post_call(Server.people.invite("Ann", "amy@example.com", :engraver)),
+      () => admin.post_call(Server.people.invite("Cy", "cy@example.com", :engraver)),
+      () => admin.post_call(Server.people.invite("Cy", "di@example.com", :engraver)),
     )
   })
 }
@@ -79,6 +81,8 @@ fn set_up_users(name: Str) -> Customer {
   }
 
   settle_scores(house, commission)
+  admin.send(Server.people.set_role(editor_id, :editor))
+  admin.send(Server.people.invite("late-{name}", "late-{name}@example.com", :engraver))
   Customer {
     people: [engraver, editor],
     staff: [copy admin, copy clerk],  // They may see every user's data.
@@ -91,7 +95,7 @@ fn set_up_users(name: Str) -> Customer {
 }
 
 // Sends every call that the test couldn't make up by itself, and leaves one score to be graded.
-fn settle_scores(house: House, commission: Commission) {
+pub fn settle_scores(house: House, commission: Commission) {
   unlocked = house.commission(commission)
   details = Details { title: commission.title, composer: commission.composer, page_count: 3 }
   _ = house.office.send(Server.commissions.amend(unlocked, Edit.of(details, Details {

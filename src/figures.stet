@@ -17,8 +17,9 @@ pub spec fn shows_truly(reply: ScoreView, score: Score) -> Bool {
   reply.rates == score.terms.rates and is_its_fee(reply.fee, score) and match score.progress {
     :offered(offer) | :full_grading(offer) =>
       shows_working(reply, score.terms.rates, offer) and shows_grades(reply, offer, none)
-    :settled(settlement) | :paid(settlement) => shows_working(reply, score.terms.rates, settlement.offer)
-      and shows_grades(reply, settlement.offer, settlement.full_grades)
+    :settled(settlement) | :paid(settlement) => shows_working(
+      reply, score.terms.rates, settlement.offer,
+    ) and shows_grades(reply, settlement.offer, settlement.full_grades)
     else => reply.scaling is none and not reply.is_fully_graded
   }
 }

@@ -3,10 +3,12 @@
 import calls { Edit, Seen }
 import server/scenarios { TestClient, anonymous }
 import server/two_worlds
-import ./commissions
+import ./access { settle_scores }
+import ./commissions { Commission }
 import ./house { House, finishing_sample, grade, locking }
 import ./main { play }
 import ./payments
+import ./people { invited }
 import ./pictures { adding_picture }
 import ./score { Details }
 import ./settling
@@ -25,11 +27,19 @@ fn pry(outsider: TestClient, id: Str) {
   _ = outsider.post_call(Server.payments.record(id, ""))
 }
 
+// The test learns how to send each write from one that has worked, so these are all sent first, for
+// other scores.
+fn working_house() -> House {
+  house = House()
+  settle_scores(house, Commission { ..house.trio(), page_count: 3, sample_size: 1 })
+  house
+}
+
 test "until the sample is finished, only the engraver can tell what their grades are" {
-  set_time_limit(5m)
+  set_time_limit(10m)
   is_locked = each(false, true)
   two_worlds.run(play, except: ["POST /_calls/sampling/finish"], worlds => {
-    house = House()
+    house = working_house()
     id = house.new_score()
     _ = worlds.secretly_either(
       owner: house.ann,
@@ -48,10 +58,10 @@ test "until the sample is finished, only the engraver can tell what their grades
 }
 
 test "until they're handed in, only the editor can tell what their grades are" {
-  set_time_limit(5m)
+  set_time_limit(10m)
   is_full_grading = each(false, true)
   two_worlds.run(play, worlds => {
-    house = House()
+    house = working_house()
     id = if is_full_grading { house.offered_score() } else { house.locked_score() }
     if is_full_grading { house.ann.send(Server.settling.ask_for_full(id, "")) }
     _ = worlds.secretly_either(
@@ -62,5 +72,35 @@ test "until they're handed in, only the editor can tell what their grades are" {
     )
 
     for outsider in [copy house.ann, copy house.office] { pry(outsider, id) }
+  })
+}
+
+test "a change of editor gives nobody the engraver's grades, or the last editor's" {
+  set_time_limit(10m)
+  (is_anns_secret, is_flo_a_manager) = (each(false, true), each(false, true))
+  two_worlds.run(play, worlds => {
+    house = working_house()
+    (flo, flo_id) = invited("Flo", if is_flo_a_manager { :manager } else { :editor })
+    id = if is_anns_secret { house.new_score() } else { house.locked_score() }
+    (owner, other) = if is_anns_secret {
+      (copy house.ann, copy house.ed)
+    } else {
+      (copy house.ed, copy house.ann)
+    }
+
+    _ = worlds.secretly_either(
+      owner: owner,
+      outsiders: [copy flo, other],
+      () => owner.post_call(Server.desk.set_grade(id, 1, 6, :open)),
+      () => owner.post_call(Server.desk.set_grade(id, 1, 6, :crowded)),
+    )
+
+    _ = owner.send(Server.desk.open(id))  // Ed can't look once he has been replaced.
+    if is_anns_secret { house.ann.send(locking(house.ann, id)) }
+    house.office.send(Server.commissions.change_editor(id, flo_id))
+    for editor in [copy flo, copy house.ed] {
+      pry(editor, id)
+      expect editor.send(finishing_sample(flo, id)) fails _
+    }
   })
 }
