@@ -3,10 +3,12 @@
 // be in both.
 import server/private_rows
 import server/saved_state { Tx }
+import ../share/grades { Grade }
+import ../share/rates { Cents, Rates }
 import ../share/stages { Deed }
 import ./fees
 import ./roles { Role }
-import ./score { Score }
+import ./score { Offer, Score }
 import ./sheets { Sheet }
 import ./state { State }
 
@@ -99,10 +101,12 @@ pub fn steps(before: State, after: State, tx: Tx) -> Bool {
 // ## History
 
 pub fn old_history(before: State, after: State) -> Bool {
-  every_edit(before, after, (_, was, now) => {
-    was.history.size <= now.history.size
-      and every i in 0..was.history.size { now.history[i] == was.history[i] }
-  })
+  every_edit(before, after, (_, was, now) => keeps_history(was, now))
+}
+
+pub fn keeps_history(was: Score, now: Score) -> Bool {
+  was.history.size <= now.history.size
+    and every i in 0..was.history.size { now.history[i] == was.history[i] }
 }
 
 pub fn new_history(before: State, after: State, tx: Tx) -> Bool {
@@ -201,14 +205,20 @@ pub fn full_gradings(before: State, after: State) -> Bool {
     (:full_grading(offer), :settled(settlement)) = (was.progress, now.progress) else return true
     given = settlement.full_grades else return false
     checked = sheet_of(before, id, was.editor_id)
-    given.size == offer.pages.size
-      and (every i in 0..given.size {
-        if offer.pages[i].in_sample is some(stands) {
-          given[i] == stands
-        } else {
-          given[i] == checked.grades.get(i + 1)
-        }
-      })
-      and settlement.fee == given.sum(grade => was.terms.rates.price(grade))
+    are_the_editors(given, offer, checked) and is_their_sum(settlement.fee, was.terms.rates, given)
   })
+}
+
+pub fn are_the_editors(given: [Grade], offer: Offer, checked: Sheet) -> Bool {
+  given.size == offer.pages.size and every i in 0..given.size {
+    if offer.pages[i].in_sample is some(stands) {
+      given[i] == stands
+    } else {
+      given[i] == checked.grades.get(i + 1)
+    }
+  }
+}
+
+pub fn is_their_sum(fee: Cents, rates: Rates, given: [Grade]) -> Bool {
+  fee == given.sum(grade => rates.price(grade))
 }

@@ -6,6 +6,7 @@ import ../share/grades { Grade }
 import ./access { Caller }
 import ./desk { Mark }
 import ./fees
+import ./rules
 import ./score { Offer, Remark, Score, Settlement }
 import ./sheets { Sheet }
 import ./state { State }
@@ -45,6 +46,8 @@ export mutation finish_full(
     full_grades: grades,
   }
 
+  prove settlement.full_grades is some(given)
+    and rules.is_their_sum(settlement.fee, score.terms.rates, given)
   db.record(
     edit tx,
     :finish_full,
@@ -58,6 +61,8 @@ fn offer_in(score: Score) -> Offer { score.offer() else panic("access has tested
 
 // The sample's grades stand, since they were given without sight of the engraver's.
 fn editors_grades(offer: Offer, sheet: Sheet) -> List<Grade> {
+  claim rules.are_the_editors(result, offer, sheet)
+
   List.filled_by(offer.pages.size, i => {
     offer.pages[i].in_sample else sheet.grades.get(i + 1) else panic("the sheet is finished")
   })

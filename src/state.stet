@@ -48,7 +48,9 @@ pub fn State.record(
   take score: Score,
   remark: Remark = "",
 ) {
+  spec untold = score
   score.history.push(Event { deed, by: tx.user_id, at: tx.now, remark })
+  prove rules.keeps_history(untold, score)  // Each mutation's proof then has this ready.
   notices.queue(edit tx, id, @scores.get(id), score)
   @scores.put(id, score)
 }
