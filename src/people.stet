@@ -64,6 +64,9 @@ Invitation is backend.Change {
   fn save(self, staff: Staff, edit db: State, edit tx: Tx) {
     if @role is not :engraver { roles.check_at_least(staff.role, :admin) }
     member = password_reset.invite(edit tx, @email, members.as_staff(staff), database)
+
+    // Someone who is invited again may already have a role, which only an admin can take away.
+    if member.role != @role.rank() { roles.check_at_least(staff.role, :admin) }
     members.set_role(edit tx, member.id, @role.rank(), members.as_staff(staff), database)
     db.names.put(member.id, @name)
   }

@@ -78,3 +78,14 @@ test "someone who was invited can be deleted, unless they've been given a score"
       == ["Admin", "Ann", "Ed", "bo"]
   })
 }
+
+test "a manager can't take away an invited editor's role by inviting them again" with scenarios {
+  play(() => {
+    ((mo, _), admin) = (invited("mo", :manager), signed_in("admin"))
+    admin.send(Server.people.invite("flo", "flo@example.com", :editor))
+    again = Server.people.invite("flo", "flo@example.com", :engraver)
+    expect mo.send(again) fails e and e.kind is :forbidden
+    admin.send(again)
+    mo.send(again)
+  })
+}
