@@ -37,8 +37,8 @@ The proofs take Stet's store, accounts and random bytes on trust. They say nothi
 ## What's only tested
 - That the server accepts fair requests and refuses unfair ones. Every request about a score is tried by each kind of person at every stage (src/permissions.tests), and some through races, lost replies, crashes and restarts.
 - That the draw favors no page, even when the same score is locked again and again.
-- That the list leaves out none of someone's scores.
-- That every route asks who is calling, and that no other reply gives away a hidden grade, even to a new editor, a former one, or a manager who is the editor.
+- That the list leaves out none of someone's scores, and that a grader is shown their own unfinished grades as they gave them.
+- That every route asks who is calling, and that no other reply gives away a hidden grade, even to a new editor, a former one, or a manager who is the editor. The scenes that change the editor don't try deleting an invitation.
 - Everything on the page, including its figures, and the mail, the uploads and the history.
 - A score of 2,000 pages, on the built server (test/longest_score.py).
 
