@@ -1,9 +1,10 @@
-import server/scenarios { Checkpoint, checkpoint, wait }
+import server/scenarios { Checkpoint, checkpoint, set_peer, wait }
 import ./commissions
 import ./house { House, finishing_full, finishing_sample, grade, locking }
 import ./main { play }
 import ./payments
 import ./people { invited }
+import ./roles { Role }
 import ./settling
 
 with scenarios
@@ -55,5 +56,34 @@ test "a new editor is told of a waiting sample, and nobody of what doesn't conce
     house.ann.send(Server.settling.accept(offered))
     expect mail_to("flo", since) == ["A sample is ready for you to grade: Trio"]
     expect mail_to("ann", since).is_empty() and mail_to("ed", since).is_empty()
+  })
+}
+
+test "an editor who has been demoted is told nothing more of their scores" {
+  play(() => {
+    house = House()
+    (unlocked, offered) = (house.new_score(), house.offered_score())
+    grade(house.ann, unlocked, "DDDDDD")
+    wait(10s)
+    house.office.send(Server.people.set_role(house.ed_id, :engraver))
+    since = checkpoint()
+    house.ann.send(locking(house.ann, unlocked))
+    house.ann.send(Server.settling.ask_for_full(offered, ""))
+    expect mail_to("ed", since) == []
+  })
+}
+
+test "mail that the relay held up goes only to someone who may still see the score" {
+  (role, news) = each((Role.manager, 1), (Role.engraver, 0))
+  play(() => {
+    house = House()
+    set_peer("smtp", :down)
+    _ = house.locked_score()
+    wait(10s)
+    house.office.send(Server.people.set_role(house.ed_id, role))
+    since = checkpoint()
+    set_peer("smtp", :ok)
+    wait(15m)
+    expect mail_to("ed", since).size == news
   })
 }
