@@ -2,6 +2,7 @@
 // test the user themselves.
 import calls { CallError }
 import server/backend { Tx, User }
+import server/members { Member }
 import ../share/stages { Deed, Stage }
 import ./permissions { is_allowed, is_grader }
 import ./roles { Role }
@@ -90,6 +91,10 @@ spec fn is_insider(caller: Caller, score: Score) -> Bool {
   caller.id == score.engraver_id
     or (caller.id == score.editor_id and caller.rank >= Role.editor.rank())
     or caller.rank >= Role.manager.rank()
+}
+
+pub spec fn may_know_of(member: Member, score: Score) -> Bool {
+  not member.disabled and is_insider(Caller { id: member.id, rank: member.role }, score)
 }
 
 pub fn score(db: State, caller: Caller, id: Str) -> Score {

@@ -12,7 +12,9 @@ import server/earlier_pages
 import server/http
 import server/private_rows
 import server/saved_state
+import ./account_mail
 import ./blind_writes  // for its proofs
+import ./notices
 import ./people
 import ./routes
 import ./sampling
@@ -23,6 +25,10 @@ import ./state { database }
 // Only its grader can look inside a sheet of grades, until finishing the sample unseals the
 // engraver's. The rules look too, but they send nothing.
 claim never uses private_rows.read_as except [sheets.open_own, sampling.finish, state.State.rules]
+
+// The server connects only to send mail. Apart from an account's codes and links, that goes only to
+// someone who may know of its score.
+claim never uses Net.connect except [notices.tell, account_mail.send_codes, account_mail.send_links]
 
 fn main() {
   system.private_file_modes()  // so that this machine's other users can't read what it saves

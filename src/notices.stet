@@ -5,8 +5,10 @@ import json { Json }
 import smtp
 import server/jobs
 import server/mail
+import server/members { Member }
 import server/saved_state { Tx }
 import ../share/stages { Stage }
+import ./access
 import ./mail_settings { Mailer }
 import ./score { Score }
 import ./state { database }
@@ -61,9 +63,17 @@ fn send(mailer: Mailer, site_url: Href, notice: Notice) {
     return
   }
 
+  tell(mailer, site_url, reader, notice.score_id, score)
+}
+
+// A claim in main.stet has all mail about a score go through here.
+pub fn tell(mailer: Mailer, site_url: Href, reader: Member, score_id: Str, score: Score) {
+  // Only someone who could open the link is told that the score exists.
+  proved require access.may_know_of(reader, score)
+
   address =
     smtp.Address.parse_international(reader.name) else fail jobs.give_up(error.other("bad address"))
-  link: Href = "{site_url}/scores/{notice.score_id}"
+  link: Href = "{site_url}/scores/{score_id}"
   message = smtp.Mail {
     sender: smtp.Mailbox { name: "Fair Copy", address: mailer.sender },
     to: [smtp.Mailbox { name: "", address }],
