@@ -2,7 +2,7 @@
 
 A web app with which a music publisher settles its freelance engravers' fees. The engraver grades every page of a score from A (open) to E (crowded), and locks those grades. The app draws a few pages, an editor grades them blind, and the whole fee is scaled by the editor's value for those pages over the engraver's. The engraver accepts that, or has every page graded and gets the exact sum.
 
-Graders work from pictures of the pages, or from their own proofs. Managers keep the rate card, commission scores and record payments, and people are emailed when a score reaches them. NOTES.md has the rules, and the questions that the brief left open.
+Graders work from pictures of the pages, or from their own proofs. Managers keep the rate card, commission scores and record payments, and engravers and editors are emailed when a score reaches them. NOTES.md has the rules, and the questions that the brief left open.
 
 ## Starting it
 
@@ -30,6 +30,7 @@ And these hold for every input:
 - The list of scores, a score's screen and the desk get the same replies from the server, whatever is on another grader's private sheet (src/secrecy.stet). The offer, which shows the engraver's grades, can't be saved until the editor finishes the sample.
 - Each of the twelve mutations of an existing score gives the same reply or refusal, and saves the same rows, whatever is on another grader's sheet (src/blind_writes.stet). The one exception is finishing the sample, which unseals that score's engraver's grades if it succeeds. A mutation that's added later needs a proof of its own. For commissioning, the rate card, accounts and mail, this isn't proved.
 - The functions that look up scores give one only to its engraver, its editor or a manager (src/access.stet). They allow a deed, or grading, exactly when NOTES.md does (src/permissions.stet). That each mutation asks them the right question, and then goes through, is only tested.
+- Mail about a score is sent only for someone who can sign in and see that score at the time (src/notices.stet). Its address and its words are only tested.
 - The seed that a lock gives to the draw is eight fresh random bytes, and the sample that it saves is the one that the draw returned (src/sampling.stet).
 
 The proofs take Stet's store, accounts and random bytes on trust. They say nothing of timing, of a call that panics, or of rows that another release saved.
@@ -39,7 +40,7 @@ The proofs take Stet's store, accounts and random bytes on trust. They say nothi
 - That the draw favors no page, even when the same score is locked again and again.
 - That the list leaves out none of someone's scores, and that a grader is shown their own unfinished grades as they gave them.
 - That every route asks who is calling, and that no other reply gives away a hidden grade, even to a new editor, a former one, or a manager who is the editor. The scenes that change the editor don't try deleting an invitation.
-- Everything on the page, including its figures, and the mail, the uploads and the history.
+- Everything on the page, including its figures, and the uploads and the history, and that each step is mailed.
 - A score of 2,000 pages, on the built server (test/longest_score.py).
 
 Whoever can read the server's data folder can read every grade. Nothing checks that a picture shows the page that it's sent for.

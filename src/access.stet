@@ -97,6 +97,13 @@ pub spec fn may_know_of(member: Member, score: Score) -> Bool {
   not member.disabled and is_insider(Caller { id: member.id, rank: member.role }, score)
 }
 
+// Mail is sent outside any request, so it goes by the reader's account as that is now.
+pub fn may_be_told(member: Member, score: Score) -> Bool {
+  claim result == may_know_of(member, score)
+
+  not member.disabled and Caller { id: member.id, rank: member.role }.may_see(score)
+}
+
 pub fn score(db: State, caller: Caller, id: Str) -> Score {
   claim succeeds == (db.scores.row(id) is some(saved) and is_insider(caller, saved))
   claim if succeeds {

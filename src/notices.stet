@@ -59,11 +59,8 @@ pub fn send_all() {
 fn send(mailer: Mailer, site_url: Href, notice: Notice) {
   score = database.state().scores.get(notice.score_id) else return
   reader = database.members().get(notice.reader_id) else return
-  if reader.disabled or reader_of(score) != reader.id or score.stage().name != notice.stage {
-    return
-  }
-
-  tell(mailer, site_url, reader, notice.score_id, score)
+  if reader_of(score) != reader.id or score.stage().name != notice.stage { return }
+  if access.may_be_told(reader, score) { tell(mailer, site_url, reader, notice.score_id, score) }
 }
 
 // A claim in main.stet has all mail about a score go through here.
