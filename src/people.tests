@@ -89,3 +89,18 @@ test "a manager can't take away an invited editor's role by inviting them again"
     mo.send(again)
   })
 }
+
+test "a manager deletes only an engraver's invitation, and an admin any" with scenarios, test_tabs {
+  play(() => {
+    ((mo, _), admin) = (invited("mo", :manager), signed_in("admin"))
+    admin.send(Server.people.invite("flo", "flo@example.com", :editor))
+    mo.send(Server.people.invite("bo", "bo@example.com", :engraver))
+    expect mo.send(Server.people.withdraw(id_of(mo, "flo"))) fails e and e.kind is :forbidden
+
+    (managers_tab, admins_tab) = (mo.open_tab("/people"), admin.open_tab("/people"))
+    expect not managers_tab.is_visible("Delete flo@example.com")
+    managers_tab.click("Delete bo@example.com")
+    admins_tab.click("Delete flo@example.com")
+    expect admin.send(Server.people.list()).map(it => it.name).sorted() == ["Admin", "mo"]
+  })
+}
