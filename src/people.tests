@@ -104,3 +104,46 @@ test "a manager deletes only an engraver's invitation, and an admin any" with sc
     expect admin.send(Server.people.list()).map(it => it.name).sorted() == ["Admin", "mo"]
   })
 }
+
+// Everything that staff can ask to have done to someone else's account.
+type Request = invite(Role) | delete | set_role(Role) | set_disabled(Bool)
+
+fn role_holders(staff: TestClient) -> List<(Text, Role)> {
+  staff.send(Server.people.list())
+    .filter(person => person.role is not :engraver)
+    .map(person => (copy person.email, person.role))
+}
+
+fn all_requests() -> List<Request> {
+  var requests: List<Request> = [:delete, :set_disabled(true), :set_disabled(false)]
+  for role in Role.all { requests.extend([:invite(role), :set_role(role)]) }
+  requests
+}
+
+// Each request comes first in turn, since one may clear the way for another.
+test "whatever a manager asks for, only the admin decides who has a role" with scenarios {
+  set_time_limit(5m)
+  (role, has_accepted) = (Role.all[each(0..Role.all.size)], each(false, true))
+  requests = [all_requests()[each(0..all_requests().size)]] + all_requests()
+  play(() => {
+    ((mo, _), admin) = (invited("mo", :manager), signed_in("admin"))
+    if has_accepted {
+      _ = invited("flo", role)
+    } else {
+      admin.send(Server.people.invite("flo", "flo@example.com", role))
+    }
+
+    appointed = role_holders(admin)
+    for request in requests {
+      flo_id = admin.send(Server.people.list()).first_where(it => it.name == "flo")?.id else "gone"
+      _ = match request {
+        :invite(asked) => mo.post_call(Server.people.invite("flo", "flo@example.com", asked))
+        :delete => mo.post_call(Server.people.withdraw(flo_id))
+        :set_role(asked) => mo.post_call(Server.people.set_role(flo_id, asked))
+        :set_disabled(is_disabled) => mo.post_call(Server.people.set_disabled(flo_id, is_disabled))
+      }
+
+      expect role_holders(admin) == appointed
+    }
+  })
+}
