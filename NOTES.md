@@ -32,7 +32,7 @@ The fee:
 
 ## Other rules that a user would notice
 - Anyone can join, and starts as an engraver with no scores. Everyone who is signed in can read the rate card.
-- Managers can invite only engravers. An admin invites or appoints editors, managers and admins. Only an admin can change a role by inviting someone again.
+- Managers can invite only engravers. An admin invites or appoints editors, managers and admins. Only an admin can change a role by inviting someone again, or delete the invitation of anyone but an engraver.
 - A score can be commissioned only from someone whose role is engraver. An editor who is made an engraver loses sight of the scores that they were checking.
 - A score has 1 to 2,000 pages, a sample has 1 to 50, and a page's price is from 0.01 to 10,000 in euros, pounds, dollars or francs. Totals in different currencies aren't added together.
 - Until the lock, a manager can correct a score's title, composer and page count. The engraver's grades stay with their page numbers.

@@ -72,8 +72,13 @@ Invitation is backend.Change {
   }
 }
 
-// Removes someone who hasn't accepted, which ends their link and frees their address.
+// Removes someone who hasn't accepted, which ends their link and frees their address. It also ends
+// any role that they were given, which takes an admin.
 export mutation withdraw(staff: Staff, edit db: State, edit tx: Tx, id: Text) {
+  if tx.members.get(id) is some(member) and member.role != Role.engraver.rank() {
+    roles.check_at_least(staff.role, :admin)
+  }
+
   members.withdraw_invitation(edit tx, id, members.as_staff(staff), database)
   if db.scores.count_by(it => it.person, id) > 0 {
     fail calls.invalid(
