@@ -140,3 +140,12 @@ test "keys that are meant for something else don't grade or turn a page" with te
     expect tab.is_visible("Page 2")
   })
 }
+
+test "a double click doesn't give its grade to the next page too" with test_tabs {
+  play(() => {
+    house = House()
+    id = house.locked_score()
+    house.ed.open_tab("/scores/{id}/desk").double_click("A · Open")
+    expect letters(house.ed, id) == "A-"
+  })
+}
