@@ -1,9 +1,9 @@
 import tasks
-import test_tabs { css }
+import test_tabs { BrowserTab, css }
 import server/scenarios { kill, start, wait }
 import ./account { joined }
 import ./commissions
-import ./house { House, letters }
+import ./house { House, grade, letters }
 import ./main { play }
 import ./pictures { adding_picture }
 
@@ -147,5 +147,55 @@ test "a double click doesn't give its grade to the next page too" with test_tabs
     id = house.locked_score()
     house.ed.open_tab("/scores/{id}/desk").double_click("A · Open")
     expect letters(house.ed, id) == "A-"
+  })
+}
+
+// The ways in which someone may choose a grade once.
+type Gesture =
+  | click
+  | double_click
+  | double_tap
+  | held_letter
+  | held_digit
+  | held_enter
+  | held_space
+
+fn choose_light(tab: BrowserTab, gesture: Gesture) {
+  match gesture {
+    :click => tab.click("B · Light")
+    :double_click => tab.double_click("B · Light")
+    :double_tap => for _ in 0..2 { tab.tap("B · Light") }
+    :held_letter => hold(tab, "b")
+    :held_digit => hold(tab, "2")
+    :held_enter => hold(tab, "enter")
+    :held_space => hold(tab, "space")
+  }
+}
+
+fn hold(tab: BrowserTab, key: Str) {
+  tab.focus("B · Light")
+  tab.key_down(key)
+  for _ in 0..3 { tab.key_repeat(key) }
+  tab.key_up(key)
+}
+
+test "however a grade is chosen, it goes to just the page that was on show" with test_tabs {
+  set_time_limit(2m)
+  gesture = Gesture.all[each(0..Gesture.all.size)]
+  play(() => {
+    house = House()
+    id = house.new_score()
+    grade(house.ann, id, "E--E-E")
+    tab = house.ann.open_tab("/scores/{id}/desk")
+    for after in ["EB-E-E", "EBBE-E", "EBBB-E"] {
+      choose_light(tab, gesture)
+      wait(1s)
+      expect (gesture, letters(house.ann, id)) == (gesture, after)
+    }
+
+    // The last page leads back to the one that was skipped.
+    tab.click("Page 6, Crowded")
+    choose_light(tab, gesture)
+    expect (gesture, letters(house.ann, id)) == (gesture, "EBBB-B")
   })
 }
