@@ -38,6 +38,7 @@ The fee:
 - Until the lock, a manager can correct a score's title, composer and page count. The engraver's grades stay with their page numbers.
 - Until the fee is settled, a manager can change the editor. The sample and any grades that were handed in stay, and unfinished grades aren't passed on.
 - If the sample was the whole score, its fee is already the exact sum, so a full grading can't be asked for.
+- Grading a page turns to the next. A held key, a double click or a double tap grades only one page.
 - Grades are handed in only as the screen showed them. If they, the pictures or the page count have changed meanwhile, the grader is asked to look again.
 - Pictures are optional. Each is a PNG, JPEG, GIF or WebP of up to 8 MB, everyone on the score can see it, and it's locked with the grades.
 - Everyone on a score sees its history, with any remarks. Mail has only the score's title, its news and a link.

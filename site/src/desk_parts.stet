@@ -6,14 +6,30 @@ import ../../src/desk { Desk, Mark }
 import ./layout { Field }
 import ./notation { GradeMark, Specimen, money }
 
+const double_tap_ms = 500.0
+
 pub view GradePicker(rates: Rates, chosen: Grade?, on.pick: Grade) {
+  var tapped_at: F64? = none
+
+  // A press turns the page, so the rest of a double click would grade the next one unseen. Taps
+  // aren't always counted as clicks are, so they go by the time.
+  fn press(grade: Grade, click: PointerEvent) {
+    if click.click_count > 1 { return }
+    if click.touch {
+      if @tapped_at is some(earlier) and click.time_stamp - earlier < double_tap_ms { return }
+      @tapped_at = click.time_stamp
+    }
+
+    on.pick(grade)
+  }
+
   <div class="picker" role="group" aria-label="This page's grade">
     for grade in Grade.all {
       <button
         class="plain"
         aria-label={grade.title()}
         aria-pressed={chosen == grade}
-        on.click={on.pick(grade)}
+        on.click={press(grade, event)}
       >
         <GradeMark grade={grade}/>
         <span class="two-lines">
