@@ -1,0 +1,88 @@
+// What someone types for a score's history isn't lost on its way there.
+import test_tabs { BrowserTab }
+import server/scenarios { wait }
+import ./house { House, grade }
+import ./main { play }
+import ./scores
+import ./settling
+
+// The steps that take a remark.
+table Step      | opener: Str               | reader: Str | sender: Str {
+  finish_sample | "Finish the sample"       | "engraver"  | "Hand in"
+  ask_for_full  | "Ask for a full grading"  | "editor"    | "Give up the offer and ask"
+  finish_full   | "Finish the full grading" | "engraver"  | "Hand in"
+  pay           | "Record the payment"      | "engraver"  | "Mark as paid"
+}
+
+type Interruption = not_yet | escape | other_screen | reload
+
+// Returns a new score that's ready for the step, and a tab in which to take it.
+fn ready_for(step: Step, house: House) -> (Text, BrowserTab) {
+  id = match step {
+    :finish_sample => house.locked_score()
+    :ask_for_full | :finish_full => house.offered_score()
+    :pay => house.accepted_score()
+  }
+
+  if step is :ask_for_full { return (copy id, house.ann.open_tab("/scores/{id}")) }
+  if step is :pay { return (copy id, house.office.open_tab("/scores/{id}")) }
+  if step is :finish_full { house.ann.send(Server.settling.ask_for_full(id, "")) }
+  grade(house.ed, id, "CDCD")
+  (copy id, house.ed.open_tab("/scores/{id}/desk"))
+}
+
+fn interrupt(tab: BrowserTab, interruption: Interruption) {
+  match interruption {
+    :not_yet => tab.click("Not yet")
+    :escape => tab.press("escape")
+    :reload => tab.reload()
+    :other_screen => {
+      tab.press("escape")
+      tab.click("Rate card")
+      tab.back()
+    }
+  }
+}
+
+test "a remark outlasts any interruption, and goes to just its own score"
+    with scenarios, test_tabs {
+  set_time_limit(2m)
+  step = Step.all[each(0..Step.all.size)]
+  interruption = Interruption.all[each(0..Interruption.all.size)]
+  field: Text = "Remark for the {step.reader} (optional)"
+  play(() => {
+    house = House()
+    (id, tab) = ready_for(step, house)
+    tab.click(step.opener)
+    tab.type(field, "See page 4.")
+    wait(2s)
+    interrupt(tab, interruption)
+
+    (_, other_tab) = ready_for(step, house)
+    other_tab.click(step.opener)
+    expect other_tab.value(field) == ""
+
+    tab.click(step.opener)
+    expect tab.value(field) == "See page 4."
+    tab.click(step.sender)
+    wait(2s)
+    expect house.office.send(Server.scores.one(id)).history.last()?.remark == "See page 4."
+  })
+}
+
+test "the editor's remark on the sample doesn't come back for the full grading"
+    with scenarios, test_tabs {
+  play(() => {
+    house = House()
+    (id, tab) = ready_for(:finish_sample, house)
+    tab.click("Finish the sample")
+    tab.type("Remark for the engraver (optional)", "Lovely spacing.")
+    tab.click("Hand in")
+    house.ann.send(Server.settling.ask_for_full(id, ""))
+    grade(house.ed, id, "CDCD")
+    tab.visit("/scores/{id}/desk")
+    expect not tab.screen().contains("Lovely spacing.")
+    tab.click("Finish the full grading")
+    expect tab.value("Remark for the engraver (optional)") == ""
+  })
+}
