@@ -46,7 +46,7 @@ The proofs take Stet's store, accounts and random bytes on trust. They say nothi
 Whoever can read the server's data folder can read every grade. Nothing checks that a picture shows the page that it's sent for.
 
 ## Stet's parts
-The page uses the starter's look, data_table, zoomable, uploads, icons, avatar, dialog, toasts, combobox, shortcuts and relative_time. It leaves out:
+The page uses the starter's look, data_table, zoomable, uploads, icons, avatar, dialog, drafts, toasts, combobox, shortcuts and relative_time. It leaves out:
 - data_table's grid, since a grader looks at one page at a time, and the pages' tiles are a map and not a table. People is the starter's list.
 - tabs, so that a fee and the pages behind it can be read or printed together.
 - menus and tooltips, since there are few enough buttons to show, and a grade's meaning is always beside its button.

@@ -57,6 +57,7 @@ test "a remark outlasts any interruption, and goes to just its own score"
     tab.type(field, "See page 4.")
     wait(2s)
     interrupt(tab, interruption)
+    expect tab.stored_keys(:unsent) != []
 
     (_, other_tab) = ready_for(step, house)
     other_tab.click(step.opener)
@@ -67,6 +68,7 @@ test "a remark outlasts any interruption, and goes to just its own score"
     tab.click(step.sender)
     wait(2s)
     expect house.office.send(Server.scores.one(id)).history.last()?.remark == "See page 4."
+    expect tab.stored_keys(:unsent) == []
   })
 }
 
@@ -84,5 +86,16 @@ test "the editor's remark on the sample doesn't come back for the full grading"
     expect not tab.screen().contains("Lovely spacing.")
     tab.click("Finish the full grading")
     expect tab.value("Remark for the engraver (optional)") == ""
+  })
+}
+
+test "a remark that's too long is refused, and kept for shortening" with scenarios, test_tabs {
+  play(() => {
+    (_, tab) = ready_for(:pay, House())
+    tab.click("Record the payment")
+    tab.type("Remark for the engraver (optional)", "x".repeat(1_001))
+    tab.click("Mark as paid")
+    expect tab.is_visible("Keep the remark to 1,000 characters.")
+    expect tab.value("Remark for the engraver (optional)").size == 1_001
   })
 }

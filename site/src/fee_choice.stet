@@ -3,8 +3,8 @@ import widgets/dialog
 import ../../share/rates { Cents }
 import ../../src/scores { Scaling, ScoreView }
 import ../../src/settling
-import ./layout { RemarkField }
 import ./notation { money }
+import ./remark_form { RemarkForm }
 
 pub view FeeChoice(score: ScoreView, scaling: Scaling) {
   live fee = money(scaling.fee, score.rates.currency)
@@ -44,7 +44,13 @@ view FullGradingRequest(score: ScoreView, scaling: Scaling, on.close) {
 
   <dialog.Dialog aria-label="Ask for a full grading" on.close={on.close()}>
     <h2>"Have every page graded?"</h2>
-    <form on.submit={await Server.settling.ask_for_full(score.id, form)}>
+    <RemarkForm
+      stage={score.stage}
+      reader="editor"
+      button="Give up the offer and ask"
+      on.send={await Server.settling.ask_for_full(score.id, value)}
+      on.close={on.close()}
+    >
       <p>
         "{score.editor} will grade the other {@others.with_noun("page", "pages")}. You'll be paid the exact sum of the editor's prices, "
         <strong>"even if that's less than {money(scaling.fee, score.rates.currency)}."</strong>
@@ -63,11 +69,6 @@ view FullGradingRequest(score: ScoreView, scaling: Scaling, on.close) {
           <dd class="number">{outcome(@others * score.rates.price(:crowded))}</dd>
         </div>
       </dl>
-      <RemarkField reader="editor"/>
-      <footer>
-        <button type="button" on.click={on.close()}>"Not yet"</button>
-        <button class="primary">"Give up the offer and ask"</button>
-      </footer>
-    </form>
+    </RemarkForm>
   </dialog.Dialog>
 }

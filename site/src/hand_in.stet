@@ -9,8 +9,8 @@ import ../../src/desk { Desk }
 import ../../src/sampling
 import ../../src/score { Remark }
 import ../../src/settling
-import ./layout { RemarkField }
 import ./notation { money }
+import ./remark_form { RemarkForm }
 
 pub table Round | heading: Str            | button: Str               | confirm: Str    | warning: Str {
   own           | "Grade your pages"      | "Lock my grades"          | "Lock and draw" | "The sample is drawn at once, and nothing can be changed."
@@ -52,21 +52,31 @@ pub view HandIn(desk: Desk) {
   if @is_asking {
     <dialog.Dialog aria-label="Hand in your grades" on.close={@is_asking = false}>
       <h2>"{@round.button}?"</h2>
-      <form on.submit={await hand_in(form)}>
-        <p>"You value {these_pages(desk.marks.size)} at {@worth}. {@round.warning}"</p>
-        if @round is :own and @unpictured > 0 {
-          <p class="muted">
-            "The editor will need your proofs for {@unpictured.with_noun("page", "pages")} with no picture."
-          </p>
-        }
-        if @round is not :own {
-          <RemarkField reader="engraver"/>
-        }
-        <footer>
-          <button type="button" on.click={@is_asking = false}>"Not yet"</button>
-          <button class="primary">{@round.confirm}</button>
-        </footer>
-      </form>
+      summary = "You value {these_pages(desk.marks.size)} at {@worth}. {@round.warning}"
+      if @round is :own {
+        <form on.submit={await hand_in()}>
+          <p>{summary}</p>
+          if @unpictured > 0 {
+            <p class="muted">
+              "The editor will need your proofs for {@unpictured.with_noun("page", "pages")} with no picture."
+            </p>
+          }
+          <footer>
+            <button type="button" on.click={@is_asking = false}>"Not yet"</button>
+            <button class="primary">{@round.confirm}</button>
+          </footer>
+        </form>
+      } else {
+        <RemarkForm
+          stage={desk.stage}
+          reader="engraver"
+          button={@round.confirm}
+          on.send={await hand_in(value)}
+          on.close={@is_asking = false}
+        >
+          <p>{summary}</p>
+        </RemarkForm>
+      }
     </dialog.Dialog>
   }
 }

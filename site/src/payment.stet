@@ -2,7 +2,7 @@
 import widgets/dialog
 import ../../src/payments
 import ../../src/scores { ScoreView }
-import ./layout { RemarkField }
+import ./remark_form { RemarkForm }
 
 pub view RecordPayment(score: ScoreView, fee: Text) {
   var is_asking = false
@@ -11,14 +11,15 @@ pub view RecordPayment(score: ScoreView, fee: Text) {
   if @is_asking {
     <dialog.Dialog aria-label="Payment" on.close={@is_asking = false}>
       <h2>"Has {score.engraver} been paid {fee}?"</h2>
-      <form on.submit={await Server.payments.record(score.id, form)}>
+      <RemarkForm
+        stage={score.stage}
+        reader="engraver"
+        button="Mark as paid"
+        on.send={await Server.payments.record(score.id, value)}
+        on.close={@is_asking = false}
+      >
         <p>"This sends no money. It only records the payment, and can't be undone."</p>
-        <RemarkField reader="engraver"/>
-        <footer>
-          <button type="button" on.click={@is_asking = false}>"Not yet"</button>
-          <button class="primary">"Mark as paid"</button>
-        </footer>
-      </form>
+      </RemarkForm>
     </dialog.Dialog>
   }
 }
