@@ -45,16 +45,17 @@ fn is_blind<T, E>(
   other_reply = outcome(() => change(edit other, edit other_tx))
   if may_unseal and reply is :replied(_) and other_reply is :replied(_) { return proof_only(true) }
 
+  proof_only(identical(reply, other_reply) and are_alike(one, other, trial))
+}
+
+spec fn are_alike(one: State, other: State, trial: Trial) -> Bool {
   (id, grader, page) = (trial.seen_id, trial.seen_grader, trial.seen_page)
   is_the_secret = id == trial.score_id and grader == trial.grader_id
-  proof_only(
-    identical(reply, other_reply)
-      and identical(one.rate_card, other.rate_card)
-      and identical(one.names.row(id), other.names.row(id))
-      and identical(one.scores.row(id), other.scores.row(id))
-      and identical(one.pictures.row((id, page)), other.pictures.row((id, page)))
-      and (is_the_secret or identical(one.sheets.row((id, grader)), other.sheets.row((id, grader))))
-  )
+  identical(one.rate_card, other.rate_card)
+    and identical(one.names.row(id), other.names.row(id))
+    and identical(one.scores.row(id), other.scores.row(id))
+    and identical(one.pictures.row((id, page)), other.pictures.row((id, page)))
+    and (is_the_secret or identical(one.sheets.row((id, grader)), other.sheets.row((id, grader))))
 }
 
 pub fn grading(
@@ -111,6 +112,28 @@ pub fn locking(db: State, tx: Tx, trial: Trial, user: User, lock: Lock) -> Proof
   claim result
 
   is_blind(db, tx, trial, (edit state, edit own_tx) => lock.save(user, edit state, edit own_tx))
+}
+
+// A lock reads the engraver's own sheet, and is sent a copy of it. Whatever is on those, it saves
+// the same rows, so neither the sample nor the history can give the editor a hint.
+// allow(lost-edit): both are dry runs.
+pub fn locking_other_grades(
+  db: State,
+  tx: Tx,
+  trial: Trial,
+  user: User,
+  lock: Lock,
+  other_lock: Lock,
+) -> ProofOnly<Bool> fails nothing {
+  claim result
+
+  if lock.id != other_lock.id or lock.seed != other_lock.seed { return proof_only(true) }
+
+  var one = copy db, one_tx = copy tx, other = copy db, other_tx = copy tx
+  other.sheets.put((trial.score_id, trial.grader_id), Private(trial.grader_id, trial.other_grades))
+  lock.save(user, edit one, edit one_tx) catch _ { return proof_only(true) }
+  other_lock.save(user, edit other, edit other_tx) catch _ { return proof_only(true) }
+  proof_only(are_alike(one, other, trial))
 }
 
 // This unseals just its own score's engraver's sheet, which can't affect whether it's refused.

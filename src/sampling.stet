@@ -10,7 +10,7 @@ import ./score { Offer, Remark, Score }
 import ./sheets { Sheet }
 import ./state { State }
 
-pub type Lock { id: Text, shown: Seen<List<Mark>>, seed: u64 }
+pub type Lock { pub readonly id: Text, shown: Seen<List<Mark>>, pub readonly seed: u64 }
 
 // A transaction can't ask for a random number, so the seed is made first. It's new for each call
 // and is never sent or saved, so nobody can foresee the draw, or learn of it by being refused.
