@@ -20,7 +20,7 @@ These hold for every change that the server can save (src/rules.stet):
 - The sample is drawn once, when the engraver locks a grade for every page. It has the agreed number of different pages of the score, or all of them if there are fewer. After that the engraver's grades, the pictures and the page count never change, and the score can't be withdrawn.
 - Only a grader changes their own grades, and only in their turn. Each step is taken once and in order. Only the engraver locks and chooses, only the editor finishes a grading, and only a manager who isn't the engraver records a payment.
 - An editor who has been demoted can't save grades or hand them in.
-- A score keeps its prices, its sample size and its engraver, and is never erased. Once it's settled or withdrawn, it keeps its editor too.
+- A score starts with the rate card's prices. It keeps those, its sample size and its engraver, and is never erased. Once it's settled or withdrawn, it keeps its editor too.
 - A score's history is only added to. Each commission, step, correction and change of editor adds one line, with the right deed, person and time.
 - The fee on offer is scaled from just the grades that were handed in, and an accepted fee is that one. After a full grading the fee is the sum of the editor's page prices. A settled fee never changes.
 

@@ -12,6 +12,11 @@ pub table Role.rank(self) -> Int {
   :admin    => 6
 }
 
+// Every other claim about a role goes by these ranks. Whoever joins is given rank 0, which mustn't
+// make them anything but an engraver.
+claim 0 == Role.engraver.rank()
+  and Role.engraver.rank() < Role.editor.rank() < Role.manager.rank() < Role.admin.rank()
+
 pub fn with_rank(rank: Int) -> Role {
   Role.all.filter(role => role.rank() <= rank).max_by(role => role.rank()) else :engraver
 }

@@ -54,6 +54,12 @@ pub fn new_scores(before: State, after: State, tx: Tx) -> Bool {
   })
 }
 
+pub fn first_prices(before: State, after: State) -> Bool {
+  after.scores.all_changes(before.scores, (_, was, now) => {
+    was is not none or now?.terms.rates == before.rate_card
+  })
+}
+
 pub fn erasures(before: State, after: State) -> Bool {
   after.scores.all_changes(before.scores, (_, _, now) => now is not none)
 }

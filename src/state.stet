@@ -92,6 +92,10 @@ pub State is saved_state.Stored {
     )
     proved require kept_new_scores
 
+    kept_first_prices =
+      tx.keeps_rule("a score starts with the rate card's prices", rules.first_prices(before, after))
+    proved require kept_first_prices
+
     kept_erasures = tx.keeps_rule("no score is erased", rules.erasures(before, after))
     proved require kept_erasures
 

@@ -70,6 +70,13 @@ test "only a manager commissions a score, and it starts ungraded" {
     == "only a manager commissions a score, and it starts ungraded"
 }
 
+test "a score starts with the rate card's prices" {
+  cheaper = Terms { rates: Rates { ..starting_rates, open: 1.00 }, sample_size: 2 }
+  commissioned = with_line(Score { ..new_score(), terms: cheaper }, :commission, "mo")
+  expect broken_rule(new_score(), "mo", db => db.scores.put("duo", commissioned))
+    == "a score starts with the rate card's prices"
+}
+
 fn with_line(take score: Score, deed: Deed, by: Str, at: Moment = Moment.epoch()) -> Score {
   score.history.push(Event { deed, by, at, remark: "" })
   score
