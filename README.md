@@ -28,8 +28,9 @@ And these hold for every input:
 - A scaled fee is right to the nearest cent. It's just what the engraver claimed if the two value the sample alike, and never less than the editor's value for the drawn pages (src/fees.stet). Each grade gets its own price, and a more crowded page always pays more.
 - The fee that's sent to the list and to a score's screen is the saved one, in the score's own currency. Once there's an offer, the working and each page's grades that the screen is sent are the saved ones too (src/figures.stet).
 - The list of scores, a score's screen and the desk get the same replies from the server, whatever is on another grader's private sheet (src/secrecy.stet). The offer, which shows the engraver's grades, can't be saved until the editor finishes the sample.
-- Each of the twelve mutations of an existing score gives the same reply or refusal, and saves the same rows, whatever is on another grader's sheet (src/blind_writes.stet). The one exception is finishing the sample, which unseals that score's engraver's grades if it succeeds. A mutation that's added later needs a proof of its own. For commissioning, the rate card, accounts and mail, this isn't proved.
+- Each of the twelve mutations of an existing score gives the same reply or refusal, and saves the same rows, whatever is on another grader's sheet (src/blind_writes.stet). The one exception is finishing the sample, which unseals that score's engraver's grades if it succeeds.
 - A lock that goes through saves the same sample and history, whatever the engraver's own grades are, so neither can give the editor a hint.
+- Commissioning, the rate card, accounts and mail can't look inside any sheet, and nor can code that's added later unless it's listed in src/main.stet. They could tell that a sheet has been begun.
 - The functions that look up scores give one only to its engraver, its editor or a manager (src/access.stet). They allow a deed, or grading, exactly when NOTES.md does (src/permissions.stet). That each mutation asks them the right question, and then goes through, is only tested.
 - Mail about a score is sent only for someone who can sign in and see that score at the time (src/notices.stet). Its address and its words are only tested.
 - The seed that a lock gives to the draw is eight fresh random bytes, and the sample that it saves is the one that the draw returned (src/sampling.stet).

@@ -14,17 +14,31 @@ import server/private_rows
 import server/saved_state
 import ./account_mail
 import ./blind_writes  // for its proofs
+import ./desk
 import ./notices
 import ./people
 import ./routes
 import ./sampling
+import ./scores
 import ./secrecy  // for its proof
+import ./settling
 import ./sheets
 import ./state { database }
 
 // Only its grader can look inside a sheet of grades, until finishing the sample unseals the
 // engraver's. The rules look too, but they send nothing.
 claim never uses private_rows.read_as except [sheets.open_own, sampling.finish, state.State.rules]
+
+// These are all that open even their caller's own sheet. Each has a proof in secrecy.stet or
+// blind_writes.stet, so give one to any that's added.
+claim never uses sheets.open_own except [
+  desk.open,
+  scores.one,
+  desk.set_grade,
+  sampling.Lock.save,
+  sampling.finish,
+  settling.finish_full,
+]
 
 // The server connects only to send mail. Apart from an account's codes and links, that goes only to
 // someone who may know of its score.
