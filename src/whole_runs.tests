@@ -1,0 +1,123 @@
+// Takes scores from commission to payment by drawn steps, beside a plain model of SPEC.md. The
+// request search can't replay a draw, so it never gets as far as a full grading.
+import calls { Edit }
+import random { Rng }
+import server/scenarios { TestClient, kill, start }
+import ../share/grades { Grade }
+import ../share/rates { Rates, starting_rates }
+import ./commissions { Commission }
+import ./house { House, finishing_full, finishing_sample, locking }
+import ./main { play }
+import ./payments
+import ./people { invited }
+import ./rate_card
+import ./score { Details }
+import ./scores
+import ./settling
+import ./desk
+
+// These have odd cents, so that most fees need rounding.
+const agreed_rates = Rates { ..starting_rates, open: 7.01, light: 11.99, crowded: 41.37 }
+const agreed_cents = [701, 1199, 1800, 2600, 4137]
+
+// One person's grades, by page, as the test has given them.
+data Grader { client: TestClient, id: Text, cents: Map<Int, Int> = Map() }
+
+fn Grader.grade_a_run(edit self, edit rng: Rng, id: Str, pages: [Int]) {
+  (from, grade) = (rng.below(pages.size), rng.below(5))
+  run = pages[from..min(from + 1 + rng.below(3), pages.size)]
+  @client.send(Server.desk.set_grade(id, run[0], run[run.size - 1], Grade.all[grade]))
+  for page in run { @cents[page] = agreed_cents[grade] }
+}
+
+// What they say that these pages are worth, or none if they haven't graded them all.
+fn Grader.value(self, pages: [Int]) -> Int? {
+  var sum = 0
+  for page in pages { sum += try @cents.get(page) }
+  sum
+}
+
+fn pages_up_to(count: Int) -> List<Int> { List.filled_by(count, i => i + 1) }
+
+// Returns the number of pages that the score had when it was locked.
+fn engrave(house: House, edit ann: Grader, edit rng: Rng, id: Str) -> Int {
+  var details = Details { title: "Trio", composer: "Farrenc", page_count: 6 }
+  loop {
+    pages = pages_up_to(details.page_count)
+    match rng.below(6) {
+      0 => {
+        corrected = Details { ..details, page_count: rng.between(1, 9) }
+        details = house.office.send(Server.commissions.amend(id, Edit.of(details, corrected)))
+      }
+      1 => {
+        is_ready = ann.value(pages) is not none
+        expect ann.client.post_call(locking(ann.client, id)).status()
+          == if is_ready { 200 } else { 400 }
+        if is_ready { return pages.size }
+      }
+      else => ann.grade_a_run(edit rng, id, pages)
+    }
+  }
+}
+
+// Two editors pass the score between them until one hands in. Returns that one's value for `pages`.
+fn check(house: House, edit editors: List<Grader>, edit rng: Rng, id: Str, pages: [Int]) -> Int {
+  is_sample = house.office.send(Server.scores.one(id)).stage is :sampling
+  loop {
+    edit editor = editors[rng.below(2)]
+    house.office.send(Server.commissions.change_editor(id, editor.id))
+    editor.grade_a_run(edit rng, id, pages)
+    if rng.chance(0.1) {
+      kill()
+      start([])
+    }
+
+    shown = editor.client.send(Server.scores.one(id)).pages
+    expect shown.all(page => (page.by_engraver is none) == is_sample)
+    handing_in = if is_sample {
+      finishing_sample(editor.client, id)
+    } else {
+      finishing_full(editor.client, id)
+    }
+
+    status = editor.client.post_call(handing_in).status()
+    expect status == if editor.value(pages) is none { 400 } else { 200 }
+    if editor.value(pages) is some(value) { return value }
+  }
+}
+
+test "however a score gets there, it's paid what the brief says" with scenarios {
+  set_time_limit(5m)
+  var rng = random.new(each(0..40))
+  play(() => {
+    (house, (flo, flo_id)) = (House(), invited("Flo", :editor))
+    var ann = Grader { client: house.ann, id: house.ann_id }
+    var editors: List<Grader> = [
+      Grader { client: house.ed, id: house.ed_id },
+      Grader { client: flo, id: flo_id },
+    ]
+    sample_size = rng.between(1, 4)
+    _ = house.office.send(Server.rate_card.update(Edit.of(starting_rates, agreed_rates)))
+    id = house.commission(Commission { ..house.trio(), sample_size })
+    _ = house.office.send(Server.rate_card.update(Edit.of(agreed_rates, starting_rates)))
+
+    pages = pages_up_to(engrave(house, edit ann, edit rng, id))
+    drawn = house.drawn(id)
+    expect drawn.size == min(sample_size, pages.size)
+    by_editor = check(house, edit editors, edit rng, id, drawn)
+    (whole, by_engraver) = (ann.value(pages) else never, ann.value(drawn) else never)
+    var due = (F64(whole * by_editor) / F64(by_engraver)).round().to_int() else never
+    expect ann.client.send(Server.scores.one(id)).fee == due
+
+    others = pages.filter(page => not drawn.has(page))
+    if others.is_empty() or rng.chance(0.3) {
+      ann.client.send(Server.settling.accept(id))
+    } else {
+      ann.client.send(Server.settling.ask_for_full(id, ""))
+      due = by_editor + check(house, edit editors, edit rng, id, others)
+    }
+
+    house.office.send(Server.payments.record(id, ""))
+    expect ann.client.send(Server.scores.one(id)).fee == due and house.drawn(id) == drawn
+  })
+}
