@@ -42,7 +42,7 @@ The proofs take Stet's store, accounts and random bytes on trust. They say nothi
 - That a score is paid what a plain model of the brief says, through drawn runs of regrading, corrected page counts, changes of editor and restarts (src/whole_runs.tests).
 - That the draw favors no page, even when the same score is locked again and again.
 - That the list leaves out none of someone's scores, and that a grader is shown their own unfinished grades as they gave them.
-- That every route asks who is calling, and that no other reply gives away a hidden grade, even to a new editor, a former one, or a manager who is the editor. The scenes that change the editor don't try deleting an invitation.
+- That every route asks who is calling, and that no other reply gives away a hidden grade, even to a new editor, a former one, or a manager who is the editor.
 - Everything on the page, including its figures, and the uploads and the history, and that each step is mailed.
 - A score of 2,000 pages, on the built server (test/longest_score.py).
 

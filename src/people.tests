@@ -16,6 +16,11 @@ pub fn invited(name: Str, role: Role = :engraver) -> (TestClient, Text) {
   (signed_in(name), id_of(admin, name))
 }
 
+pub fn invite_and_delete(staff: TestClient, name: Str) {
+  staff.send(Server.people.invite(name, "{name}@example.com", :engraver))
+  staff.send(Server.people.withdraw(id_of(staff, name)))
+}
+
 fn id_of(staff: TestClient, name: Str) -> Text {
   everyone = staff.send(Server.people.list())
   copy (everyone.first_where(it => it.email == "{name.lower_ascii()}@example.com")

@@ -8,7 +8,7 @@ import ./commissions { Commission }
 import ./house { House, finishing_sample, grade, locking }
 import ./main { play }
 import ./payments
-import ./people { invited }
+import ./people { invite_and_delete, invited }
 import ./pictures { adding_picture }
 import ./score { Details }
 import ./settling
@@ -32,6 +32,7 @@ fn pry(outsider: TestClient, id: Str) {
 fn working_house() -> House {
   house = House()
   settle_scores(house, Commission { ..house.trio(), page_count: 3, sample_size: 1 })
+  invite_and_delete(house.office, "typo")
   house
 }
 
@@ -100,6 +101,7 @@ test "a change of editor gives nobody the engraver's grades, or the last editor'
     house.office.send(Server.commissions.change_editor(id, flo_id))
     for editor in [copy flo, copy house.ed] {
       pry(editor, id)
+      expect editor.send(Server.people.withdraw(house.ann_id)) fails _
       expect editor.send(finishing_sample(flo, id)) fails _
     }
   })
