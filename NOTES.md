@@ -1,9 +1,13 @@
 # Notes
 
 ## Open questions about the spec
+- **Should it pay an engraver to grade falsely?** Under the brief's formula it does, since they can keep a lucky sample and appeal an unlucky one. Take 100 pages that are all worth €18, or €1,800. An engraver who grades 73 of them A and the rest E gets €2,269 on average from a sample of 5, and with the best such split €3,488 from a sample of 1, or €1,961 from one of 20. The app follows the brief. Letting the house ask for a full grading too would curb that, and so do larger samples.
 - **Should a scaled fee have a ceiling?** The brief gives none, so there is none. If the drawn pages happen to be ones that the engraver graded far too low, the scaled fee can be more than the whole score would cost at the top grade, and only the engraver can ask for a full grading.
 - **May the editor regrade the sample during a full grading?** Here they may not. Those grades were given without sight of the engraver's, so they stand, and the editor grades the other pages.
 - **Should a full grading be blind too?** The brief hides the engraver's grades only until the sample is finished, so from then on the editor can look them up. The grading desk doesn't show them.
+- **Should every page need a picture before the lock?** Here none does. The engraver sees which pages were drawn, so one who hands over proofs afterward could make just those pages more crowded. Requiring pictures, or hiding the draw from the engraver until the sample is finished, would stop that.
+- **Should pictures be cleaned, or limited?** They're passed on as they came, with the file's name and any place that a phone recorded in them. There's no quota, so a score of 2,000 pages can take 16 GB.
+- **May a manager disable an editor?** Here they may, even the editor of a score that they engraved before they were promoted. That score then waits until another manager gives it a new editor. The alternative is to leave it to admins.
 
 ## Rules that must always hold
 Who may see and do what:
@@ -33,9 +37,10 @@ The fee:
 ## Other rules that a user would notice
 - Anyone can join, and starts as an engraver with no scores. Everyone who is signed in can read the rate card.
 - Managers can invite only engravers. An admin invites or appoints editors, managers and admins. Only an admin can change a role by inviting someone again, or delete the invitation of anyone but an engraver.
-- A score can be commissioned only from someone whose role is engraver. An editor who is made an engraver loses sight of the scores that they were checking.
+- A score can be commissioned only from someone whose role is engraver. An editor who is made an engraver loses sight of the scores that they were checking, and gets no more mail about them.
+- Managers aren't mailed when a payment is due. Nobody is told when a score is waiting for an editor who has been demoted or disabled.
 - A score has 1 to 2,000 pages, a sample has 1 to 50, and a page's price is from 0.01 to 10,000 in euros, pounds, dollars or francs. Totals in different currencies aren't added together.
-- Until the lock, a manager can correct a score's title, composer and page count. The engraver's grades stay with their page numbers.
+- Until the lock, a manager can correct a score's title, composer and page count. The engraver's grades and pictures stay with their page numbers, even past the new last page.
 - Until the fee is settled, a manager can change the editor. The sample and any grades that were handed in stay, and unfinished grades aren't passed on.
 - If the sample was the whole score, its fee is already the exact sum, so a full grading can't be asked for.
 - Grading a page turns to the next. A held key, a double click or a double tap grades only one page.

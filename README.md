@@ -29,10 +29,10 @@ And these hold for every input:
 - The fee that's sent to the list and to a score's screen is the saved one, in the score's own currency. Once there's an offer, the working and each page's grades that the screen is sent are the saved ones too (src/figures.stet).
 - The list of scores, a score's screen and the desk get the same replies from the server, whatever is on another grader's private sheet (src/secrecy.stet). The offer, which shows the engraver's grades, can't be saved until the editor finishes the sample.
 - Each of the twelve mutations of an existing score gives the same reply or refusal, and saves the same rows, whatever is on another grader's sheet (src/blind_writes.stet). The one exception is finishing the sample, which unseals that score's engraver's grades if it succeeds.
-- A lock that goes through saves the same sample and history, whatever the engraver's own grades are, so neither can give the editor a hint.
-- Commissioning, the rate card, accounts and mail can't look inside any sheet, and nor can code that's added later unless it's listed in src/main.stet. They could tell that a sheet has been begun.
+- For a given seed, a lock that goes through saves the same sample and history, whatever the engraver's own grades are, so neither can give the editor a hint.
+- Commissioning, the rate card, accounts and mail can't look inside any sheet, and nor can a query or a mutation that's added later, unless it's listed in src/main.stet. They could tell that a sheet has been begun.
 - The functions that look up scores give one only to its engraver, its editor or a manager (src/access.stet). They allow a deed, or grading, exactly when NOTES.md does (src/permissions.stet). That each mutation asks them the right question, and then goes through, is only tested.
-- Mail about a score is sent only for someone who can sign in and see that score at the time (src/notices.stet). Its address and its words are only tested.
+- Mail about a score is sent only for an account that isn't disabled, and may see that score (src/notices.stet). That the account and the score are looked up afresh, and the mail's address and words, are only tested.
 - The seed that a lock gives to the draw is eight fresh random bytes, and the sample that it saves is the one that the draw returned (src/sampling.stet).
 
 The proofs take Stet's store, accounts and random bytes on trust. They say nothing of timing, of a call that panics, or of rows that another release saved.
@@ -40,6 +40,7 @@ The proofs take Stet's store, accounts and random bytes on trust. They say nothi
 ## What's only tested
 - That the server accepts fair requests and refuses unfair ones. Every request about a score is tried by each kind of person at every stage (src/permissions.tests), and some through races, lost replies, crashes and restarts.
 - That a score is paid what a plain model of the brief says, through drawn runs of regrading, corrected page counts, changes of editor and restarts (src/whole_runs.tests).
+- That nothing a manager can ask for changes who has a role.
 - That the draw favors no page, even when the same score is locked again and again.
 - That the list leaves out none of someone's scores, and that a grader is shown their own unfinished grades as they gave them.
 - That every route asks who is calling, and that no other reply gives away a hidden grade, even to a new editor, a former one, or a manager who is the editor.
