@@ -1,5 +1,5 @@
 // What someone types for a score's history isn't lost on its way there.
-import test_tabs { BrowserTab }
+import test_tabs { BrowserTab, css }
 import server/scenarios { wait }
 import ./house { House, grade }
 import ./main { play }
@@ -97,5 +97,21 @@ test "a remark that's too long is refused, and kept for shortening" with scenari
     tab.click("Mark as paid")
     expect tab.is_visible("Keep the remark to 1,000 characters.")
     expect tab.value("Remark for the engraver (optional)").size == 1_001
+  })
+}
+
+test "a hand-in that's refused keeps its remark for the next try" with scenarios, test_tabs {
+  play(() => {
+    house = House()
+    (id, tab) = ready_for(:finish_sample, house)
+    tab.click("Finish the sample")
+    tab.type("Remark for the engraver (optional)", "See page 4.")
+    grade(house.ed, id, "EE")
+    wait(5s)
+    tab.click("Hand in")
+    expect tab.count(css("dialog [role=alert]")) == 1 and house.deeds(id).last() == :lock
+    wait(1s)
+    tab.click("Hand in")
+    expect house.office.send(Server.scores.one(id)).history.last()?.remark == "See page 4."
   })
 }
