@@ -43,7 +43,7 @@ table is_fair(person: Person, stage: Stage, request: Request) -> Bool {
 }
 
 // Returns a new score at this stage, whose grader has given every page a grade.
-fn score_at(house: House, stage: Stage) -> Text {
+pub fn score_at(house: House, stage: Stage) -> Text {
   id = match stage {
     :grading | :withdrawn => house.new_score()
     :sampling => house.locked_score()
