@@ -17,6 +17,7 @@ Who may see and do what:
 - Anyone else can't tell that a score exists.
 - Nobody checks or manages a score that they engraved.
 - An editor who has been demoted can't grade, and a settled or withdrawn score keeps its editor.
+- A score *needs an editor* when it's neither settled nor withdrawn, and its editor is disabled or has become an engraver. Every such score is shown to every manager who can give it one, and no other score is shown so.
 - A score's history is only added to, and says who took each step or changed its details or its editor, and when.
 
 The grades:
@@ -38,7 +39,8 @@ The fee:
 - Anyone can join, and starts as an engraver with no scores. Everyone who is signed in can read the rate card.
 - Managers can invite only engravers. An admin invites or appoints editors, managers and admins. Only an admin can change a role by inviting someone again, or delete the invitation of anyone but an engraver.
 - A score can be commissioned only from someone whose role is engraver. An editor who is made an engraver loses sight of the scores that they were checking, and gets no more mail about them.
-- Managers aren't mailed when a payment is due. Nobody is told when a score is waiting for an editor who has been demoted or disabled.
+- A score that needs an editor is under "Your turn" as "Choose a new editor" for those managers, and its screen tells them why. During the sample or a full grading, it tells everyone else only that it's waiting for a new editor. The engraver's own turns go on. All this ends when it gets another editor, or the old one is restored, and an open screen follows within two seconds.
+- Managers aren't mailed when a payment is due, and nobody is mailed because a score needs an editor.
 - A score has 1 to 2,000 pages, a sample has 1 to 50, and a page's price is from 0.01 to 10,000 in euros, pounds, dollars or francs. Totals in different currencies aren't added together.
 - Until the lock, a manager can correct a score's title, composer and page count. The engraver's grades and pictures stay with their page numbers, even past the new last page.
 - Until the fee is settled, a manager can change the editor. The sample and any grades that were handed in stay, and unfinished grades aren't passed on.

@@ -32,6 +32,7 @@ And these hold for every input:
 - For a given seed, a lock that goes through saves the same sample and history, whatever the engraver's own grades are, so neither can give the editor a hint.
 - Commissioning, the rate card, accounts and mail can't look inside any sheet, and nor can a query or a mutation that's added later, unless it's listed in src/main.stet. They could tell that a sheet has been begun.
 - The functions that look up scores give one only to its engraver, its editor or a manager (src/access.stet). They allow a deed, or grading, exactly when NOTES.md does (src/permissions.stet). That each mutation asks them the right question, and then goes through, is only tested.
+- The scores that the server lists for someone to find an editor for are exactly those that need one, and whose editor they may change (src/vacancies.stet). A score's screen asks them to choose by the same rule. That the accounts are looked up afresh, the reason that's given, and what others are told, are only tested.
 - Mail about a score is sent only for an account that isn't disabled, and may see that score (src/notices.stet). That the account and the score are looked up afresh, and the mail's address and words, are only tested.
 - The seed that a lock gives to the draw is eight fresh random bytes, and the sample that it saves is the one that the draw returned (src/sampling.stet).
 
@@ -40,6 +41,7 @@ The proofs take Stet's store, accounts and random bytes on trust. They say nothi
 ## What's only tested
 - That the server accepts fair requests and refuses unfair ones. Every request about a score is tried by each kind of person at every stage (src/permissions.tests), and some through races, lost replies, crashes and restarts.
 - That a score is paid what a plain model of the brief says, through drawn runs of regrading, corrected page counts, changes of editor and restarts (src/whole_runs.tests).
+- That an unpaid score is somebody's turn, whatever becomes of its editor (src/vacancies.tests).
 - That nothing a manager can ask for changes who has a role.
 - That the draw favors no page, even when the same score is locked again and again.
 - That the list leaves out none of someone's scores, and that a grader is shown their own unfinished grades as they gave them.

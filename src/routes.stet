@@ -17,6 +17,7 @@ import ./sampling
 import ./scores
 import ./settling
 import ./state { database }
+import ./vacancies
 
 // To keep one user from filling the server, add `calls_per_tenant` (`stet doc OVERLOAD`).
 pub fn config() -> http.Config {
@@ -39,6 +40,7 @@ pub fn add(edit router: backend.Router) {
   sampling.add_routes(edit router)
   scores.add_routes(edit router)
   settling.add_routes(edit router)
+  vacancies.add_routes(edit router)
   router.stream("GET /pictures/:id/:page", pictures.send)
   backend.add_sign_out(edit router, database)
   router.background(() => account_mail.send_codes(database))

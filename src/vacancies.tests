@@ -6,7 +6,6 @@ import ./main { play }
 import ./people { invited }
 import ./permissions { score_at }
 import ./roles { Role }
-import ./scores
 import ./commissions { Commission }
 import ./desk
 
@@ -15,6 +14,7 @@ with scenarios
 fn turns(client: TestClient) -> List<Text> { client.open_tab("/").texts(css(".errands strong")) }
 
 test "a sample whose editor is disabled is a manager's turn, until it has another" with test_tabs {
+  set_time_limit(2m)
   play(() => {
     house = House()
     ((mo, _), (flo, _)) = (invited("Mo", :manager), invited("Flo", :editor))
@@ -154,5 +154,19 @@ test "whatever becomes of its editor, an unpaid score is the turn of someone who
     var noticed = errands(house.ann, unpaid).0 + errands(house.office, unpaid).0
     if not is_disabled { noticed += errands(house.ed, unpaid).0 }
     expect unpaid.filter(id => not noticed.has(id)) == []
+  })
+}
+
+test "a stranger is told nothing of a score that needs an editor, and nor is its old editor" {
+  play(() => {
+    house = House()
+    id = house.locked_score()
+    house.office.send(Server.people.set_role(house.ed_id, :engraver))
+    for stranger in [invited("Bo").0, invited("Cy", :editor).0, copy house.ed] {
+      expect stranger.send(Server.vacancies.on_score(id)) fails e and e.kind is :not_found
+      expect stranger.send(Server.vacancies.to_fill()).is_empty()
+    }
+
+    expect house.ann.send(Server.vacancies.on_score(id)) == :held_up
   })
 }

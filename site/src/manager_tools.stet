@@ -65,7 +65,7 @@ view DetailsDialog(score: ScoreView, on.close) {
   </dialog.Dialog>
 }
 
-view EditorDialog(score: ScoreView, on.close) {
+pub view EditorDialog(score: ScoreView, on.close) {
   live roster = Server.commissions.roster()
 
   <dialog.Dialog aria-label="Another editor" on.close={on.close()}>

@@ -1,6 +1,8 @@
 // What's happening to a score, and the way on for whoever's turn it is.
 import ../../src/scores { ScoreView }
+import ../../src/vacancies { Vacancy }
 import ./fee_choice { FeeChoice }
+import ./manager_tools { EditorDialog }
 import ./notation { money }
 import ./payment { RecordPayment }
 
@@ -55,12 +57,38 @@ fn errand(score: ScoreView) -> (Text, Text)? {
   }
 }
 
-pub view NextStep(score: ScoreView) {
-  live own_turn = errand(score)
-  live words = @own_turn else news(score)
+// The same for a score that needs an editor.
+fn vacancy_notice(score: ScoreView, vacancy: Vacancy) -> (Text, Text) {
+  :to_fill(absence) = vacancy
+    else return (
+      "This score is waiting for a new editor",
+      "It goes on once a manager has chosen one.",
+    )
+  reason = match absence {
+    :disabled => "{score.editor}'s account is disabled"
+    :demoted => "{score.editor} has become an engraver"
+  }
 
-  <div class="card next-step" class.yours={@own_turn is not none}>
+  need = if score.stage is :sampling | :full_grading {
+    "is waiting for a new editor"
+  } else {
+    "has nobody to check it"
+  }
+
+  ("Choose a new editor", "{reason}, so this score {need}.")
+}
+
+pub view NextStep(score: ScoreView, vacancy: Vacancy?) {
+  live own_turn = errand(score)
+  live must_choose = vacancy is some(:to_fill(_))
+  live words = @own_turn else vacancy.map(it => vacancy_notice(score, it)) else news(score)
+  var is_choosing = false
+
+  <div class="card next-step" class.yours={@own_turn is not none or @must_choose}>
     <div><h2>{@words.0}</h2><p>{@words.1}</p></div>
+    if @must_choose {
+      <button class="primary" on.click={@is_choosing = true}>"Choose an editor"</button>
+    }
     if score.may_grade {
       <a class="button primary" href="/scores/{score.id}/desk">"Open the desk"</a>
     }
@@ -71,4 +99,7 @@ pub view NextStep(score: ScoreView) {
       <RecordPayment score={score} fee={money(fee, score.rates.currency)}/>
     }
   </div>
+  if @is_choosing {
+    <EditorDialog score={score} on.close={@is_choosing = false}/>
+  }
 }

@@ -4,12 +4,14 @@ import ../../share/rates { Currency }
 import ../../share/stages { Stage }
 import ../../src/account
 import ../../src/overview { ScoreRow }
+import ../../src/vacancies
 import ./layout { Shell }
 import ./notation { money }
 import ./score_table { ScoreTable }
 
 view OverviewScreen() at "/" in Shell {
   live scores = await Server.overview.scores()
+  live vacant_ids = await Server.vacancies.to_fill()
   live me = await Server.account.me()
 
   <title>"Scores"</title>
@@ -29,7 +31,7 @@ view OverviewScreen() at "/" in Shell {
       }
     </div>
   } else {
-    <Errands scores={@scores.filter(score => score.is_my_turn).reversed()}/>
+    <Errands scores={@scores} vacant_ids={Set.of(@vacant_ids)}/>
     // The fees aren't an editor's to earn or to pay.
     if @me.role is not :editor { <Totals scores={@scores}/> }
     <ScoreTable scores={@scores}/>
@@ -44,14 +46,18 @@ table errand(stage: Stage) -> Str {
   else          => "Record the payment"
 }
 
-view Errands(scores: List<ScoreRow>) {
-  if scores.is_empty() { return }
+view Errands(scores: List<ScoreRow>, vacant_ids: Set<Text>) {
+  live waiting = scores.filter(score => score.is_my_turn or vacant_ids.has(score.id)).reversed()
+
+  if @waiting.is_empty() { return }
   <ul class="errands" aria-label="Waiting for you">
-    for score in scores {
+    for score in @waiting {
       <li>
         <a class="card" href="/scores/{score.id}">
           <small>"Your turn"</small>
-          <strong>{errand(score.stage)}</strong>
+          <strong>
+            if score.is_my_turn { {errand(score.stage)} } else { "Choose a new editor" }
+          </strong>
           <span>{score.title}</span>
         </a>
       </li>

@@ -1,6 +1,7 @@
 // One score: where it has got to, what's to be done next, and its terms.
 import widgets/relative_time { RelativeTime }
 import ../../src/scores { HistoryLine, ScoreView }
+import ../../src/vacancies
 import ./comparison { Comparison }
 import ./fee_statement { FeeStatement }
 import ./layout { Shell }
@@ -12,6 +13,7 @@ import ./stage_line { StageLine }
 
 view ScoreScreen(id: Text) at "/scores/{id}" in Shell {
   live score = await Server.scores.one(id)
+  live vacancy = await Server.vacancies.on_score(id)
   live drawn = @score.pages.filter(page => page.is_drawn)
   live disputed =
     @score.pages.filter(page => not page.is_drawn and page.by_editor != page.by_engraver)
@@ -24,7 +26,7 @@ view ScoreScreen(id: Text) at "/scores/{id}" in Shell {
   <div class="with-aside">
     <div class="stack score-body">
       if @score.stage is not :withdrawn { <StageLine score={@score}/> }
-      <NextStep score={@score}/>
+      <NextStep score={@score} vacancy={@vacancy}/>
       if @score.scaling is some(scaling) {
         <FeeStatement score={@score} scaling={scaling}/>
         <Comparison id="sample" title="The sample" score={@score} pages={@drawn}/>
