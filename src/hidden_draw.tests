@@ -1,0 +1,45 @@
+import test_tabs { css }
+import server/scenarios { TestClient, kill, start }
+import ./commissions { Commission }
+import ./house { House, finishing_sample, grade, locking }
+import ./main { play }
+import ./people
+import ./roles { Role }
+
+with scenarios
+
+// The pages that are ringed on the score's screen, which have to be those whose own screens say so.
+fn shown_as_drawn(client: TestClient, id: Str) -> List<Int> {
+  tab = client.open_tab("/scores/{id}")
+  ringed = tab.texts(css(".drawn small")).filter_map(number => number.to_int())
+  for page in 1..=6 {
+    tab.visit("/scores/{id}/pages/{page}")
+    expect tab.is_visible("Page {page} of 6")
+    expect tab.has_text(css("main"), "drawn") == ringed.has(page)
+  }
+
+  tab.close()
+  ringed
+}
+
+test "the engraver sees which pages were drawn only once the sample is finished" with test_tabs {
+  set_time_limit(2m)
+  anns_role = Role.all[each(0..4)]
+  play(() => {
+    house = House()
+    id = house.locked_score()
+    house.office.send(Server.people.set_role(house.ann_id, anns_role))
+    drawn = shown_as_drawn(house.ed, id)
+    expect drawn.size == 2 and shown_as_drawn(house.office, id) == drawn
+    expect shown_as_drawn(house.ann, id) == []
+    tab = house.ann.open_tab("/scores/{id}")
+    expect tab.texts(css(".legend")) == [
+      "The engraver's grades add up to €156.00. 2 pages were drawn. You'll see which once the sample is finished.",
+    ]
+
+    grade(house.ed, id, "CD")
+    house.ed.send(finishing_sample(house.ed, id))
+    expect shown_as_drawn(house.ann, id) == drawn
+    expect not tab.has_text(css(".legend"), "You'll see which")
+  })
+}
