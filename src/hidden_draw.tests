@@ -1,10 +1,15 @@
+import calls { Seen }
 import test_tabs { css }
 import server/scenarios { TestClient, kill, start }
+import server/two_worlds
+import ./account { signed_in }
 import ./commissions { Commission }
 import ./house { House, finishing_sample, grade, locking }
 import ./main { play }
 import ./people
 import ./roles { Role }
+import ./sampling
+import ./secrecy { pry, working_house }
 
 with scenarios
 
@@ -41,5 +46,41 @@ test "the engraver sees which pages were drawn only once the sample is finished"
     house.ed.send(finishing_sample(house.ed, id))
     expect shown_as_drawn(house.ann, id) == drawn
     expect not tab.has_text(css(".legend"), "You'll see which")
+  })
+}
+
+// A lock that's refused uses up a seed, so the second world draws other pages. The test fails if
+// the office can't tell the two apart.
+test "every route tells the engraver the same, whichever pages were drawn" {
+  set_time_limit(10m)
+  (anns_role, is_restarted) = each((Role.engraver, true), (Role.admin, false))
+  two_worlds.run(play, worlds => {
+    house = working_house()
+    id = house.new_score()
+    grade(house.ann, id, "DDDDDD")
+    house.office.send(Server.people.set_role(house.ann_id, anns_role))
+    (other_device, lock) = (signed_in("ann"), locking(house.ann, id))
+    _ = worlds.secretly_either(
+      owner: house.office,
+      outsiders: [copy house.ann],
+      () => other_device.post_call(lock),
+      () => {
+        expect other_device.send(Server.sampling.lock(id, Seen.of([]))) fails _
+        other_device.post_call(lock)
+      },
+    )
+
+    house.ed.send(Server.desk.set_grade(id, 1, 6, :moderate))
+    if is_restarted {
+      kill()
+      start([])
+    }
+
+    pry(house.ann, id)
+    for page in 1..=6 {
+      _ = house.ann.post_call(Server.desk.set_grade(id, page, page, :open))
+      _ = house.ann.get("/pictures/{id}/{page}")
+      _ = house.ann.get("/scores/{id}/pages/{page}")
+    }
   })
 }

@@ -15,6 +15,7 @@ import server/saved_state
 import ./account_mail
 import ./blind_writes  // for its proofs
 import ./desk
+import ./hidden_draw  // for its proof
 import ./notices
 import ./people
 import ./routes

@@ -17,7 +17,7 @@ with scenarios
 
 // The test can't make these calls up by itself. Each is refused, or changes nothing, and it
 // compares the replies.
-fn pry(outsider: TestClient, id: Str) {
+pub fn pry(outsider: TestClient, id: Str) {
   details = Details { title: "Trio", composer: "Farrenc", page_count: 6 }
   _ = outsider.post_call(adding_picture(id, 1))
   _ = outsider.post_call(Server.commissions.amend(id, Edit.of(details, details)))
@@ -29,7 +29,7 @@ fn pry(outsider: TestClient, id: Str) {
 
 // The test learns how to send each write from one that has worked, so these are all sent first, for
 // other scores.
-fn working_house() -> House {
+pub fn working_house() -> House {
   house = House()
   settle_scores(house, Commission { ..house.trio(), page_count: 3, sample_size: 1 })
   invite_and_delete(house.office, "typo")
