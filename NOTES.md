@@ -23,6 +23,7 @@ Who may see and do what:
 The grades:
 - An engraver can't lock their grades until every page has one, and locked grades never change.
 - The sample is drawn once, at random, as the grades are locked. It has as many different pages of the score as was agreed, or all of them if there are fewer.
+- Until the sample is finished, the engraver can't tell which pages were drawn, unless all of them were, even if they've since become a manager or an admin. They see how many. The editor and the other managers see which.
 - Until the editor has finished the sample, nobody but the engraver can see the engraver's grades, or what they add up to.
 - Nobody but the editor can see the editor's grades until they're handed in, and after that they never change.
 

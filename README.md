@@ -1,6 +1,6 @@
 # Fair Copy
 
-A web app with which a music publisher settles its freelance engravers' fees. The engraver grades every page of a score from A (open) to E (crowded), and locks those grades. The app draws a few pages, an editor grades them blind, and the whole fee is scaled by the editor's value for those pages over the engraver's. The engraver accepts that, or has every page graded and gets the exact sum.
+A web app with which a music publisher settles its freelance engravers' fees. The engraver grades every page of a score from A (open) to E (crowded), and locks those grades. The app draws a few pages without telling the engraver which, an editor grades them blind, and the whole fee is scaled by the editor's value for those pages over the engraver's. The engraver accepts that, or has every page graded and gets the exact sum.
 
 Graders work from pictures of the pages, or from their own proofs. Managers keep the rate card, commission scores and record payments, and engravers and editors are emailed when a score reaches them. NOTES.md has the rules, and the questions that the brief left open.
 
@@ -28,6 +28,7 @@ And these hold for every input:
 - A scaled fee is right to the nearest cent. It's just what the engraver claimed if the two value the sample alike, and never less than the editor's value for the drawn pages (src/fees.stet). Each grade gets its own price, and a more crowded page always pays more.
 - The fee that's sent to the list and to a score's screen is the saved one, in the score's own currency. Once there's an offer, the working and each page's grades that the screen is sent are the saved ones too (src/figures.stet).
 - The list of scores, a score's screen and the desk get the same replies from the server, whatever is on another grader's private sheet (src/secrecy.stet). The offer, which shows the engraver's grades, can't be saved until the editor finishes the sample.
+- During the sample, a score's screens and its desk get the same replies for its engraver whichever pages were drawn, whatever their role is by then (src/hidden_draw.stet). Everyone else on the score is sent the pages that were really drawn (src/figures.stet).
 - Each of the twelve mutations of an existing score gives the same reply or refusal, and saves the same rows, whatever is on another grader's sheet (src/blind_writes.stet). The one exception is finishing the sample, which unseals that score's engraver's grades if it succeeds.
 - For a given seed, a lock that goes through saves the same sample and history, whatever the engraver's own grades are, so neither can give the editor a hint.
 - Commissioning, the rate card, accounts and mail can't look inside any sheet, and nor can a query or a mutation that's added later, unless it's listed in src/main.stet. They could tell that a sheet has been begun.
@@ -46,10 +47,11 @@ The proofs take Stet's store, accounts and random bytes on trust. They say nothi
 - That the draw favors no page, even when the same score is locked again and again.
 - That the list leaves out none of someone's scores, and that a grader is shown their own unfinished grades as they gave them.
 - That every route asks who is calling, and that no other reply gives away a hidden grade, even to a new editor, a former one, or a manager who is the editor.
+- That the list of scores, the mutations and the other routes don't give the draw away to the engraver either (src/hidden_draw.tests).
 - Everything on the page, including its figures, and the uploads and the history, and that each step is mailed.
 - A score of 2,000 pages, on the built server (test/longest_score.py).
 
-Whoever can read the server's data folder can read every grade. Nothing checks that a picture shows the page that it's sent for.
+Whoever can read the server's data folder can read every grade and every draw. An editor or a manager could still tell the engraver the draw, and an engraver who is made an admin could see it by inviting a second account of their own as a manager. Nothing checks that a picture shows the page that it's sent for.
 
 ## Stet's parts
 The page uses the starter's look, data_table, zoomable, uploads, icons, avatar, dialog, drafts, toasts, combobox, shortcuts and relative_time. It leaves out:

@@ -82,6 +82,11 @@ pub fn Caller.may_grade(self, score: Score) -> Bool {
   @may_do(:lock, score) or @may_do(:finish_sample, score) or @may_do(:finish_full, score)
 }
 
+// An engraver who knew the draw could crowd just those pages before handing over their proofs.
+pub fn Caller.is_kept_from_draw(self, score: Score) -> Bool {
+  @plays(:engraver, score) and score.stage() is :sampling
+}
+
 // Whether the score can't go on until the caller does something.
 pub fn Caller.is_awaited(self, score: Score) -> Bool {
   @may_grade(score) or @may_do(:accept, score) or @may_do(:record_payment, score)

@@ -1,4 +1,4 @@
-// What a reply has to say about a score's fee and grades, given what's saved. The queries are
+// What a reply has to say about a score's fee, grades and draw, given what's saved. The queries are
 // proved against these, which share none of their helpers.
 import ../share/grades { Grade }
 import ../share/rates { Rates }
@@ -22,6 +22,17 @@ pub spec fn shows_truly(reply: ScoreView, score: Score) -> Bool {
     ) and shows_grades(reply, settlement.offer, settlement.full_grades)
     else => reply.scaling is none and not reply.is_fully_graded
   }
+}
+
+// During the sample, everyone but the engraver is shown the pages that were really drawn.
+pub spec fn shows_the_draw(reply: ScoreView, score: Score, user_id: Str) -> Bool {
+  :sampling(sample) = score.progress else return not reply.is_draw_hidden
+  reply.is_draw_hidden == (user_id == score.engraver_id)
+    and reply.pages.size == score.details.page_count
+    and every i in 0..reply.pages.size {
+      reply.pages[i].number == i + 1
+        and reply.pages[i].is_drawn == (not reply.is_draw_hidden and sample.has(i + 1))
+    }
 }
 
 spec fn shows_working(reply: ScoreView, rates: Rates, offer: Offer) -> Bool {

@@ -1,6 +1,6 @@
 import calls { Seen }
 import test_tabs { css }
-import server/scenarios { TestClient, kill, start }
+import server/scenarios { Reply, TestClient, kill, start, wait }
 import server/two_worlds
 import ./account { signed_in }
 import ./commissions { Commission }
@@ -49,8 +49,36 @@ test "the engraver sees which pages were drawn only once the sample is finished"
   })
 }
 
-// A lock that's refused uses up a seed, so the second world draws other pages. The test fails if
-// the office can't tell the two apart.
+test "the engraver is told how many pages were drawn, if that's one or all of them" with test_tabs {
+  (sample_size, words) = each(
+    (1, "1 page was drawn. You'll see which once the sample is finished."),
+    (9, "Every page was drawn."),
+  )
+  play(() => {
+    house = House()
+    id = house.commission(Commission { ..house.trio(), sample_size })
+    grade(house.ann, id, "DDDDDD")
+    tab = house.ann.open_tab("/scores/{id}")
+    expect not tab.has_text(css(".legend"), "drawn")
+    house.ann.send(locking(house.ann, id))
+    tab.reload()
+    expect tab.has_text(css(".legend"), words)
+  })
+}
+
+// Each lock that's refused uses up a seed, which changes the draw. The wait keeps it from changing
+// the time in the history too.
+fn lock_after(refusals: Int, engraver: TestClient, id: Str) -> Reply {
+  due_ms = scenarios.now() + 1_000
+  for _ in 0..refusals {
+    expect engraver.send(Server.sampling.lock(id, Seen.of([]))) fails _
+  }
+
+  wait(Duration.from_ms(due_ms - scenarios.now()))
+  engraver.post_call(locking(engraver, id))
+}
+
+// This also fails if the office can't tell the two draws apart.
 test "every route tells the engraver the same, whichever pages were drawn" {
   set_time_limit(10m)
   (anns_role, is_restarted) = each((Role.engraver, true), (Role.admin, false))
@@ -59,15 +87,12 @@ test "every route tells the engraver the same, whichever pages were drawn" {
     id = house.new_score()
     grade(house.ann, id, "DDDDDD")
     house.office.send(Server.people.set_role(house.ann_id, anns_role))
-    (other_device, lock) = (signed_in("ann"), locking(house.ann, id))
+    other_device = signed_in("ann")
     _ = worlds.secretly_either(
       owner: house.office,
       outsiders: [copy house.ann],
-      () => other_device.post_call(lock),
-      () => {
-        expect other_device.send(Server.sampling.lock(id, Seen.of([]))) fails _
-        other_device.post_call(lock)
-      },
+      () => lock_after(0, other_device, id),
+      () => lock_after(1, other_device, id),
     )
 
     house.ed.send(Server.desk.set_grade(id, 1, 6, :moderate))

@@ -31,7 +31,9 @@ test "locking draws a sample, and puts just those pages on the editor's desk" wi
 
     drawn = house.drawn(id)
     expect drawn.size == 2 and tab.address() == "/scores/{id}"
-    expect tab.texts(css(".drawn small")) == drawn.map(page => "{page}")
+    expect tab.count(css(".drawn")) == 0
+    expect house.ed.open_tab("/scores/{id}").texts(css(".drawn small"))
+      == drawn.map(page => "{page}")
     expect tab.texts(css(".tile b")).join("") == "ABCDEE"
     expect house.ed.send(Server.desk.open(id)).marks
       == drawn.map(page => Mark { page, grade: none })

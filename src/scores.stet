@@ -6,13 +6,14 @@ import ../share/stages { Deed, Stage }
 import ./access { Caller }
 import ./account { name_of }
 import ./fees
-import ./figures { is_its_working, shows_truly }
+import ./figures { is_its_working, shows_the_draw, shows_truly }
 import ./pictures
 import ./score { Offer, Score }
 import ./sheets { Sheet }
 import ./state { State }
 
-// A grade is none if it hasn't been given, or if the user may not see it yet.
+// A grade is none if it hasn't been given, or if the user may not see it yet. No page is marked as
+// drawn while the draw is hidden from them.
 pub data PageView {
   key number: Int,
   is_drawn: Bool,
@@ -38,6 +39,7 @@ pub data ScoreView {
   editor: Text,
   stage: Stage,
   pages: List<PageView>,
+  is_draw_hidden: Bool,
   scaling: Scaling?,
   fee: Cents?,
   is_fully_graded: Bool,
@@ -48,7 +50,9 @@ pub data ScoreView {
 
 export query one(user: User, db: State, id: Text) -> ScoreView {
   claim if succeeds {
-    db.scores.row(id) is some(saved) and shows_truly(result, saved)
+    db.scores.row(id) is some(saved)
+      and shows_truly(result, saved)
+      and shows_the_draw(result, saved, user.id)
   }
 
   caller = Caller(user)
@@ -65,6 +69,7 @@ export query one(user: User, db: State, id: Text) -> ScoreView {
     stage: score.stage(),
     pages: pages(db, caller, id, score)
       .map(page => PageView { ..page, picture: pictures.version(db, id, page.number) }),
+    is_draw_hidden: caller.is_kept_from_draw(score),
     scaling: score.offer().map(offer => scaling(score.terms.rates, offer)),
     fee: score.fee(),
     is_fully_graded: score.settlement()?.full_grades is not none,
@@ -79,13 +84,14 @@ fn pages(db: State, caller: Caller, id: Str, score: Score) -> List<PageView> {
   sealed_pages(
     score,
     if caller.plays(:engraver, score) { sheets.own(db, caller, id) } else { Sheet {} },
+    caller.is_kept_from_draw(score),
   )
 }
 
-fn sealed_pages(score: Score, own_grades: Sheet) -> List<PageView> {
+fn sealed_pages(score: Score, own_grades: Sheet, is_draw_hidden: Bool) -> List<PageView> {
   score.pages().map(number => PageView {
     number,
-    is_drawn: score.progress is :sampling(sample) and sample.has(number),
+    is_drawn: not is_draw_hidden and score.progress is :sampling(sample) and sample.has(number),
     by_engraver: own_grades.grades.get(number),
   })
 }

@@ -67,7 +67,7 @@ test "an engraver who is promoted and disables their editor leaves the choice to
     expect turns(house.office) == ["Choose a new editor"] and turns(house.ann) == []
     tab = house.ann.open_tab("/scores/{id}")
     expect tab.texts(css(".next-step h2")) == ["This score is waiting for a new editor"]
-    expect not tab.is_visible("Choose an editor")
+    expect not tab.is_visible("Choose an editor") and tab.count(css(".drawn")) == 0
   })
 }
 

@@ -16,6 +16,7 @@ pub view PageMap(score: ScoreView) {
           "Only the engraver can see their grades until the sample is finished."
         }
         if score.pages.any(page => page.is_drawn) { " Ringed pages were drawn." }
+        if score.is_draw_hidden { " {hidden_draw(score)}" }
         if score.pages.any(page => page.by_editor is not none) {
           " The editor's grade is underneath."
         }
@@ -25,6 +26,12 @@ pub view PageMap(score: ScoreView) {
       for page in score.pages { <li><Tile score_id={score.id} page={page}/></li> }
     </ol>
   </div>
+}
+
+fn hidden_draw(score: ScoreView) -> Text {
+  if score.sample_size == score.page_count { return "Every page was drawn." }
+  drawn = score.sample_size.with_noun("page was", "pages were")
+  "{drawn} drawn. You'll see which once the sample is finished."
 }
 
 view Tile(score_id: Str, page: PageView) {
