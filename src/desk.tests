@@ -199,3 +199,23 @@ test "however a grade is chosen, it goes to just the page that was on show" with
     expect (gesture, letters(house.ann, id)) == (gesture, "EBBB-B")
   })
 }
+
+// ## Reading the desk
+
+test "on a phone, the desk says what a grade means" with test_tabs {
+  play(() => {
+    house = House()
+    tab = house.ann.open_tab("/scores/{house.new_score()}/desk")
+    tab.resize(390, 800)
+    expect tab.screen().contains("Many voices at once, with collisions to resolve by hand.")
+    expect not tab.overflows_horizontally(css("html"))
+  })
+}
+
+test "the button for one page's picture has a whole phrase" with test_tabs {
+  play(() => {
+    house = House()
+    tab = house.ann.open_tab("/scores/{house.new_score()}/desk")
+    expect tab.is_visible("Add this page's picture")
+  })
+}
