@@ -1,10 +1,12 @@
 import tasks
 import test_tabs { BrowserTab, css }
 import server/scenarios { kill, start, wait }
+import ../share/stages { Stage }
 import ./account { joined }
 import ./commissions
 import ./house { House, grade, letters }
 import ./main { play }
+import ./permissions { score_at }
 import ./pictures { adding_picture }
 
 with scenarios
@@ -209,6 +211,30 @@ test "on a phone, the desk says what a grade means" with test_tabs {
     tab.resize(390, 800)
     expect tab.screen().contains("Many voices at once, with collisions to resolve by hand.")
     expect not tab.overflows_horizontally(css("html"))
+  })
+}
+
+// The desk changes its layout at 640 and at 896 pixels.
+test "at any width, every grader can read each meaning once, and nothing scrolls sideways"
+    with test_tabs {
+  set_time_limit(2m)
+  stage = each(Stage.grading, Stage.sampling, Stage.full_grading)
+  play(() => {
+    house = House()
+    id = score_at(house, stage)
+    if stage is :grading { house.ann.send(adding_picture(id, 2)) }
+    grader = if stage is :grading { copy house.ann } else { copy house.ed }
+    tab = grader.open_tab("/scores/{id}/desk")
+    for turn in ["right", "left"] {
+      tab.press(turn)
+      for width in [320, 390, 640, 641, 896, 897, 1280] {
+        tab.resize(width, 800)
+        shown = tab.screen()
+        times = Grade.all.map(it => shown.split_text(it.description).list().size - 1)
+        expect (width, times) == (width, List.filled(5, 1))
+        expect (width, tab.overflows_horizontally(css("html"))) == (width, false)
+      }
+    }
   })
 }
 
