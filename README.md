@@ -57,7 +57,7 @@ Whoever can read the server's data folder can read every grade and every draw. A
 The page uses the starter's look, data_table, zoomable, uploads, icons, avatar, dialog, drafts, toasts, combobox, shortcuts and relative_time. It leaves out:
 - data_table's grid, since a grader looks at one page at a time, and the pages' tiles are a map and not a table. People is the starter's list.
 - tabs, so that a fee and the pages behind it can be read or printed together.
-- menus and tooltips, since there are few enough buttons to show, and a grade's meaning is always beside its button.
+- menus and tooltips, since there are few enough buttons to show, and the desk always shows what each grade means: on its button, or on a phone just under the row of them.
 - panes, since zooming the picture does more for it than a wider column would.
 
 ## Putting it online

@@ -48,6 +48,11 @@ pub view GradePicker(rates: Rates, chosen: Grade?, on.pick: Grade) {
       " to grade, and the arrow keys to turn pages."
     </p>
   </div>
+  <dl class="meanings" aria-label="What the grades mean">
+    for grade in Grade.all {
+      <div><dt><GradeMark grade={grade}/></dt><dd>{grade.description}</dd></div>
+    }
+  </dl>
 }
 
 pub view Tally(desk: Desk, marks: List<Mark>) {

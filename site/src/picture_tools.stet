@@ -50,7 +50,7 @@ pub view PictureTools(score_id: Text, mark: Mark) {
       multiple={false}
       on.files={for file in value { send(score_id, mark.page, file) }}
     >
-      if mark.picture is none { "Add this page's" } else { "Replace" }
+      if mark.picture is none { "Add this page's picture" } else { "Replace" }
     </uploads.FileButton>
     if mark.picture is not none {
       <button class="ghost small end" on.click={await Server.pictures.remove(score_id, mark.page)}>
