@@ -48,7 +48,7 @@ The fee:
 - If the sample was the whole score, its fee is already the exact sum, so a full grading can't be asked for.
 - Grading a page turns to the next. A held key, a double click or a double tap grades only one page.
 - Grades are handed in only as the screen showed them. If they, the pictures or the page count have changed meanwhile, the grader is asked to look again.
-- Pictures are optional. Each is a PNG, JPEG, GIF or WebP of up to 8 MB, everyone on the score can see it, and it's locked with the grades.
+- Pictures are optional. Each is a PNG, JPEG, GIF or WebP of up to 8 MB, everyone on the score can see it, and the last one that was sent for a page is locked with the grades.
 - Everyone on a score sees its history, with any remarks. Mail has only the score's title, its news and a link.
 - A remark that hasn't been sent stays on its writer's device, even after they sign out, until they send or discard it or leave it for six months.
 - There are no deadlines. An offer stands until the engraver chooses.

@@ -35,6 +35,7 @@ And these hold for every input:
 - The functions that look up scores give one only to its engraver, its editor or a manager (src/access.stet). They allow a deed, or grading, exactly when NOTES.md does (src/permissions.stet). That each mutation asks them the right question, and then goes through, is only tested.
 - The scores that the server lists for someone to find an editor for are exactly those that need one, and whose editor they may change (src/vacancies.stet). A score's screen asks them to choose by the same rule. That the accounts are looked up afresh, the reason that's given, and what others are told, are only tested.
 - Mail about a score is sent only for an account that isn't disabled, and may see that score (src/notices.stet). That the account and the score are looked up afresh, and the mail's address and words, are only tested.
+- A picture that's accepted becomes its page's picture, in place of any earlier one (src/pictures.stet). That the editor is then sent those very bytes is only tested.
 - The seed that a lock gives to the draw is eight fresh random bytes, and the sample that it saves is the one that the draw returned (src/sampling.stet).
 
 The proofs take Stet's store, accounts and random bytes on trust. They say nothing of timing, of a call that panics, or of rows that another release saved.
@@ -48,7 +49,7 @@ The proofs take Stet's store, accounts and random bytes on trust. They say nothi
 - That the list leaves out none of someone's scores, and that a grader is shown their own unfinished grades as they gave them.
 - That every route asks who is calling, and that no other reply gives away a hidden grade, even to a new editor, a former one, or a manager who is the editor.
 - That the list of scores, the mutations and the other routes don't give the draw away to the engraver either (src/hidden_draw.tests).
-- Everything on the page, including its figures, and the uploads and the history, and that each step is mailed.
+- Everything on the page, including its figures, and the uploads and the history, and that each step is mailed, with just its news, the title and the link.
 - A score of 2,000 pages, on the built server (test/longest_score.py).
 
 Whoever can read the server's data folder can read every grade and every draw. An editor or a manager could still tell the engraver the draw, and an engraver who is made an admin could see it by inviting a second account of their own as a manager. Nothing checks that a picture shows the page that it's sent for.

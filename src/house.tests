@@ -54,7 +54,7 @@ pub fn grade(grader: TestClient, id: Str, grades: Str) {
   }
 }
 
-fn on_desk(grader: TestClient, id: Str) -> Seen<List<Mark>> {
+pub fn on_desk(grader: TestClient, id: Str) -> Seen<List<Mark>> {
   Seen.of(grader.send(Server.desk.open(id)).marks)
 }
 

@@ -1,10 +1,11 @@
 import server/scenarios { Checkpoint, checkpoint, set_peer, wait }
 import ./commissions
-import ./house { House, finishing_full, finishing_sample, grade, locking }
+import ./house { House, finishing_full, finishing_sample, grade, locking, on_desk }
 import ./main { play }
 import ./payments
 import ./people { invited }
 import ./roles { Role }
+import ./sampling
 import ./settling
 
 with scenarios
@@ -40,6 +41,48 @@ test "each step is mailed to the person who was waiting for it" {
       "Your fee is ready for your decision: Trio",
       "The full grading has settled your fee: Trio",
       "Your fee has been paid: Trio",
+    ]
+  })
+}
+
+// The subject and the text.
+fn whole_mail(news: Str, score_id: Str) -> (Text, Text) {
+  (news, "{news}: Trio\n\nhttps://app.example/scores/{score_id}\n")
+}
+
+test "every mail has just its news, the title and the link" {
+  play(() => {
+    house = House()
+    (ann, ed, since) = (copy house.ann, copy house.ed, checkpoint())
+    id = house.new_score()
+    wait(10s)
+    grade(ann, id, "DDDDDD")
+    ann.send(locking(ann, id))
+    wait(10s)
+    grade(ed, id, "CD")
+    ed.send(Server.sampling.finish(id, on_desk(ed, id), "Lovely spacing."))
+    wait(10s)
+    ann.send(Server.settling.ask_for_full(id, "See page 4."))
+    wait(10s)
+    grade(ed, id, "AAAA")
+    ed.send(Server.settling.finish_full(id, on_desk(ed, id), "The rest are open."))
+    wait(10s)
+    house.office.send(Server.payments.record(id, "Transfer 81."))
+    wait(10s)
+    withdrawn = house.new_score()
+    wait(10s)
+    house.office.send(Server.commissions.withdraw(withdrawn))
+    wait(10s)
+
+    expect since.outgoing_calls("MAIL").map(call => (call.header("Subject"), copy call.body)) == [
+      whole_mail("You have a new commission", id),
+      whole_mail("A sample is ready for you to grade", id),
+      whole_mail("Your fee is ready for your decision", id),
+      whole_mail("The engraver has asked for a full grading", id),
+      whole_mail("The full grading has settled your fee", id),
+      whole_mail("Your fee has been paid", id),
+      whole_mail("You have a new commission", withdrawn),
+      whole_mail("Your commission has been withdrawn", withdrawn),
     ]
   })
 }

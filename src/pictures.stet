@@ -28,6 +28,11 @@ export mutation add(
 
 pub NewPicture is backend_uploads.Change {
   fn save(self, _user: User, edit db: State, edit tx: Tx, file: SavedFile) {
+    // The page then has this picture, in place of any that it had.
+    claim if succeeds {
+      db.pictures.row((@id, @page)) is some(saved) and identical(saved, file)
+    }
+
     score = access.score_for(:change_pictures, db, Caller.of(tx), @id)
     if not score.pages().has(@page) { fail calls.invalid("This score has no page {@page}.") }
     if not file.is_picture() {

@@ -6,6 +6,7 @@ import ./account { joined }
 import ./desk
 import ./house { House, grade, locking }
 import ./main { play }
+import ./scores
 
 with scenarios
 
@@ -14,6 +15,10 @@ fn png() -> List<u8> {
   codec.from_base64(
     "iVBORw0KGgoAAAANSUhEUgAAAAEAAAABCAYAAAAfFcSJAAAADUlEQVR42mP8/5+hHgAHggJ/PchI7wAAAABJRU5ErkJggg=="
   ) else never
+}
+
+fn gif() -> List<u8> {
+  codec.from_base64("R0lGODlhAQABAIAAAAAAAP///yH5BAEAAAAALAAAAAABAAEAAAIBRAA7") else never
 }
 
 pub fn adding_picture(id: Str, page: Int, bytes: List<u8> = png()) -> ExportCall<()> {
@@ -71,6 +76,25 @@ test "pictures are locked with the grades, so a drawn page can't be swapped" {
     house.ann.send(locking(house.ann, id))
     expect house.ann.send(adding_picture(id, each(1, 2))) fails e and e.kind is :invalid
     expect house.ann.send(Server.pictures.remove(id, 1)) fails e and e.kind is :invalid
+  })
+}
+
+test "the editor grades from the last picture that was sent before the lock" {
+  (first, last, content_type) = each((png(), gif(), "image/gif"), (gif(), png(), "image/png"))
+  play(() => {
+    house = House()
+    id = house.new_score()
+    house.ann.send(adding_picture(id, 2, bytes: first))
+    version = house.ed.send(Server.scores.one(id)).pages[1].picture
+    house.ann.send(adding_picture(id, 2, bytes: last))
+    grade(house.ann, id, "DDDDDD")
+    house.ann.send(locking(house.ann, id))
+
+    picture = house.ed.get("/pictures/{id}/2")
+    expect picture.bytes() == last and picture.header("content-type") == content_type
+
+    // Its address changes too, so a screen that was open doesn't go on showing the first.
+    expect house.ed.send(Server.scores.one(id)).pages[1].picture != version
   })
 }
 
