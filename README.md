@@ -42,6 +42,7 @@ The proofs take Stet's store, accounts and random bytes on trust. They say nothi
 
 ## What's only tested
 - That the server accepts fair requests and refuses unfair ones. Every request about a score is tried by each kind of person at every stage (src/permissions.tests), and some through races, lost replies, crashes and restarts.
+- That no generated run of requests panics or breaks a rule, including those that ask for a full grading and finish one (src/access.tests). That search never gets as far as deleting an invitation or setting a password, which have scenes of their own.
 - That a score is paid what a plain model of the brief says, through drawn runs of regrading, corrected page counts, changes of editor and restarts (src/whole_runs.tests).
 - That an unpaid score is somebody's turn, whatever becomes of its editor (src/vacancies.tests).
 - That nothing a manager can ask for changes who has a role.

@@ -3,8 +3,10 @@ import server/access_test { Customer }
 import server/request_search
 import server/scenarios { anonymous }
 import server/two_worlds
+import ../share/stages { Stage }
 import ./account { joined, signed_in }
 import ./commissions { Commission }
+import ./desk
 import ./house { House, finishing_full, finishing_sample, grade, locking }
 import ./main { play }
 import ./payments
@@ -17,7 +19,7 @@ import ./settling
 // each export by itself.
 test "each route keeps users apart" with scenarios {
   set_time_limit(5m)
-  access_test.run(play, set_up_users, [
+  access_test.run(play, name => set_up_users(name), [
     :shared("/_calls/account/join"),
     :shared("/_calls/reset/*"),
     :shared("/_calls/rate_card/current"),
@@ -42,10 +44,12 @@ test "only staff can tell what a member's email address is" with scenarios {
 }
 
 // This sends generated calls as all of those people, and fails if one panics or gets a 500. Each
-// seed takes some twenty seconds, so there are only four.
+// seed takes some twenty seconds, so there are only six. The full gradings in the last two crowd
+// out the other routes, so the rest do without them.
 test "no request breaks a rule" with scenarios {
   set_time_limit(10m)
-  request_search.run(play, each(1, 2, 3, 4), set_up_users)
+  seed = each(1, 2, 3, 4, 5, 6)
+  request_search.run(play, u8(seed), name => set_up_users(name, has_full_gradings: seed > 4))
 }
 
 // List what a lower role may use after `except`, so that a route that's added later is refused too.
@@ -56,7 +60,7 @@ const only_for_admins = """
 
 // This is called for each of two users, on one server. If the test can't make an export work, it
 // prints a line to add here, and a release waits for that.
-fn set_up_users(name: Str) -> Customer {
+fn set_up_users(name: Str, has_full_gradings: Bool = false) -> Customer {
   (signed_out, admin) = (joined("old-{name}"), signed_in("admin"))
   expect signed_out.post("/_calls/sign_out", "").status() == 204
   ((clerk, _), (leaver, leaver_id)) =
@@ -81,6 +85,12 @@ fn set_up_users(name: Str) -> Customer {
   }
 
   settle_scores(house, commission)
+  if has_full_gradings {
+    for (stage, count) in [(Stage.settled, 4), (Stage.offered, 2), (Stage.full_grading, 4)] {
+      for _ in 0..count { take_toward_full_grading(house, commission, stage) }
+    }
+  }
+
   admin.send(Server.people.set_role(editor_id, :editor))
   admin.send(Server.people.invite("late-{name}", "late-{name}@example.com", :engraver))
   Customer {
@@ -121,4 +131,19 @@ pub fn settle_scores(house: House, commission: Commission) {
       house.office.send(Server.payments.record(id, ""))
     }
   }
+}
+
+// The search replays these calls, but each replayed lock has a new draw, and a hand-in has to name
+// the very pages that are on the desk. With two pages that's so half of the time, and it can also
+// go on from the scores that are left waiting.
+fn take_toward_full_grading(house: House, commission: Commission, last_stage: Stage) {
+  id = house.commission(Commission { ..commission, page_count: 2, sample_size: 1 })
+  house.ann.send(Server.desk.set_grade(id, 1, 2, :light))
+  house.ann.send(locking(house.ann, id))
+  house.ed.send(Server.desk.set_grade(id, 1, 2, :dense))
+  house.ed.send(finishing_sample(house.ed, id))
+  if last_stage is :offered { return }
+  house.ann.send(Server.settling.ask_for_full(id, ""))
+  house.ed.send(Server.desk.set_grade(id, 1, 2, :dense))
+  if last_stage is :settled { house.ed.send(finishing_full(house.ed, id)) }
 }

@@ -1,5 +1,4 @@
-// Takes scores from commission to payment by drawn steps, beside a plain model of SPEC.md. The
-// request search can't replay a draw, so it never gets as far as a full grading.
+// Takes scores from commission to payment by drawn steps, beside a plain model of SPEC.md.
 import calls { Edit }
 import random { Rng }
 import server/scenarios { TestClient, kill, start }
