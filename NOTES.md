@@ -1,13 +1,7 @@
 # Notes
 
 ## Open questions about the spec
-- **Should it pay an engraver to grade falsely?** Under the brief's formula it does, since they can keep a lucky sample and appeal an unlucky one. Take 100 pages that are all worth €18, or €1,800. An engraver who grades 73 of them A and the rest E gets €2,269 on average from a sample of 5, and with the best such split €3,488 from a sample of 1, or €1,961 from one of 20. The app follows the brief. Letting the house ask for a full grading too would curb that, and so do larger samples.
-- **Should a scaled fee have a ceiling?** The brief gives none, so there is none. If the drawn pages happen to be ones that the engraver graded far too low, the scaled fee can be more than the whole score would cost at the top grade, and only the engraver can ask for a full grading.
-- **May the editor regrade the sample during a full grading?** Here they may not. Those grades were given without sight of the engraver's, so they stand, and the editor grades the other pages.
-- **Should a full grading be blind too?** The brief hides the engraver's grades only until the sample is finished, so from then on the editor can look them up. The grading desk doesn't show them.
-- **Should every page need a picture before the lock?** Here none does. The engraver sees which pages were drawn, so one who hands over proofs afterward could make just those pages more crowded. Requiring pictures, or hiding the draw from the engraver until the sample is finished, would stop that.
-- **Should pictures be cleaned, or limited?** They're passed on as they came, with the file's name and any place that a phone recorded in them. There's no quota, so a score of 2,000 pages can take 16 GB.
-- **May a manager disable an editor?** Here they may, even the editor of a score that they engraved before they were promoted. That score then waits until another manager gives it a new editor. The alternative is to leave it to admins.
+- **What becomes of a score whose engraver is disabled?** Only the engraver can lock or choose, so it waits, and isn't shown as any manager's turn. A manager can withdraw it before the lock, but an offer stands until the engraver is enabled again.
 
 ## Rules that must always hold
 Who may see and do what:
@@ -30,8 +24,9 @@ The grades:
 The fee:
 - A more crowded page is always worth more than a simpler one, and no page is worth nothing.
 - A score keeps the prices and the sample size that it was commissioned with.
-- The scaled fee is the engraver's value for the whole score, times the editor's value for the sample, over the engraver's value for the sample. It's rounded once, to the nearest cent, and half a cent goes to the engraver.
+- The scaled fee is the engraver's value for the whole score, times the editor's value for the sample, over the engraver's value for the sample. It's rounded once, to the nearest cent, and half a cent goes to the engraver. It has no ceiling, so it can be more than the whole score would cost at the top grade.
 - The engraver chooses once. An accepted fee is final, and asking for a full grading gives up the scaled fee for good.
+- The sample's grades stand in a full grading, and the editor grades the other pages.
 - After a full grading, the fee is exactly the sum of the editor's page prices, even if that's lower.
 - Only a settled fee is paid, and its payment is recorded once.
 - No score is ever erased, and none can be withdrawn once its sample is drawn.
@@ -40,15 +35,17 @@ The fee:
 - Anyone can join, and starts as an engraver with no scores. Everyone who is signed in can read the rate card.
 - Managers can invite only engravers. An admin invites or appoints editors, managers and admins. Only an admin can change a role by inviting someone again, or delete the invitation of anyone but an engraver.
 - A score can be commissioned only from someone whose role is engraver. An editor who is made an engraver loses sight of the scores that they were checking, and gets no more mail about them.
+- A manager may disable any editor, even the editor of a score that they engraved before they were promoted. That score then goes to the other managers.
 - A score that needs an editor is under "Your turn" as "Choose a new editor" for those managers, and its screen tells them why. During the sample or a full grading, it tells everyone else only that it's waiting for a new editor. The engraver's own turns go on. All this ends when it gets another editor, or the old one is restored, and an open screen follows within two seconds.
 - Managers aren't mailed when a payment is due, and nobody is mailed because a score needs an editor.
 - A score has 1 to 2,000 pages, a sample has 1 to 50, and a page's price is from 0.01 to 10,000 in euros, pounds, dollars or francs. Totals in different currencies aren't added together.
 - Until the lock, a manager can correct a score's title, composer and page count. The engraver's grades and pictures stay with their page numbers, even past the new last page.
 - Until the fee is settled, a manager can change the editor. The sample and any grades that were handed in stay, and unfinished grades aren't passed on.
 - If the sample was the whole score, its fee is already the exact sum, so a full grading can't be asked for.
+- A full grading needn't be blind. The editor can look up the engraver's grades by then, though the desk doesn't show them.
 - Grading a page turns to the next. A held key, a double click or a double tap grades only one page.
 - Grades are handed in only as the screen showed them. If they, the pictures or the page count have changed meanwhile, the grader is asked to look again.
-- Pictures are optional. Each is a PNG, JPEG, GIF or WebP of up to 8 MB, everyone on the score can see it, and the last one that was sent for a page is locked with the grades.
+- Pictures are optional, have no quota, and are passed on as they came. Each is a PNG, JPEG, GIF or WebP of up to 8 MB, everyone on the score can see it, and the last one that was sent for a page is locked with the grades.
 - Everyone on a score sees its history, with any remarks. Mail has only the score's title, its news and a link.
 - A remark that hasn't been sent stays on its writer's device, even after they sign out, until they send or discard it or leave it for six months.
 - There are no deadlines. An offer stands until the engraver chooses.

@@ -2,7 +2,11 @@
 
 A web app with which a music publisher settles its freelance engravers' fees. The engraver grades every page of a score from A (open) to E (crowded), and locks those grades. The app draws a few pages without telling the engraver which, an editor grades them blind, and the whole fee is scaled by the editor's value for those pages over the engraver's. The engraver accepts that, or has every page graded and gets the exact sum.
 
-Graders work from pictures of the pages, or from their own proofs. Managers keep the rate card, commission scores and record payments, and engravers and editors are emailed when a score reaches them. NOTES.md has the rules, and the questions that the brief left open.
+Graders work from pictures of the pages, or from their own proofs. Managers keep the rate card, commission scores and record payments, and engravers and editors are emailed when a score reaches them. NOTES.md has the rules, and any question that's still open.
+
+Two things to know before you use it:
+- **False grades can pay on average, and a larger sample curbs that.** The scaled fee has no ceiling, and an engraver can keep a lucky sample and appeal an unlucky one. On 100 pages that are truly worth €1,800, the best mix of false A's and E's averages €3,488 with a sample of 1, €2,269 with 5, and €1,961 with 20.
+- **Pictures are passed on as they came,** to everyone on the score. That includes a file's name, and any place that a phone recorded in it. They're optional and have no quota, so a score of 2,000 pages can take 16 GB.
 
 ## Starting it
 
