@@ -32,6 +32,9 @@ class Person:
         self.call("desk/set_grade", id=score_id, first=1, last=PAGES, grade=grade)
         self.call(export, id=score_id, shown=self.call("desk/open", id=score_id)["marks"], **remark)
 
+    def count_drawn(self, score_id):
+        return sum(page["is_drawn"] for page in self.call("scores/one", id=score_id)["pages"])
+
 
 def wait_for(find):
     for _ in range(300):
@@ -70,8 +73,15 @@ def settle_longest_score():
     score_id = admin.call("commissions/add", shown_rates=steep, commission=commission)
 
     ann.hand_in("sampling/lock", score_id, "crowded")
+    assert (ann.count_drawn(score_id), ed.count_drawn(score_id)) == (0, SAMPLE)
+    admin.call("people/set_role", id=ed_id, role="engraver")
+    assert admin.call("vacancies/to_fill") == [score_id]
+    assert ann.call("vacancies/on_score", id=score_id) == "held_up"
+    admin.call("people/set_role", id=ed_id, role="editor")
+
     ed.hand_in("sampling/finish", score_id, "crowded", remark="")
     assert ann.call("scores/one", id=score_id)["fee"] == PAGES * TOP_PRICE
+    assert ann.count_drawn(score_id) == SAMPLE
 
     ann.call("settling/ask_for_full", id=score_id, remark="")
     ed.hand_in("settling/finish_full", score_id, "open", remark="")
