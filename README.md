@@ -32,7 +32,7 @@ And these hold for every input:
 - A scaled fee is right to the nearest cent. It's just what the engraver claimed if the two value the sample alike, and never less than the editor's value for the drawn pages (src/fees.stet). Each grade gets its own price, and a more crowded page always pays more.
 - The fee that's sent to the list and to a score's screen is the saved one, in the score's own currency. Once there's an offer, the working and each page's grades that the screen is sent are the saved ones too (src/figures.stet).
 - The list of scores, a score's screen and the desk get the same replies from the server, whatever is on another grader's private sheet (src/secrecy.stet). The offer, which shows the engraver's grades, can't be saved until the editor finishes the sample.
-- During the sample, a score's screens and its desk get the same replies for its engraver whichever pages were drawn, whatever their role is by then (src/hidden_draw.stet). Everyone else on the score is sent the pages that were really drawn (src/figures.stet).
+- During the sample, the two queries that list a score's pages, for its screens and for the desk, tell its engraver the same whichever were drawn, whatever their role is by then (src/hidden_draw.stet). Everyone else on the score is sent the pages that were really drawn (src/figures.stet).
 - Each of the twelve mutations of an existing score gives the same reply or refusal, and saves the same rows, whatever is on another grader's sheet (src/blind_writes.stet). The one exception is finishing the sample, which unseals that score's engraver's grades if it succeeds.
 - For a given seed, a lock that goes through saves the same sample and history, whatever the engraver's own grades are, so neither can give the editor a hint.
 - Commissioning, the rate card, accounts and mail can't look inside any sheet, and nor can a query or a mutation that's added later, unless it's listed in src/main.stet. They could tell that a sheet has been begun.
@@ -53,7 +53,7 @@ The proofs take Stet's store, accounts and random bytes on trust. They say nothi
 - That the draw favors no page, even when the same score is locked again and again.
 - That the list leaves out none of someone's scores, and that a grader is shown their own unfinished grades as they gave them.
 - That every route asks who is calling, and that no other reply gives away a hidden grade, even to a new editor, a former one, or a manager who is the editor.
-- That the list of scores, the mutations and the other routes don't give the draw away to the engraver either (src/hidden_draw.tests).
+- That no other query, mutation or picture gives the draw away to the engraver (src/hidden_draw.tests).
 - Everything on the page, including its figures, and the uploads and the history, and that each step is mailed, with just its news, the title and the link.
 - A score of 2,000 pages, on the built server (test/longest_score.py).
 

@@ -1,5 +1,5 @@
-// A proof that the engraver can't tell which pages were drawn until the sample is finished. Nothing
-// calls this function.
+// A proof that the queries which list a score's pages don't tell its engraver which were drawn,
+// until the sample is finished. Nothing calls this function.
 import server/backend { User }
 import ./desk
 import ./score { PageNumber, Score }
