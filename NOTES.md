@@ -1,13 +1,13 @@
 # Notes
 
 ## Open questions about the spec
-- **What becomes of a score whose engraver is disabled?** Only the engraver can lock or choose, so it waits, and isn't shown as any manager's turn. A manager can withdraw it before the lock, but an offer stands until the engraver is enabled again.
+None.
 
 ## Rules that must always hold
 Who may see and do what:
-- An **engraver** sees the scores that were commissioned from them. They grade those scores' pages, lock the grades, and then accept the fee or ask for every page to be graded. Nobody can do that for them.
-- An **editor** sees the scores that they've been given to check. They grade the sample, and the other pages if the engraver asks. Nobody can do that for them.
-- A **manager** sees every score, sets the rate card, commissions scores, chooses their editors, records payments and invites people. A manager may also be a score's editor. An **admin** is a manager who also gives out roles.
+- An **engraver** sees the scores that were commissioned from them. They grade those scores' pages, lock the grades, and then accept the fee or ask for every page to be graded. Nobody can do that for them, except that the house may order a full grading of a held fee. If they're disabled, their turns wait, and nobody takes them in their place.
+- An **editor** sees the scores that they've been given to check. They grade the sample, and the other pages in a full grading. Nobody can do that for them.
+- A **manager** sees every score, sets the rate card, commissions scores, chooses their editors, reviews held fees, records payments and invites people. A manager may also be a score's editor. An **admin** is a manager who also gives out roles.
 - Anyone else can't tell that a score exists.
 - Nobody checks or manages a score that they engraved.
 - An editor who has been demoted can't grade, and a settled or withdrawn score keeps its editor.
@@ -23,7 +23,7 @@ The grades:
 
 The fee:
 - A more crowded page is always worth more than a simpler one, and no page is worth nothing.
-- A score keeps the prices and the sample size that it was commissioned with.
+- A score keeps the prices, the sample size and the tolerance that it was commissioned with. A *tolerance* is a whole percentage from 0 to 100, or none.
 - The scaled fee is the engraver's value for the whole score, times the editor's value for the sample, over the engraver's value for the sample. It's rounded once, to the nearest cent, and half a cent goes to the engraver. It has no ceiling, so it can be more than the whole score would cost at the top grade.
 - The engraver chooses once. An accepted fee is final, and asking for a full grading gives up the scaled fee for good.
 - The sample's grades stand in a full grading, and the editor grades the other pages.
@@ -31,12 +31,24 @@ The fee:
 - Only a settled fee is paid, and its payment is recorded once.
 - No score is ever erased, and none can be withdrawn once its sample is drawn.
 
+The hold:
+- The *gap* is the sum, over the drawn pages, of the higher of the two graders' prices less the lower, as a percentage of the editor's value for the sample. It's rounded up to a whole number.
+- Finishing the sample holds the fee exactly when the score has a tolerance, its gap is greater, and some page wasn't drawn. Nothing else holds a fee.
+- A held fee is never accepted or paid unless a manager who didn't engrave the score has released it, unchanged. That manager may be its editor.
+- The house can order a full grading only of a held fee, so an engraver can always accept a fee that's on offer. An order needs a reason that isn't blank.
+- The engraver may ask for a full grading of a held fee. Of that, a release and an order, the first that's saved stands, and one that no longer fits is refused, saying why.
+- No screen or mail says that the engraver asked for a full grading that the house ordered.
+
 ## Other rules that a user would notice
 - Anyone can join, and starts as an engraver with no scores. Everyone who is signed in can read the rate card.
 - Managers can invite only engravers. An admin invites or appoints editors, managers and admins. Only an admin can change a role by inviting someone again, or delete the invitation of anyone but an engraver.
 - A score can be commissioned only from someone whose role is engraver. An editor who is made an engraver loses sight of the scores that they were checking, and gets no more mail about them.
 - A manager may disable any editor, even the editor of a score that they engraved before they were promoted. That score then goes to the other managers.
 - A score that needs an editor is under "Your turn" as "Choose a new editor" for those managers, and its screen tells them why. During the sample or a full grading, it tells everyone else only that it's waiting for a new editor. The engraver's own turns go on. All this ends when it gets another editor, or the old one is restored, and an open screen follows within two seconds.
+- Everyone on a score sees its tolerance among the terms, with what it can lead to, and its gap and the working from when the sample is finished. A score with no tolerance shows neither.
+- Everyone on a held score sees all that an offer shows, and why it's held. The list totals held fees apart from those on offer, whenever it has any.
+- A held fee is under "Your turn" as "Review the fee" for every manager but its engraver, who has no turn. If the score also needs an editor, they're shown both. Before ordering a full grading, they're shown the least and the most that it could come to.
+- A hold is mailed to the engraver, in place of the offer, and once to each manager who may review it. Someone who becomes a manager later has the turn, but no mail. A release is mailed to the engraver as an offer. An order is mailed to the engraver, the editor and any later editor. Nobody is mailed about their own deed.
 - Managers aren't mailed when a payment is due, and nobody is mailed because a score needs an editor.
 - A score has 1 to 2,000 pages, a sample has 1 to 50, and a page's price is from 0.01 to 10,000 in euros, pounds, dollars or francs. Totals in different currencies aren't added together.
 - Until the lock, a manager can correct a score's title, composer and page count. The engraver's grades and pictures stay with their page numbers, even past the new last page.
@@ -48,6 +60,6 @@ The fee:
 - Pictures are optional, have no quota, and are passed on as they came. Each is a PNG, JPEG, GIF or WebP of up to 8 MB, everyone on the score can see it, and the last one that was sent for a page is locked with the grades.
 - Everyone on a score sees its history, with any remarks. Mail has only the score's title, its news and a link.
 - A remark that hasn't been sent stays on its writer's device, even after they sign out, until they send or discard it or leave it for six months.
-- There are no deadlines. An offer stands until the engraver chooses.
+- There are no deadlines. An offer stands until the engraver chooses, and a hold until it's reviewed or the engraver asks for a full grading.
 - Recording a payment sends no money, and can't be undone.
 - Someone who was invited can't be deleted while a score is theirs, but can be disabled.
