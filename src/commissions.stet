@@ -5,7 +5,7 @@ import ../share/rates { Rates }
 import ./access { Caller }
 import ./account { name_of }
 import ./roles { Role }
-import ./score { Composer, Details, PageCount, SampleSize, Score, Terms, Title }
+import ./score { Composer, Details, PageCount, SampleSize, Score, Terms, Title, Tolerance }
 import ./state { database, State }
 
 pub data Candidate { id: Text, name: Text, email: Text }
@@ -59,6 +59,7 @@ pub data Commission {
   composer: Composer,
   page_count: PageCount,
   sample_size: SampleSize,
+  tolerance: Tolerance? = none,
   engraver_id: Text,
   editor_id: Text,
 }
@@ -72,7 +73,8 @@ export mutation add(
   shown_rates: Seen<Rates>,
   commission: Commission,
 ) -> Text {
-  Commission { title, composer, page_count, sample_size, engraver_id, editor_id } = commission
+  Commission { title, composer, page_count, sample_size, tolerance, engraver_id, editor_id } =
+    commission
   check_engraver(tx, engraver_id)
   check_editor(tx, editor_id, engraver_id)
   shown_rates.check_unchanged(
@@ -84,7 +86,7 @@ export mutation add(
   if db.scores.has(id) { panic("a new id is in use") }  // The rules' proofs need to know this.
   db.record(edit tx, :commission, id, Score {
     details: Details { title, composer, page_count },
-    terms: Terms { rates: db.rate_card, sample_size },
+    terms: Terms { rates: db.rate_card, sample_size, tolerance },
     engraver_id,
     editor_id,
   })

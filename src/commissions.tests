@@ -1,5 +1,5 @@
 import calls { Edit }
-import test_tabs { css }
+import test_tabs { BrowserTab, css }
 import server/scenarios { kill, start }
 import ../share/rates { starting_rates }
 import ./account { joined }
@@ -179,5 +179,57 @@ test "an engraver is never made their own editor, and a settled score keeps its 
       and e.kind is :forbidden
     expect house.office.send(Server.commissions.change_editor(settled, flo_id)) fails e
       and e.kind is :invalid
+  })
+}
+
+// ## Tolerances
+
+fn commission_by_form(house: House, tolerance: Str) -> BrowserTab {
+  office = house.office.open_tab("/commission")
+  office.type("Title", "Trio")
+  office.type("Pages", "6")
+  office.type("Tolerance in percent (optional)", tolerance)
+  office.type("Engraver", "Ann (ann@example.com)")
+  office.type("Editor", "Ed (ed@example.com)")
+  office.click("Commission")
+  office
+}
+
+test "everyone on a score sees its tolerance and what it can lead to, if it has one"
+    with test_tabs {
+  typed = each("", "0", "25", "100")
+  play(() => {
+    house = House()
+    address = commission_by_form(house, typed).address()
+    for client in [copy house.office, copy house.ann, copy house.ed] {
+      tab = client.open_tab(address)
+      if typed == "" {
+        expect tab.count(css(".terms dd")) == 4 and not tab.screen().contains("held")
+      } else {
+        expect tab.texts(css(".terms dd")) == ["Ann", "Ed", "6", "5", "{typed}%"]
+        expect tab.has_text(css(".tolerance"), "is over {typed}% and some page wasn't drawn")
+        expect tab.has_text(css(".tolerance"), "may release it or order a full grading")
+      }
+    }
+  })
+}
+
+test "the form and the server both refuse a tolerance that isn't a whole percentage"
+    with test_tabs {
+  (typed, sent) = each(("101", "101"), ("-1", "-1"), ("−1", "-1"), ("12.5", "12.5"))
+  play(() => {
+    house = House()
+    office = commission_by_form(house, typed)
+    expect office.attribute("Tolerance in percent (optional)", "aria-invalid") == "true"
+
+    fair = house.office.new_call(Server.commissions.add(Seen.of(starting_rates), Commission {
+      ..house.trio(),
+      tolerance: 77,
+    }))
+
+    unfair = fair.body.replace(`"tolerance":77`, `"tolerance":` + sent)
+    expect house.office.post("/_calls/commissions/add", unfair).status() == 400
+    expect house.office.send(Server.overview.scores()).is_empty()
+    expect house.office.post("/_calls/commissions/add", fair.body).status() == 200
   })
 }

@@ -14,6 +14,7 @@ pub type Remark = Text where it.char_count() <= 1_000, "Keep the remark to 1,000
 pub type PageCount = Int where 1 <= it <= 2_000, "Enter a number of pages from 1 to 2,000."
 pub type PageNumber = Int  // The first page is 1.
 pub type SampleSize = Int where 1 <= it <= 50, "Draw from 1 to 50 pages."
+pub type Tolerance = Int where 0 <= it <= 100, "Enter a whole percentage from 0 to 100."
 
 pub data Details { title: Title, composer: Composer, page_count: PageCount }
 
@@ -21,7 +22,7 @@ pub data Details { title: Title, composer: Composer, page_count: PageCount }
 pub Details is Json
 
 // What was agreed when the score was commissioned.
-pub data Terms { rates: Rates, sample_size: SampleSize }
+pub data Terms { rates: Rates, sample_size: SampleSize, tolerance: Tolerance? = none }
 
 // What the sample showed. `pages` has every page of the score, in order.
 pub data Offer { pages: List<GradedPage>, fee: Cents }

@@ -34,6 +34,7 @@ pub data ScoreView {
   composer: Text,
   page_count: Int,
   sample_size: Int,
+  tolerance: Int?,
   rates: Rates,
   engraver: Text,
   editor: Text,
@@ -63,6 +64,7 @@ export query one(user: User, db: State, id: Text) -> ScoreView {
     composer: score.details.composer,
     page_count: score.details.page_count,
     sample_size: score.sample_size(),
+    tolerance: score.terms.tolerance,
     rates: score.terms.rates,
     engraver: name_of(db, score.engraver_id),
     editor: name_of(db, score.editor_id),

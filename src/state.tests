@@ -113,6 +113,7 @@ test "a score keeps its terms and its engraver" {
   changed = each(
     Score { ..new_score(), terms: Terms { rates: cheaper, sample_size: 2 } },
     Score { ..new_score(), terms: Terms { rates: starting_rates, sample_size: 1 } },
+    Score { ..new_score(), terms: Terms { rates: starting_rates, sample_size: 2, tolerance: 0 } },
     Score { ..new_score(), engraver_id: "bo" },
   )
   expect broken_by_edit(new_score(), "mo", changed) == "a score keeps its terms and its engraver"

@@ -34,6 +34,7 @@ view CommissionScreen() at "/commission" in Shell {
           required
         />
       </div>
+      <Field label="Tolerance in percent (optional)" name="tolerance" inputmode="numeric"/>
       <PersonPicker label="Engraver" name="engraver_id" people={@roster.engravers}/>
       <PersonPicker label="Editor" name="editor_id" people={@roster.editors}/>
       if @roster.engravers.is_empty() {
@@ -50,6 +51,10 @@ view CommissionScreen() at "/commission" in Shell {
       <h2>"Price of a page"</h2>
       <PriceList rates={@rates}/>
       <p class="muted">"The score keeps these prices, even if the rate card changes later."</p>
+      <h2>"Tolerance"</h2>
+      <p class="muted">
+        "With one, a fee is held for a manager to review if the two graders are further apart than that on the sample. It can't be changed later."
+      </p>
     </aside>
   </div>
 }

@@ -56,7 +56,13 @@ view Terms(score: ScoreView) {
       <div><dt>"Editor"</dt><dd>{score.editor}</dd></div>
       <div><dt>"Pages"</dt><dd>{score.page_count.with_commas()}</dd></div>
       <div><dt>"Pages in the sample"</dt><dd>"{score.sample_size}"</dd></div>
+      if score.tolerance is some(tolerance) { <div><dt>"Tolerance"</dt><dd>"{tolerance}%"</dd></div> }
     </dl>
+    if score.tolerance is some(tolerance) {
+      <p class="muted tolerance">
+        "If the gap between the graders is over {tolerance}% and some page wasn't drawn, the fee is held, and a manager may release it or order a full grading, whose exact sum is the fee even if that's lower."
+      </p>
+    }
   </div>
   <div class="stack">
     <h2>"Price of a page"</h2>

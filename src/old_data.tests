@@ -1,0 +1,51 @@
+// The last build without tolerances saved test/before_tolerances/. It has a score at each stage,
+// with that as its title. Ann graded all six pages D, and Ed the two in the sample E.
+import test_tabs { css }
+import server/scenarios { TestClient, anonymous, checkpoint }
+import ../share/stages { Deed }
+import ./account { mailed_code, signed_in }
+import ./house { finishing_sample, grade }
+import ./main { play_with }
+import ./overview
+import ./reset
+import ./scores
+
+const saved_files = embed "../test/before_tolerances/"
+
+table as_saved(title: Str) -> (Int?, List<Deed>) {
+  "grading"      => (none, [:commission])
+  "withdrawn"    => (none, [:commission, :withdraw])
+  "sampling"     => (none, [:commission, :lock])
+  "offered"      => (228_00, [:commission, :lock, :finish_sample])
+  "full_grading" => (none, [:commission, :lock, :finish_sample, :ask_for_full])
+  "settled"      => (108_00, [:commission, :lock, :finish_sample, :ask_for_full, :finish_full])
+  else           => (228_00, [:commission, :lock, :finish_sample, :accept, :record_payment])
+}
+
+// Scenes hash passwords in a faster way, so a saved one has to be reset.
+fn returning(name: Str) -> TestClient {
+  since = checkpoint()
+  anonymous().send(Server.reset.send_link("{name}@example.com"))
+  anonymous().send(Server.reset.set_password(mailed_code(name, since), "a-password"))
+  signed_in(name)
+}
+
+test "older scores open at every stage, with no tolerance and the same fee and history"
+    with scenarios, test_tabs {
+  play_with(saved_files, () => {
+    (ann, ed) = (returning("ann"), returning("ed"))
+    rows = ann.send(Server.overview.scores())
+    expect rows.size == 7
+    for row in rows {
+      score = ann.send(Server.scores.one(row.id))
+      expect score.stage.name == score.title and score.tolerance is none
+      expect (score.fee, score.history.map(line => line.deed)) == as_saved(score.title)
+      expect ann.open_tab("/scores/{row.id}").texts(css(".terms dd")) == ["ann", "ed", "6", "2"]
+    }
+
+    id = rows.first_where(row => row.stage is :sampling)?.id else never
+    grade(ed, id, "AA")
+    ed.send(finishing_sample(ed, id))
+    expect ann.send(Server.scores.one(id)).stage is :offered
+  })
+}

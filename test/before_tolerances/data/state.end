@@ -1,0 +1,2 @@
+
+153789258 43499 70 2 5649
