@@ -48,5 +48,20 @@ fn scale(amount: Cents, numerator: Cents, denominator: Cents) -> Cents {
   (2 * amount * numerator + denominator) / (2 * denominator)
 }
 
+// How far apart the graders were on the sample. `differences` is added up page by page, so that
+// one page can't cancel out another. `percent` is that over the editor's value for the sample.
+pub data Gap { differences: Cents, percent: Int }
+
+pub fn gap(rates: Rates, pages: [GradedPage]) -> Gap {
+  require pages.any(page => page.in_sample is not none)
+
+  differences = pages.sum(page => {
+    by_editor = page.in_sample else return 0
+    (rates.price(by_editor) - rates.price(page.by_engraver)).abs()
+  })
+
+  Gap { differences, percent: (100 * differences).ceil_div(editors_sample_value(rates, pages)) }
+}
+
 // The fee after a full grading.
 pub fn exact_fee(rates: Rates, grades: [Grade]) -> Cents { grades.sum(grade => rates.price(grade)) }

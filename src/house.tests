@@ -9,6 +9,7 @@ import ./desk { Mark }
 import ./people { invited }
 import ./rate_card
 import ./sampling
+import ./score { Tolerance }
 import ./scores
 import ./settling
 
@@ -83,6 +84,16 @@ pub fn House.locked_score(self, grades: Str = "DDDDDD") -> Text {
 pub fn House.offered_score(self) -> Text {
   id = @locked_score()
   grade(@ed, id, "CD")
+  @ed.send(finishing_sample(@ed, id))
+  id
+}
+
+// Returns the id of a score whose pages Ann has all graded D, and whose sample Ed has finished.
+pub fn House.sampled_score(self, tolerance: Tolerance?, grades: Str, page_count: Int = 6) -> Text {
+  id = @commission(Commission { ..@trio(), page_count, tolerance })
+  @ann.send(Server.desk.set_grade(id, 1, page_count, :dense))
+  @ann.send(locking(@ann, id))
+  grade(@ed, id, grades)
   @ed.send(finishing_sample(@ed, id))
   id
 }

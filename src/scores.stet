@@ -5,7 +5,7 @@ import ../share/rates { Cents, Rates }
 import ../share/stages { Deed, Stage }
 import ./access { Caller }
 import ./account { name_of }
-import ./fees
+import ./fees { Gap }
 import ./figures { is_its_working, shows_the_draw, shows_truly }
 import ./pictures
 import ./score { Offer, Score }
@@ -27,7 +27,7 @@ pub data Scaling { claimed: Cents, editors_sample: Cents, engravers_sample: Cent
 
 pub data HistoryLine { who: Text, deed: Deed, at: Moment, remark: Text }
 
-// `deeds` are those that the user may do now.
+// `deeds` are those that the user may do now. Only a score with a tolerance has a `gap`.
 pub data ScoreView {
   id: Text,
   title: Text,
@@ -42,6 +42,7 @@ pub data ScoreView {
   pages: List<PageView>,
   is_draw_hidden: Bool,
   scaling: Scaling?,
+  gap: Gap?,
   fee: Cents?,
   is_fully_graded: Bool,
   history: List<HistoryLine>,
@@ -73,6 +74,7 @@ export query one(user: User, db: State, id: Text) -> ScoreView {
       .map(page => PageView { ..page, picture: pictures.version(db, id, page.number) }),
     is_draw_hidden: caller.is_kept_from_draw(score),
     scaling: score.offer().map(offer => scaling(score.terms.rates, offer)),
+    gap: gap(score),
     fee: score.fee(),
     is_fully_graded: score.settlement()?.full_grades is not none,
     history: history(db, score),
@@ -116,6 +118,11 @@ fn scaling(rates: Rates, offer: Offer) -> Scaling {
     engravers_sample: fees.engravers_sample_value(rates, offer.pages),
     fee: offer.fee,
   }
+}
+
+fn gap(score: Score) -> Gap? {
+  if score.terms.tolerance is none { return none }
+  score.offer().map(offer => fees.gap(score.terms.rates, offer.pages))
 }
 
 fn history(db: State, score: Score) -> List<HistoryLine> {

@@ -111,3 +111,25 @@ test "a page's screen has its picture, and its grades once they're unsealed" wit
     expect tab.is_visible("This score has no page 7.")
   })
 }
+
+test "a score with a tolerance shows its gap and the working, once the sample is finished"
+    with test_tabs {
+  play(() => {
+    house = House()
+    id = house.commission(Commission { ..house.trio(), tolerance: 52 })
+    grade(house.ann, id, "DDDDDD")
+    house.ann.send(locking(house.ann, id))
+    grade(house.ed, id, "BE")
+    clients = [copy house.ann, copy house.ed, copy house.office]
+    for client in clients { expect client.send(Server.scores.one(id)).gap is none }
+
+    house.ed.send(finishing_sample(house.ed, id))
+    for client in clients {
+      tab = client.open_tab("/scores/{id}")
+      expect tab.texts(css("#gap p")) == ["52% is within the tolerance of 52%."]
+      expect tab.texts(css("#gap b")) == ["€26.00", "€50.00", "52%"]
+    }
+
+    expect house.ann.send(Server.scores.one(house.sampled_score(none, "BE"))).gap is none
+  })
+}

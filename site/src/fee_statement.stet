@@ -1,6 +1,7 @@
 // A score's fee, with the working that anyone could check by hand.
 import ../../share/grades { Grade }
 import ../../share/rates { Cents, Currency }
+import ../../src/fees { Gap }
 import ../../src/scores { Scaling, ScoreView }
 import ./notation { money, signed_money }
 
@@ -70,6 +71,29 @@ view Working(scaling: Scaling, currency: Currency) {
     </div>
     <span class="sign">"="</span>
     <Term amount={money(scaling.fee, currency)} label="scaled fee"/>
+  </div>
+}
+
+pub view GapStatement(score: ScoreView, scaling: Scaling, gap: Gap, tolerance: Int) {
+  live currency = score.rates.currency
+
+  <div id="gap" class="card stack">
+    <hgroup>
+      <h2>"Gap between the graders"</h2>
+      <p>
+        "{gap.percent.with_commas()}% is {if gap.percent > tolerance { "over" } else { "within" }} the tolerance of {tolerance}%."
+        if score.sample_size == score.page_count { " Every page was drawn, so the fee is exact and is never held." }
+      </p>
+    </hgroup>
+    <div class="working">
+      <div class="fraction">
+        <Term amount={money(gap.differences, @currency)} label="each drawn page's higher price less its lower, added up"/>
+        <span class="sr-only">"divided by"</span>
+        <Term amount={money(scaling.editors_sample, @currency)} label="sample, by the editor"/>
+      </div>
+      <span class="sign">"="</span>
+      <Term amount="{gap.percent.with_commas()}%" label="gap, rounded up"/>
+    </div>
   </div>
 }
 

@@ -3,7 +3,7 @@ import widgets/relative_time { RelativeTime }
 import ../../src/scores { HistoryLine, ScoreView }
 import ../../src/vacancies
 import ./comparison { Comparison }
-import ./fee_statement { FeeStatement }
+import ./fee_statement { FeeStatement, GapStatement }
 import ./layout { Shell }
 import ./manager_tools { ManagerTools }
 import ./next_step { NextStep }
@@ -29,6 +29,9 @@ view ScoreScreen(id: Text) at "/scores/{id}" in Shell {
       <NextStep score={@score} vacancy={@vacancy}/>
       if @score.scaling is some(scaling) {
         <FeeStatement score={@score} scaling={scaling}/>
+        if @score.gap is some(gap) and @score.tolerance is some(tolerance) {
+          <GapStatement score={@score} scaling={scaling} gap={gap} tolerance={tolerance}/>
+        }
         <Comparison id="sample" title="The sample" score={@score} pages={@drawn}/>
       }
       if @score.is_fully_graded {
