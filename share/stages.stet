@@ -4,6 +4,7 @@
 pub table Stage | label: Str      | summary: Str {
   grading       | "With engraver" | "The engraver hasn't locked their grades yet."
   sampling      | "Sample check"  | "The engraver's grades are locked, and the sample is drawn."
+  held          | "Fee held"      | "The fee is held for a manager to review."
   offered       | "Fee offered"   | "The sample is finished, and the engraver has yet to choose."
   full_grading  | "Full grading"  | "The engraver has asked for every page to be graded."
   settled       | "Settled"       | "The fee is settled."

@@ -48,11 +48,13 @@ table is_timely(deed: Deed, stage: Stage) -> Bool {
   :amend or :withdraw       | :grading                  => true
   :change_pictures or :lock | :grading                  => true
   :finish_sample            | :sampling                 => true
-  :accept or :ask_for_full  | :offered                  => true
+  :accept                   | :offered                  => true
+  :ask_for_full             | :held or :offered         => true
   :finish_full              | :full_grading             => true
   :record_payment           | :settled                  => true
   :change_editor            | :grading or :sampling     => true
-  :change_editor            | :offered or :full_grading => true
+  :change_editor            | :held or :offered         => true
+  :change_editor            | :full_grading             => true
   _                         | _                         => false
 }
 
@@ -87,9 +89,11 @@ pub fn Caller.is_kept_from_draw(self, score: Score) -> Bool {
   @plays(:engraver, score) and score.stage() is :sampling
 }
 
+pub fn Caller.may_review(self, score: Score) -> Bool { score.stage() is :held and @plays(:manager, score) }
+
 // Whether the score can't go on until the caller does something.
 pub fn Caller.is_awaited(self, score: Score) -> Bool {
-  @may_grade(score) or @may_do(:accept, score) or @may_do(:record_payment, score)
+  @may_grade(score) or @may_review(score) or @may_do(:accept, score) or @may_do(:record_payment, score)
 }
 
 spec fn is_insider(caller: Caller, score: Score) -> Bool {

@@ -7,7 +7,7 @@ import ./scores { Scaling, ScoreView }
 
 pub spec fn is_its_fee(fee: Int?, score: Score) -> Bool {
   match score.progress {
-    :offered(offer) => fee == offer.fee
+    :held(offer) | :offered(offer) => fee == offer.fee
     :settled(settlement) | :paid(settlement) => fee == settlement.fee
     else => fee is none
   }
@@ -15,7 +15,7 @@ pub spec fn is_its_fee(fee: Int?, score: Score) -> Bool {
 
 pub spec fn shows_truly(reply: ScoreView, score: Score) -> Bool {
   reply.rates == score.terms.rates and is_its_fee(reply.fee, score) and match score.progress {
-    :offered(offer) | :full_grading(offer) =>
+    :held(offer) | :offered(offer) | :full_grading(offer) =>
       shows_working(reply, score.terms.rates, offer) and shows_grades(reply, offer, none)
     :settled(settlement) | :paid(settlement) => shows_working(
       reply, score.terms.rates, settlement.offer,

@@ -98,6 +98,9 @@ pub fn House.sampled_score(self, tolerance: Tolerance?, grades: Str, page_count:
   id
 }
 
+// The same €132 is held, since a gap of 19% is over the tolerance.
+pub fn House.held_score(self) -> Text { @sampled_score(18, "CD") }
+
 pub fn House.accepted_score(self) -> Text {
   id = @offered_score()
   @ann.send(Server.settling.accept(id))

@@ -28,6 +28,7 @@ Notices is jobs.Queue {
 table news(stage: Stage) -> Str {
   :grading      => "You have a new commission"
   :sampling     => "A sample is ready for you to grade"
+  :held         => "Your fee is held for review"
   :offered      => "Your fee is ready for your decision"
   :full_grading => "The engraver has asked for a full grading"
   :settled      => "The full grading has settled your fee"

@@ -18,7 +18,7 @@ pub spec fn is_allowed(deed: Deed, caller: Caller, score: Score) -> Bool {
     :finish_sample => checks and score.progress is :sampling(_)
     :accept => engraves and score.progress is :offered(_)
     :ask_for_full => engraves
-      and score.progress is :offered(_)
+      and score.progress is :held(_) | :offered(_)
       and score.terms.sample_size < score.details.page_count
     :finish_full => checks and score.progress is :full_grading(_)
     :record_payment => manages and score.progress is :settled(_)

@@ -33,11 +33,13 @@ table is_fair(person: Person, stage: Stage, request: Request) -> Bool {
   :engraver | :grading                  | :grade or :lock                 => true
   :engraver | :grading                  | :add_picture or :remove_picture => true
   :engraver | :offered                  | :accept or :ask_for_full        => true
+  :engraver | :held                     | :ask_for_full                   => true
   :editor   | :sampling                 | :grade or :finish_sample        => true
   :editor   | :full_grading             | :grade or :finish_full          => true
   :manager  | :grading                  | :amend or :withdraw             => true
   :manager  | :grading or :sampling     | :change_editor                  => true
   :manager  | :offered or :full_grading | :change_editor                  => true
+  :manager  | :held                     | :change_editor                  => true
   :manager  | :settled                  | :pay                            => true
   _         | _                         | _                               => false
 }
@@ -47,6 +49,7 @@ pub fn score_at(house: House, stage: Stage) -> Text {
   id = match stage {
     :grading | :withdrawn => house.new_score()
     :sampling => house.locked_score()
+    :held => house.held_score()
     :offered | :full_grading => house.offered_score()
     :settled | :paid => house.accepted_score()
   }
@@ -80,7 +83,7 @@ fn reply_to(request: Request, client: TestClient, house: House, id: Str, spare_i
 
 test "every fair request is accepted, and every other is refused" with scenarios {
   set_time_limit(5m)
-  stage = Stage.all[each(0..7)]
+  stage = Stage.all[each(0..Stage.all.size)]
   (anns_role, eds_role) =
     each((Role.engraver, Role.editor), (Role.editor, Role.manager), (Role.manager, Role.admin))
   play(() => {

@@ -8,7 +8,7 @@ import ../share/rates { Cents, Rates }
 import ../share/stages { Deed }
 import ./fees
 import ./roles { Role }
-import ./score { Offer, Score }
+import ./score { Offer, Score, Terms }
 import ./sheets { Sheet }
 import ./state { State }
 
@@ -94,8 +94,8 @@ pub fn steps(before: State, after: State, tx: Tx) -> Bool {
     match (was.progress, now.progress) {
       (:grading, :withdrawn) => manages(tx, was)
       (:grading, :sampling(_)) => by_engraver
-      (:sampling(_), :offered(_)) => by_editor
-      (:offered(offer), :full_grading(kept)) => by_engraver and kept == offer
+      (:sampling(_), :held(_) | :offered(_)) => by_editor
+      (:held(offer) | :offered(offer), :full_grading(kept)) => by_engraver and kept == offer
       (:offered(offer), :settled(settlement)) => by_engraver and settlement.offer == offer
       (:full_grading(offer), :settled(settlement)) => by_editor and settlement.offer == offer
       (:settled(settlement), :paid(kept)) => manages(tx, was) and kept == settlement
@@ -132,9 +132,9 @@ fn tells_of(deed: Deed, old_row: Score?, now: Score) -> Bool {
   step: Deed? = match (was.progress, now.progress) {
     (:grading, :withdrawn) => :withdraw
     (:grading, :sampling(_)) => :lock
-    (:sampling(_), :offered(_)) => :finish_sample
+    (:sampling(_), :held(_) | :offered(_)) => :finish_sample
     (:offered(_), :settled(_)) => :accept
-    (:offered(_), :full_grading(_)) => :ask_for_full
+    (:held(_) | :offered(_), :full_grading(_)) => :ask_for_full
     (:full_grading(_), :settled(_)) => :finish_full
     (:settled(_), :paid(_)) => :record_payment
     else => none
@@ -184,7 +184,7 @@ pub fn draws(before: State, after: State) -> Bool {
 
 pub fn offers(before: State, after: State) -> Bool {
   every_edit(before, after, (id, was, now) => {
-    (:sampling(sample), :offered(offer)) = (was.progress, now.progress) else return true
+    (:sampling(sample), :held(offer) | :offered(offer)) = (was.progress, now.progress) else return true
     (locked, checked) = (sheet_of(before, id, was.engraver_id), sheet_of(before, id, was.editor_id))
     has_their_grades = every i in 0..offer.pages.size {
       editors_grade = if sample.has(i + 1) { checked.grades.get(i + 1) } else { none }
@@ -197,6 +197,25 @@ pub fn offers(before: State, after: State) -> Bool {
       and has_their_grades
       and offer.fee == fees.scaled_fee(was.terms.rates, offer.pages)
   })
+}
+
+pub fn holds(before: State, after: State) -> Bool {
+  every_edit(before, after, (_, was, now) => {
+    (:sampling(_), :held(offer) | :offered(offer)) = (was.progress, now.progress) else return true
+    (now.progress is :held(_)) == (was.terms.sample_size < was.details.page_count and is_over_tolerance(was.terms, offer))
+  })
+}
+
+// A gap that's rounded up is over a whole number just when the exact one is, so this doesn't round.
+pub fn is_over_tolerance(agreed: Terms, offer: Offer) -> Bool {
+  tolerance = agreed.tolerance else return false
+  drawn = offer.pages.filter(page => page.in_sample is not none)
+  differences = drawn.sum(page => {
+    (one, other) = (agreed.rates.price(page.by_engraver), agreed.rates.price(page.in_sample else page.by_engraver))
+    max(one, other) - min(one, other)
+  })
+
+  100 * differences > tolerance * drawn.sum(page => agreed.rates.price(page.in_sample else page.by_engraver))
 }
 
 pub fn acceptances(before: State, after: State) -> Bool {

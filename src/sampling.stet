@@ -1,5 +1,5 @@
-// The check of a sample, which begins when the engraver locks their grades, and ends in the offer
-// of a fee.
+// The check of a sample, which begins when the engraver locks their grades, and ends in a fee
+// that's offered or held.
 import calls { Seen }
 import server/backend { After, Tx, User }
 import ./access { Caller }
@@ -66,7 +66,7 @@ export mutation finish(
     edit tx,
     :finish_sample,
     id,
-    Score { ..score, progress: :offered(offer) },
+    Score { ..score, progress: if score.is_doubtful(offer) { :held(offer) } else { :offered(offer) } },
     remark: remark,
   )
 }

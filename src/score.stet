@@ -35,6 +35,7 @@ pub type Progress =
   | grading
   | withdrawn
   | sampling(sample: List<PageNumber>)
+  | held(Offer)
   | offered(Offer)
   | full_grading(Offer)
   | settled(Settlement)
@@ -56,6 +57,7 @@ pub fn Score.stage(self) -> Stage {
     :grading => :grading
     :withdrawn => :withdrawn
     :sampling(_) => :sampling
+    :held(_) => :held
     :offered(_) => :offered
     :full_grading(_) => :full_grading
     :settled(_) => :settled
@@ -66,7 +68,7 @@ pub fn Score.stage(self) -> Stage {
 pub fn Score.offer(self) -> Offer? {
   match @progress {
     :grading | :withdrawn | :sampling(_) => none
-    :offered(offer) | :full_grading(offer) => offer
+    :held(offer) | :offered(offer) | :full_grading(offer) => offer
     :settled(settlement) | :paid(settlement) => settlement.offer
   }
 }
@@ -75,14 +77,20 @@ pub fn Score.settlement(self) -> Settlement? {
   if @progress is :settled(settlement) | :paid(settlement) { settlement } else { none }
 }
 
-// The fee that's on offer or settled. During a full grading there's neither.
+// The fee that's held, on offer or settled. During a full grading there's none.
 pub fn Score.fee(self) -> Cents? {
-  if @progress is :offered(offer) { offer.fee } else { @settlement()?.fee }
+  if @progress is :held(offer) | :offered(offer) { offer.fee } else { @settlement()?.fee }
 }
 
 pub fn Score.sample_size(self) -> Size { min(@terms.sample_size, @details.page_count) }
 
 pub fn Score.is_drawn_whole(self) -> Bool { @sample_size() == @details.page_count }
+
+// Whether the sample calls for its fee to be held. One of every page leaves nothing in doubt.
+pub fn Score.is_doubtful(self, offer: Offer) -> Bool {
+  tolerance = @terms.tolerance else return false
+  not @is_drawn_whole() and fees.gap(@terms.rates, offer.pages).percent > tolerance
+}
 
 pub fn Score.pages(self) -> List<PageNumber> {
   List.filled_by(@details.page_count, index => index + 1)

@@ -43,6 +43,7 @@ pub data ScoreView {
   is_draw_hidden: Bool,
   scaling: Scaling?,
   gap: Gap?,
+  was_held: Bool,
   fee: Cents?,
   is_fully_graded: Bool,
   history: List<HistoryLine>,
@@ -75,6 +76,7 @@ export query one(user: User, db: State, id: Text) -> ScoreView {
     is_draw_hidden: caller.is_kept_from_draw(score),
     scaling: score.offer().map(offer => scaling(score.terms.rates, offer)),
     gap: gap(score),
+    was_held: score.offer() is some(offer) and score.is_doubtful(offer),
     fee: score.fee(),
     is_fully_graded: score.settlement()?.full_grades is not none,
     history: history(db, score),

@@ -145,6 +145,12 @@ pub State is saved_state.Stored {
     )
     proved require kept_offers
 
+    kept_holds = tx.keeps_rule(
+      "a fee is held just when its gap is over the tolerance, and some page wasn't drawn",
+      rules.holds(before, after),
+    )
+    proved require kept_holds
+
     kept_acceptances =
       tx.keeps_rule("an accepted fee is the one that was offered", rules.acceptances(before, after))
     proved require kept_acceptances

@@ -4,7 +4,7 @@ import server/attachments
 import ../share/grades { Grade }
 import ../share/stages { Stage }
 import ./fees { GradedPage }
-import ./score { Details, Offer, Progress, Settlement, Terms }
+import ./score { Details, Offer, Progress, Settlement, Terms, Tolerance }
 
 // Ann engraves this score, and Ed checks it.
 fn new_score() -> Score {
@@ -88,6 +88,7 @@ table deed_between(was: Stage, now: Stage) -> Deed {
   _             | :grading      => :amend
   _             | :withdrawn    => :withdraw
   _             | :sampling     => :lock
+  _             | :held         => :finish_sample
   _             | :offered      => :finish_sample
   _             | :full_grading => :ask_for_full
   _             | :paid         => :record_payment
@@ -278,6 +279,7 @@ test "a settled or withdrawn score keeps its editor" {
   settlement = Settlement { offer: true_offer(), full_grades: none, fee: 47_91 }
   (score, broken) = each(
     (at(:sampling([1, 3])), ""),
+    (at(:held(true_offer())), ""),
     (at(:offered(true_offer())), ""),
     (at(:full_grading(true_offer())), ""),
     (at(:settled(settlement)), rule),
@@ -331,4 +333,50 @@ test "each change to a score adds a line that says who did what, and when" {
   )
   expect broken_by_saving(new_score(), "mo", untrue)
     == "each change to a score adds a line that says who did what, and when"
+}
+
+// ## Held fees
+
+// The differences in `true_offer` are 4 and 12 against the editor's 38, which is a gap of 43%.
+fn with_tolerance(tolerance: Tolerance?, progress: Progress) -> Score {
+  Score { ..at(progress), terms: Terms { ..new_score().terms, tolerance } }
+}
+
+fn doubtful(progress: Progress) -> Score { with_tolerance(42, progress) }
+
+const wrong_hold =
+  "a fee is held just when its gap is over the tolerance, and some page wasn't drawn"
+
+test "a fee is held just when its gap is over the tolerance" {
+  (tolerance, is_due) = each<(Tolerance?, Bool)>((42, true), (43, false), (none, false))
+  sampling = with_tolerance(tolerance, :sampling([3, 1]))
+  expect broken_by_edit(sampling, "ed", with_tolerance(tolerance, :held(true_offer())))
+    == if is_due { "" } else { wrong_hold }
+  expect broken_by_edit(sampling, "ed", with_tolerance(tolerance, :offered(true_offer())))
+    == if is_due { wrong_hold } else { "" }
+}
+
+test "a fee isn't held if every page was drawn" {
+  terms = Terms { rates: starting_rates, sample_size: 3, tolerance: 0 }
+  sampling = Score { ..at(:sampling([1, 2, 3])), terms }
+  var exact = Offer { ..true_offer(), fee: 56_00 }
+  exact.pages[1].in_sample = :moderate
+  expect broken_by_edit(sampling, "ed", Score { ..sampling, progress: :offered(exact) }) == ""
+  expect broken_by_edit(sampling, "ed", Score { ..sampling, progress: :held(exact) }) == wrong_hold
+}
+
+test "a held fee is the scaled one, and only the editor's hand-in holds it" {
+  (sampling, held) = (doubtful(:sampling([3, 1])), doubtful(:held(true_offer())))
+  expect broken_by_edit(sampling, "ed", doubtful(:held(Offer { ..true_offer(), fee: 47_92 })))
+    == "the fee on offer is scaled from the grades that were handed in"
+  expect broken_by_edit(sampling, each("ann", "mo"), held) == out_of_turn
+  expect broken_by_edit(doubtful(:offered(true_offer())), each("ann", "ed", "mo"), held)
+    == out_of_turn
+}
+
+test "nobody accepts or pays a held fee" {
+  settlement = Settlement { offer: true_offer(), full_grades: none, fee: 47_91 }
+  taken = doubtful(each(:settled(copy settlement), :paid(copy settlement)))
+  expect broken_by_edit(doubtful(:held(true_offer())), each("ann", "ed", "mo"), taken)
+    == out_of_turn
 }

@@ -11,7 +11,9 @@ import ./desk
 
 with scenarios
 
-fn turns(client: TestClient) -> List<Text> { client.open_tab("/").texts(css(".errands strong")) }
+pub fn turns(client: TestClient) -> List<Text> {
+  client.open_tab("/").texts(css(".errands strong"))
+}
 
 test "a sample whose editor is disabled is a manager's turn, until it has another" with test_tabs {
   set_time_limit(2m)
@@ -76,10 +78,16 @@ test "an engraver who is promoted and disables their editor leaves the choice to
 // The ids of the scores that are someone's turn, and of those that they're to find an editor for.
 fn errands(client: TestClient, ids: [Text]) -> (List<Text>, List<Text>) {
   tab = client.open_tab("/")
-  shown = ids.filter(id => tab.count(css(".errands a[href$='/{id}']")) == 1)
-  unstaffed =
-    shown.filter(id => tab.has_text(css(".errands a[href$='/{id}']"), "Choose a new editor"))
-  expect tab.count(css(".errands a")) == shown.size
+  var shown = List<Text>(), unstaffed = List<Text>(), card_count = 0
+  for id in ids {
+    cards = tab.texts(css(".errands a[href$='/{id}'] strong"))
+    expect cards.size <= 1 or cards == ["Review the fee", "Choose a new editor"]
+    if not cards.is_empty() { shown.push(id) }
+    if cards.has("Choose a new editor") { unstaffed.push(id) }
+    card_count += cards.size
+  }
+
+  expect tab.count(css(".errands a")) == card_count
   tab.close()
   (shown, unstaffed)
 }

@@ -1,4 +1,5 @@
-// The engraver's choice between the scaled fee and a full grading.
+// The engraver's choice between the scaled fee and a full grading. A held fee leaves only the
+// second.
 import widgets/dialog
 import ../../share/rates { Cents }
 import ../../src/scores { Scaling, ScoreView }
@@ -26,7 +27,9 @@ pub view FeeChoice(score: ScoreView, scaling: Scaling) {
     if score.deeds.has(:ask_for_full) {
       <button on.click={@is_asking = true}>"Ask for a full grading"</button>
     }
-    <button class="primary" on.click={await accept()}>"Accept {@fee}"</button>
+    if score.deeds.has(:accept) {
+      <button class="primary" on.click={await accept()}>"Accept {@fee}"</button>
+    }
   </div>
   if @is_asking {
     <FullGradingRequest score={score} scaling={scaling} on.close={@is_asking = false}/>
@@ -47,7 +50,7 @@ view FullGradingRequest(score: ScoreView, scaling: Scaling, on.close) {
     <RemarkForm
       stage={score.stage}
       reader="editor"
-      button="Give up the offer and ask"
+      button="Give up the {if score.stage is :held { "held fee" } else { "offer" }} and ask"
       on.send={await Server.settling.ask_for_full(score.id, value)}
       on.close={on.close()}
     >

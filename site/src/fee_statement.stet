@@ -30,7 +30,9 @@ pub view FeeStatement(score: ScoreView, scaling: Scaling) {
 }
 
 fn heading(score: ScoreView) -> Str {
-  if score.stage is :offered {
+  if score.stage is :held {
+    "Fee held for review"
+  } else if score.stage is :offered {
     "Fee on offer"
   } else if score.is_fully_graded {
     "Fee after a full grading"

@@ -14,7 +14,7 @@ import ./remark_form { RemarkForm }
 
 pub table Round | heading: Str            | button: Str               | confirm: Str    | warning: Str {
   own           | "Grade your pages"      | "Lock my grades"          | "Lock and draw" | "The sample is drawn at once, and nothing can be changed."
-  sample        | "Grade the sample"      | "Finish the sample"       | "Hand in"       | "Your grades become final, and set the fee on offer."
+  sample        | "Grade the sample"      | "Finish the sample"       | "Hand in"       | "Your grades become final, and set the scaled fee."
   full          | "Grade the other pages" | "Finish the full grading" | "Hand in"       | "With the sample, that settles the fee."
 }
 

@@ -13,6 +13,7 @@ fn news(score: ScoreView) -> (Text, Text) {
       ("{score.engraver} is grading the pages", "The sample is drawn when those grades are locked.")
     :sampling =>
       ("{score.editor} is grading the sample", "The fee is worked out as soon as that's finished.")
+    :held => ("The fee is held for review", "{why_held(score)} A manager will release the fee, or order a full grading.")
     :offered => (
       "{score.engraver} is considering the fee",
       "Only the engraver can accept it, or ask for every page to be graded.",
@@ -25,6 +26,11 @@ fn news(score: ScoreView) -> (Text, Text) {
     :paid => ("The fee has been paid", "There's nothing more to do.")
     :withdrawn => ("This commission was withdrawn", "No fee is due.")
   }
+}
+
+fn why_held(score: ScoreView) -> Text {
+  (some(gap), some(tolerance)) = (score.gap, score.tolerance) else panic("a hold needs both")
+  "The graders' gap of {gap.percent.with_commas()}% is over the tolerance of {tolerance}%."
 }
 
 // The same for someone whose turn it is, or none if it isn't.
@@ -41,7 +47,7 @@ fn errand(score: ScoreView) -> (Text, Text)? {
       "Grade the sample",
       "You have {drawn} to grade. You'll see the engraver's grades once you've finished.",
     )
-  } else if score.deeds.has(:ask_for_full) {
+  } else if score.deeds.has(:accept) and score.deeds.has(:ask_for_full) {
     ("The choice is yours", "Accept the scaled fee, or have every page graded.")
   } else if score.deeds.has(:accept) {
     ("Your fee is ready", "Every page was drawn, so this is the exact sum.")
@@ -92,7 +98,7 @@ pub view NextStep(score: ScoreView, vacancy: Vacancy?) {
     if score.may_grade {
       <a class="button primary" href="/scores/{score.id}/desk">"Open the desk"</a>
     }
-    if score.deeds.has(:accept) and score.scaling is some(scaling) {
+    if score.deeds.any(deed => deed is :accept | :ask_for_full) and score.scaling is some(scaling) {
       <FeeChoice score={score} scaling={scaling}/>
     }
     if score.deeds.has(:record_payment) and score.fee is some(fee) {

@@ -29,6 +29,7 @@ pub view Verdict(grade: Grade, rates: Rates) {
 table tone(stage: Stage) -> HtmlName {
   :grading or :withdrawn     => "idle"
   :sampling or :full_grading => "primary"
+  :held                      => "danger"
   :offered                   => "warning"
   :settled or :paid          => "success"
 }

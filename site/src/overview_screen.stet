@@ -41,32 +41,40 @@ view OverviewScreen() at "/" in Shell {
 table errand(stage: Stage) -> Str {
   :grading      => "Grade your pages"
   :sampling     => "Grade the sample"
+  :held         => "Review the fee"
   :offered      => "Decide on the fee"
   :full_grading => "Grade the other pages"
   else          => "Record the payment"
 }
 
+// A held fee can need a review and an editor at once, so a score may have two cards.
 view Errands(scores: List<ScoreRow>, vacant_ids: Set<Text>) {
   live waiting = scores.filter(score => score.is_my_turn or vacant_ids.has(score.id)).reversed()
 
   if @waiting.is_empty() { return }
   <ul class="errands" aria-label="Waiting for you">
     for score in @waiting {
-      <li>
-        <a class="card" href="/scores/{score.id}">
-          <small>"Your turn"</small>
-          <strong>
-            if score.is_my_turn { {errand(score.stage)} } else { "Choose a new editor" }
-          </strong>
-          <span>{score.title}</span>
-        </a>
-      </li>
+      if score.is_my_turn { <Errand score={score} words={errand(score.stage)}/> }
+      if vacant_ids.has(score.id) { <Errand score={score} words="Choose a new editor"/> }
     }
   </ul>
 }
 
+view Errand(score: ScoreRow, words: Str) {
+  <li>
+    <a class="card" href="/scores/{score.id}">
+      <small>"Your turn"</small>
+      <strong>{words}</strong>
+      <span>{score.title}</span>
+    </a>
+  </li>
+}
+
 view Totals(scores: List<ScoreRow>) {
   <dl class="stats">
+    if scores.any(score => score.stage is :held) {
+      <div><dt>"Held for review"</dt><dd>{total(scores, :held)}</dd></div>
+    }
     <div><dt>"On offer"</dt><dd>{total(scores, :offered)}</dd></div>
     <div><dt>"Settled, to be paid"</dt><dd>{total(scores, :settled)}</dd></div>
     <div><dt>"Paid"</dt><dd>{total(scores, :paid)}</dd></div>

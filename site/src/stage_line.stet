@@ -2,11 +2,19 @@
 import ../../share/stages { Stage }
 import ../../src/scores { ScoreView }
 
+fn is_on_its_way(stage: Stage, score: ScoreView) -> Bool {
+  has_full_grading = score.stage is :full_grading or score.is_fully_graded
+  match stage {
+    :held => score.was_held
+    :offered => not (score.was_held and has_full_grading)
+    :full_grading => has_full_grading
+    :withdrawn => false
+    else => true
+  }
+}
+
 pub view StageLine(score: ScoreView) {
-  live has_full_grading = score.stage is :full_grading or score.is_fully_graded
-  live stages = Stage.all.filter(
-    stage => stage is not :withdrawn and (stage is not :full_grading or @has_full_grading)
-  )
+  live stages = Stage.all.filter(stage => is_on_its_way(stage, score))
 
   <ol aria-label="Progress">
     for step, stage in @stages key stage {

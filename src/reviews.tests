@@ -1,0 +1,100 @@
+import test_tabs { css }
+import server/scenarios { checkpoint, wait }
+import ../share/stages { Stage }
+import ./house { House, finishing_full, grade }
+import ./main { play }
+import ./notices { mail_to }
+import ./payments
+import ./score { Tolerance }
+import ./scores
+import ./settling
+import ./vacancies { turns }
+
+with scenarios
+
+fn stage_and_fee(house: House, id: Str) -> (Stage, Int?) {
+  score = house.ann.send(Server.scores.one(id))
+  (score.stage, score.fee)
+}
+
+// ## The hold
+
+data Sample { tolerance: Tolerance?, grades: Text, page_count: Int = 6 }
+
+const samples: List<(Sample, Stage, Int)> = [
+  (Sample { tolerance: 19, grades: "CD" }, :offered, 132_00),
+  (Sample { tolerance: 18, grades: "CD" }, :held, 132_00),
+  (Sample { tolerance: 52, grades: "BE" }, :offered, 150_00),
+  (Sample { tolerance: 51, grades: "BE" }, :held, 150_00),
+  (Sample { tolerance: 0, grades: "DD" }, :offered, 156_00),
+  (Sample { tolerance: 100, grades: "AA" }, :held, 48_00),
+  (Sample { tolerance: 25, grades: "EE" }, :held, 228_00),
+  (Sample { tolerance: none, grades: "EE" }, :offered, 228_00),
+  (Sample { tolerance: 0, grades: "AA", page_count: 2 }, :offered, 16_00),
+]
+
+test "a fee is held if the gap is over the tolerance, unless every page was drawn" {
+  (sample, stage, fee) = samples[each(0..samples.size)]
+  play(() => {
+    house = House()
+    id = house.sampled_score(sample.tolerance, sample.grades, page_count: sample.page_count)
+    expect stage_and_fee(house, id) == (stage, fee)
+  })
+}
+
+test "a held fee is totaled apart, and can't be accepted or paid" with test_tabs {
+  play(() => {
+    house = House()
+    (id, _, _) = (house.held_score(), house.sampled_score(100, "AA"), house.sampled_score(52, "BE"))
+    for client in [copy house.ann, copy house.office] {
+      list = client.open_tab("/")
+      expect list.texts(css("tbody .badge")) == ["Fee offered", "Fee held", "Fee held"]
+      expect list.texts(css(".stats dt"))[..2] == ["Held for review", "On offer"]
+      expect list.texts(css(".stats dd")) == ["€180.00", "€150.00", "—", "—"]
+    }
+
+    expect turns(house.ann) == ["Decide on the fee"] and turns(house.ed) == []
+    expect turns(house.office) == ["Review the fee", "Review the fee"]
+    expect house.ann.send(Server.settling.accept(id)) fails e
+      and e.message == "You can't accept the fee now. The fee is held for a manager to review."
+    expect house.office.send(Server.payments.record(id, "")) fails e and e.kind is :invalid
+  })
+}
+
+test "everyone on a held score sees all that an offer shows, and why it's held" with test_tabs {
+  play(() => {
+    house = House()
+    id = house.held_score()
+    for client in [copy house.ann, copy house.ed, copy house.office] {
+      tab = client.open_tab("/scores/{id}")
+      expect tab.texts(css(".statement h2, .fee")) == ["Fee held for review", "€132.00"]
+      expect tab.texts(css(".statement b")) == ["€156.00", "€44.00", "€52.00", "€132.00"]
+      expect tab.texts(css(".drawn i")) == ["C", "D"] and tab.count(css("#sample tbody tr")) == 2
+      expect tab.texts(css("#gap p")) == ["19% is over the tolerance of 18%."]
+      expect tab.texts(css("#gap b")) == ["€8.00", "€44.00", "19%"]
+      expect tab.has_text(css(".next-step"), "gap of 19% is over the tolerance of 18%.")
+      expect tab.texts(css(".reached")) == ["With engraver", "Sample check", "Fee held"]
+    }
+  })
+}
+
+test "the engraver of a held fee has no turn, but may ask for a full grading" with test_tabs {
+  play(() => {
+    house = House()
+    id = house.sampled_score(100, "AA")
+    wait(10s)
+    (since, studio) = (checkpoint(), house.ann.open_tab("/scores/{id}"))
+    expect studio.texts(css(".next-step button")) == ["Ask for a full grading"]
+    expect studio.count(css(".yours")) == 0 and turns(house.ann) == []
+    studio.click("Ask for a full grading")
+    studio.click("Give up the held fee and ask")
+    expect mail_to("ed", since) == ["The engraver has asked for a full grading: Trio"]
+
+    grade(house.ed, id, "DDDD")
+    house.ed.send(finishing_full(house.ed, id))
+    expect stage_and_fee(house, id) == (:settled, 120_00)
+    studio.reload()
+    expect studio.texts(css(".reached"))[2..] == ["Fee held", "Full grading", "Settled"]
+    expect studio.texts(css("#gap p")) == ["225% is over the tolerance of 100%."]
+  })
+}
