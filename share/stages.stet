@@ -19,6 +19,7 @@ pub table Deed    | verb: Str                 | told: Str {
   withdraw        | "withdraw it"             | "withdrew the commission"
   lock            | "lock the grades"         | "locked their grades, and the sample was drawn"
   finish_sample   | "finish the sample"       | "finished the sample"
+  release         | "release the fee"         | "released the fee"
   accept          | "accept the fee"          | "accepted the scaled fee"
   ask_for_full    | "ask for a full grading"  | "asked for a full grading"
   finish_full     | "finish the full grading" | "finished the full grading"

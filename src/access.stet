@@ -39,23 +39,25 @@ fn Caller.may_see(self, score: Score) -> Bool {
 table done_by(deed: Deed) -> Part {
   :commission or :amend or :withdraw => :manager
   :change_editor or :record_payment  => :manager
+  :release                           => :manager
   :change_pictures or :lock          => :engraver
   :accept or :ask_for_full           => :engraver
   :finish_sample or :finish_full     => :editor
 }
 
 table is_timely(deed: Deed, stage: Stage) -> Bool {
-  :amend or :withdraw       | :grading                  => true
-  :change_pictures or :lock | :grading                  => true
-  :finish_sample            | :sampling                 => true
-  :accept                   | :offered                  => true
-  :ask_for_full             | :held or :offered         => true
-  :finish_full              | :full_grading             => true
-  :record_payment           | :settled                  => true
-  :change_editor            | :grading or :sampling     => true
-  :change_editor            | :held or :offered         => true
-  :change_editor            | :full_grading             => true
-  _                         | _                         => false
+  :amend or :withdraw       | :grading              => true
+  :change_pictures or :lock | :grading              => true
+  :finish_sample            | :sampling             => true
+  :release                  | :held                 => true
+  :accept                   | :offered              => true
+  :ask_for_full             | :held or :offered     => true
+  :finish_full              | :full_grading         => true
+  :record_payment           | :settled              => true
+  :change_editor            | :grading or :sampling => true
+  :change_editor            | :held or :offered     => true
+  :change_editor            | :full_grading         => true
+  _                         | _                     => false
 }
 
 // Returns why the caller can't do this to the score now, or none if they can.
@@ -89,11 +91,12 @@ pub fn Caller.is_kept_from_draw(self, score: Score) -> Bool {
   @plays(:engraver, score) and score.stage() is :sampling
 }
 
-pub fn Caller.may_review(self, score: Score) -> Bool { score.stage() is :held and @plays(:manager, score) }
-
 // Whether the score can't go on until the caller does something.
 pub fn Caller.is_awaited(self, score: Score) -> Bool {
-  @may_grade(score) or @may_review(score) or @may_do(:accept, score) or @may_do(:record_payment, score)
+  @may_grade(score)
+    or @may_do(:release, score)
+    or @may_do(:accept, score)
+    or @may_do(:record_payment, score)
 }
 
 spec fn is_insider(caller: Caller, score: Score) -> Bool {

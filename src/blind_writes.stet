@@ -9,6 +9,7 @@ import ./commissions
 import ./desk { Mark }
 import ./payments
 import ./pictures { NewPicture }
+import ./reviews
 import ./sampling { Lock }
 import ./score { Details, Remark }
 import ./secrecy { outcome }
@@ -154,6 +155,24 @@ pub fn finishing_the_sample(
     trial,
     (edit state, edit own_tx) => sampling.finish(edit state, edit own_tx, id, shown, remark),
     may_unseal: may_unseal,
+  )
+}
+
+pub fn releasing(
+  db: State,
+  tx: Tx,
+  trial: Trial,
+  staff: Staff,
+  id: Text,
+  remark: Remark,
+) -> ProofOnly<Bool> fails nothing {
+  claim result
+
+  is_blind(
+    db,
+    tx,
+    trial,
+    (edit state, edit own_tx) => reviews.release(staff, edit state, edit own_tx, id, remark),
   )
 }
 

@@ -10,6 +10,7 @@ import ./main { play }
 import ./payments
 import ./people { invited }
 import ./pictures { adding_picture }
+import ./reviews
 import ./score { Details }
 import ./settling
 
@@ -24,6 +25,7 @@ type Request =
   | withdraw
   | change_editor
   | finish_sample
+  | release
   | accept
   | ask_for_full
   | finish_full
@@ -39,7 +41,7 @@ table is_fair(person: Person, stage: Stage, request: Request) -> Bool {
   :manager  | :grading                  | :amend or :withdraw             => true
   :manager  | :grading or :sampling     | :change_editor                  => true
   :manager  | :offered or :full_grading | :change_editor                  => true
-  :manager  | :held                     | :change_editor                  => true
+  :manager  | :held                     | :change_editor or :release      => true
   :manager  | :settled                  | :pay                            => true
   _         | _                         | _                               => false
 }
@@ -74,6 +76,7 @@ fn reply_to(request: Request, client: TestClient, house: House, id: Str, spare_i
     :withdraw => client.post_call(Server.commissions.withdraw(id))
     :change_editor => client.post_call(Server.commissions.change_editor(id, spare_id))
     :finish_sample => client.post_call(finishing_sample(house.ed, id))
+    :release => client.post_call(Server.reviews.release(id, ""))
     :accept => client.post_call(Server.settling.accept(id))
     :ask_for_full => client.post_call(Server.settling.ask_for_full(id, ""))
     :finish_full => client.post_call(finishing_full(house.ed, id))

@@ -3,12 +3,14 @@ import test_tabs { BrowserTab, css }
 import server/scenarios { wait }
 import ./house { House, grade }
 import ./main { play }
+import ./reviews
 import ./scores
 import ./settling
 
 // The steps that take a remark.
 table Step      | opener: Str               | reader: Str | sender: Str {
   finish_sample | "Finish the sample"       | "engraver"  | "Hand in"
+  release       | "Release the fee"         | "engraver"  | "Release it"
   ask_for_full  | "Ask for a full grading"  | "editor"    | "Give up the offer and ask"
   finish_full   | "Finish the full grading" | "engraver"  | "Hand in"
   pay           | "Record the payment"      | "engraver"  | "Mark as paid"
@@ -20,12 +22,13 @@ type Interruption = not_yet | escape | other_screen | reload
 fn ready_for(step: Step, house: House) -> (Text, BrowserTab) {
   id = match step {
     :finish_sample => house.locked_score()
+    :release => house.held_score()
     :ask_for_full | :finish_full => house.offered_score()
     :pay => house.accepted_score()
   }
 
   if step is :ask_for_full { return (copy id, house.ann.open_tab("/scores/{id}")) }
-  if step is :pay { return (copy id, house.office.open_tab("/scores/{id}")) }
+  if step is :release | :pay { return (copy id, house.office.open_tab("/scores/{id}")) }
   if step is :finish_full { house.ann.send(Server.settling.ask_for_full(id, "")) }
   grade(house.ed, id, "CDCD")
   (copy id, house.ed.open_tab("/scores/{id}/desk"))
@@ -113,5 +116,20 @@ test "a hand-in that's refused keeps its remark for the next try" with scenarios
     wait(1s)
     tab.click("Hand in")
     expect house.office.send(Server.scores.one(id)).history.last()?.remark == "See page 4."
+  })
+}
+
+test "an engraver's remark on a held fee outlasts its release" with scenarios, test_tabs {
+  play(() => {
+    house = House()
+    id = house.held_score()
+    tab = house.ann.open_tab("/scores/{id}")
+    tab.click("Ask for a full grading")
+    tab.type("Remark for the editor (optional)", "See page 4.")
+    house.office.send(Server.reviews.release(id, ""))
+    wait(5s)
+    tab.click("Give up the offer and ask")
+    expect house.office.send(Server.scores.one(id)).history.last()?.remark == "See page 4."
+    expect tab.texts(css(".reached"))[2..] == ["Fee held", "Fee offered", "Full grading"]
   })
 }

@@ -1,10 +1,11 @@
 import test_tabs { css }
-import server/scenarios { checkpoint, wait }
+import server/scenarios { checkpoint, kill, start, wait }
 import ../share/stages { Stage }
 import ./house { House, finishing_full, grade }
 import ./main { play }
 import ./notices { mail_to }
 import ./payments
+import ./people { invited }
 import ./score { Tolerance }
 import ./scores
 import ./settling
@@ -89,6 +90,10 @@ test "the engraver of a held fee has no turn, but may ask for a full grading" wi
     studio.click("Ask for a full grading")
     studio.click("Give up the held fee and ask")
     expect mail_to("ed", since) == ["The engraver has asked for a full grading: Trio"]
+    expect turns(house.office) == []
+    expect house.office.send(Server.reviews.release(id, "")) fails e
+      and e.message
+        == "You can't release the fee now. The engraver has asked for every page to be graded."
 
     grade(house.ed, id, "DDDD")
     house.ed.send(finishing_full(house.ed, id))
@@ -96,5 +101,58 @@ test "the engraver of a held fee has no turn, but may ask for a full grading" wi
     studio.reload()
     expect studio.texts(css(".reached"))[2..] == ["Fee held", "Full grading", "Settled"]
     expect studio.texts(css("#gap p")) == ["225% is over the tolerance of 100%."]
+  })
+}
+
+// ## The release
+
+test "a hold outlasts a restart, and a release puts the same fee on offer" with test_tabs {
+  play(() => {
+    house = House()
+    id = house.held_score()
+    wait(10s)
+    kill()
+    start([])
+    expect stage_and_fee(house, id) == (:held, 132_00)
+
+    (since, office) = (checkpoint(), house.office.open_tab("/"))
+    office.click(css(".errands a"))
+    office.click("Release the fee")
+    expect office.is_visible("Offer Ann €132.00?")
+    office.type("Remark for the engraver (optional)", "Close enough.")
+    office.click("Release it")
+    expect office.texts(css(".statement h2, .fee")) == ["Fee on offer", "€132.00"]
+    expect office.texts(css(".history p")).last() == "Admin released the fee"
+    expect office.texts(css(".history blockquote")) == ["Close enough."]
+    expect mail_to("ann", since) == ["Your fee is ready for your decision: Trio"]
+    expect turns(house.office) == [] and turns(house.ann) == ["Decide on the fee"]
+
+    house.ann.send(Server.settling.accept(id))
+    expect stage_and_fee(house, id) == (:settled, 132_00)
+    expect house.deeds(id) == [:commission, :lock, :finish_sample, :release, :accept]
+  })
+}
+
+test "a held score that needs an editor shows both, and stays held with a new one" with test_tabs {
+  play(() => {
+    house = House()
+    (_, id) = (invited("Flo", :editor), house.held_score())
+    wait(10s)
+    since = checkpoint()
+    house.office.send(Server.people.set_role(house.ann_id, :manager))
+    house.office.send(Server.people.set_disabled(house.ed_id, true))
+    expect turns(house.ann) == []
+    expect house.ann.open_tab("/scores/{id}").texts(css(".next-step h2, .next-step button"))
+      == ["The fee is held for review", "Ask for a full grading"]
+    expect turns(house.office) == ["Review the fee", "Choose a new editor"]
+
+    office = house.office.open_tab("/scores/{id}")
+    expect office.texts(css(".yours h2")) == ["Review the fee", "Choose a new editor"]
+    office.click("Choose an editor")
+    office.type("New editor", "Flo (flo@example.com)")
+    office.click("Hand it over")
+    expect office.texts(css(".next-step h2")) == ["Review the fee"]
+    wait(10s)
+    expect stage_and_fee(house, id) == (:held, 132_00) and since.outgoing_calls("MAIL").is_empty()
   })
 }

@@ -13,6 +13,7 @@ import ./people
 import ./pictures
 import ./rate_card
 import ./reset
+import ./reviews
 import ./sampling
 import ./scores
 import ./settling
@@ -37,6 +38,7 @@ pub fn add(edit router: backend.Router) {
   pictures.add_routes(edit router)
   rate_card.add_routes(edit router)
   reset.add_routes(edit router)
+  reviews.add_routes(edit router)
   sampling.add_routes(edit router)
   scores.add_routes(edit router)
   settling.add_routes(edit router)

@@ -95,6 +95,7 @@ pub fn steps(before: State, after: State, tx: Tx) -> Bool {
       (:grading, :withdrawn) => manages(tx, was)
       (:grading, :sampling(_)) => by_engraver
       (:sampling(_), :held(_) | :offered(_)) => by_editor
+      (:held(offer), :offered(kept)) => manages(tx, was) and kept == offer
       (:held(offer) | :offered(offer), :full_grading(kept)) => by_engraver and kept == offer
       (:offered(offer), :settled(settlement)) => by_engraver and settlement.offer == offer
       (:full_grading(offer), :settled(settlement)) => by_editor and settlement.offer == offer
@@ -133,6 +134,7 @@ fn tells_of(deed: Deed, old_row: Score?, now: Score) -> Bool {
     (:grading, :withdrawn) => :withdraw
     (:grading, :sampling(_)) => :lock
     (:sampling(_), :held(_) | :offered(_)) => :finish_sample
+    (:held(_), :offered(_)) => :release
     (:offered(_), :settled(_)) => :accept
     (:held(_) | :offered(_), :full_grading(_)) => :ask_for_full
     (:full_grading(_), :settled(_)) => :finish_full
@@ -184,7 +186,8 @@ pub fn draws(before: State, after: State) -> Bool {
 
 pub fn offers(before: State, after: State) -> Bool {
   every_edit(before, after, (id, was, now) => {
-    (:sampling(sample), :held(offer) | :offered(offer)) = (was.progress, now.progress) else return true
+    (:sampling(sample), :held(offer) | :offered(offer)) =
+      (was.progress, now.progress) else return true
     (locked, checked) = (sheet_of(before, id, was.engraver_id), sheet_of(before, id, was.editor_id))
     has_their_grades = every i in 0..offer.pages.size {
       editors_grade = if sample.has(i + 1) { checked.grades.get(i + 1) } else { none }
@@ -202,7 +205,8 @@ pub fn offers(before: State, after: State) -> Bool {
 pub fn holds(before: State, after: State) -> Bool {
   every_edit(before, after, (_, was, now) => {
     (:sampling(_), :held(offer) | :offered(offer)) = (was.progress, now.progress) else return true
-    (now.progress is :held(_)) == (was.terms.sample_size < was.details.page_count and is_over_tolerance(was.terms, offer))
+    (now.progress is :held(_))
+      == (was.terms.sample_size < was.details.page_count and is_over_tolerance(was.terms, offer))
   })
 }
 
@@ -211,11 +215,15 @@ pub fn is_over_tolerance(agreed: Terms, offer: Offer) -> Bool {
   tolerance = agreed.tolerance else return false
   drawn = offer.pages.filter(page => page.in_sample is not none)
   differences = drawn.sum(page => {
-    (one, other) = (agreed.rates.price(page.by_engraver), agreed.rates.price(page.in_sample else page.by_engraver))
+    (one, other) = (
+      agreed.rates.price(page.by_engraver),
+      agreed.rates.price(page.in_sample else page.by_engraver),
+    )
     max(one, other) - min(one, other)
   })
 
-  100 * differences > tolerance * drawn.sum(page => agreed.rates.price(page.in_sample else page.by_engraver))
+  100 * differences
+    > tolerance * drawn.sum(page => agreed.rates.price(page.in_sample else page.by_engraver))
 }
 
 pub fn acceptances(before: State, after: State) -> Bool {

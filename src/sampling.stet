@@ -66,7 +66,10 @@ export mutation finish(
     edit tx,
     :finish_sample,
     id,
-    Score { ..score, progress: if score.is_doubtful(offer) { :held(offer) } else { :offered(offer) } },
+    Score {
+      ..score,
+      progress: if score.is_doubtful(offer) { :held(offer) } else { :offered(offer) },
+    },
     remark: remark,
   )
 }

@@ -82,6 +82,8 @@ pub fn Score.fee(self) -> Cents? {
   if @progress is :held(offer) | :offered(offer) { offer.fee } else { @settlement()?.fee }
 }
 
+pub fn Score.has_had(self, deed: Deed) -> Bool { @history.any(event => event.deed == deed) }
+
 pub fn Score.sample_size(self) -> Size { min(@terms.sample_size, @details.page_count) }
 
 pub fn Score.is_drawn_whole(self) -> Bool { @sample_size() == @details.page_count }

@@ -44,6 +44,7 @@ pub data ScoreView {
   scaling: Scaling?,
   gap: Gap?,
   was_held: Bool,
+  was_released: Bool,
   fee: Cents?,
   is_fully_graded: Bool,
   history: List<HistoryLine>,
@@ -77,6 +78,7 @@ export query one(user: User, db: State, id: Text) -> ScoreView {
     scaling: score.offer().map(offer => scaling(score.terms.rates, offer)),
     gap: gap(score),
     was_held: score.offer() is some(offer) and score.is_doubtful(offer),
+    was_released: score.has_had(:release),
     fee: score.fee(),
     is_fully_graded: score.settlement()?.full_grades is not none,
     history: history(db, score),

@@ -57,7 +57,7 @@ export mutation finish_full(
   )
 }
 
-fn offer_in(score: Score) -> Offer { score.offer() else panic("access has tested the stage") }
+pub fn offer_in(score: Score) -> Offer { score.offer() else panic("access has tested the stage") }
 
 // The sample's grades stand, since they were given without sight of the engraver's.
 fn editors_grades(offer: Offer, sheet: Sheet) -> List<Grade> {

@@ -83,6 +83,7 @@ fn with_line(take score: Score, deed: Deed, by: Str, at: Moment = Moment.epoch()
 }
 
 table deed_between(was: Stage, now: Stage) -> Deed {
+  :held         | :offered      => :release
   :full_grading | :settled      => :finish_full
   _             | :settled      => :accept
   _             | :grading      => :amend
@@ -380,3 +381,14 @@ test "nobody accepts or pays a held fee" {
   expect broken_by_edit(doubtful(:held(true_offer())), each("ann", "ed", "mo"), taken)
     == out_of_turn
 }
+
+test "only a manager who didn't engrave the score releases its fee, and unchanged" {
+  (held, offered) = (doubtful(:held(true_offer())), doubtful(:offered(true_offer())))
+  expect broken_by_edit(held, "mo", offered) == ""
+  expect broken_by_edit(held, each("ann", "ed"), offered) == out_of_turn
+  expect broken_by_edit(engraved_by_mo(held), "mo", engraved_by_mo(offered)) == out_of_turn
+  expect broken_by_edit(held, "mo", doubtful(:offered(Offer { ..true_offer(), fee: 47_90 })))
+    == out_of_turn
+}
+
+fn engraved_by_mo(score: Score) -> Score { Score { ..score, engraver_id: "mo" } }

@@ -47,9 +47,10 @@ view FullGradingRequest(score: ScoreView, scaling: Scaling, on.close) {
 
   <dialog.Dialog aria-label="Ask for a full grading" on.close={on.close()}>
     <h2>"Have every page graded?"</h2>
+    // The topic is the same for a held fee, so that a remark outlasts a release.
     <RemarkForm
-      stage={score.stage}
-      reader="editor"
+      topic="offered"
+      label="Remark for the editor (optional)"
       button="Give up the {if score.stage is :held { "held fee" } else { "offer" }} and ask"
       on.send={await Server.settling.ask_for_full(score.id, value)}
       on.close={on.close()}

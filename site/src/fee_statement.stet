@@ -84,12 +84,17 @@ pub view GapStatement(score: ScoreView, scaling: Scaling, gap: Gap, tolerance: I
       <h2>"Gap between the graders"</h2>
       <p>
         "{gap.percent.with_commas()}% is {if gap.percent > tolerance { "over" } else { "within" }} the tolerance of {tolerance}%."
-        if score.sample_size == score.page_count { " Every page was drawn, so the fee is exact and is never held." }
+        if score.sample_size == score.page_count {
+          " Every page was drawn, so the fee is exact and is never held."
+        }
       </p>
     </hgroup>
     <div class="working">
       <div class="fraction">
-        <Term amount={money(gap.differences, @currency)} label="each drawn page's higher price less its lower, added up"/>
+        <Term
+          amount={money(gap.differences, @currency)}
+          label="each drawn page's higher price less its lower, added up"
+        />
         <span class="sr-only">"divided by"</span>
         <Term amount={money(scaling.editors_sample, @currency)} label="sample, by the editor"/>
       </div>

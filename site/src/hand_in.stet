@@ -68,8 +68,8 @@ pub view HandIn(desk: Desk) {
         </form>
       } else {
         <RemarkForm
-          stage={desk.stage}
-          reader="engraver"
+          topic={desk.stage.name}
+          label="Remark for the engraver (optional)"
           button={@round.confirm}
           on.send={await hand_in(value)}
           on.close={@is_asking = false}

@@ -2,6 +2,7 @@
 import ../../src/scores { ScoreView }
 import ../../src/vacancies { Vacancy }
 import ./fee_choice { FeeChoice }
+import ./fee_review { FeeReview }
 import ./manager_tools { EditorDialog }
 import ./notation { money }
 import ./payment { RecordPayment }
@@ -13,7 +14,10 @@ fn news(score: ScoreView) -> (Text, Text) {
       ("{score.engraver} is grading the pages", "The sample is drawn when those grades are locked.")
     :sampling =>
       ("{score.editor} is grading the sample", "The fee is worked out as soon as that's finished.")
-    :held => ("The fee is held for review", "{why_held(score)} A manager will release the fee, or order a full grading.")
+    :held => (
+      "The fee is held for review",
+      "{why_held(score)} A manager will release the fee, or order a full grading.",
+    )
     :offered => (
       "{score.engraver} is considering the fee",
       "Only the engraver can accept it, or ask for every page to be graded.",
@@ -47,6 +51,8 @@ fn errand(score: ScoreView) -> (Text, Text)? {
       "Grade the sample",
       "You have {drawn} to grade. You'll see the engraver's grades once you've finished.",
     )
+  } else if score.deeds.has(:release) {
+    ("Review the fee", "{why_held(score)} Release the fee as it is, or order a full grading.")
   } else if score.deeds.has(:accept) and score.deeds.has(:ask_for_full) {
     ("The choice is yours", "Accept the scaled fee, or have every page graded.")
   } else if score.deeds.has(:accept) {
@@ -84,28 +90,47 @@ fn vacancy_notice(score: ScoreView, vacancy: Vacancy) -> (Text, Text) {
   ("Choose a new editor", "{reason}, so this score {need}.")
 }
 
+// A held fee can need a review and an editor at once, and then there's a card for each.
 pub view NextStep(score: ScoreView, vacancy: Vacancy?) {
   live own_turn = errand(score)
   live must_choose = vacancy is some(:to_fill(_))
-  live words = @own_turn else vacancy.map(it => vacancy_notice(score, it)) else news(score)
   var is_choosing = false
 
-  <div class="card next-step" class.yours={@own_turn is not none or @must_choose}>
-    <div><h2>{@words.0}</h2><p>{@words.1}</p></div>
-    if @must_choose {
-      <button class="primary" on.click={@is_choosing = true}>"Choose an editor"</button>
-    }
-    if score.may_grade {
-      <a class="button primary" href="/scores/{score.id}/desk">"Open the desk"</a>
-    }
-    if score.deeds.any(deed => deed is :accept | :ask_for_full) and score.scaling is some(scaling) {
-      <FeeChoice score={score} scaling={scaling}/>
-    }
-    if score.deeds.has(:record_payment) and score.fee is some(fee) {
-      <RecordPayment score={score} fee={money(fee, score.rates.currency)}/>
-    }
-  </div>
+  if @own_turn is not none or vacancy is none {
+    <Card words={@own_turn else news(score)} is_yours={@own_turn is not none}>
+      <Actions score={score}/>
+    </Card>
+  }
+  if vacancy is some(needed) {
+    <Card words={vacancy_notice(score, needed)} is_yours={@must_choose}>
+      if @must_choose {
+        <button class="primary" on.click={@is_choosing = true}>"Choose an editor"</button>
+      }
+    </Card>
+  }
   if @is_choosing {
     <EditorDialog score={score} on.close={@is_choosing = false}/>
+  }
+}
+
+view Card(words: (Text, Text), is_yours: Bool, children: view()) {
+  <div class="card next-step" class.yours={is_yours}>
+    <div><h2>{words.0}</h2><p>{words.1}</p></div>
+    children()
+  </div>
+}
+
+view Actions(score: ScoreView) {
+  if score.may_grade {
+    <a class="button primary" href="/scores/{score.id}/desk">"Open the desk"</a>
+  }
+  if score.scaling is some(scaling) {
+    if score.deeds.has(:release) { <FeeReview score={score} scaling={scaling}/> }
+    if score.deeds.any(deed => deed is :accept | :ask_for_full) {
+      <FeeChoice score={score} scaling={scaling}/>
+    }
+  }
+  if score.deeds.has(:record_payment) and score.fee is some(fee) {
+    <RecordPayment score={score} fee={money(fee, score.rates.currency)}/>
   }
 }

@@ -12,8 +12,8 @@ pub view RecordPayment(score: ScoreView, fee: Text) {
     <dialog.Dialog aria-label="Payment" on.close={@is_asking = false}>
       <h2>"Has {score.engraver} been paid {fee}?"</h2>
       <RemarkForm
-        stage={score.stage}
-        reader="engraver"
+        topic={score.stage.name}
+        label="Remark for the engraver (optional)"
         button="Mark as paid"
         on.send={await Server.payments.record(score.id, value)}
         on.close={@is_asking = false}

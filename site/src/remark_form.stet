@@ -1,14 +1,13 @@
 // The form for a step that takes a few words for the score's history.
 import drafts
 import editing { Draft }
-import ../../share/stages { Stage }
 import ../../src/score { Remark }
 
 // The remark stays on the device until it's sent, since people close the dialog to look at a page.
-// Each screen and stage has one of its own.
+// Each screen and topic has one of its own.
 pub view RemarkForm(
-  stage: Stage,
-  reader: Str,
+  topic: Str,
+  label: Str,
   button: Str,
   children: view(),
   on.send: Remark,
@@ -18,7 +17,7 @@ pub view RemarkForm(
 
   <form
     edits={edit @draft}
-    key={stage}
+    key={topic}
     on.submit={
       await on.send(form)
       form.reset()
@@ -26,9 +25,9 @@ pub view RemarkForm(
   >
     children()
     <div>
-      <label>"Remark for the {reader} (optional)" <textarea value={edit @draft}></textarea></label>
+      <label>{label} <textarea value={edit @draft}></textarea></label>
     </div>
-    <drafts.Autosave name="remark {stage.name}"/>
+    <drafts.Autosave name="remark {topic}"/>
     <footer>
       <button type="button" on.click={on.close()}>"Not yet"</button>
       <button class="primary">{button}</button>

@@ -59,7 +59,9 @@ view Terms(score: ScoreView) {
       <div><dt>"Editor"</dt><dd>{score.editor}</dd></div>
       <div><dt>"Pages"</dt><dd>{score.page_count.with_commas()}</dd></div>
       <div><dt>"Pages in the sample"</dt><dd>"{score.sample_size}"</dd></div>
-      if score.tolerance is some(tolerance) { <div><dt>"Tolerance"</dt><dd>"{tolerance}%"</dd></div> }
+      if score.tolerance is some(tolerance) {
+        <div><dt>"Tolerance"</dt><dd>"{tolerance}%"</dd></div>
+      }
     </dl>
     if score.tolerance is some(tolerance) {
       <p class="muted tolerance">

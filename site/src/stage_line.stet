@@ -6,7 +6,7 @@ fn is_on_its_way(stage: Stage, score: ScoreView) -> Bool {
   has_full_grading = score.stage is :full_grading or score.is_fully_graded
   match stage {
     :held => score.was_held
-    :offered => not (score.was_held and has_full_grading)
+    :offered => not score.was_held or score.was_released or score.stage is :held
     :full_grading => has_full_grading
     :withdrawn => false
     else => true
