@@ -39,7 +39,7 @@ fn Caller.may_see(self, score: Score) -> Bool {
 table done_by(deed: Deed) -> Part {
   :commission or :amend or :withdraw => :manager
   :change_editor or :record_payment  => :manager
-  :release                           => :manager
+  :release or :order_full            => :manager
   :change_pictures or :lock          => :engraver
   :accept or :ask_for_full           => :engraver
   :finish_sample or :finish_full     => :editor
@@ -49,7 +49,7 @@ table is_timely(deed: Deed, stage: Stage) -> Bool {
   :amend or :withdraw       | :grading              => true
   :change_pictures or :lock | :grading              => true
   :finish_sample            | :sampling             => true
-  :release                  | :held                 => true
+  :release or :order_full   | :held                 => true
   :accept                   | :offered              => true
   :ask_for_full             | :held or :offered     => true
   :finish_full              | :full_grading         => true
@@ -65,7 +65,7 @@ fn Caller.refusal(self, deed: Deed, score: Score) -> CallError? {
   if not @plays(done_by(deed), score) {
     calls.forbidden("Only the score's {done_by(deed).name} can {deed.verb}.")
   } else if not is_timely(deed, score.stage()) {
-    calls.invalid("You can't {deed.verb} now. {score.stage().summary}")
+    calls.invalid("You can't {deed.verb} now. {score.summary()}")
   } else if deed is :ask_for_full and score.is_drawn_whole() {
     calls.invalid("Every page was in the sample, so this fee is already the exact sum.")
   } else {
@@ -146,7 +146,7 @@ pub fn score_to_grade(db: State, caller: Caller, id: Str) -> Score {
 
   found = score(db, caller, id)
   if caller.may_grade(found) { return found }
-  fail calls.forbidden("It isn't your turn to grade. {found.stage().summary}")
+  fail calls.forbidden("It isn't your turn to grade. {found.summary()}")
 }
 
 // The scores that the caller may see, with their ids, newest first.

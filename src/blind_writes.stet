@@ -176,6 +176,24 @@ pub fn releasing(
   )
 }
 
+pub fn ordering_in_full(
+  db: State,
+  tx: Tx,
+  trial: Trial,
+  staff: Staff,
+  id: Text,
+  reason: Remark,
+) -> ProofOnly<Bool> fails nothing {
+  claim result
+
+  is_blind(
+    db,
+    tx,
+    trial,
+    (edit state, edit own_tx) => reviews.order_full(staff, edit state, edit own_tx, id, reason),
+  )
+}
+
 pub fn accepting(db: State, tx: Tx, trial: Trial, id: Text) -> ProofOnly<Bool> fails nothing {
   claim result
 

@@ -14,7 +14,14 @@ import ./state { State }
 pub data Mark { key page: Int, grade: Grade?, picture: Text? = none }
 
 // `marks` has the pages that are the user's to grade, and is empty if it isn't their turn.
-pub data Desk { id: Text, title: Text, rates: Rates, stage: Stage, marks: List<Mark> }
+pub data Desk {
+  id: Text,
+  title: Text,
+  rates: Rates,
+  stage: Stage,
+  summary: Text,
+  marks: List<Mark>,
+}
 
 export query open(user: User, db: State, id: Text) -> Desk {
   caller = Caller(user)
@@ -24,6 +31,7 @@ export query open(user: User, db: State, id: Text) -> Desk {
     title: score.details.title,
     rates: score.terms.rates,
     stage: score.stage(),
+    summary: score.summary(),
     marks: if caller.may_grade(score) {
       marks(db, id, score, sheets.own(db, caller, id))
     } else {

@@ -7,7 +7,6 @@ import server/jobs
 import server/mail
 import server/members { Member }
 import server/saved_state { Tx }
-import ../share/stages { Stage }
 import ./access
 import ./mail_settings { Mailer }
 import ./score { Score }
@@ -25,30 +24,42 @@ Notices is jobs.Queue {
   Value = Notice
 }
 
-table news(stage: Stage) -> Str {
-  :grading      => "You have a new commission"
-  :sampling     => "A sample is ready for you to grade"
-  :held         => "Your fee is held for review"
-  :offered      => "Your fee is ready for your decision"
-  :full_grading => "The engraver has asked for a full grading"
-  :settled      => "The full grading has settled your fee"
-  :paid         => "Your fee has been paid"
-  :withdrawn    => "Your commission has been withdrawn"
+fn news(score: Score) -> Text {
+  match score.stage() {
+    :grading => "You have a new commission"
+    :sampling => "A sample is ready for you to grade"
+    :held => "Your fee is held for review"
+    :offered => "Your fee is ready for your decision"
+    :full_grading if score.has_had(:order_full) => "The house has ordered a full grading"
+    :full_grading => "The engraver has asked for a full grading"
+    :settled => "The full grading has settled your fee"
+    :paid => "Your fee has been paid"
+    :withdrawn => "Your commission has been withdrawn"
+  }
 }
 
-fn reader_of(score: Score) -> Text {
-  if score.stage() is :sampling | :full_grading { score.editor_id } else { score.engraver_id }
+// The ids of those who are to hear of the stage that the score is at.
+fn readers_of(score: Score) -> List<Text> {
+  match score.stage() {
+    :full_grading if score.has_had(:order_full) => [score.engraver_id, score.editor_id]
+    :sampling | :full_grading => [score.editor_id]
+    else => [score.engraver_id]
+  }
 }
 
-// Call this in the change that turns `was` into `now`. Nobody is told of their own deed.
+// Call this in the change that turns `was` into `now`. Nobody is told of their own deed, or again
+// of a stage that they've heard of.
 pub fn queue(edit tx: Tx, score_id: Str, was: Score?, now: Score) {
-  reader_id = reader_of(now)
-  if reader_id == tx.user_id { return }
-  if was is some(earlier) and earlier.stage() == now.stage() and reader_of(earlier) == reader_id {
-    return
+  told: List<Text> = if was is some(earlier) and earlier.stage() == now.stage() {
+    readers_of(earlier)
+  } else {
+    []
   }
 
-  Notices {}.add(edit tx, reader_id, Notice { score_id, reader_id, stage: now.stage().name })
+  for reader_id in readers_of(now) {
+    if reader_id == tx.user_id or told.has(reader_id) { continue }
+    Notices {}.add(edit tx, reader_id, Notice { score_id, reader_id, stage: now.stage().name })
+  }
 }
 
 // Sends the notices until the server stops. `account_mail` logs what's wrong with the settings.
@@ -60,7 +71,7 @@ pub fn send_all() {
 fn send(mailer: Mailer, site_url: Href, notice: Notice) {
   score = database.state().scores.get(notice.score_id) else return
   reader = database.members().get(notice.reader_id) else return
-  if reader_of(score) != reader.id or score.stage().name != notice.stage { return }
+  if score.stage().name != notice.stage or not readers_of(score).has(reader.id) { return }
   if access.may_be_told(reader, score) { tell(mailer, site_url, reader, notice.score_id, score) }
 }
 
@@ -75,8 +86,8 @@ pub fn tell(mailer: Mailer, site_url: Href, reader: Member, score_id: Str, score
   message = smtp.Mail {
     sender: smtp.Mailbox { name: "Fair Copy", address: mailer.sender },
     to: [smtp.Mailbox { name: "", address }],
-    subject: news(score.stage()),
-    text: "{news(score.stage())}: {score.details.title}\n\n{link}\n",
+    subject: news(score),
+    text: "{news(score)}: {score.details.title}\n\n{link}\n",
   }
 
   with mail.Transport = mailer.relay { jobs.require_sent(mail.try_send("", message)) }

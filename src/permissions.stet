@@ -16,7 +16,7 @@ pub spec fn is_allowed(deed: Deed, caller: Caller, score: Score) -> Bool {
     :change_editor => manages and score.progress is not :withdrawn | :settled(_) | :paid(_)
     :change_pictures | :lock => engraves and score.progress is :grading
     :finish_sample => checks and score.progress is :sampling(_)
-    :release => manages and score.progress is :held(_)
+    :release | :order_full => manages and score.progress is :held(_)
     :accept => engraves and score.progress is :offered(_)
     :ask_for_full => engraves
       and score.progress is :held(_) | :offered(_)

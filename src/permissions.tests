@@ -26,6 +26,7 @@ type Request =
   | change_editor
   | finish_sample
   | release
+  | order_full
   | accept
   | ask_for_full
   | finish_full
@@ -41,7 +42,8 @@ table is_fair(person: Person, stage: Stage, request: Request) -> Bool {
   :manager  | :grading                  | :amend or :withdraw             => true
   :manager  | :grading or :sampling     | :change_editor                  => true
   :manager  | :offered or :full_grading | :change_editor                  => true
-  :manager  | :held                     | :change_editor or :release      => true
+  :manager  | :held                     | :change_editor                  => true
+  :manager  | :held                     | :release or :order_full         => true
   :manager  | :settled                  | :pay                            => true
   _         | _                         | _                               => false
 }
@@ -77,6 +79,7 @@ fn reply_to(request: Request, client: TestClient, house: House, id: Str, spare_i
     :change_editor => client.post_call(Server.commissions.change_editor(id, spare_id))
     :finish_sample => client.post_call(finishing_sample(house.ed, id))
     :release => client.post_call(Server.reviews.release(id, ""))
+    :order_full => client.post_call(Server.reviews.order_full(id, "Too far apart."))
     :accept => client.post_call(Server.settling.accept(id))
     :ask_for_full => client.post_call(Server.settling.ask_for_full(id, ""))
     :finish_full => client.post_call(finishing_full(house.ed, id))

@@ -133,3 +133,17 @@ test "an engraver's remark on a held fee outlasts its release" with scenarios, t
     expect tab.texts(css(".reached"))[2..] == ["Fee held", "Fee offered", "Full grading"]
   })
 }
+
+test "a reason for a full grading isn't sent with a release" with scenarios, test_tabs {
+  play(() => {
+    (_, tab) = ready_for(:release, House())
+    tab.click("Order a full grading")
+    tab.type("Reason, for everyone on the score", "Too far apart.")
+    tab.click("Not yet")
+    tab.click("Release the fee")
+    expect tab.value("Remark for the engraver (optional)") == ""
+    tab.click("Not yet")
+    tab.click("Order a full grading")
+    expect tab.value("Reason, for everyone on the score") == "Too far apart."
+  })
+}

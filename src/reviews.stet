@@ -1,4 +1,5 @@
 // What a manager does about a held fee. That never changes, so a choice needs only the score's id.
+import calls
 import server/backend { Staff, Tx }
 import ./access { Caller }
 import ./score { Remark, Score }
@@ -13,5 +14,17 @@ export mutation release(_: Staff, edit db: State, edit tx: Tx, id: Text, remark:
     id,
     Score { ..score, progress: :offered(offer_in(score)) },
     remark: remark,
+  )
+}
+
+export mutation order_full(_: Staff, edit db: State, edit tx: Tx, id: Text, reason: Remark) {
+  score = access.score_for(:order_full, db, Caller.of(tx), id)
+  if reason.is_blank() { fail calls.invalid("Give a reason for the full grading.") }
+  db.record(
+    edit tx,
+    :order_full,
+    id,
+    Score { ..score, progress: :full_grading(offer_in(score)) },
+    remark: reason,
   )
 }

@@ -1,6 +1,8 @@
+import tasks
 import test_tabs { css }
 import server/scenarios { checkpoint, kill, start, wait }
-import ../share/stages { Stage }
+import ../share/stages { Deed, Stage }
+import ./desk
 import ./house { House, finishing_full, grade }
 import ./main { play }
 import ./notices { mail_to }
@@ -154,5 +156,150 @@ test "a held score that needs an editor shows both, and stays held with a new on
     expect office.texts(css(".next-step h2")) == ["Review the fee"]
     wait(10s)
     expect stage_and_fee(house, id) == (:held, 132_00) and since.outgoing_calls("MAIL").is_empty()
+  })
+}
+
+// ## The order
+
+const reason_field = "Reason, for everyone on the score"
+
+test "a manager sees the least and the most, gives a reason, and the exact sum is the fee"
+    with test_tabs {
+  play(() => {
+    house = House()
+    id = house.sampled_score(25, "EE")
+    for blank in ["", " \n", "\u{a0}\u{3000}"] {
+      expect house.office.send(Server.reviews.order_full(id, blank)) fails e and e.kind is :invalid
+    }
+
+    wait(10s)
+    (since, office) = (checkpoint(), house.office.open_tab("/scores/{id}"))
+    office.click("Order a full grading")
+    expect office.texts(css(".outcomes dd")) == ["€108.00", "€228.00"]
+    office.click("Order it")
+    expect office.has_text(css("dialog"), "Give a reason for the full grading.")
+    office.type(reason_field, "Far from the engraver's grades")
+    office.click("Order it")
+    expect office.texts(css(".history p")).last() == "Admin ordered a full grading"
+    expect office.texts(css(".history blockquote")) == ["Far from the engraver's grades"]
+    for name in ["ann", "ed"] {
+      expect mail_to(name, since) == ["The house has ordered a full grading: Trio"]
+    }
+
+    expect turns(house.office) == [] and turns(house.ed) == ["Grade the other pages"]
+    grade(house.ed, id, "BBCE")
+    house.ed.send(finishing_full(house.ed, id))
+    expect stage_and_fee(house, id) == (:settled, 156_00)
+    expect house.deeds(id) == [:commission, :lock, :finish_sample, :order_full, :finish_full]
+  })
+}
+
+test "no screen or refusal says that the engraver asked for what the house ordered" with test_tabs {
+  is_finished = each(false, true)
+  play(() => {
+    house = House()
+    id = house.held_score()
+    house.office.send(Server.reviews.order_full(id, "Too far apart."))
+    grade(house.ed, id, "AAAA")
+    if is_finished { house.ed.send(finishing_full(house.ed, id)) }
+    for client in [copy house.ann, copy house.ed, copy house.office] {
+      tab = client.open_tab("/scores/{id}")
+      expect tab.has_text(css(".given-up"), "was set aside when the house ordered a full grading.")
+      expect not tab.texts(css("[aria-label=Progress] li")).has("Fee offered")
+      for address in ["/scores/{id}", "/scores/{id}/desk", "/scores/{id}/pages/1", "/"] {
+        tab.visit(address)
+        expect not tab.screen().contains("asked") and not tab.screen().contains("given up")
+      }
+    }
+
+    why = if is_finished { "The fee is settled." } else { "The house has ordered a full grading." }
+    for call in [
+      Server.settling.accept(id),
+      Server.settling.ask_for_full(id, ""),
+      Server.desk.set_grade(id, 1, 6, :open),
+    ] {
+      expect house.ann.send(call) fails e and e.message.ends_with(why)
+    }
+
+    expect house.office.send(Server.reviews.release(id, "")) fails e and e.message.ends_with(why)
+  })
+}
+
+test "a fee that's on offer can't be ordered to a full grading" {
+  (tolerance, grades, page_count) =
+    each<(Tolerance?, Text, Int)>((0, "AA", 2), (none, "EE", 6), (19, "CD", 6))
+  play(() => {
+    house = House()
+    id = house.sampled_score(tolerance, grades, page_count: page_count)
+    expect house.office.send(Server.reviews.order_full(id, "Too dear.")) fails e
+      and e.kind is :invalid
+    house.ann.send(Server.settling.accept(id))
+  })
+}
+
+// ## Choices that meet
+
+test "an order from a screen that still showed the hold is refused, saying why" with test_tabs {
+  play(() => {
+    house = House()
+    ((mo, _), id) = (invited("Mo", :manager), house.held_score())
+    late = mo.open_tab("/scores/{id}")
+    late.click("Order a full grading")
+    late.type(reason_field, "Too far apart.")
+    late.set_network(:late_request(2s))
+    late.click("Order it")
+    house.office.send(Server.reviews.release(id, ""))
+    wait(5s)
+    expect late.has_text(
+      css("body"),
+      "You can't order a full grading now. The fee has been released",
+    )
+    house.ann.send(Server.settling.accept(id))
+    expect stage_and_fee(house, id) == (:settled, 132_00)
+    expect house.deeds(id) == [:commission, :lock, :finish_sample, :release, :accept]
+  })
+}
+
+test "of choices that arrive together, the first stands, and only one that still fits follows it" {
+  play(() => {
+    house = House()
+    ((mo, _), id) = (invited("Mo", :manager), house.held_score())
+    choices = [
+      (copy house.office, Deed.release, Server.reviews.release(id, "")),
+      (copy mo, Deed.order_full, Server.reviews.order_full(id, "Too far apart.")),
+      (copy house.ann, Deed.ask_for_full, Server.settling.ask_for_full(id, "")),
+      (copy house.ann, Deed.accept, Server.settling.accept(id)),
+    ]
+    replies =
+      simulate(only: [], () => tasks.map_index(4, i => choices[i].0.post_call(choices[i].2)))
+    saved = house.deeds(id)[3..]
+    fair: List<List<Deed>> = [
+      [:order_full],
+      [:ask_for_full],
+      [:release, :ask_for_full],
+      [:release, :accept],
+    ]
+    expect fair.any(deeds => deeds == saved)
+    for i, choice in choices {
+      expect replies[i].status() == if saved.has(choice.1) { 200 } else { 400 }
+    }
+  })
+}
+
+test "a review is saved once, even if the server crashes or its disk fails" {
+  is_release = each(true, false)
+  play(() => {
+    house = House()
+    id = house.held_score()
+    review = if is_release {
+      Server.reviews.release(id, "")
+    } else {
+      Server.reviews.order_full(id, "Too far apart.")
+    }
+
+    same_call = house.office.with_header("idempotency-key", "reviewing")
+    _ = simulate(() => same_call.post_call(review))
+    same_call.send(review)
+    expect house.deeds(id)[3..] == [if is_release { Deed.release } else { Deed.order_full }]
   })
 }

@@ -8,7 +8,7 @@ import ../share/rates { Cents, Rates }
 import ../share/stages { Deed }
 import ./fees
 import ./roles { Role }
-import ./score { Offer, Score, Terms }
+import ./score { Event, Offer, Score, Terms }
 import ./sheets { Sheet }
 import ./state { State }
 
@@ -96,7 +96,8 @@ pub fn steps(before: State, after: State, tx: Tx) -> Bool {
       (:grading, :sampling(_)) => by_engraver
       (:sampling(_), :held(_) | :offered(_)) => by_editor
       (:held(offer), :offered(kept)) => manages(tx, was) and kept == offer
-      (:held(offer) | :offered(offer), :full_grading(kept)) => by_engraver and kept == offer
+      (:held(offer), :full_grading(kept)) => (by_engraver or manages(tx, was)) and kept == offer
+      (:offered(offer), :full_grading(kept)) => by_engraver and kept == offer
       (:offered(offer), :settled(settlement)) => by_engraver and settlement.offer == offer
       (:full_grading(offer), :settled(settlement)) => by_editor and settlement.offer == offer
       (:settled(settlement), :paid(kept)) => manages(tx, was) and kept == settlement
@@ -124,11 +125,12 @@ pub fn new_history(before: State, after: State, tx: Tx) -> Bool {
     now.history.size == (was?.history.size else 0) + 1
       and line.by == tx.user_id
       and line.at == tx.now
-      and tells_of(line.deed, was, now)
+      and tells_of(line, was, now)
   })
 }
 
-fn tells_of(deed: Deed, old_row: Score?, now: Score) -> Bool {
+fn tells_of(line: Event, old_row: Score?, now: Score) -> Bool {
+  deed = line.deed
   was = old_row else return deed is :commission
   step: Deed? = match (was.progress, now.progress) {
     (:grading, :withdrawn) => :withdraw
@@ -136,6 +138,7 @@ fn tells_of(deed: Deed, old_row: Score?, now: Score) -> Bool {
     (:sampling(_), :held(_) | :offered(_)) => :finish_sample
     (:held(_), :offered(_)) => :release
     (:offered(_), :settled(_)) => :accept
+    (:held(_), :full_grading(_)) if line.by != was.engraver_id => :order_full
     (:held(_) | :offered(_), :full_grading(_)) => :ask_for_full
     (:full_grading(_), :settled(_)) => :finish_full
     (:settled(_), :paid(_)) => :record_payment
@@ -145,6 +148,13 @@ fn tells_of(deed: Deed, old_row: Score?, now: Score) -> Bool {
   (deed is :amend) == (now.details != was.details)
     and (deed is :change_editor) == (now.editor_id != was.editor_id)
     and if deed is :amend | :change_editor { step is none } else { step == deed }
+}
+
+pub fn reasons(before: State, after: State) -> Bool {
+  every_edit(before, after, (_, was, now) => {
+    (:held(_), :full_grading(_)) = (was.progress, now.progress) else return true
+    now.history.last() is some(line) and (line.by == was.engraver_id or not line.remark.is_blank())
+  })
 }
 
 // ## Grading

@@ -84,6 +84,23 @@ pub fn Score.fee(self) -> Cents? {
 
 pub fn Score.has_had(self, deed: Deed) -> Bool { @history.any(event => event.deed == deed) }
 
+// What someone is told who tries to do something at the wrong time.
+pub fn Score.summary(self) -> Text {
+  match @stage() {
+    :grading => "The engraver hasn't locked their grades yet."
+    :sampling => "The engraver's grades are locked, and the sample is drawn."
+    :held => "The fee is held for a manager to review."
+    :offered if @has_had(:release) =>
+      "The fee has been released, and the engraver has yet to choose."
+    :offered => "The sample is finished, and the engraver has yet to choose."
+    :full_grading if @has_had(:order_full) => "The house has ordered a full grading."
+    :full_grading => "The engraver has asked for every page to be graded."
+    :settled => "The fee is settled."
+    :paid => "The fee has been paid."
+    :withdrawn => "This commission has been withdrawn."
+  }
+}
+
 pub fn Score.sample_size(self) -> Size { min(@terms.sample_size, @details.page_count) }
 
 pub fn Score.is_drawn_whole(self) -> Bool { @sample_size() == @details.page_count }

@@ -45,6 +45,7 @@ pub data ScoreView {
   gap: Gap?,
   was_held: Bool,
   was_released: Bool,
+  was_full_grading_ordered: Bool,
   fee: Cents?,
   is_fully_graded: Bool,
   history: List<HistoryLine>,
@@ -79,6 +80,7 @@ export query one(user: User, db: State, id: Text) -> ScoreView {
     gap: gap(score),
     was_held: score.offer() is some(offer) and score.is_doubtful(offer),
     was_released: score.has_had(:release),
+    was_full_grading_ordered: score.has_had(:order_full),
     fee: score.fee(),
     is_fully_graded: score.settlement()?.full_grades is not none,
     history: history(db, score),

@@ -170,5 +170,11 @@ pub State is saved_state.Stored {
       rules.new_history(before, after, tx),
     )
     proved require kept_new_history
+
+    kept_reasons = tx.keeps_rule(
+      "the house gives a reason for a full grading that it orders",
+      rules.reasons(before, after),
+    )
+    proved require kept_reasons
   }
 }

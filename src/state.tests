@@ -77,8 +77,14 @@ test "a score starts with the rate card's prices" {
     == "a score starts with the rate card's prices"
 }
 
-fn with_line(take score: Score, deed: Deed, by: Str, at: Moment = Moment.epoch()) -> Score {
-  score.history.push(Event { deed, by, at, remark: "" })
+fn with_line(
+  take score: Score,
+  deed: Deed,
+  by: Str,
+  at: Moment = Moment.epoch(),
+  remark: Remark = "",
+) -> Score {
+  score.history.push(Event { deed, by, at, remark })
   score
 }
 
@@ -392,3 +398,20 @@ test "only a manager who didn't engrave the score releases its fee, and unchange
 }
 
 fn engraved_by_mo(score: Score) -> Score { Score { ..score, engraver_id: "mo" } }
+
+test "a manager orders a full grading only of a held fee, with a reason, and in their own name" {
+  (held, in_full) = (doubtful(:held(true_offer())), doubtful(:full_grading(true_offer())))
+  ordered = with_line(in_full, :order_full, "mo", remark: "Too far apart.")
+  expect broken_by_saving(held, "mo", ordered) == "" and broken_by_edit(held, "ann", in_full) == ""
+  expect broken_by_saving(doubtful(:offered(true_offer())), "mo", ordered) == out_of_turn
+  expect broken_by_edit(held, "ed", in_full) == out_of_turn
+  expect broken_by_edit(held, "mo", doubtful(:full_grading(Offer { ..true_offer(), fee: 1 })))
+    == out_of_turn
+  expect broken_by_saving(held, "mo", with_line(in_full, :order_full, "mo", remark: " "))
+    == "the house gives a reason for a full grading that it orders"
+
+  untrue_line = "each change to a score adds a line that says who did what, and when"
+  expect broken_by_saving(held, "mo", with_line(in_full, :ask_for_full, "mo", remark: "Why not?"))
+    == untrue_line
+  expect broken_by_saving(engraved_by_mo(held), "mo", engraved_by_mo(ordered)) == untrue_line
+}

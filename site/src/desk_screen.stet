@@ -108,7 +108,7 @@ view DeskScreen(id: Text) at "/scores/{id}/desk" in Shell {
     } else {
       <div class="empty">
         <h2>"There's nothing for you to grade here"</h2>
-        <p>{@desk.stage.summary}</p>
+        <p>{@desk.summary}</p>
       </div>
     }
   </div>

@@ -1,10 +1,10 @@
 // The engraver's choice between the scaled fee and a full grading. A held fee leaves only the
 // second.
 import widgets/dialog
-import ../../share/rates { Cents }
 import ../../src/scores { Scaling, ScoreView }
 import ../../src/settling
 import ./notation { money }
+import ./outcomes { Outcomes }
 import ./remark_form { RemarkForm }
 
 pub view FeeChoice(score: ScoreView, scaling: Scaling) {
@@ -40,11 +40,6 @@ pub view FeeChoice(score: ScoreView, scaling: Scaling) {
 view FullGradingRequest(score: ScoreView, scaling: Scaling, on.close) {
   live others = score.page_count - score.sample_size
 
-  // The sample's grades stand, so only the other pages' value is unknown.
-  fn outcome(others_value: Cents) -> Text {
-    money(scaling.editors_sample + others_value, score.rates.currency)
-  }
-
   <dialog.Dialog aria-label="Ask for a full grading" on.close={on.close()}>
     <h2>"Have every page graded?"</h2>
     // The topic is the same for a held fee, so that a remark outlasts a release.
@@ -59,20 +54,7 @@ view FullGradingRequest(score: ScoreView, scaling: Scaling, on.close) {
         "{score.editor} will grade the other {@others.with_noun("page", "pages")}. You'll be paid the exact sum of the editor's prices, "
         <strong>"even if that's less than {money(scaling.fee, score.rates.currency)}."</strong>
       </p>
-      <dl class="facts outcomes">
-        <div>
-          <dt>"If your other grades all stand"</dt>
-          <dd class="number">{outcome(scaling.claimed - scaling.engravers_sample)}</dd>
-        </div>
-        <div>
-          <dt>"The least it could be"</dt>
-          <dd class="number">{outcome(@others * score.rates.price(:open))}</dd>
-        </div>
-        <div>
-          <dt>"The most it could be"</dt>
-          <dd class="number">{outcome(@others * score.rates.price(:crowded))}</dd>
-        </div>
-      </dl>
+      <Outcomes score={score} scaling={scaling} is_for_engraver={true}/>
     </RemarkForm>
   </dialog.Dialog>
 }

@@ -3,18 +3,23 @@ import widgets/dialog
 import ../../src/reviews
 import ../../src/scores { Scaling, ScoreView }
 import ./notation { money }
+import ./outcomes { Outcomes }
 import ./remark_form { RemarkForm }
 
-type Choice = release
+type Choice = release | order_full
 
 pub view FeeReview(score: ScoreView, scaling: Scaling) {
   var open: Choice? = none
 
   <div class="row">
+    <button on.click={@open = :order_full}>"Order a full grading"</button>
     <button class="primary" on.click={@open = :release}>"Release the fee"</button>
   </div>
   if @open is some(:release) {
     <ReleaseDialog score={score} scaling={scaling} on.close={@open = none}/>
+  }
+  if @open is some(:order_full) {
+    <OrderDialog score={score} scaling={scaling} on.close={@open = none}/>
   }
 }
 
@@ -29,6 +34,29 @@ view ReleaseDialog(score: ScoreView, scaling: Scaling, on.close) {
       on.close={on.close()}
     >
       <p>"The fee can't be held again, and the house can no longer order a full grading."</p>
+    </RemarkForm>
+  </dialog.Dialog>
+}
+
+view OrderDialog(score: ScoreView, scaling: Scaling, on.close) {
+  live others = score.page_count - score.sample_size
+
+  <dialog.Dialog aria-label="Order a full grading" on.close={on.close()}>
+    <h2>"Have every page graded?"</h2>
+    <RemarkForm
+      topic="order"
+      label="Reason, for everyone on the score"
+      button="Order it"
+      on.send={await Server.reviews.order_full(score.id, value)}
+      on.close={on.close()}
+    >
+      <p>
+        "The editor will grade the other {@others.with_noun("page", "pages")}. The fee will be the exact sum of the editor's prices, "
+        <strong>
+          "whether that's more or less than {money(scaling.fee, score.rates.currency)}."
+        </strong>
+      </p>
+      <Outcomes score={score} scaling={scaling}/>
     </RemarkForm>
   </dialog.Dialog>
 }

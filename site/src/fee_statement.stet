@@ -21,7 +21,11 @@ pub view FeeStatement(score: ScoreView, scaling: Scaling) {
       <p class="muted given-up">
         "The scaled fee of "
         <del>{money(scaling.fee, @currency)}</del>
-        " was given up for a full grading."
+        if score.was_full_grading_ordered {
+          " was set aside when the house ordered a full grading."
+        } else {
+          " was given up for a full grading."
+        }
       </p>
     } else {
       <Working scaling={scaling} currency={@currency}/>

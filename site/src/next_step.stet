@@ -22,6 +22,10 @@ fn news(score: ScoreView) -> (Text, Text) {
       "{score.engraver} is considering the fee",
       "Only the engraver can accept it, or ask for every page to be graded.",
     )
+    :full_grading if score.was_full_grading_ordered => (
+      "{score.editor} is grading the other pages",
+      "The house has ordered a full grading. The fee will be the exact sum of the editor's page prices.",
+    )
     :full_grading => (
       "{score.editor} is grading the other pages",
       "The fee will be the exact sum of the editor's page prices.",
@@ -58,9 +62,15 @@ fn errand(score: ScoreView) -> (Text, Text)? {
   } else if score.deeds.has(:accept) {
     ("Your fee is ready", "Every page was drawn, so this is the exact sum.")
   } else if score.deeds.has(:finish_full) {
+    cause: Text = if score.was_full_grading_ordered {
+      "The house has ordered"
+    } else {
+      "{score.engraver} has asked for"
+    }
+
     (
       "Grade the other pages",
-      "{score.engraver} has asked for a full grading. The sample's grades stand, which leaves {others}.",
+      "{cause} a full grading. The sample's grades stand, which leaves {others}.",
     )
   } else if score.deeds.has(:record_payment) {
     ("Pay {score.engraver}", "The fee is settled. Record it here once it has been paid.")
