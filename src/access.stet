@@ -116,6 +116,10 @@ pub fn may_be_told(member: Member, score: Score) -> Bool {
   not member.disabled and Caller { id: member.id, rank: member.role }.may_see(score)
 }
 
+pub fn may_review(member: Member, score: Score) -> Bool {
+  not member.disabled and Caller { id: member.id, rank: member.role }.may_do(:release, score)
+}
+
 pub fn score(db: State, caller: Caller, id: Str) -> Score {
   claim succeeds == (db.scores.row(id) is some(saved) and is_insider(caller, saved))
   claim if succeeds {

@@ -1,11 +1,11 @@
-// Email that tells an engraver or an editor when a score has moved. It never has a grade or a fee
-// in it, but only a link.
+// Email that tells people when a score has moved. It never has a grade or a fee in it, but only a
+// link.
 import error
 import json { Json }
 import smtp
 import server/jobs
 import server/mail
-import server/members { Member }
+import server/members { Member, Members }
 import server/saved_state { Tx }
 import ./access
 import ./mail_settings { Mailer }
@@ -24,11 +24,12 @@ Notices is jobs.Queue {
   Value = Notice
 }
 
-fn news(score: Score) -> Text {
+fn news(score: Score, reader_id: Str) -> Text {
   match score.stage() {
     :grading => "You have a new commission"
     :sampling => "A sample is ready for you to grade"
-    :held => "Your fee is held for review"
+    :held if reader_id == score.engraver_id => "Your fee is held for review"
+    :held => "A fee is held for your review"
     :offered => "Your fee is ready for your decision"
     :full_grading if score.has_had(:order_full) => "The house has ordered a full grading"
     :full_grading => "The engraver has asked for a full grading"
@@ -39,8 +40,12 @@ fn news(score: Score) -> Text {
 }
 
 // The ids of those who are to hear of the stage that the score is at.
-fn readers_of(score: Score) -> List<Text> {
+fn readers_of(score: Score, accounts: Members) -> List<Text> {
   match score.stage() {
+    :held => {
+      reviewers = accounts.list().items.filter(member => access.may_review(member, score))
+      reviewers.map(member => copy member.id) + [score.engraver_id]
+    }
     :full_grading if score.has_had(:order_full) => [score.engraver_id, score.editor_id]
     :sampling | :full_grading => [score.editor_id]
     else => [score.engraver_id]
@@ -51,12 +56,12 @@ fn readers_of(score: Score) -> List<Text> {
 // of a stage that they've heard of.
 pub fn queue(edit tx: Tx, score_id: Str, was: Score?, now: Score) {
   told: List<Text> = if was is some(earlier) and earlier.stage() == now.stage() {
-    readers_of(earlier)
+    readers_of(earlier, tx.members)
   } else {
     []
   }
 
-  for reader_id in readers_of(now) {
+  for reader_id in readers_of(now, tx.members) {
     if reader_id == tx.user_id or told.has(reader_id) { continue }
     Notices {}.add(edit tx, reader_id, Notice { score_id, reader_id, stage: now.stage().name })
   }
@@ -71,7 +76,8 @@ pub fn send_all() {
 fn send(mailer: Mailer, site_url: Href, notice: Notice) {
   score = database.state().scores.get(notice.score_id) else return
   reader = database.members().get(notice.reader_id) else return
-  if score.stage().name != notice.stage or not readers_of(score).has(reader.id) { return }
+  if score.stage().name != notice.stage { return }
+  if not readers_of(score, database.members()).has(reader.id) { return }
   if access.may_be_told(reader, score) { tell(mailer, site_url, reader, notice.score_id, score) }
 }
 
@@ -86,8 +92,8 @@ pub fn tell(mailer: Mailer, site_url: Href, reader: Member, score_id: Str, score
   message = smtp.Mail {
     sender: smtp.Mailbox { name: "Fair Copy", address: mailer.sender },
     to: [smtp.Mailbox { name: "", address }],
-    subject: news(score),
-    text: "{news(score)}: {score.details.title}\n\n{link}\n",
+    subject: news(score, reader.id),
+    text: "{news(score, reader.id)}: {score.details.title}\n\n{link}\n",
   }
 
   with mail.Transport = mailer.relay { jobs.require_sent(mail.try_send("", message)) }

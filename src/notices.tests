@@ -1,9 +1,10 @@
-import server/scenarios { Checkpoint, checkpoint, set_peer, wait }
-import ./commissions
+import server/scenarios { Checkpoint, checkpoint, kill, set_peer, start, wait }
+import ./commissions { Commission }
 import ./house { House, finishing_full, finishing_sample, grade, locking, on_desk }
 import ./main { play }
 import ./payments
 import ./people { invited }
+import ./reviews
 import ./roles { Role }
 import ./sampling
 import ./settling
@@ -128,5 +129,103 @@ test "mail that the relay held up goes only to someone who may still see the sco
     set_peer("smtp", :ok)
     wait(15m)
     expect mail_to("ed", since).size == news
+  })
+}
+
+// ## Held fees
+
+// Returns the id of a score whose fee will be held as soon as Ed hands in.
+fn about_to_be_held(house: House) -> Text {
+  id = house.commission(Commission { ..house.trio(), tolerance: 25 })
+  grade(house.ann, id, "DDDDDD")
+  house.ann.send(locking(house.ann, id))
+  grade(house.ed, id, "EE")
+  wait(10s)
+  id
+}
+
+// The subject and the text of each mail that someone has been sent.
+fn whole_mail_to(name: Str, since: Checkpoint) -> List<(Text, Text)> {
+  wait(10s)
+  since.outgoing_calls("MAIL {name}@example.com")
+    .map(call => (call.header("Subject"), copy call.body))
+}
+
+test "a hold is mailed once to the engraver, and to each manager who may review it and didn't cause it" {
+  (anns_role, eds_role) = (each(Role.engraver, Role.manager), each(Role.editor, Role.manager))
+  play(() => {
+    house = House()
+    (_, (_, gone_id), (_, flo_id)) =
+      (invited("Mo", :manager), invited("Gone", :manager), invited("Flo", :editor))
+    id = about_to_be_held(house)
+    house.office.send(Server.people.set_disabled(gone_id, true))
+    house.office.send(Server.people.set_role(house.ann_id, anns_role))
+    house.office.send(Server.people.set_role(house.ed_id, eds_role))
+    since = checkpoint()
+    house.ed.send(finishing_sample(house.ed, id))
+    wait(10s)
+    house.office.send(Server.commissions.change_editor(id, flo_id))
+    kill()
+    start([])
+    expect whole_mail_to("ann", since) == [whole_mail("Your fee is held for review", id)]
+    for name in ["admin", "mo"] {
+      expect whole_mail_to(name, since) == [whole_mail("A fee is held for your review", id)]
+    }
+
+    expect since.outgoing_calls("MAIL").size == 3
+  })
+}
+
+test "a gap that's within the tolerance is no manager's mail" {
+  play(() => {
+    house = House()
+    since = checkpoint()
+    _ = house.sampled_score(19, "CD")
+    expect mail_to("ann", since).last() == "Your fee is ready for your decision: Trio"
+    expect mail_to("admin", since) == []
+  })
+}
+
+test "an order is mailed to the engraver and to a later editor, but not to an editor who gave it" {
+  play(() => {
+    house = House()
+    ((_, flo_id), id) = (invited("Flo", :editor), house.held_score())
+    house.office.send(Server.people.set_role(house.ed_id, :manager))
+    wait(10s)
+    since = checkpoint()
+    house.ed.send(Server.reviews.order_full(id, "Too far apart."))
+    wait(10s)
+    house.office.send(Server.commissions.change_editor(id, flo_id))
+    for name in ["ann", "flo"] {
+      expect whole_mail_to(name, since) == [whole_mail("The house has ordered a full grading", id)]
+    }
+
+    expect since.outgoing_calls("MAIL").size == 2
+  })
+}
+
+test "a hold's mail that the relay held up goes only to those who may still review it" {
+  is_released = each(false, true)
+  play(() => {
+    house = House()
+    ((_, mo_id), id) = (invited("Mo", :manager), about_to_be_held(house))
+    set_peer("smtp", :down)
+    house.ed.send(finishing_sample(house.ed, id))
+    house.office.send(Server.commissions.change_editor(id, mo_id))
+    house.office.send(Server.people.set_role(mo_id, :editor))
+    if is_released { house.office.send(Server.reviews.release(id, "")) }
+    wait(10s)
+    since = checkpoint()
+    set_peer("smtp", :ok)
+    wait(15m)
+    expect mail_to("mo", since) == []
+    expect mail_to("admin", since).size == if is_released { 0 } else { 1 }
+    expect mail_to("ann", since) == [
+      if is_released {
+        "Your fee is ready for your decision: Trio"
+      } else {
+        "Your fee is held for review: Trio"
+      },
+    ]
   })
 }
