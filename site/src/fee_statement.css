@@ -11,7 +11,7 @@
   background: var(--muted);
 }
 
-.term { display: grid; justify-items: center; line-height: 1.3 }
+.term { display: grid; justify-items: center; line-height: 1.3; text-align: center }
 .term b { font-size: 1.15rem }
 .sign { color: var(--muted-foreground); font-size: 1.4rem }
 .fraction .term:last-child { margin-top: .4rem; padding-top: .4rem; border-top: 1.5px solid }

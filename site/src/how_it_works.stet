@@ -12,7 +12,7 @@ pub view HowItWorks() {
     </li>
     <li>
       <strong>"The whole fee is scaled"</strong>
-      " by the editor's value for those pages over the engraver's."
+      " by the editor's value for those pages over the engraver's. If the two are further apart than an agreed tolerance, a manager reviews the fee first."
     </li>
     <li>
       <strong>"The engraver accepts, or has every page graded."</strong>
