@@ -12,6 +12,7 @@ import ./main { play }
 import ./payments
 import ./people { invited }
 import ./pictures { adding_picture }
+import ./reviews
 import ./score { Details }
 import ./settling
 
@@ -63,8 +64,11 @@ const only_for_admins = """
 fn set_up_users(name: Str, has_full_gradings: Bool = false) -> Customer {
   (signed_out, admin) = (joined("old-{name}"), signed_in("admin"))
   expect signed_out.post("/_calls/sign_out", "").status() == 204
+
+  // A manager is mailed about anyone's held fee, so their address mustn't mark them as one user's.
+  initial = name.first_bytes(1)
   ((clerk, _), (leaver, leaver_id)) =
-    (invited("clerk-{name}", :manager), invited("left-{name}", :manager))
+    (invited("clerk-{initial}", :manager), invited("left-{initial}", :manager))
   ((engraver, engraver_id), (editor, editor_id)) =
     (invited(name), invited("editor-{name}", :editor))
   commission = Commission {
@@ -89,6 +93,11 @@ fn set_up_users(name: Str, has_full_gradings: Bool = false) -> Customer {
     for (stage, count) in [(Stage.settled, 4), (Stage.offered, 2), (Stage.full_grading, 4)] {
       for _ in 0..count { take_toward_full_grading(house, commission, stage) }
     }
+
+    for is_ordered in [true, true, false, false] {
+      id = hold_fee(house, commission)
+      if is_ordered { admin.send(Server.reviews.order_full(id, "Too far apart.")) }
+    }
   }
 
   admin.send(Server.people.set_role(editor_id, :editor))
@@ -98,13 +107,15 @@ fn set_up_users(name: Str, has_full_gradings: Bool = false) -> Customer {
     staff: [copy admin, copy clerk],  // They may see every user's data.
     staff_only: [
       "/_calls/people/*", "/_calls/commissions/*", "/_calls/payments/*", "/_calls/rate_card/update",
+      "/_calls/reviews/*",
     ],
     refused: [(signed_out, "/_calls/account/me"), (clerk, only_for_admins)],
     leavers: [(leaver, admin.new_call(Server.people.set_disabled(leaver_id, true)))],
   }
 }
 
-// Sends every call that the test couldn't make up by itself, and leaves one score to be graded.
+// Sends every call that the test couldn't make up by itself, and leaves one score to be graded and
+// one fee held.
 pub fn settle_scores(house: House, commission: Commission) {
   unlocked = house.commission(commission)
   details = Details { title: commission.title, composer: commission.composer, page_count: 3 }
@@ -131,17 +142,31 @@ pub fn settle_scores(house: House, commission: Commission) {
       house.office.send(Server.payments.record(id, ""))
     }
   }
+
+  house.office.send(Server.reviews.release(hold_fee(house, commission), ""))
+  house.office.send(Server.reviews.order_full(hold_fee(house, commission), "Too far apart."))
+  _ = hold_fee(house, commission)
+}
+
+fn hold_fee(house: House, commission: Commission) -> Text {
+  finished_sample(house, Commission { ..commission, tolerance: 0 })
+}
+
+// Returns the id of a new score of two pages, on whose sample the graders disagree.
+fn finished_sample(house: House, commission: Commission) -> Text {
+  id = house.commission(Commission { ..commission, page_count: 2, sample_size: 1 })
+  house.ann.send(Server.desk.set_grade(id, 1, 2, :light))
+  house.ann.send(locking(house.ann, id))
+  house.ed.send(Server.desk.set_grade(id, 1, 2, :dense))
+  house.ed.send(finishing_sample(house.ed, id))
+  id
 }
 
 // The search replays these calls, but each replayed lock has a new draw, and a hand-in has to name
 // the very pages that are on the desk. With two pages that's so half of the time, and it can also
 // go on from the scores that are left waiting.
 fn take_toward_full_grading(house: House, commission: Commission, last_stage: Stage) {
-  id = house.commission(Commission { ..commission, page_count: 2, sample_size: 1 })
-  house.ann.send(Server.desk.set_grade(id, 1, 2, :light))
-  house.ann.send(locking(house.ann, id))
-  house.ed.send(Server.desk.set_grade(id, 1, 2, :dense))
-  house.ed.send(finishing_sample(house.ed, id))
+  id = finished_sample(house, commission)
   if last_stage is :offered { return }
   house.ann.send(Server.settling.ask_for_full(id, ""))
   house.ed.send(Server.desk.set_grade(id, 1, 2, :dense))

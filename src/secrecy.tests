@@ -10,6 +10,7 @@ import ./main { play }
 import ./payments
 import ./people { invite_and_delete, invited }
 import ./pictures { adding_picture }
+import ./reviews
 import ./score { Details }
 import ./settling
 
@@ -21,6 +22,8 @@ pub fn pry(outsider: TestClient, id: Str) {
   details = Details { title: "Trio", composer: "Farrenc", page_count: 6 }
   _ = outsider.post_call(adding_picture(id, 1))
   _ = outsider.post_call(Server.commissions.amend(id, Edit.of(details, details)))
+  _ = outsider.post_call(Server.reviews.release(id, ""))
+  _ = outsider.post_call(Server.reviews.order_full(id, "Too far apart."))
   _ = outsider.post_call(Server.settling.accept(id))
   _ = outsider.post_call(Server.settling.ask_for_full(id, ""))
   _ = outsider.post_call(Server.settling.finish_full(id, Seen.of([]), ""))

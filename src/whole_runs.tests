@@ -1,4 +1,5 @@
-// Takes scores from commission to payment by drawn steps, beside a plain model of SPEC.md.
+// Takes scores from commission to payment by drawn steps, beside a plain model of SPEC.md and of
+// the hold in NOTES.md.
 import calls { Edit }
 import random { Rng }
 import server/scenarios { TestClient, kill, start }
@@ -10,7 +11,8 @@ import ./main { play }
 import ./payments
 import ./people { invited }
 import ./rate_card
-import ./score { Details }
+import ./reviews
+import ./score { Details, Tolerance }
 import ./scores
 import ./settling
 import ./desk
@@ -59,8 +61,8 @@ fn engrave(house: House, edit ann: Grader, edit rng: Rng, id: Str) -> Int {
   }
 }
 
-// Two editors pass the score between them until one hands in. Returns that one's value for `pages`.
-fn check(house: House, edit editors: List<Grader>, edit rng: Rng, id: Str, pages: [Int]) -> Int {
+// Two editors pass the score between them until one hands in. Returns that one.
+fn check(house: House, edit editors: List<Grader>, edit rng: Rng, id: Str, pages: [Int]) -> Grader {
   is_sample = house.office.send(Server.scores.one(id)).stage is :sampling
   loop {
     edit editor = editors[rng.below(2)]
@@ -81,13 +83,26 @@ fn check(house: House, edit editors: List<Grader>, edit rng: Rng, id: Str, pages
 
     status = editor.client.post_call(handing_in).status()
     expect status == if editor.value(pages) is none { 400 } else { 200 }
-    if editor.value(pages) is some(value) { return value }
+    if editor.value(pages) is not none { return copy editor }
   }
+}
+
+// The least whole percentage of the editor's value that covers the differences.
+fn gap_between(ann: Grader, editor: Grader, drawn: [Int]) -> Int {
+  var differences = 0, percent = 0
+  for page in drawn {
+    prices = [ann.cents.get(page) else never, editor.cents.get(page) else never].sorted()
+    differences += prices[1] - prices[0]
+  }
+
+  while percent * (editor.value(drawn) else never) < 100 * differences { percent += 1 }
+  percent
 }
 
 test "however a score gets there, it's paid what the brief says" with scenarios {
   set_time_limit(5m)
   var rng = random.new(each(0..40))
+  tolerance: Tolerance? = if each(false, true) { rng.below(101) } else { none }
   play(() => {
     (house, (flo, flo_id)) = (House(), invited("Flo", :editor))
     var ann = Grader { client: house.ann, id: house.ann_id }
@@ -97,23 +112,38 @@ test "however a score gets there, it's paid what the brief says" with scenarios 
     ]
     sample_size = rng.between(1, 4)
     _ = house.office.send(Server.rate_card.update(Edit.of(starting_rates, agreed_rates)))
-    id = house.commission(Commission { ..house.trio(), sample_size })
+    id = house.commission(Commission { ..house.trio(), sample_size, tolerance })
     _ = house.office.send(Server.rate_card.update(Edit.of(agreed_rates, starting_rates)))
 
     pages = pages_up_to(engrave(house, edit ann, edit rng, id))
     drawn = house.drawn(id)
     expect drawn.size == min(sample_size, pages.size)
-    by_editor = check(house, edit editors, edit rng, id, drawn)
+    checker = check(house, edit editors, edit rng, id, drawn)
+    by_editor = checker.value(drawn) else never
     (whole, by_engraver) = (ann.value(pages) else never, ann.value(drawn) else never)
     var due = (F64(whole * by_editor) / F64(by_engraver)).round().to_int() else never
     expect ann.client.send(Server.scores.one(id)).fee == due
 
     others = pages.filter(page => not drawn.has(page))
-    if others.is_empty() or rng.chance(0.3) {
+    gap = gap_between(ann, checker, drawn)
+    var is_held = tolerance is some(most) and gap > most and not others.is_empty()
+    shown = ann.client.send(Server.scores.one(id))
+    expect shown.gap?.percent == tolerance.map(_ => gap) and (shown.stage is :held) == is_held
+    if is_held and rng.chance(0.4) {
+      house.office.send(Server.reviews.release(id, ""))
+      is_held = false
+    }
+
+    if not is_held and (others.is_empty() or rng.chance(0.3)) {
       ann.client.send(Server.settling.accept(id))
     } else {
-      ann.client.send(Server.settling.ask_for_full(id, ""))
-      due = by_editor + check(house, edit editors, edit rng, id, others)
+      if is_held and rng.chance(0.6) {
+        house.office.send(Server.reviews.order_full(id, "Too far apart."))
+      } else {
+        ann.client.send(Server.settling.ask_for_full(id, ""))
+      }
+
+      due = by_editor + (check(house, edit editors, edit rng, id, others).value(others) else never)
     }
 
     house.office.send(Server.payments.record(id, ""))

@@ -1,5 +1,6 @@
 #!/usr/bin/env python3
-"""Takes the longest score, at the most extreme prices, through the built server to a full grading."""
+"""Takes the longest score, at the most extreme prices, through the built server to a full grading,
+and then to a hold and each of its two reviews."""
 import json
 import os
 import re
@@ -84,6 +85,26 @@ def settle_longest_score():
     assert ann.count_drawn(score_id) == SAMPLE
 
     ann.call("settling/ask_for_full", id=score_id, remark="")
+    ed.hand_in("settling/finish_full", score_id, "open", remark="")
+    assert ann.call("scores/one", id=score_id)["fee"] == SAMPLE * TOP_PRICE + (PAGES - SAMPLE)
+
+    def held_score(by_engraver, by_editor):
+        held_id = admin.call("commissions/add", shown_rates=steep, commission={**commission, "tolerance": 99})
+        ann.hand_in("sampling/lock", held_id, by_engraver)
+        ed.hand_in("sampling/finish", held_id, by_editor, remark="")
+        held = ann.call("scores/one", id=held_id)
+        assert held["stage"] == "held"
+        return held_id, held["gap"]["percent"], held["fee"]
+
+    score_id, gap, fee = held_score("crowded", "open")
+    assert (gap, fee) == (100 * (TOP_PRICE - 1), PAGES)
+    admin.call("reviews/release", id=score_id, remark="x" * 1_000)
+    ann.call("settling/accept", id=score_id)
+    assert ann.call("scores/one", id=score_id)["fee"] == PAGES
+
+    score_id, gap, fee = held_score("open", "crowded")
+    assert (gap, fee) == (100, PAGES * TOP_PRICE)
+    admin.call("reviews/order_full", id=score_id, reason="x" * 1_000)
     ed.hand_in("settling/finish_full", score_id, "open", remark="")
     assert ann.call("scores/one", id=score_id)["fee"] == SAMPLE * TOP_PRICE + (PAGES - SAMPLE)
 
