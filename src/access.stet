@@ -99,6 +99,24 @@ pub fn Caller.is_awaited(self, score: Score) -> Bool {
     or @may_do(:record_payment, score)
 }
 
+// The house can't take an offer away. It can only change the editor, and the engraver can still
+// accept.
+pub proof fn an_offer_is_the_engravers(caller: Caller, score: Score, deed: Deed) {
+  require score.progress is :offered(_)
+  claim if caller.id == score.engraver_id {
+    caller.may_do(:accept, score)
+  } else {
+    deed is :change_editor or not caller.may_do(deed, score)
+  }
+}
+
+// A held fee is the turn of every manager but its engraver, and of nobody else.
+pub proof fn a_hold_is_the_managers_turn(caller: Caller, score: Score) {
+  require score.progress is :held(_)
+  claim caller.is_awaited(score)
+    == (caller.rank >= Role.manager.rank() and caller.id != score.engraver_id)
+}
+
 spec fn is_insider(caller: Caller, score: Score) -> Bool {
   caller.id == score.engraver_id
     or (caller.id == score.editor_id and caller.rank >= Role.editor.rank())

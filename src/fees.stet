@@ -55,12 +55,31 @@ pub data Gap { differences: Cents, percent: Int }
 pub fn gap(rates: Rates, pages: [GradedPage]) -> Gap {
   require pages.any(page => page.in_sample is not none)
 
+  claim is_the_gap(result, rates, pages)
+
+  // No disagreement is hidden, whether by rounding or by one the other way.
+  claim (result.percent == 0)
+    == pages.all(page => page.in_sample is none or page.in_sample == page.by_engraver)
+
   differences = pages.sum(page => {
     by_editor = page.in_sample else return 0
     (rates.price(by_editor) - rates.price(page.by_engraver)).abs()
   })
 
   Gap { differences, percent: (100 * differences).ceil_div(editors_sample_value(rates, pages)) }
+}
+
+pub spec fn is_the_gap(found: Gap, rates: Rates, pages: [GradedPage]) -> Bool {
+  drawn = pages.filter(page => page.in_sample is not none)
+  editors = drawn.sum(page => rates.price(page.in_sample else page.by_engraver))
+  differences = drawn.sum(page => {
+    (one, other) =
+      (rates.price(page.by_engraver), rates.price(page.in_sample else page.by_engraver))
+    max(one, other) - min(one, other)
+  })
+
+  found.differences == differences
+    and (found.percent - 1) * editors < 100 * differences <= found.percent * editors
 }
 
 // The fee after a full grading.

@@ -2,6 +2,7 @@
 // proved against these, which share none of their helpers.
 import ../share/grades { Grade }
 import ../share/rates { Rates }
+import ./fees { is_the_gap }
 import ./score { Offer, Score }
 import ./scores { Scaling, ScoreView }
 
@@ -22,6 +23,18 @@ pub spec fn shows_truly(reply: ScoreView, score: Score) -> Bool {
     ) and shows_grades(reply, settlement.offer, settlement.full_grades)
     else => reply.scaling is none and not reply.is_fully_graded
   }
+}
+
+pub spec fn shows_the_gap(reply: ScoreView, score: Score) -> Bool {
+  if reply.tolerance != score.terms.tolerance { return false }
+  pages = match score.progress {
+    :held(offer) | :offered(offer) | :full_grading(offer) => offer.pages
+    :settled(settlement) | :paid(settlement) => settlement.offer.pages
+    else => return reply.gap is none
+  }
+
+  gap = reply.gap else return score.terms.tolerance is none
+  score.terms.tolerance is not none and is_the_gap(gap, score.terms.rates, pages)
 }
 
 // During the sample, everyone but the engraver is shown the pages that were really drawn.

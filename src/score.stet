@@ -4,6 +4,7 @@ import ../share/grades { Grade }
 import ../share/rates { Cents, Rates }
 import ../share/stages { Deed, Stage }
 import ./fees { GradedPage }
+import ./rules
 
 // A form shows the message that follows each `where`.
 pub type Title = Text
@@ -107,6 +108,9 @@ pub fn Score.is_drawn_whole(self) -> Bool { @sample_size() == @details.page_coun
 
 // Whether the sample calls for its fee to be held. One of every page leaves nothing in doubt.
 pub fn Score.is_doubtful(self, offer: Offer) -> Bool {
+  claim result
+    == (@terms.sample_size < @details.page_count and rules.is_over_tolerance(@terms, offer))
+
   tolerance = @terms.tolerance else return false
   not @is_drawn_whole() and fees.gap(@terms.rates, offer.pages).percent > tolerance
 }

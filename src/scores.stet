@@ -6,7 +6,7 @@ import ../share/stages { Deed, Stage }
 import ./access { Caller }
 import ./account { name_of }
 import ./fees { Gap }
-import ./figures { is_its_working, shows_the_draw, shows_truly }
+import ./figures { is_its_working, shows_the_draw, shows_the_gap, shows_truly }
 import ./pictures
 import ./score { Offer, Score }
 import ./sheets { Sheet }
@@ -57,6 +57,7 @@ export query one(user: User, db: State, id: Text) -> ScoreView {
   claim if succeeds {
     db.scores.row(id) is some(saved)
       and shows_truly(result, saved)
+      and shows_the_gap(result, saved)
       and shows_the_draw(result, saved, user.id)
   }
 
