@@ -199,17 +199,18 @@ pub fn offers(before: State, after: State) -> Bool {
     (:sampling(sample), :held(offer) | :offered(offer)) =
       (was.progress, now.progress) else return true
     (locked, checked) = (sheet_of(before, id, was.engraver_id), sheet_of(before, id, was.editor_id))
-    has_their_grades = every i in 0..offer.pages.size {
-      editors_grade = if sample.has(i + 1) { checked.grades.get(i + 1) } else { none }
-      offer.pages[i].by_engraver == locked.grades.get(i + 1)
-        and offer.pages[i].in_sample == editors_grade
-    }
-
     offer.pages.size == was.details.page_count
-      and sample.all(page => checked.grades.has(page))
-      and has_their_grades
+      and has_their_grades(offer, sample, locked, checked)
       and offer.fee == fees.scaled_fee(was.terms.rates, offer.pages)
   })
+}
+
+pub fn has_their_grades(offer: Offer, sample: [Int], locked: Sheet, checked: Sheet) -> Bool {
+  sample.all(page => checked.grades.has(page)) and every i in 0..offer.pages.size {
+    editors_grade = if sample.has(i + 1) { checked.grades.get(i + 1) } else { none }
+    offer.pages[i].by_engraver == locked.grades.get(i + 1)
+      and offer.pages[i].in_sample == editors_grade
+  }
 }
 
 pub fn holds(before: State, after: State) -> Bool {

@@ -6,7 +6,8 @@ import ./access { Caller }
 import ./desk { Mark }
 import ./draw
 import ./fees { GradedPage }
-import ./score { Offer, Remark, Score }
+import ./rules
+import ./score { Offer, Progress, Remark, Score }
 import ./sheets { Sheet }
 import ./state { State }
 
@@ -60,18 +61,12 @@ export mutation finish(
     score.pages_to_grade().has(page) and checked.grades.has(page)
   }
 
-  pages = side_by_side(score, sample, sheets.unseal(db, id, score), checked)
+  locked = sheets.unseal(db, id, score)
+  pages = side_by_side(score, sample, locked, checked)
   offer = Offer { fee: fees.scaled_fee(score.terms.rates, pages), pages }
-  db.record(
-    edit tx,
-    :finish_sample,
-    id,
-    Score {
-      ..score,
-      progress: if score.is_doubtful(offer) { :held(offer) } else { :offered(offer) },
-    },
-    remark: remark,
-  )
+  prove rules.has_their_grades(offer, sample, locked, checked)
+  progress: Progress = if score.is_doubtful(offer) { :held(offer) } else { :offered(offer) }
+  db.record(edit tx, :finish_sample, id, Score { ..score, progress }, remark: remark)
 }
 
 fn side_by_side(score: Score, sample: [Int], locked: Sheet, checked: Sheet) -> List<GradedPage> {
