@@ -1,7 +1,7 @@
 # Notes
 
 ## Open questions about the spec
-None.
+- **Is a manager's estimate too rough before the sample is finished?** Estimates were asked for at "the best grade that's available". Counting a hidden grade would give it away, since the figure moves by that grade's price. So that's read as available *to whoever is looking*, and a manager's estimate has every page at C until the sample is finished, unless they grade that score themselves. A closer figure would mean giving up a rule under "The grades".
 
 ## Rules that must always hold
 Who may see and do what:
@@ -39,6 +39,13 @@ The hold:
 - The engraver may ask for a full grading of a held fee. Of that, a release and an order, the first that's saved stands, and one that no longer fits is refused, saying why.
 - No screen or mail says that the engraver asked for a full grading that the house ordered.
 
+The estimate:
+- A score has an *estimate* while it's with its engraver, in its sample check or in a full grading, and at no other time.
+- An estimate counts each of the score's pages exactly once, at one of that score's own prices. That's the price of the editor's grade, else the engraver's, else C. Nothing is scaled, and a grade past the last page doesn't count.
+- It counts only grades that its reader may see, so two people's estimates of one score can differ. The engraver's grades count for the engraver alone until the sample is finished, and the editor's for the editor alone until they're handed in.
+- An estimate is never shown as a fee, and never changes what's held, offered, settled or paid, or those totals.
+- "In progress" is exactly the sum of the estimates in that list, currency by currency.
+
 ## Other rules that a user would notice
 - Anyone can join, and starts as an engraver with no scores. Everyone who is signed in can read the rate card.
 - Managers can invite only engravers. An admin invites or appoints editors, managers and admins. Only an admin can change a role by inviting someone again, or delete the invitation of anyone but an engraver.
@@ -47,6 +54,8 @@ The hold:
 - A score that needs an editor is under "Your turn" as "Choose a new editor" for those managers, and its screen tells them why. During the sample or a full grading, it tells everyone else only that it's waiting for a new editor. The engraver's own turns go on. All this ends when it gets another editor, or the old one is restored, and an open screen follows within two seconds.
 - Everyone on a score sees its tolerance among the terms, with what it can lead to, and its gap and the working from when the sample is finished. A score with no tolerance shows neither.
 - Everyone on a held score sees all that an offer shows, and why it's held. The list totals held fees apart from those on offer, whenever it has any.
+- Only the list shows an estimate. It's in the Fee column, after "about" and in quieter type, and sorts among the fees by its amount. The unfinished grades of an editor who has been replaced count in nobody's estimate.
+- "In progress" comes before the other totals, begins with "about", and has a sentence that says how estimates are made. Both are shown only while the list has an estimate, and not to someone whose role is editor, who has no totals. All five totals fit on a phone.
 - A held fee is under "Your turn" as "Review the fee" for every manager but its engraver, who has no turn. If the score also needs an editor, they're shown both. Before ordering a full grading, they're shown the least and the most that it could come to.
 - A hold is mailed to the engraver, in place of the offer, and once to each manager who may review it. Someone who becomes a manager later has the turn, but no mail. A release is mailed to the engraver as an offer. An order is mailed to the engraver, the editor and any later editor. Nobody is mailed about their own deed.
 - Managers aren't mailed when a payment is due, and nobody is mailed because a score needs an editor.
