@@ -17,6 +17,7 @@ import ./blind_writes  // for its proofs
 import ./desk
 import ./hidden_draw  // for its proof
 import ./notices
+import ./overview
 import ./people
 import ./routes
 import ./sampling
@@ -34,6 +35,7 @@ claim never uses private_rows.read_as except [sheets.open_own, sampling.finish, 
 // blind_writes.stet, so give one to any that's added.
 claim never uses sheets.open_own except [
   desk.open,
+  overview.scores,
   scores.one,
   desk.set_grade,
   sampling.Lock.save,

@@ -5,6 +5,7 @@ import ../share/rates { Cents, Currency }
 import ../share/stages { Stage }
 import ./access { Caller }
 import ./account { name_of }
+import ./estimates
 import ./figures { is_its_fee }
 import ./score { Score }
 import ./state { State }
@@ -18,6 +19,7 @@ pub data ScoreRow {
   editor: Text,
   stage: Stage,
   fee: Cents?,
+  estimate: Cents?,
   currency: Currency,
   is_my_turn: Bool,
 }
@@ -45,6 +47,7 @@ fn row(db: State, caller: Caller, id: Str, score: Score) -> ScoreRow {
     editor: name_of(db, score.editor_id),
     stage: score.stage(),
     fee: score.fee(),
+    estimate: estimates.estimate(db, caller, id, score),
     currency: score.terms.rates.currency,
     is_my_turn: caller.is_awaited(score),
   }
