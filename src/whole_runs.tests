@@ -1,5 +1,5 @@
 // Takes scores from commission to payment by drawn steps, beside a plain model of SPEC.md and of
-// the hold in NOTES.md.
+// the hold and the estimate in NOTES.md.
 import calls { Edit }
 import random { Rng }
 import server/scenarios { TestClient, kill, start }
@@ -8,6 +8,7 @@ import ../share/rates { Rates, starting_rates }
 import ./commissions { Commission }
 import ./house { House, finishing_full, finishing_sample, locking }
 import ./main { play }
+import ./overview
 import ./payments
 import ./people { invited }
 import ./rate_card
@@ -40,11 +41,23 @@ fn Grader.value(self, pages: [Int]) -> Int? {
 
 fn pages_up_to(count: Int) -> List<Int> { List.filled_by(count, i => i + 1) }
 
+// Each page counts at its price in the first of `known` that has one, or else at C.
+fn expect_estimate(client: TestClient, page_count: Int, known: [Map<Int, Int>]) {
+  var sum = 0
+  for page in 1..=page_count {
+    sum += known.filter_map(cents => cents.get(page)).first() else agreed_cents[2]
+  }
+
+  expect client.send(Server.overview.scores()).map(row => (row.estimate, row.fee)) == [(sum, none)]
+}
+
 // Returns the number of pages that the score had when it was locked.
 fn engrave(house: House, edit ann: Grader, edit rng: Rng, id: Str) -> Int {
   var details = Details { title: "Trio", composer: "Farrenc", page_count: 6 }
   loop {
     pages = pages_up_to(details.page_count)
+    expect_estimate(ann.client, pages.size, [copy ann.cents])
+    for other in [copy house.office, copy house.ed] { expect_estimate(other, pages.size, []) }
     match rng.below(6) {
       0 => {
         corrected = Details { ..details, page_count: rng.between(1, 9) }
@@ -61,8 +74,17 @@ fn engrave(house: House, edit ann: Grader, edit rng: Rng, id: Str) -> Int {
   }
 }
 
-// Two editors pass the score between them until one hands in. Returns that one.
-fn check(house: House, edit editors: List<Grader>, edit rng: Rng, id: Str, pages: [Int]) -> Grader {
+// Two editors pass the score between them until one hands in. Returns that one. `sampled` has the
+// prices that were handed in for the sample, once it's finished.
+fn check(
+  house: House,
+  ann: Grader,
+  edit editors: List<Grader>,
+  edit rng: Rng,
+  id: Str,
+  pages: [Int],
+  sampled: Map<Int, Int> = Map(),
+) -> Grader {
   is_sample = house.office.send(Server.scores.one(id)).stage is :sampling
   loop {
     edit editor = editors[rng.below(2)]
@@ -75,6 +97,10 @@ fn check(house: House, edit editors: List<Grader>, edit rng: Rng, id: Str, pages
 
     shown = editor.client.send(Server.scores.one(id)).pages
     expect shown.all(page => (page.by_engraver is none) == is_sample)
+    unsealed = if is_sample { Map<Int, Int>() } else { copy ann.cents }
+    expect_estimate(editor.client, shown.size, [copy sampled, copy editor.cents, copy unsealed])
+    expect_estimate(ann.client, shown.size, [copy sampled, copy ann.cents])
+    expect_estimate(house.office, shown.size, [copy sampled, unsealed])
     handing_in = if is_sample {
       finishing_sample(editor.client, id)
     } else {
@@ -118,7 +144,7 @@ test "however a score gets there, it's paid what the brief says" with scenarios 
     pages = pages_up_to(engrave(house, edit ann, edit rng, id))
     drawn = house.drawn(id)
     expect drawn.size == min(sample_size, pages.size)
-    checker = check(house, edit editors, edit rng, id, drawn)
+    checker = check(house, ann, edit editors, edit rng, id, drawn)
     by_editor = checker.value(drawn) else never
     (whole, by_engraver) = (ann.value(pages) else never, ann.value(drawn) else never)
     var due = (F64(whole * by_editor) / F64(by_engraver)).round().to_int() else never
@@ -143,10 +169,13 @@ test "however a score gets there, it's paid what the brief says" with scenarios 
         ann.client.send(Server.settling.ask_for_full(id, ""))
       }
 
-      due = by_editor + (check(house, edit editors, edit rng, id, others).value(others) else never)
+      finisher = check(house, ann, edit editors, edit rng, id, others, sampled: checker.cents)
+      due = by_editor + (finisher.value(others) else never)
     }
 
     house.office.send(Server.payments.record(id, ""))
     expect ann.client.send(Server.scores.one(id)).fee == due and house.drawn(id) == drawn
+    expect ann.client.send(Server.overview.scores()).map(row => (row.estimate, row.fee))
+      == [(none, due)]
   })
 }
