@@ -10,6 +10,7 @@ import ./figures { is_its_fee }
 import ./score { Score }
 import ./state { State }
 
+// A score has a fee or an estimate, and never both. `amount` is whichever it has, to sort by.
 pub data ScoreRow {
   key id: Text,
   title: Text,
@@ -20,6 +21,7 @@ pub data ScoreRow {
   stage: Stage,
   fee: Cents?,
   estimate: Cents?,
+  amount: Cents?,
   currency: Currency,
   is_my_turn: Bool,
 }
@@ -38,6 +40,7 @@ export query scores(user: User, db: State) -> List<ScoreRow> {
 }
 
 fn row(db: State, caller: Caller, id: Str, score: Score) -> ScoreRow {
+  (fee, estimate) = (score.fee(), estimates.estimate(db, caller, id, score))
   ScoreRow {
     id,
     title: score.details.title,
@@ -46,8 +49,9 @@ fn row(db: State, caller: Caller, id: Str, score: Score) -> ScoreRow {
     engraver: name_of(db, score.engraver_id),
     editor: name_of(db, score.editor_id),
     stage: score.stage(),
-    fee: score.fee(),
-    estimate: estimates.estimate(db, caller, id, score),
+    fee,
+    estimate,
+    amount: fee else estimate,
     currency: score.terms.rates.currency,
     is_my_turn: caller.is_awaited(score),
   }

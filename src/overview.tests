@@ -1,9 +1,9 @@
 import calls { Edit }
-import test_tabs { css, open_tab }
+import test_tabs { BrowserTab, css, open_tab }
 import server/scenarios { anonymous }
 import ../share/rates { Rates, starting_rates }
 import ./account { join_by_form }
-import ./commissions
+import ./commissions { Commission }
 import ./house { House }
 import ./main { play }
 import ./payments
@@ -11,6 +11,8 @@ import ./rate_card
 import ./settling
 
 with scenarios
+
+fn fee_column(tab: BrowserTab) -> List<Text> { tab.texts(css("tbody td:last-child")) }
 
 test "a newcomer has no scores, and signing out clears every tab" with test_tabs {
   play(() => {
@@ -48,8 +50,12 @@ test "the list has each score's stage and fee, newest first, and totals them by 
       "Settled", "Settled", "Settled", "Paid", "Full grading", "Fee offered", "Sample check",
       "Withdrawn", "With engraver",
     ]
-    expect tab.texts(css("tbody td:last-child"))
-      == ["£138.00", "€132.00", "€132.00", "€132.00", "—", "€132.00", "—", "—", "—"]
+    expect fee_column(tab) == [
+      "£138.00", "€132.00", "€132.00", "€132.00", "about €148.00", "€132.00", "about €156.00", "—",
+      "about €108.00",
+    ]
+    expect tab.texts(css("tbody td:last-child .muted"))
+      == ["about €148.00", "about €156.00", "about €108.00"]
     expect tab.texts(css(".stats dd")) == ["€132.00", "€264.00 + £138.00", "€132.00"]
   })
 }
@@ -61,5 +67,26 @@ test "each person is shown what's waiting for them, oldest first" with test_tabs
     expect house.ann.open_tab("/").texts(errands) == ["Grade your pages", "Decide on the fee"]
     expect house.ed.open_tab("/").texts(errands) == ["Grade the sample", "Grade the other pages"]
     expect house.office.open_tab("/").texts(errands) == List.filled(3, Text("Record the payment"))
+  })
+}
+
+// Neither their ages nor their texts are in the order of their amounts.
+fn house_with_a_hold() -> House {
+  house = House()
+  _ = (house.new_score(), house.commission(Commission { ..house.trio(), page_count: 10 }))
+  _ = house.held_score()
+  house
+}
+
+test "estimates sort among the fees by their amounts, and a withdrawn score goes last"
+    with test_tabs {
+  play(() => {
+    house = house_with_a_hold()
+    house.office.send(Server.commissions.withdraw(house.new_score()))
+    tab = house.office.open_tab("/")
+    tab.click("Fee")
+    expect fee_column(tab) == ["about €108.00", "€132.00", "about €180.00", "—"]
+    tab.click("Fee")
+    expect fee_column(tab) == ["about €180.00", "€132.00", "about €108.00", "—"]
   })
 }

@@ -12,7 +12,7 @@ pub view ScoreTable(scores: List<ScoreRow>) {
     column("editor", "Editor"),
     column("stage", "Stage", filter: true, options: @stages),
     column("page_count", "Pages", numeric: true),
-    column("fee", "Fee", numeric: true, searchable: false),
+    column("amount", "Fee", numeric: true, searchable: false),
   ]
   live table = data_table.table(scores, score => score.id, @columns)
 
@@ -24,9 +24,19 @@ pub view ScoreTable(scores: List<ScoreRow>) {
           <small>{score.composer}</small>
         </div>
         "stage" => <StageBadge stage={score.stage}/>
-        "fee" => if score.fee is some(fee) { {money(fee, score.currency)} } else { "—" }
+        "amount" => <Amount score={score}/>
         else => "{@table.cell_text(score, field)}"
       }
     }
   </DataTable>
+}
+
+view Amount(score: ScoreRow) {
+  if score.fee is some(fee) {
+    {money(fee, score.currency)}
+  } else if score.estimate is some(estimate) {
+    <span class="muted">"about {money(estimate, score.currency)}"</span>
+  } else {
+    "—"
+  }
 }
