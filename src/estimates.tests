@@ -19,7 +19,7 @@ fn sent_to_each(house: House) -> List<Int?> {
   [sent_to(house.office), sent_to(house.ann), sent_to(house.ed)]
 }
 
-fn correct_pages(house: House, id: Str, from: Int, to: Int) {
+pub fn correct_pages(house: House, id: Str, from: Int, to: Int) {
   details = Details { title: "Trio", composer: "Farrenc", page_count: from }
   _ = house.office.send(Server.commissions.amend(id, Edit.of(details, Details {
     ..details,

@@ -5,4 +5,8 @@
 .errands small { color: var(--primary-text); font-weight: 600 }
 .errands strong { font: 600 1.25rem var(--font-heading) }
 .errands span { color: var(--muted-foreground); overflow-wrap: anywhere }
-.errands, .stats { margin-bottom: 2rem }
+.errands, .totals { margin-bottom: 2rem }
+.totals p { max-width: none; margin: .75rem 0 0 }
+
+/* The longest total has a row to itself on a phone, and the others pair up under it. */
+@media (max-width: 40rem) { .in-progress { grid-column: 1 / -1 } }

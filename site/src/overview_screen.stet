@@ -1,6 +1,6 @@
 // The first screen: what's waiting for someone, the fees, and the scores that they have a part in.
 import icons { Icon }
-import ../../share/rates { Currency }
+import ../../share/rates { Cents, Currency }
 import ../../share/stages { Stage }
 import ../../src/account
 import ../../src/overview { ScoreRow }
@@ -71,24 +71,48 @@ view Errand(score: ScoreRow, words: Str) {
 }
 
 view Totals(scores: List<ScoreRow>) {
-  <dl class="stats">
-    if scores.any(score => score.stage is :held) {
-      <div><dt>"Held for review"</dt><dd>{total(scores, :held)}</dd></div>
+  live has_estimates = scores.any(score => score.estimate is not none)
+
+  <div class="totals">
+    <dl class="stats">
+      if @has_estimates {
+        <div class="in-progress">
+          <dt>"In progress"</dt>
+          <dd class="muted">"about {in_words(estimated(scores))}"</dd>
+        </div>
+      }
+      if scores.any(score => score.stage is :held) {
+        <div><dt>"Held for review"</dt><dd>{total(scores, :held)}</dd></div>
+      }
+      <div><dt>"On offer"</dt><dd>{total(scores, :offered)}</dd></div>
+      <div><dt>"Settled, to be paid"</dt><dd>{total(scores, :settled)}</dd></div>
+      <div><dt>"Paid"</dt><dd>{total(scores, :paid)}</dd></div>
+    </dl>
+    if @has_estimates {
+      <p class="muted">
+        "Estimates price each page at the best grade that you can see: the editor's, else the engraver's, else C."
+      </p>
     }
-    <div><dt>"On offer"</dt><dd>{total(scores, :offered)}</dd></div>
-    <div><dt>"Settled, to be paid"</dt><dd>{total(scores, :settled)}</dd></div>
-    <div><dt>"Paid"</dt><dd>{total(scores, :paid)}</dd></div>
-  </dl>
+  </div>
 }
 
-// Fees in different currencies aren't added together.
-fn total(scores: [ScoreRow], stage: Stage) -> Text {
-  sums = Currency.all.filter_map(currency => {
-    sum = scores
-      .filter(score => score.stage == stage and score.currency == currency)
-      .sum(score => score.fee else 0)
-    if sum > 0 { money(sum, currency) } else { none }
-  })
+data Sum { cents: Cents, currency: Currency }
 
-  if sums.is_empty() { "—" } else { sums.join(" + ") }
+// Amounts in different currencies aren't added together.
+fn by_currency(scores: [ScoreRow], amount: fn(ScoreRow) -> Cents?) -> List<Sum> {
+  Currency.all.map(currency => Sum {
+    cents: scores.filter(score => score.currency == currency).sum(score => amount(score) else 0),
+    currency,
+  })
+}
+
+fn estimated(scores: [ScoreRow]) -> List<Sum> { by_currency(scores, score => score.estimate) }
+
+fn total(scores: [ScoreRow], stage: Stage) -> Text {
+  in_words(by_currency(scores, score => if score.stage == stage { score.fee } else { none }))
+}
+
+fn in_words(sums: [Sum]) -> Text {
+  parts = sums.filter(sum => sum.cents > 0).map(sum => money(sum.cents, sum.currency))
+  if parts.is_empty() { "—" } else { parts.join(" + ") }
 }
