@@ -2,6 +2,7 @@
 // since it moves by each one's price, and so would give a hidden one away.
 import ../share/rates { Cents }
 import ./access { Caller }
+import ./figures { is_its_estimate }
 import ./score { Offer, Score }
 import ./sheets { Sheet }
 import ./state { State }
@@ -9,6 +10,14 @@ import ./state { State }
 // Returns none if the score has a fee, or has been withdrawn. A former editor's sheet isn't read,
 // since their unfinished grades won't be handed in.
 pub fn estimate(db: State, caller: Caller, id: Str, score: Score) -> Cents? {
+  claim is_its_estimate(result, score, caller, sheets.own(db, caller, id))
+
+  // Nobody plans on a sum that the score's pages couldn't come to at any grades.
+  claim if result is some(sum) {
+    (rates, page_count) = (score.terms.rates, score.details.page_count)
+    page_count * rates.open.units <= sum <= page_count * rates.crowded.units
+  }
+
   is_editor = caller.plays(:editor, score)
   match score.progress {
     :grading | :sampling(_) => {

@@ -1,10 +1,13 @@
-// What a reply has to say about a score's fee, grades and draw, given what's saved. The queries are
-// proved against these, which share none of their helpers.
+// What a reply has to say about a score's fee, estimate, grades and draw, given what's saved. The
+// queries are proved against these, which share none of their helpers.
 import ../share/grades { Grade }
 import ../share/rates { Rates }
+import ./access { Caller }
 import ./fees { is_the_gap }
+import ./roles { Role }
 import ./score { Offer, Score }
 import ./scores { Scaling, ScoreView }
+import ./sheets { Sheet }
 
 pub spec fn is_its_fee(fee: Int?, score: Score) -> Bool {
   match score.progress {
@@ -12,6 +15,22 @@ pub spec fn is_its_fee(fee: Int?, score: Score) -> Bool {
     :settled(settlement) | :paid(settlement) => fee == settlement.fee
     else => fee is none
   }
+}
+
+// `own` is the reader's sheet for this score.
+pub spec fn is_its_estimate(estimate: Int?, score: Score, reader: Caller, own: Sheet) -> Bool {
+  if score.progress is not :grading | :sampling(_) | :full_grading(_) { return estimate is none }
+  estimate == range_list(0, score.details.page_count)
+    .sum(i => score.terms.rates.price(best_grade(i + 1, score, reader, own)))
+}
+
+spec fn best_grade(page: Int, score: Score, reader: Caller, own: Sheet) -> Grade {
+  handed_in = if score.progress is :full_grading(offer) { offer.pages.get(page - 1) } else { none }
+  checks = reader.id == score.editor_id and reader.rank >= Role.editor.rank()
+  engraves = reader.id == score.engraver_id
+  by_editor = handed_in?.in_sample else if checks { own.grades.get(page) } else { none }
+  by_engraver = handed_in?.by_engraver else if engraves { own.grades.get(page) } else { none }
+  by_editor else by_engraver else :moderate
 }
 
 pub spec fn shows_truly(reply: ScoreView, score: Score) -> Bool {

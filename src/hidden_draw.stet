@@ -1,7 +1,9 @@
-// A proof that the queries which list a score's pages don't tell its engraver which were drawn,
-// until the sample is finished. Nothing calls this function.
+// A proof that neither the queries which list a score's pages nor its estimate tell its engraver
+// which were drawn, until the sample is finished. Nothing calls this function.
 import server/backend { User }
+import ./access { Caller }
 import ./desk
+import ./estimates
 import ./score { PageNumber, Score }
 import ./scores
 import ./secrecy { outcome }
@@ -22,10 +24,15 @@ pub fn keeps_the_draw_secret(
 
   score = outcome(() => scores.one(user, db, asked_id))
   own_desk = outcome(() => desk.open(user, db, asked_id))
+  estimate = estimates.estimate(db, Caller(user), score_id, drawn)
 
-  db.scores.put(score_id, Score { ..drawn, progress: :sampling(other_sample) })
+  redrawn = Score { ..drawn, progress: :sampling(other_sample) }
+  db.scores.put(score_id, redrawn)
 
   score_after = outcome(() => scores.one(user, db, asked_id))
   desk_after = outcome(() => desk.open(user, db, asked_id))
-  proof_only(identical(score, score_after) and identical(own_desk, desk_after))
+  estimate_after = estimates.estimate(db, Caller(user), score_id, redrawn)
+  proof_only(
+    identical(score, score_after) and identical(own_desk, desk_after) and estimate == estimate_after
+  )
 }

@@ -6,8 +6,9 @@ import ../share/stages { Stage }
 import ./access { Caller }
 import ./account { name_of }
 import ./estimates
-import ./figures { is_its_fee }
+import ./figures { is_its_estimate, is_its_fee }
 import ./score { Score }
+import ./sheets
 import ./state { State }
 
 // A score has a fee or an estimate, and never both. `amount` is whichever it has, to sort by.
@@ -33,6 +34,18 @@ export query scores(user: User, db: State) -> List<ScoreRow> {
     db.scores.row(listed.id) is some(saved)
       and is_its_fee(listed.fee, saved)
       and listed.currency == saved.terms.rates.currency
+  }
+
+  claim succeeds and every listed in result {
+    own = sheets.own(db, Caller(user), listed.id)
+    db.scores.row(listed.id) is some(saved)
+      and is_its_estimate(listed.estimate, saved, Caller(user), own)
+  }
+
+  // An estimate never stands in for a fee, or beside one.
+  claim succeeds and every listed in result {
+    (listed.estimate is none) == (listed.fee is not none or listed.stage is :withdrawn)
+      and listed.amount == (listed.fee else listed.estimate)
   }
 
   caller = Caller(user)

@@ -106,7 +106,15 @@ fn by_currency(scores: [ScoreRow], amount: fn(ScoreRow) -> Cents?) -> List<Sum> 
   })
 }
 
-fn estimated(scores: [ScoreRow]) -> List<Sum> { by_currency(scores, score => score.estimate) }
+fn estimated(scores: [ScoreRow]) -> List<Sum> {
+  claim result.map(sum => sum.currency) == Currency.all
+  claim every sum in result {
+    sum.cents
+      == scores.sum(score => if score.currency == sum.currency { score.estimate else 0 } else { 0 })
+  }
+
+  by_currency(scores, score => score.estimate)
+}
 
 fn total(scores: [ScoreRow], stage: Stage) -> Text {
   in_words(by_currency(scores, score => if score.stage == stage { score.fee } else { none }))
