@@ -36,6 +36,9 @@ class Person:
     def count_drawn(self, score_id):
         return sum(page["is_drawn"] for page in self.call("scores/one", id=score_id)["pages"])
 
+    def estimate(self, score_id):
+        return next(row["estimate"] for row in self.call("overview/scores") if row["id"] == score_id)
+
 
 def wait_for(find):
     for _ in range(300):
@@ -75,6 +78,7 @@ def settle_longest_score():
 
     ann.hand_in("sampling/lock", score_id, "crowded")
     assert (ann.count_drawn(score_id), ed.count_drawn(score_id)) == (0, SAMPLE)
+    assert (ann.estimate(score_id), admin.estimate(score_id)) == (PAGES * TOP_PRICE, PAGES * 18_00)
     admin.call("people/set_role", id=ed_id, role="engraver")
     assert admin.call("vacancies/to_fill") == [score_id]
     assert ann.call("vacancies/on_score", id=score_id) == "held_up"
@@ -85,6 +89,9 @@ def settle_longest_score():
     assert ann.count_drawn(score_id) == SAMPLE
 
     ann.call("settling/ask_for_full", id=score_id, remark="")
+    ed.call("desk/set_grade", id=score_id, first=1, last=PAGES, grade="open")
+    assert admin.estimate(score_id) == PAGES * TOP_PRICE
+    assert ed.estimate(score_id) == SAMPLE * TOP_PRICE + (PAGES - SAMPLE)
     ed.hand_in("settling/finish_full", score_id, "open", remark="")
     assert ann.call("scores/one", id=score_id)["fee"] == SAMPLE * TOP_PRICE + (PAGES - SAMPLE)
 
