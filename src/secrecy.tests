@@ -94,7 +94,7 @@ test "a change of editor gives nobody the engraver's grades, or the last editor'
 
     _ = worlds.secretly_either(
       owner: owner,
-      outsiders: [copy flo, other],
+      outsiders: [copy flo, copy other],
       () => owner.post_call(Server.desk.set_grade(id, 1, 6, :open)),
       () => owner.post_call(Server.desk.set_grade(id, 1, 6, :crowded)),
     )
@@ -106,6 +106,11 @@ test "a change of editor gives nobody the engraver's grades, or the last editor'
       pry(editor, id)
       expect editor.send(Server.people.withdraw(house.ann_id)) fails _
       expect editor.send(finishing_sample(flo, id)) fails _
+    }
+
+    // The scene has too many ids and numbers for the test to try every pair of them here.
+    for outsider in [flo, other] {
+      for page in 1..=6 { _ = outsider.get("/pictures/{id}/{page}") }
     }
   })
 }
