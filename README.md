@@ -2,11 +2,12 @@
 
 A web app with which a music publisher settles its freelance engravers' fees. The engraver grades every page of a score from A (open) to E (crowded), and locks those grades. The app draws a few pages without telling the engraver which, an editor grades them blind, and the whole fee is scaled by the editor's value for those pages over the engraver's. The engraver accepts that, or has every page graded and gets the exact sum. If the score was commissioned with a tolerance, and the two graders' gap on the sample is over it, the fee is held until a manager releases it or orders a full grading, or the engraver asks for one.
 
-Graders work from pictures of the pages, or from their own proofs. Managers keep the rate card, commission scores, review held fees and record payments. Engravers and editors are emailed when a score reaches them, and managers when a fee is held. NOTES.md has the rules, and any question that's still open.
+Graders work from pictures of the pages, or from their own proofs. Managers keep the rate card, commission scores, review held fees and record payments. While a score is being graded, the list has an estimate in place of its fee. Engravers and editors are emailed when a score reaches them, and managers when a fee is held. NOTES.md has the rules, and any question that's still open.
 
-Three things to know before you use it:
+Four things to know before you use it:
 - **False grades can pay on average, and a larger sample curbs that.** The scaled fee has no ceiling, and an engraver can keep a lucky sample and appeal an unlucky one. On 100 pages that are truly worth €1,800, the best mix of false A's and E's averages €3,488 with a sample of 1, €2,269 with 5, and €1,961 with 20.
 - **A tolerance curbs false grades, but doesn't end them.** A lucky sample can still fall within it. With that sample of 5, a tolerance of 25% and every held fee fully graded, the average falls to about €1,960.
+- **An estimate counts only the grades that its reader may see,** so two people's can differ. Until the sample is finished, a manager's has every page at C, unless they grade that score themselves.
 - **Pictures are passed on as they came,** to everyone on the score. That includes a file's name, and any place that a phone recorded in it. They're optional and have no quota, so a score of 2,000 pages can take 16 GB.
 
 ## Starting it
@@ -35,8 +36,10 @@ And these hold for every input:
 - A scaled fee is right to the nearest cent. It's just what the engraver claimed if the two value the sample alike, and never less than the editor's value for the drawn pages (src/fees.stet). Each grade gets its own price, and a more crowded page always pays more.
 - The gap is the sum of the drawn pages' differences as a percentage of the editor's value for them, rounded up. It's 0 only if the two agree on every one (src/fees.stet). A score's screen is sent its saved tolerance, and that gap exactly when it has a tolerance and its sample is finished (src/figures.stet).
 - The fee that's sent to the list and to a score's screen is the saved one, in the score's own currency. Once the sample is finished, the working and each page's grades that the screen is sent are the saved ones too (src/figures.stet).
+- The list is sent an estimate for just the scores that have no fee and aren't withdrawn. It counts each page once, at the score's own price for the editor's grade, else the engraver's, else C, of the grades that were handed in or are the reader's own as the score's grader (src/figures.stet). So it's between what the score would cost at all A and at all E (src/estimates.stet). Looking up the reader's own sheet is only tested.
+- The sums behind "In progress" are exactly those of the list's estimates, one for each currency (site/src/overview_screen.stet). Writing them out, and the "about" that tells an estimate from a fee, are only tested.
 - The list of scores, a score's screen and the desk get the same replies from the server, whatever is on another grader's private sheet (src/secrecy.stet). A held or offered fee, which shows the engraver's grades, can't be saved until the editor finishes the sample.
-- During the sample, the two queries that list a score's pages, for its screens and for the desk, tell its engraver the same whichever were drawn, whatever their role is by then (src/hidden_draw.stet). Everyone else on the score is sent the pages that were really drawn (src/figures.stet).
+- During the sample, the two queries that list a score's pages, for its screens and for the desk, tell its engraver the same whichever were drawn, whatever their role is by then, and their estimate of it is the same too (src/hidden_draw.stet). Everyone else on the score is sent the pages that were really drawn (src/figures.stet).
 - Each of the fourteen mutations of an existing score gives the same reply or refusal, and saves the same rows, whatever is on another grader's sheet (src/blind_writes.stet). The one exception is finishing the sample, which unseals that score's engraver's grades if it succeeds.
 - For a given seed, a lock that goes through saves the same sample and history, whatever the engraver's own grades are, so neither can give the editor a hint.
 - Commissioning, the rate card, accounts and mail can't look inside any sheet, and nor can a query or a mutation that's added later, unless it's listed in src/main.stet. They could tell that a sheet has been begun.
@@ -51,7 +54,7 @@ The proofs take Stet's store, accounts and random bytes on trust. They say nothi
 ## What's only tested
 - That the server accepts fair requests and refuses unfair ones. Every request about a score is tried by each kind of person at every stage (src/permissions.tests), and some through races, lost replies, crashes and restarts.
 - That no generated run of requests panics or breaks a rule, including those that review a held fee, ask for a full grading and finish one (src/access.tests). That search never gets as far as deleting an invitation or setting a password, which have scenes of their own.
-- That a score is paid what a plain model of the brief says, through drawn runs of regrading, corrected page counts, changes of editor, holds, reviews and restarts (src/whole_runs.tests).
+- That a score is paid what a plain model of the brief says, and each person's estimate on the way is the model's, through drawn runs of regrading, corrected page counts, changes of editor, holds, reviews and restarts (src/whole_runs.tests).
 - That an unpaid score is somebody's turn, whatever becomes of its editor (src/vacancies.tests).
 - That no screen, refusal or mail says that the engraver asked for a full grading that the house ordered, and who is mailed about a hold, a release or an order (src/reviews.tests, src/notices.tests).
 - That scores which were saved before there were tolerances open at every stage, with the same fee and steps in their history (src/old_data.tests).
@@ -60,7 +63,8 @@ The proofs take Stet's store, accounts and random bytes on trust. They say nothi
 - That the list leaves out none of someone's scores, and that a grader is shown their own unfinished grades as they gave them.
 - That every route asks who is calling, and that no other reply gives away a hidden grade, even to a new editor, a former one, or a manager who is the editor.
 - That no other query, mutation or picture gives the draw away to the engraver (src/hidden_draw.tests).
-- Everything on the page, including its figures, and the uploads and the history, and that each step is mailed, with just its news, the title and the link.
+- That estimates sort among the fees, stay out of the other totals, and that all five totals fit on a phone (src/overview.tests).
+- Everything else on the page, including its figures, and the uploads and the history, and that each step is mailed, with just its news, the title and the link.
 - A score of 2,000 pages, with and without a hold, on the built server (test/longest_score.py).
 
 Whoever can read the server's data folder can read every grade and every draw. An editor or a manager could still tell the engraver the draw, and an engraver who is made an admin could see it by inviting a second account of their own as a manager. Nothing checks that a picture shows the page that it's sent for.
