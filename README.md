@@ -5,7 +5,7 @@ A web app with which a music publisher settles its freelance engravers' fees. Th
 Graders work from pictures of the pages, or from their own proofs. Managers keep the rate card, commission scores, review held fees and record payments. While a score is being graded, the list has an estimate in place of its fee. Engravers and editors are emailed when a score reaches them, and managers when a fee is held. NOTES.md has the rules, and any question that's still open.
 
 Four things to know before you use it:
-- **False grades can pay on average, and a larger sample curbs that.** The scaled fee has no ceiling, and an engraver can keep a lucky sample and appeal an unlucky one. On 100 pages that are truly worth €1,800, the best mix of false A's and E's averages €3,488 with a sample of 1, €2,269 with 5, and €1,961 with 20.
+- **False grades can pay on average, and a larger sample curbs that.** The scaled fee has no ceiling, and an engraver can keep a lucky sample and appeal an unlucky one. On 100 pages that are all truly C, and so worth €1,800, the best mix of false A's and E's averages €3,488 with a sample of 1, €2,269 with 5, and €1,961 with 20. It can be more if the pages vary.
 - **A tolerance curbs false grades, but doesn't end them.** A lucky sample can still fall within it. With that sample of 5, a tolerance of 25% and every held fee fully graded, the average falls to about €1,960.
 - **An estimate counts only the grades that its reader may see,** so two people's can differ. Until the sample is finished, a manager's has every page at C, unless they grade that score themselves.
 - **Pictures are passed on as they came,** to everyone on the score. That includes a file's name, and any place that a phone recorded in it. They're optional and have no quota, so a score of 2,000 pages can take 16 GB.
@@ -22,34 +22,45 @@ Open http://127.0.0.1:8081 and sign in. Under People, invite an engraver and an 
 The server is in src/, the page in site/, and what both use in share/. Start reading at src/score.stet, then src/rules.stet and src/access.stet.
 
 ## What's proved
-These hold for every change that the server can save (src/rules.stet):
+Every change that the server can save keeps these rules (src/rules.stet):
 - The sample is drawn once, when the engraver locks a grade for every page. It has the agreed number of different pages of the score, or all of them if there are fewer. After that the engraver's grades, the pictures and the page count never change, and the score can't be withdrawn.
-- Only a grader changes their own grades, and only in their turn. Each step is taken once and in order. Only the engraver locks, accepts or asks for a full grading, only the editor finishes a grading, and only a manager who isn't the engraver reviews a held fee or records a payment.
-- An editor who has been demoted can't save grades or hand them in.
+- Only a grader changes their own grades, and only in their turn. An editor who has been demoted can't save grades or hand them in.
+- Each step is taken once and in order. Only the engraver locks, accepts or asks for a full grading, and only the editor finishes a grading. Only a manager who isn't the engraver reviews a held fee or records a payment.
 - A score starts with the rate card's prices. It keeps those, its sample size, its tolerance and its engraver, and is never erased. Once it's settled or withdrawn, it keeps its editor too.
 - A score's history is only added to. Each commission, step, correction and change of editor adds one line, with the right deed, person and time.
 - The fee that's held or on offer is scaled from just the grades that were handed in, and an accepted fee is that one. After a full grading the fee is the sum of the editor's page prices. A settled fee never changes.
 - Finishing the sample holds the fee exactly when the score has a tolerance, its gap is greater, and some page wasn't drawn. Nothing else holds one, so a released fee isn't held again.
-- A held fee is never accepted or paid unless a manager who didn't engrave the score has released it, unchanged. The house can order a full grading only of a held fee, with a reason that isn't blank, and the history never calls that the engraver's request.
+- A held fee is never accepted or paid unless it has been released, unchanged. The house can order a full grading only of a held fee, with a reason that isn't blank, and the history never calls that the engraver's request.
 
-And these hold for every input:
-- A scaled fee is right to the nearest cent. It's just what the engraver claimed if the two value the sample alike, and never less than the editor's value for the drawn pages (src/fees.stet). Each grade gets its own price, and a more crowded page always pays more.
-- The gap is the sum of the drawn pages' differences as a percentage of the editor's value for them, rounded up. It's 0 only if the two agree on every one (src/fees.stet). A score's screen is sent its saved tolerance, and that gap exactly when it has a tolerance and its sample is finished (src/figures.stet).
-- The fee that's sent to the list and to a score's screen is the saved one, in the score's own currency. Once the sample is finished, the working and each page's grades that the screen is sent are the saved ones too (src/figures.stet).
-- The list is sent an estimate for just the scores that have no fee and aren't withdrawn. It counts each page once, at the score's own price for the editor's grade, else the engraver's, else C, of the grades that were handed in or are the reader's own as the score's grader (src/figures.stet). So it's between what the score would cost at all A and at all E (src/estimates.stet). Looking up the reader's own sheet is only tested.
-- The sums behind "In progress" are exactly those of the list's estimates, one for each currency (site/src/overview_screen.stet). Writing them out, and the "about" that tells an estimate from a fee, are only tested.
-- The list of scores, a score's screen and the desk get the same replies from the server, whatever is on another grader's private sheet (src/secrecy.stet). A held or offered fee, which shows the engraver's grades, can't be saved until the editor finishes the sample.
-- During the sample, the two queries that list a score's pages, for its screens and for the desk, tell its engraver the same whichever were drawn, whatever their role is by then, and their estimate of it is the same too (src/hidden_draw.stet). Everyone else on the score is sent the pages that were really drawn (src/figures.stet).
-- Each of the fourteen mutations of an existing score gives the same reply or refusal, and saves the same rows, whatever is on another grader's sheet (src/blind_writes.stet). The one exception is finishing the sample, which unseals that score's engraver's grades if it succeeds.
-- For a given seed, a lock that goes through saves the same sample and history, whatever the engraver's own grades are, so neither can give the editor a hint.
-- Commissioning, the rate card, accounts and mail can't look inside any sheet, and nor can a query or a mutation that's added later, unless it's listed in src/main.stet. They could tell that a sheet has been begun.
-- The functions that look up scores give one only to its engraver, its editor or a manager (src/access.stet). They allow a deed, or grading, exactly when NOTES.md does (src/permissions.stet). So they always let an engraver accept a fee that's on offer, and a held fee is the turn of just the managers who didn't engrave it. That each mutation asks them the right question, and then goes through, is only tested.
-- The scores that the server lists for someone to find an editor for are exactly those that need one, and whose editor they may change (src/vacancies.stet). A score's screen asks them to choose by the same rule. That the accounts are looked up afresh, the reason that's given, and what others are told, are only tested.
-- Mail about a score is sent only for an account that isn't disabled, and may see that score (src/notices.stet). That the account and the score are looked up afresh, and the mail's address and words, are only tested.
-- A picture that's accepted becomes its page's picture, in place of any earlier one (src/pictures.stet). That the editor is then sent those very bytes is only tested.
-- The seed that a lock gives to the draw is eight fresh random bytes, and the sample that it saves is the one that the draw returned (src/sampling.stet).
+The figures (src/fees.stet, src/figures.stet, src/estimates.stet):
+- Each grade gets its own price, and a more crowded page always pays more.
+- A scaled fee is right to the nearest cent. It's just what the engraver claimed if the two value the sample alike, and never less than the editor's value for the drawn pages.
+- The gap is the sum of the drawn pages' differences, as a percentage of the editor's value for them, rounded up. It's 0 only if the two agree on every one.
+- The list and a score's screen are sent the saved fee, in the score's own currency. The screen is also sent the saved tolerance. Once the sample is finished, it's sent the fee's working, the grades that were handed in, and the gap if there's a tolerance.
+- A score in the list has an estimate exactly when it has no fee and isn't withdrawn.
+- An estimate counts each page once, at the score's own price for the editor's grade, else the engraver's, else C. So it's between what the score would cost at all A and at all E.
+- An estimate counts only grades that its reader may see. Until the sample is finished, even the engraver's locked grades count for nobody else.
+- "In progress" adds up exactly the list's estimates, currency by currency (site/src/overview_screen.stet). The other totals are only tested.
 
-The proofs take Stet's store, accounts and random bytes on trust. They say nothing of timing, of a call that panics, or of rows that another release saved.
+What's kept secret:
+- The list, a score's screen and the desk tell nobody anything of another grader's grades. The engraver's come out when the editor finishes the sample, and the editor's when they're handed in (src/secrecy.stet).
+- Nor does doing anything else to a score give those grades away, by a reply, a refusal or what's saved on the score (src/blind_writes.stet).
+- Commissioning, the rate card, accounts and mail can't read grades that are still private, though they could tell that someone has begun grading. The same goes for any request that's added later, unless it's listed in src/main.stet.
+- During the sample, a score's screen, the desk and the estimate tell its engraver nothing of which pages were drawn, whatever their role is by then (src/hidden_draw.stet). For everyone else, the score's screen is sent the pages that really were. That the editor's desk has just those pages is only tested.
+- Each draw starts from fresh random bytes, and the sample that's saved is the one that was drawn (src/sampling.stet). It doesn't depend on the engraver's grades, so it can't give the editor a hint of them. That it favors no page is only tested.
+
+Who may do what:
+- The server's check of who is asking lets only a score's engraver, its editor or a manager see it (src/access.stet). It lets someone grade, take a step or alter a score exactly when NOTES.md does (src/permissions.stet). So it always lets an engraver accept a fee that's on offer, and a held fee is the turn of just the managers who didn't engrave it. That each request makes the right check, and then goes through, is only tested.
+- Someone is asked to choose a new editor for exactly the scores that need one, and whose editor they may change (src/vacancies.stet). The reason that they're given, and what others are told, are only tested.
+- Mail about a score is sent only for an account that may see that score, and isn't disabled (src/notices.stet). Who is due a mail, and its address and words, are only tested.
+- A page's picture is the last one that the server accepted for it (src/pictures.stet). That may not be the last one that the engraver chose, since uploads can overtake each other (see REVIEWS.md). That the editor is then sent that very file is only tested.
+
+The proofs start from what's saved, and stop at what the server sends. So these are only tested:
+- That what's saved is what someone entered, such as a page's grade or a commission's terms, and that grades are handed in just as the screen showed them.
+- That the server finds the reader's own unfinished grades for an estimate, and uses up-to-date accounts and scores for mail and for missing editors.
+- How the page shows what it's sent, including the "about" that tells an estimate from a fee.
+
+The proofs go by accounts, so they don't stop one person from using two. They take Stet's store, accounts and random bytes on trust, and say nothing of timing, of a call that panics, or of data that another release saved.
 
 ## What's only tested
 - That the server accepts fair requests and refuses unfair ones. Every request about a score is tried by each kind of person at every stage (src/permissions.tests), and some through races, lost replies, crashes and restarts.
@@ -67,7 +78,7 @@ The proofs take Stet's store, accounts and random bytes on trust. They say nothi
 - Everything else on the page, including its figures, and the uploads and the history, and that each step is mailed, with just its news, the title and the link.
 - A score of 2,000 pages, with and without a hold, on the built server (test/longest_score.py).
 
-Whoever can read the server's data folder can read every grade and every draw. An editor or a manager could still tell the engraver the draw, and an engraver who is made an admin could see it by inviting a second account of their own as a manager. Nothing checks that a picture shows the page that it's sent for.
+Whoever can read the server's data folder can read every grade and every draw. An editor or a manager could still tell the engraver the draw, and an engraver who is made an admin could invite a second account of their own as a manager. With that they could see the draw, release their own fee, or grade their own sample. Nothing checks that a picture shows the page that it's sent for.
 
 ## Stet's parts
 The page uses the starter's look, data_table, zoomable, uploads, icons, avatar, dialog, drafts, toasts, combobox, shortcuts and relative_time. It leaves out:
