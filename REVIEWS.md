@@ -35,3 +35,38 @@ All of it was on the built server, by direct calls and in Chromium.
 - Prices written in three languages' ways, titles with line breaks and odd characters, blank reasons, and pictures that were empty, not pictures, or at and over 8 MB.
 - A mail relay that refused some addresses, and one that was down across a restart.
 - A list of 1,500 scores, and a score of 2,000 pages with a picture for each. Sending those 2,000 tiny pictures took 155 s with the desk open and 32 s from another screen. Grading went on meanwhile, so that isn't counted as a bug. Nor is it that a title of 120 letters with no space makes its screen scroll sideways on a phone.
+
+## 2027-01-09, a second review, at cee32e5
+Two more bugs, one in choosing an engraver and one only of wording. No fee or total was wrong, and no hidden grade or draw was given away. The code hasn't changed since the review above, so its two bugs are still open.
+
+### Bugs
+**1. A stranger can pose as an engraver, address and all, and be given their commission.**
+- *Input.* A stranger joins as stranger@example.net. Their name is "Bo Berg (bo@example.com)" and then 76 em spaces (U+2003). The house then invites the real Bo Berg, at bo@example.com. In a window 1,280 pixels wide, a manager commissions a score, types "bo@example.com" under Engraver, and takes the first choice.
+- *Right answer.* The score goes to the owner of that address, or the manager is plainly shown that it won't. Anyone can join under any name, so the address is all that tells a manager who they're hiring.
+- *What it did.* It offered two choices that both read "Bo Berg (bo@example.com)", with the stranger first. Their real address was off the list's right edge, and cut off in the field once they were chosen. The only signs were a scroll bar, a stray character at the edge, and a "…". The stranger got the score, graded it and accepted the fee, and Bo never saw it. The manager was then asked "Has Bo Berg (bo@example.com) been paid €156.00?" The real address is under People, but nowhere on the score's screen.
+
+**2. An offer's screen promises a full grading that can't be had.**
+- *Input.* A score of 3 pages has a sample of 3. The editor finishes it, and a manager opens the score.
+- *Right answer.* It says only that the engraver can accept. NOTES.md says that if the sample was the whole score, "a full grading can't be asked for".
+- *What it did.* It said "Only the engraver can accept it, or ask for every page to be graded." The server rightly refused that request, so no fee is affected.
+
+### For the owner to decide
+Each of these follows the rules as they're written, and could still hurt someone.
+- **Two engravers with one name can't be told apart once they're commissioned.** With two Anns, the list, the score's screen and "Has Ann been paid €156.00?" gave only the name. A manager could pay the wrong one, and the record can't be undone.
+- **A sample can wait for ever on an editor who never accepted their invitation.** One who was invited at a mistyped address could be chosen like any other, and that address was mailed the score's title. The screen said "Flo is grading the sample". After 20 days the invitation had expired, and still no manager had a turn, since that isn't counted as needing an editor.
+- **One manager can set a fee alone, if the score has a tolerance.** Ann locked six D's, worth €156.00. A manager made themselves the editor, graded the sample A, ordered a full grading of the held fee, and graded the rest A. That settled it at €48.00, with no choice for Ann and nobody else's review.
+- **A cut in the page count is easy to miss.** A manager corrected a fully graded score from 100 pages to 80. The engraver got no mail, and the history said only "edited the details". The lock asked about "these 80 pages" and went through, and the count can't be put back after that.
+- **A "Remark for the engraver" goes to the editor too.** A bank account in a payment's remark was sent to the editor. NOTES.md says so, but the form's label suggests otherwise.
+- **Removing an admin doesn't end their invitations.** One invited a spare address as an admin, and was then disabled. The link still worked.
+- **A manager can enable an editor whom an admin has disabled.**
+
+### What was tried
+It was on the built server, by direct calls and in Chromium, apart from the long waits, which were in scenes.
+- Accounts: joining by the form, odd and repeated addresses, inviting again, old reset links, changing a password, a new ADMIN_EMAIL, and two admins demoting each other at once, 60 times.
+- Sessions: one that ends under an open desk, another person signing in on the same browser, Back after signing out, and ten tabs at once. Signing out, reloading or leaving with grades still unsent, which either sent them or warned first.
+- Double clicks and taps under People. A held Enter on the buttons that lock, withdraw, release and accept. Going back to another score under an open dialog. Modifier keys and other keyboard layouts.
+- Page counts and tolerances written in odd ways, sorting and printing a long sample, and fees whose total passes 2^53 cents, which was exact. 1,400 draws showed no favored page.
+- Pictures: the same file on two pages, odd file names, wide and tall pages, and uploads of up to four minutes on a slow link.
+- Plain HTTP under a local network's name, with a mail relay. A data file that was cut short, a data folder reached through a link, and two servers on one folder. After the relay had been down for eight days, a waiting sample's mail was never sent, which is the server library's way.
+
+Backups weren't tried, since `stet deploy docker` needs a tool that wasn't installed.
