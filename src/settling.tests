@@ -209,3 +209,24 @@ test "a remark is still there after closing its dialog to look at a page" with t
     expect studio.value("Remark for the editor (optional)") == "See the cadenza on page"
   })
 }
+
+// ## What an offer promises
+
+test "an offer on a sample of every page says only that the engraver can accept" with test_tabs {
+  (page_count, sample_size, grades, offered, words) = each(
+    (3, 3, "DDC", "€70.00", "Only the engraver can accept it."),
+    (6, 2, "DC", "€132.00", "Only the engraver can accept it, or ask for every page to be graded."),
+  )
+  play(() => {
+    house = House()
+    id = house.commission(Commission { ..house.trio(), page_count, sample_size })
+    grade(house.ann, id, "DDDDDD")
+    house.ann.send(locking(house.ann, id))
+    grade(house.ed, id, grades)
+    house.ed.send(finishing_sample(house.ed, id))
+    for reader in [copy house.office, copy house.ed] {
+      tab = reader.open_tab("/scores/{id}")
+      expect tab.texts(css(".fee")) == [offered] and tab.texts(css(".next-step p")) == [words]
+    }
+  })
+}
