@@ -5,6 +5,8 @@ import ../share/stages { Deed }
 import ./commissions { Commission }
 import ./house { House, finishing_full, finishing_sample, grade, letters, locking }
 import ./main { play }
+import ./reviews
+import ./score { Tolerance }
 import ./scores
 
 with scenarios
@@ -228,5 +230,34 @@ test "an offer on a sample of every page says only that the engraver can accept"
       tab = reader.open_tab("/scores/{id}")
       expect tab.texts(css(".fee")) == [offered] and tab.texts(css(".next-step p")) == [words]
     }
+  })
+}
+
+fn speaks_of_a_full_grading(words: [Text]) -> Bool {
+  said = words.join(" ").lower_ascii()
+  said.contains("full grading") or (said.contains("every page") and said.contains("graded"))
+}
+
+test "whoever reads of an offer hears of a full grading just if the server would grant one"
+    with test_tabs {
+  set_time_limit(2m)
+  (page_count, sample_size) = (each(1, 2, 3), each(1, 2, 50))
+  tolerance: Tolerance? = each(none, 0)
+  play(() => {
+    house = House()
+    id = house.commission(Commission { ..house.trio(), page_count, sample_size, tolerance })
+    grade(house.ann, id, "DDD")
+    house.ann.send(locking(house.ann, id))
+    grade(house.ed, id, "CCC")
+    house.ed.send(finishing_sample(house.ed, id))
+    _ = house.office.post_call(Server.reviews.release(id, ""))  // in case it's held
+
+    tabs = [copy house.office, copy house.ed, copy house.ann].map(it => it.open_tab("/scores/{id}"))
+    var heard = tabs.map(tab => speaks_of_a_full_grading(tab.texts(css(".next-step"))))
+    tabs[2].click(css(".next-step .primary"))
+    heard.push(speaks_of_a_full_grading(tabs[2].texts(css("dialog"))))
+
+    is_granted = house.ann.post_call(Server.settling.ask_for_full(id, "")).status() == 200
+    expect heard == List.filled(4, is_granted)
   })
 }
