@@ -62,7 +62,7 @@ The estimate:
 - A score has 1 to 2,000 pages, a sample has 1 to 50, and a page's price is from 0.01 to 10,000 in euros, pounds, dollars or francs. Totals in different currencies aren't added together.
 - Until the lock, a manager can correct a score's title, composer and page count. The engraver's grades and pictures stay with their page numbers, even past the new last page.
 - Until the fee is settled, a manager can change the editor. The sample and any grades that were handed in stay, and unfinished grades aren't passed on.
-- If the sample was the whole score, its fee is already the exact sum, so a full grading can't be asked for.
+- If the sample was the whole score, its fee is already the exact sum, so a full grading can't be asked for, and the offer doesn't speak of one.
 - A full grading needn't be blind. The editor can look up the engraver's grades by then, though the desk doesn't show them.
 - Grading a page turns to the next. A held key, a double click or a double tap grades only one page.
 - Grades are handed in only as the screen showed them. If they, the pictures or the page count have changed meanwhile, the grader is asked to look again.

@@ -12,7 +12,12 @@ pub view FeeChoice(score: ScoreView, scaling: Scaling) {
   var is_asking = false
 
   fn accept() {
-    detail = "This settles the fee. You won't be able to ask for a full grading afterwards."
+    detail = if score.deeds.has(:ask_for_full) {
+      "This settles the fee. You won't be able to ask for a full grading afterwards."
+    } else {
+      "This settles the fee."
+    }
+
     if await dialog.confirm(
       "Accept {@fee}?",
       detail: detail,

@@ -18,6 +18,8 @@ fn news(score: ScoreView) -> (Text, Text) {
       "The fee is held for review",
       "{why_held(score)} A manager will release the fee, or order a full grading.",
     )
+    :offered if score.sample_size == score.page_count =>
+      ("{score.engraver} is considering the fee", "Only the engraver can accept it.")
     :offered => (
       "{score.engraver} is considering the fee",
       "Only the engraver can accept it, or ask for every page to be graded.",
