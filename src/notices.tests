@@ -145,7 +145,7 @@ fn about_to_be_held(house: House) -> Text {
 }
 
 // The subject and the text of each mail that someone has been sent.
-fn whole_mail_to(name: Str, since: Checkpoint) -> List<(Text, Text)> {
+pub fn whole_mail_to(name: Str, since: Checkpoint) -> List<(Text, Text)> {
   wait(10s)
   since.outgoing_calls("MAIL {name}@example.com")
     .map(call => (call.header("Subject"), copy call.body))
