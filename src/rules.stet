@@ -150,6 +150,15 @@ fn tells_of(line: Event, old_row: Score?, now: Score) -> Bool {
     and if deed is :amend | :change_editor { step is none } else { step == deed }
 }
 
+pub fn recounts(before: State, after: State) -> Bool {
+  every_edit(before, after, (_, was, now) => {
+    if was == now { return true }
+    (old_count, new_count) = (was.details.page_count, now.details.page_count)
+    told = now.history.last()?.recount else return old_count == new_count
+    old_count != new_count and told.was == old_count and told.now == new_count
+  })
+}
+
 pub fn reasons(before: State, after: State) -> Bool {
   every_edit(before, after, (_, was, now) => {
     (:held(_), :full_grading(_)) = (was.progress, now.progress) else return true

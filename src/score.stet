@@ -42,7 +42,10 @@ pub type Progress =
   | settled(Settlement)
   | paid(Settlement)
 
-pub data Event { deed: Deed, by: Text, at: Moment, remark: Remark }
+// A change of the page count.
+pub data Recount { was: PageCount, now: PageCount }
+
+pub data Event { deed: Deed, by: Text, at: Moment, remark: Remark, recount: Recount? = none }
 
 pub data Score {
   details: Details,

@@ -171,6 +171,12 @@ pub State is saved_state.Stored {
     )
     proved require kept_new_history
 
+    kept_recounts = tx.keeps_rule(
+      "a line gives the old and new page counts just when the count has changed",
+      rules.recounts(before, after),
+    )
+    proved require kept_recounts
+
     kept_reasons = tx.keeps_rule(
       "the house gives a reason for a full grading that it orders",
       rules.reasons(before, after),

@@ -4,7 +4,7 @@ import server/attachments
 import ../share/grades { Grade }
 import ../share/stages { Stage }
 import ./fees { GradedPage }
-import ./score { Details, Offer, Progress, Settlement, Terms, Tolerance }
+import ./score { Details, Offer, Progress, Recount, Settlement, Terms, Tolerance }
 
 // Ann engraves this score, and Ed checks it.
 fn new_score() -> Score {
@@ -83,8 +83,9 @@ fn with_line(
   by: Str,
   at: Moment = Moment.epoch(),
   remark: Remark = "",
+  recount: Recount? = none,
 ) -> Score {
-  score.history.push(Event { deed, by, at, remark })
+  score.history.push(Event { deed, by, at, remark, recount })
   score
 }
 
@@ -113,7 +114,9 @@ fn broken_by_edit(was: Score, user_id: Str, now: Score) -> Text {
     :change_editor
   }
 
-  broken_by_saving(was, user_id, with_line(now, deed, user_id))
+  counts = Recount { was: was.details.page_count, now: now.details.page_count }
+  recount: Recount? = if counts.was == counts.now { none } else { counts }
+  broken_by_saving(was, user_id, with_line(now, deed, user_id, recount: recount))
 }
 
 test "a score keeps its terms and its engraver" {
@@ -340,6 +343,24 @@ test "each change to a score adds a line that says who did what, and when" {
   )
   expect broken_by_saving(new_score(), "mo", untrue)
     == "each change to a score adds a line that says who did what, and when"
+}
+
+test "a line gives the old and new page counts just when the count has changed" {
+  page_count = each(2, 3, 4)
+  recount: Recount? = if each(false, true) {
+    Recount { was: each(2, 3, 4), now: each(2, 3, 4) }
+  } else {
+    none
+  }
+
+  corrected = Score { ..new_score(), details: Details { title: "Duo", composer: "", page_count } }
+  due: Recount? = if page_count == 3 { none } else { Recount { was: 3, now: page_count } }
+  expect broken_by_saving(new_score(), "mo", with_line(corrected, :amend, "mo", recount: recount))
+    == if recount == due {
+      ""
+    } else {
+      "a line gives the old and new page counts just when the count has changed"
+    }
 }
 
 // ## Held fees
