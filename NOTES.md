@@ -13,6 +13,7 @@ Who may see and do what:
 - An editor who has been demoted can't grade, and a settled or withdrawn score keeps its editor.
 - A score *needs an editor* when it's neither settled nor withdrawn, and its editor is disabled or has become an engraver. Every such score is shown to every manager who can give it one, and no other score is shown so.
 - A score's history is only added to, and says who took each step or changed its details or its editor, and when.
+- A page count never changes without the history saying from what, and to what.
 
 The grades:
 - An engraver can't lock their grades until every page has one, and locked grades never change.
@@ -61,6 +62,8 @@ The estimate:
 - Managers aren't mailed when a payment is due, and nobody is mailed because a score needs an editor.
 - A score has 1 to 2,000 pages, a sample has 1 to 50, and a page's price is from 0.01 to 10,000 in euros, pounds, dollars or francs. Totals in different currencies aren't added together.
 - Until the lock, a manager can correct a score's title, composer and page count. The engraver's grades and pictures stay with their page numbers, even past the new last page.
+- A correction is one line of the history. If the page count changed, the line gives just the two counts, whatever else was corrected with it. Otherwise it says "edited the details", as does a line from a release that saved no counts.
+- Each change of the page count is mailed to the engraver, without the counts. Mail that the relay holds up is still sent after the lock, but not after a withdrawal. No other correction is mailed.
 - Until the fee is settled, a manager can change the editor. The sample and any grades that were handed in stay, and unfinished grades aren't passed on.
 - If the sample was the whole score, its fee is already the exact sum, so a full grading can't be asked for, and the offer doesn't speak of one.
 - A full grading needn't be blind. The editor can look up the engraver's grades by then, though the desk doesn't show them.

@@ -5,7 +5,7 @@ import ../share/rates { Rates }
 import ./access { Caller }
 import ./account { name_of }
 import ./roles { Role }
-import ./score { Composer, Details, PageCount, SampleSize, Score, Terms, Title, Tolerance }
+import ./score { Composer, Details, PageCount, Recount, SampleSize, Score, Terms, Title, Tolerance }
 import ./state { database, State }
 
 pub data Candidate { id: Text, name: Text, email: Text }
@@ -105,7 +105,12 @@ export mutation amend(
 ) -> Details {
   score = access.score_for(:amend, db, Caller.of(tx), id)
   details = change.over(score.details)
-  if details != score.details { db.record(edit tx, :amend, id, Score { ..score, details }) }
+  (was, now) = (score.details.page_count, details.page_count)
+  recount: Recount? = if now == was { none } else { Recount { was, now } }
+  if details != score.details {
+    db.record(edit tx, :amend, id, Score { ..score, details }, recount: recount)
+  }
+
   details
 }
 

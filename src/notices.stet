@@ -13,7 +13,7 @@ import ./score { Score }
 import ./state { database }
 
 // The score is read when the mail is sent, so news that has been overtaken isn't.
-data Notice { score_id: Text, reader_id: Text, stage: Text }
+data Notice { score_id: Text, reader_id: Text, stage: Text, is_recount: Bool = false }
 
 Notice is Json { is_saved = true }
 
@@ -24,11 +24,12 @@ Notices is jobs.Queue {
   Value = Notice
 }
 
-fn news(score: Score, reader_id: Str) -> Text {
+fn news(score: Score, notice: Notice) -> Text {
+  if notice.is_recount { return "The page count has changed" }
   match score.stage() {
     :grading => "You have a new commission"
     :sampling => "A sample is ready for you to grade"
-    :held if reader_id == score.engraver_id => "Your fee is held for review"
+    :held if notice.reader_id == score.engraver_id => "Your fee is held for review"
     :held => "A fee is held for your review"
     :offered => "Your fee is ready for your decision"
     :full_grading if score.has_had(:order_full) => "The house has ordered a full grading"
@@ -65,6 +66,16 @@ pub fn queue(edit tx: Tx, score_id: Str, was: Score?, now: Score) {
     if reader_id == tx.user_id or told.has(reader_id) { continue }
     Notices {}.add(edit tx, reader_id, Notice { score_id, reader_id, stage: now.stage().name })
   }
+
+  if now.history.last()?.recount is not none {
+    reader_id = now.engraver_id
+    Notices {}.add(edit tx, reader_id, Notice {
+      score_id,
+      reader_id,
+      stage: now.stage().name,
+      is_recount: true,
+    })
+  }
 }
 
 // Sends the notices until the server stops. `account_mail` logs what's wrong with the settings.
@@ -76,24 +87,29 @@ pub fn send_all() {
 fn send(mailer: Mailer, site_url: Href, notice: Notice) {
   score = database.state().scores.get(notice.score_id) else return
   reader = database.members().get(notice.reader_id) else return
-  if score.stage().name != notice.stage { return }
-  if not readers_of(score, database.members()).has(reader.id) { return }
-  if access.may_be_told(reader, score) { tell(mailer, site_url, reader, notice.score_id, score) }
+  if is_overtaken(notice, score, database.members()) { return }
+  if access.may_be_told(reader, score) { tell(mailer, site_url, reader, notice, score) }
+}
+
+fn is_overtaken(notice: Notice, score: Score, accounts: Members) -> Bool {
+  // The fee goes by the new count, so an engraver who has locked meanwhile still needs to know.
+  if notice.is_recount { return score.stage() is :withdrawn }
+  score.stage().name != notice.stage or not readers_of(score, accounts).has(notice.reader_id)
 }
 
 // A claim in main.stet has all mail about a score go through here.
-pub fn tell(mailer: Mailer, site_url: Href, reader: Member, score_id: Str, score: Score) {
+pub fn tell(mailer: Mailer, site_url: Href, reader: Member, notice: Notice, score: Score) {
   // Only someone who could open the link is told that the score exists.
   proved require access.may_know_of(reader, score)
 
   address =
     smtp.Address.parse_international(reader.name) else fail jobs.give_up(error.other("bad address"))
-  link: Href = "{site_url}/scores/{score_id}"
+  link: Href = "{site_url}/scores/{notice.score_id}"
   message = smtp.Mail {
     sender: smtp.Mailbox { name: "Fair Copy", address: mailer.sender },
     to: [smtp.Mailbox { name: "", address }],
-    subject: news(score, reader.id),
-    text: "{news(score, reader.id)}: {score.details.title}\n\n{link}\n",
+    subject: news(score, notice),
+    text: "{news(score, notice)}: {score.details.title}\n\n{link}\n",
   }
 
   with mail.Transport = mailer.relay { jobs.require_sent(mail.try_send("", message)) }

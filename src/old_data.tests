@@ -49,3 +49,18 @@ test "older scores open at every stage, with no tolerance and the same fee and h
     expect ann.send(Server.scores.one(id)).stage is :offered
   })
 }
+
+// The last build whose history had no page counts saved this. It has one score, which the admin
+// corrected from 100 pages to 80.
+const corrected_files = embed "../test/before_recounts/"
+
+test "a score that was corrected before the history gave counts keeps its old line"
+    with scenarios, test_tabs {
+  play_with(corrected_files, () => {
+    ann = returning("ann")
+    tab = ann.open_tab("/scores/{ann.send(Server.overview.scores())[0].id}")
+    expect tab.texts(css(".terms dd")) == ["ann", "ed", "80", "2"]
+    expect tab.texts(css(".history p"))
+      == ["Admin commissioned the score", "Admin edited the details"]
+  })
+}

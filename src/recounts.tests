@@ -1,12 +1,13 @@
 // Nobody can change a score's page count without its people hearing of it.
 import calls { Edit }
 import test_tabs { css }
-import server/scenarios { TestClient, checkpoint, kill, start, wait }
+import server/scenarios { TestClient, checkpoint, kill, set_peer, start, wait }
 import ./commissions { Commission }
 import ./desk
-import ./house { House }
+import ./house { House, locking }
 import ./main { play }
 import ./notices { whole_mail_to }
+import ./people
 import ./score { Details }
 import ./scores
 
@@ -61,5 +62,46 @@ test "a change of the page count is in the history with both counts, and is mail
     expect corrections(house.ann, id) == [cut, restored, "Admin edited the details"]
     expect whole_mail_to("ann", since) == List.filled(2, recount_mail("Duo", id))
     expect since.outgoing_calls("MAIL").size == 2
+  })
+}
+
+test "correcting only the title or the composer sends no mail" with test_tabs {
+  (title, composer) = (each("Trio", "Duo"), each("Farrenc", "Mayer"))
+  play(() => {
+    house = House()
+    (id, since) = (graded_score(house), checkpoint())
+    correct(house, id, was => Details { ..was, title, composer })
+    wait(10s)
+    times = if title == "Trio" and composer == "Farrenc" { 0 } else { 1 }
+    expect corrections(house.ed, id) == List.filled(times, Text("Admin edited the details"))
+    expect since.outgoing_calls("MAIL").is_empty()
+  })
+}
+
+type Meanwhile = restart | lock | withdrawal | disabling
+
+test "mail of a new count that the relay held up is sent, unless the score or its engraver has gone" {
+  meanwhile = Meanwhile.all[each(0..Meanwhile.all.size)]
+  play(() => {
+    house = House()
+    id = graded_score(house)
+    set_peer("smtp", :down)
+    correct(house, id, was => Details { ..was, page_count: 80 })
+    match meanwhile {
+      :restart => {
+        kill()
+        start([])
+      }
+      :lock => house.ann.send(locking(house.ann, id))
+      :withdrawal => house.office.send(Server.commissions.withdraw(id))
+      :disabling => house.office.send(Server.people.set_disabled(house.ann_id, true))
+    }
+
+    wait(10s)
+    since = checkpoint()
+    set_peer("smtp", :ok)
+    wait(15m)
+    times = whole_mail_to("ann", since).count(mail => mail == recount_mail("Trio", id))
+    expect times == if meanwhile is :restart | :lock { 1 } else { 0 }
   })
 }

@@ -8,7 +8,7 @@ import ./account { name_of }
 import ./fees { Gap }
 import ./figures { is_its_working, shows_the_draw, shows_the_gap, shows_truly }
 import ./pictures
-import ./score { Offer, Score }
+import ./score { Offer, Recount, Score }
 import ./sheets { Sheet }
 import ./state { State }
 
@@ -25,7 +25,7 @@ pub data PageView {
 // How the scaled fee was worked out.
 pub data Scaling { claimed: Cents, editors_sample: Cents, engravers_sample: Cents, fee: Cents }
 
-pub data HistoryLine { who: Text, deed: Deed, at: Moment, remark: Text }
+pub data HistoryLine { who: Text, deed: Deed, at: Moment, remark: Text, recount: Recount? }
 
 // `deeds` are those that the user may do now. Only a score with a tolerance has a `gap`.
 pub data ScoreView {
@@ -138,5 +138,6 @@ fn history(db: State, score: Score) -> List<HistoryLine> {
     deed: event.deed,
     at: event.at,
     remark: event.remark,
+    recount: event.recount,
   })
 }

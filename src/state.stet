@@ -10,7 +10,7 @@ import ../share/stages { Deed }
 import ./notices
 import ./roles { Role }
 import ./rules
-import ./score { Event, Remark, Score }
+import ./score { Event, Recount, Remark, Score }
 import ./sheets { Sheet }
 
 pub type UserName = Text
@@ -47,9 +47,10 @@ pub fn State.record(
   id: Str,
   take score: Score,
   remark: Remark = "",
+  recount: Recount? = none,
 ) {
   spec untold = score
-  score.history.push(Event { deed, by: tx.user_id, at: tx.now, remark })
+  score.history.push(Event { deed, by: tx.user_id, at: tx.now, remark, recount })
   prove rules.keeps_history(untold, score)  // Each mutation's proof then has this ready.
   notices.queue(edit tx, id, @scores.get(id), score)
   @scores.put(id, score)

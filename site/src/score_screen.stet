@@ -75,13 +75,18 @@ view Terms(score: ScoreView) {
   </div>
 }
 
+fn told(line: HistoryLine) -> Text {
+  recount = line.recount else return line.deed.told
+  "changed the page count from {recount.was.with_commas()} to {recount.now.with_commas()}"
+}
+
 view History(lines: List<HistoryLine>) {
   <div class="stack">
     <h2>"History"</h2>
     <ol class="history">
       for i, line in lines key i {
         <li>
-          <p><strong>{line.who}</strong> " {line.deed.told}"</p>
+          <p><strong>{line.who}</strong> " {told(line)}"</p>
           if not line.remark.is_blank() { <blockquote>{line.remark}</blockquote> }
           <RelativeTime class="muted" at={line.at} is_past={true}/>
         </li>
