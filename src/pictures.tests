@@ -11,7 +11,7 @@ import ./scores
 with scenarios
 
 // A picture of one pixel.
-fn png() -> List<u8> {
+pub fn png() -> List<u8> {
   codec.from_base64(
     "iVBORw0KGgoAAAANSUhEUgAAAAEAAAABCAYAAAAfFcSJAAAADUlEQVR42mP8/5+hHgAHggJ/PchI7wAAAABJRU5ErkJggg=="
   ) else never

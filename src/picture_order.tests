@@ -1,0 +1,72 @@
+// Pictures are sent in the background, so they can reach the server in any order.
+import test_tabs { BrowserTab, css }
+import server/scenarios { TestClient, wait }
+import ./house { House, grade, locking }
+import ./main { play }
+import ./pictures { adding_picture, png }
+
+with scenarios, test_tabs
+
+// Each picture ends with its own name, so that a test can tell which one a page has.
+fn picture_named(name: Str) -> List<u8> { concat([png(), name]) }
+
+fn picture_on(reader: TestClient, id: Str, page: Int) -> Text {
+  reply = reader.get("/pictures/{id}/{page}")
+  if reply.status() == 404 { return "none" }
+  reply.bytes()[png().size..].utf8_lossy()
+}
+
+// Chooses a file for the page that's on show. It's a picture if its name says so.
+fn choose(tab: BrowserTab, name: Str) {
+  tab.add_file(
+    name,
+    "image/png",
+    if name.ends_with(".png") { picture_named(name) } else { concat([name]) },
+  )
+  tab.type(css("input[type=file]:not([multiple])"), name)
+}
+
+fn drop(tab: BrowserTab, names: [Str]) {
+  for name in names { tab.add_file(name, "image/png", picture_named(name)) }
+  tab.drop_files(css("figure"), names)
+}
+
+test "a slow picture doesn't undo what was chosen after it, unless that was refused" {
+  (second, kept) =
+    each(("right.png", "right.png"), ("notes.txt", "wrong.png"), ("Remove picture", "none"))
+  play(() => {
+    house = House()
+    id = house.new_score()
+    if second == "Remove picture" { house.ann.send(adding_picture(id, 1)) }
+    tab = house.ann.open_tab("/scores/{id}/desk")
+    tab.set_network(:late_request(8s))
+    choose(tab, "wrong.png")
+    wait(1s)
+    if second == "Remove picture" { tab.click(second) } else { choose(tab, second) }
+    wait(20s)
+    expect tab.has_text(css("body"), "That isn't a PNG") == (second == "notes.txt")
+    grade(house.ann, id, "DDDDDD")
+    house.ann.send(locking(house.ann, id))
+    expect picture_on(house.ed, id, 1) == kept
+  })
+}
+
+test "files that are chosen together for one page aren't sent, and the desk says which and why" {
+  play(() => {
+    house = House()
+    id = house.new_score()
+    house.ann.send(adding_picture(id, 2, bytes: picture_named("old.png")))
+    tab = house.ann.open_tab("/scores/{id}/desk")
+    drop(tab, ["Trio-01 v2.png", "Trio-03 v2.png", "Trio-05.png"])
+    wait(5s)
+    expect picture_on(house.ann, id, 2) == "old.png"
+    expect picture_on(house.ann, id, 5) == "Trio-05.png"
+    refused = tab.texts(css(".upload-queue li"))
+    expect refused.size == 2 and refused.all(row => row.contains("both for page 2"))
+    expect refused[0].contains("Trio-01 v2.png") and refused[1].contains("Trio-03 v2.png")
+
+    tab.type(css("input[type=file][multiple]"), "Trio-03 v2.png")
+    wait(5s)
+    expect picture_on(house.ann, id, 2) == "Trio-03 v2.png"
+  })
+}
