@@ -1,4 +1,5 @@
 // Pictures are sent in the background, so they can reach the server in any order.
+import random { Rng }
 import test_tabs { BrowserTab, css }
 import server/scenarios { TestClient, wait }
 import ./house { House, grade, locking }
@@ -28,7 +29,7 @@ fn choose(tab: BrowserTab, name: Str) {
 
 fn drop(tab: BrowserTab, names: [Str]) {
   for name in names { tab.add_file(name, "image/png", picture_named(name)) }
-  tab.drop_files(css("figure"), names)
+  tab.drop_files(css("figure h2"), names)
 }
 
 test "a slow picture doesn't undo what was chosen after it, unless that was refused" {
@@ -68,5 +69,64 @@ test "files that are chosen together for one page aren't sent, and the desk says
     tab.type(css("input[type=file][multiple]"), "Trio-03 v2.png")
     wait(5s)
     expect picture_on(house.ann, id, 2) == "Trio-03 v2.png"
+  })
+}
+
+// Makes the tab's next write late, or loses it or its reply.
+fn trouble(tab: BrowserTab, edit rng: Rng) {
+  delay = Duration.from_ms(rng.between(500, 9_000))
+  match rng.below(6) {
+    0 => tab.set_network(:lost_request(1), optional: true)
+    1 => tab.set_network(:lost_reply(1), optional: true)
+    2 => tab.set_network(:late_reply(delay), optional: true)
+    3 => {}
+    else => tab.set_network(:late_request(delay), optional: true)
+  }
+}
+
+// Does one thing to the pictures of the first three pages, and notes in `due` what they should be.
+fn change_pictures(tab: BrowserTab, edit rng: Rng, step: Int, edit due: List<Text>) {
+  page = rng.between(1, 3)
+  tab.click("Page {page}, Dense")
+  match rng.below(5) {
+    0 => choose(tab, "refused {step}.txt")
+    1 if tab.is_visible("Remove picture") => {
+      tab.click("Remove picture")
+      due[page - 1] = "none"
+    }
+    2 => {
+      pages = [page, rng.between(1, 3), rng.between(1, 3)]
+      names = List.filled_by(3, i => Text("dropped {step} {i} for {pages[i]}.png"))
+      drop(tab, names.map(name => name[..]))
+      for i, named in pages {
+        if pages.count(other => other == named) == 1 { due[named - 1] = names[i] }
+      }
+    }
+    else => {
+      choose(tab, "chosen {step}.png")
+      due[page - 1] = "chosen {step}.png"
+    }
+  }
+}
+
+test "however the network orders them, each page is locked with its engraver's last good choice" {
+  set_time_limit(5m)
+  var rng = random.new(each(0..20))
+  play(() => {
+    house = House()
+    id = house.new_score()
+    grade(house.ann, id, "DDDDDD")
+    tab = house.ann.open_tab("/scores/{id}/desk")
+    var due = List.filled(3, Text("none"))
+    for step in 0..8 {
+      trouble(tab, edit rng)
+      change_pictures(tab, edit rng, step, edit due)
+      wait(1s)
+      while tab.count(css("button[aria-busy=true]")) > 0 { wait(1s) }
+    }
+
+    wait(3m)
+    house.ann.send(locking(house.ann, id))
+    expect List.filled_by(3, i => picture_on(house.ed, id, i + 1)) == due
   })
 }
