@@ -17,6 +17,7 @@ Who may see and do what:
 
 The grades:
 - An engraver can't lock their grades until every page has one, and locked grades never change.
+- The picture that's locked for a page is the last that its engraver chose in that tab, of those accepted. A removal is a choice too, and a file that's refused changes nothing. Between two tabs, the last to arrive stands.
 - The sample is drawn once, at random, as the grades are locked. It has as many different pages of the score as was agreed, or all of them if there are fewer.
 - Until the sample is finished, the engraver can't tell which pages were drawn, unless all of them were, even if they've since become a manager or an admin. They see how many. The editor and the other managers see which.
 - Until the editor has finished the sample, nobody but the engraver can see the engraver's grades, or what they add up to.
@@ -69,7 +70,8 @@ The estimate:
 - A full grading needn't be blind. The editor can look up the engraver's grades by then, though the desk doesn't show them.
 - Grading a page turns to the next. A held key, a double click or a double tap grades only one page.
 - Grades are handed in only as the screen showed them. If they, the pictures or the page count have changed meanwhile, the grader is asked to look again.
-- Pictures are optional, have no quota, and are passed on as they came. Each is a PNG, JPEG, GIF or WebP of up to 8 MB, everyone on the score can see it, and the last one that was sent for a page is locked with the grades.
+- Pictures are optional, have no quota, and are passed on as they came. Each is a PNG, JPEG, GIF or WebP of up to 8 MB, and everyone on the score can see it.
+- A picture that arrives after a later choice for its page is dropped with no message. "Try again" sends the same choice again, so it doesn't undo a later one. A tab is still the same one after a reload, and a browser's duplicate of it counts as that tab too.
 - Everyone on a score sees its history, with any remarks. Mail has only the score's title, its news and a link.
 - A remark that hasn't been sent stays on its writer's device, even after they sign out, until they send or discard it or leave it for six months.
 - There are no deadlines. An offer stands until the engraver chooses, and a hold until it's reviewed or the engraver asks for a full grading.

@@ -4,11 +4,12 @@ A web app with which a music publisher settles its freelance engravers' fees. Th
 
 Graders work from pictures of the pages, or from their own proofs. Managers keep the rate card, commission scores, review held fees and record payments. While a score is being graded, the list has an estimate in place of its fee. Engravers and editors are emailed when a score reaches them, and managers when a fee is held. NOTES.md has the rules, and any question that's still open.
 
-Four things to know before you use it:
+Five things to know before you use it:
 - **False grades can pay on average, and a larger sample curbs that.** The scaled fee has no ceiling, and an engraver can keep a lucky sample and appeal an unlucky one. On 100 pages that are all truly C, and so worth €1,800, the best mix of false A's and E's averages €3,488 with a sample of 1, €2,269 with 5, and €1,961 with 20. It can be more if the pages vary.
 - **A tolerance curbs false grades, but doesn't end them.** A lucky sample can still fall within it. With that sample of 5, a tolerance of 25% and every held fee fully graded, the average falls to about €1,960.
 - **An estimate counts only the grades that its reader may see,** so two people's can differ. Until the sample is finished, a manager's has every page at C, unless they grade that score themselves.
 - **Pictures are passed on as they came,** to everyone on the score. That includes a file's name, and any place that a phone recorded in it. They're optional and have no quota, so a score of 2,000 pages can take 16 GB.
+- **Choose one file for each page at a time, in one tab.** The last number in a file's name gives its page, so "Trio-03 v2.png" is for page 2. Files that are chosen together have no order, so if several name the same page, none of those is sent, and the desk says which. In one tab the last addition or removal for a page stands, but between two tabs it's the last to arrive.
 
 ## Starting it
 

@@ -8,7 +8,7 @@ import ../share/grades { Grade }
 import ./commissions
 import ./desk { Mark }
 import ./payments
-import ./pictures { NewPicture }
+import ./pictures { Choice, NewPicture }
 import ./reviews
 import ./sampling { Lock }
 import ./score { Details, Remark }
@@ -18,7 +18,7 @@ import ./sheets { Sheet }
 import ./state { State }
 
 // The second run has `other_grades` on this grader's sheet for this score. Afterward, the two runs'
-// rows are compared at the keys in `seen_id`, `seen_grader` and `seen_page`, which may be any.
+// rows are compared at the keys in `seen_id`, `seen_grader` and so on, which may be any.
 pub data Trial {
   score_id: Text,
   grader_id: Text,
@@ -26,6 +26,7 @@ pub data Trial {
   seen_id: Text,
   seen_grader: Text,
   seen_page: Int,
+  seen_tab: Int,
 }
 
 // Whether both runs get the same reply or refusal, and leave every row but that sheet the same.
@@ -56,6 +57,10 @@ spec fn are_alike(one: State, other: State, trial: Trial) -> Bool {
     and identical(one.names.row(id), other.names.row(id))
     and identical(one.scores.row(id), other.scores.row(id))
     and identical(one.pictures.row((id, page)), other.pictures.row((id, page)))
+    and identical(
+      one.picture_choices.row((id, page, trial.seen_tab)),
+      other.picture_choices.row((id, page, trial.seen_tab)),
+    )
     and (is_the_secret or identical(one.sheets.row((id, grader)), other.sheets.row((id, grader))))
 }
 
@@ -96,15 +101,21 @@ pub fn adding_a_picture(
   )
 }
 
-pub fn removing_a_picture(db: State, tx: Tx, trial: Trial, id: Text, page: Int) -> ProofOnly<Bool>
-    fails nothing {
+pub fn removing_a_picture(
+  db: State,
+  tx: Tx,
+  trial: Trial,
+  id: Text,
+  page: Int,
+  choice: Choice?,
+) -> ProofOnly<Bool> fails nothing {
   claim result
 
   is_blind(
     db,
     tx,
     trial,
-    (edit state, edit own_tx) => pictures.remove(edit state, edit own_tx, id, page),
+    (edit state, edit own_tx) => pictures.remove(edit state, edit own_tx, id, page, choice: choice),
   )
 }
 

@@ -1,8 +1,8 @@
 // Pictures are sent in the background, so they can reach the server in any order.
 import random { Rng }
 import test_tabs { BrowserTab, css }
-import server/scenarios { TestClient, wait }
-import ./house { House, grade, locking }
+import server/scenarios { TestClient, kill, start, wait }
+import ./house { House, grade, letters, locking }
 import ./main { play }
 import ./pictures { adding_picture, png }
 
@@ -49,6 +49,77 @@ test "a slow picture doesn't undo what was chosen after it, unless that was refu
     grade(house.ann, id, "DDDDDD")
     house.ann.send(locking(house.ann, id))
     expect picture_on(house.ed, id, 1) == kept
+  })
+}
+
+test "grading and other pages' pictures go on while a slow picture is sent" {
+  play(() => {
+    house = House()
+    id = house.new_score()
+    tab = house.ann.open_tab("/scores/{id}/desk")
+    tab.set_network(:late_request(8s))
+    choose(tab, "slow.png")
+    tab.press("c")
+    choose(tab, "quick.png")
+    wait(1s)
+    expect letters(house.ann, id) == "C-----" and picture_on(house.ann, id, 2) == "quick.png"
+    expect picture_on(house.ann, id, 1) == "none"
+    wait(10s)
+    expect picture_on(house.ann, id, 1) == "slow.png"
+  })
+}
+
+test "between two tabs the last to arrive stands, but never one that its own tab has replaced" {
+  is_replaced = each(false, true)
+  play(() => {
+    house = House()
+    id = house.new_score()
+    (first, second) =
+      (house.ann.open_tab("/scores/{id}/desk"), house.ann.open_tab("/scores/{id}/desk"))
+    first.set_network(:late_request(8s))
+    choose(first, "slow.png")
+    if is_replaced { choose(first, "quick.png") }
+    wait(2s)
+    choose(second, "other tab.png")
+    wait(20s)
+    expect picture_on(house.ann, id, 1) == if is_replaced { "other tab.png" } else { "slow.png" }
+  })
+}
+
+type Mishap = reload | restart | full_storage | second_try
+
+test "the later picture stands through a reload, a restart, full storage or a second try" {
+  set_time_limit(2m)
+  mishap = Mishap.all[each(0..Mishap.all.size)]
+  play(() => {
+    house = House()
+    id = house.new_score()
+    tab = house.ann.open_tab("/scores/{id}/desk")
+    tab.set_storage_full(mishap is :full_storage)
+    if mishap is :second_try {
+      tab.set_network(:offline)
+    } else {
+      tab.set_network(:late_request(20s))
+    }
+
+    choose(tab, "wrong.png")
+    if mishap is :reload { tab.reload() }
+    if mishap is :second_try {
+      wait(2m)
+      tab.set_network(:ok)
+    }
+
+    wait(1s)
+    choose(tab, "right.png")
+    wait(1s)
+    if mishap is :second_try { tab.click(css(".upload-queue button", text: "Try again")) }
+    if mishap is :restart {
+      kill()
+      start([])
+    }
+
+    wait(2m)
+    expect picture_on(house.ann, id, 1) == "right.png"
   })
 }
 

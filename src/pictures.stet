@@ -1,6 +1,7 @@
 // Pictures of a score's pages, which the engraver may send for the editor to grade from. They're
 // locked along with the grades.
 import calls
+import json { Json }
 import server/backend { After, Request, Tx, User }
 import server/backend_uploads { SavedFile }
 import server/http
@@ -13,24 +14,64 @@ pub fn version(db: State, score_id: Str, page: PageNumber) -> Text? {
   db.pictures.get((score_id, page)).map(saved => Text(saved.file.sha256.first_bytes(12)))
 }
 
-pub type NewPicture { id: Text, page: PageNumber, picture: calls.Upload<8_000_000> }
+// Pictures can reach the server in any order, even after the page has given up on them. So a tab
+// gives each addition or removal a higher number than its last. A call that comes with no Choice
+// counts from when it arrives.
+pub data Choice { tab: Int, number: Int }
+
+pub Choice is Json
+
+// Notes a choice as its tab's latest for the page, or returns false if a later one has been noted.
+fn note(edit db: State, id: Str, page: PageNumber, choice: Choice?) -> Bool {
+  Choice { tab, number } = choice else return true
+  if db.picture_choices.get((id, page, tab)) is some(latest) and latest > number { return false }
+  db.picture_choices.put((id, page, tab), number)
+  true
+}
+
+// Whether the page has had a later choice from the same tab.
+spec fn is_outdone(db: State, id: Str, page: PageNumber, choice: Choice?) -> Bool {
+  choice is some(made)
+    and db.picture_choices.row((id, page, made.tab)) is some(latest)
+    and made.number < latest
+}
+
+// Whether the page's picture is `due`, and this is the last choice that it has had from its tab.
+spec fn stands(db: State, id: Str, page: PageNumber, choice: Choice?, due: SavedFile?) -> Bool {
+  identical(db.pictures.get((id, page)), due)
+    and if choice is some(made) {
+      db.picture_choices.get((id, page, made.tab)) == made.number
+    } else {
+      true
+    }
+}
+
+pub type NewPicture {
+  id: Text,
+  page: PageNumber,
+  picture: calls.Upload<8_000_000>,
+  choice: Choice?,
+}
 
 export mutation add(
   _: User,
   id: Text,
   page: Int,
   picture: calls.Upload<8_000_000>,
+  choice: Choice? = none,
 ) -> After<NewPicture, ()> {
   run in background
 
-  After(NewPicture { id, page, picture })
+  After(NewPicture { id, page, picture, choice })
 }
 
 pub NewPicture is backend_uploads.Change {
   fn save(self, _user: User, edit db: State, edit tx: Tx, file: SavedFile) {
-    // The page then has this picture, in place of any that it had.
-    claim if succeeds {
-      db.pictures.row((@id, @page)) is some(saved) and identical(saved, file)
+    // The page then has this picture, in place of any that it had, unless it came too late.
+    claim if fails or is_outdone(old db, @id, @page, @choice) {
+      identical(db, old db)
+    } else {
+      stands(db, @id, @page, @choice, file)
     }
 
     score = access.score_for(:change_pictures, db, Caller.of(tx), @id)
@@ -39,13 +80,19 @@ pub NewPicture is backend_uploads.Change {
       fail calls.invalid("That isn't a PNG, JPEG, GIF or WebP picture.")
     }
 
-    db.pictures.put((@id, @page), file)
+    if note(edit db, @id, @page, @choice) { db.pictures.put((@id, @page), file) }
   }
 }
 
-export mutation remove(edit db: State, edit tx: Tx, id: Text, page: Int) {
+export mutation remove(edit db: State, edit tx: Tx, id: Text, page: Int, choice: Choice? = none) {
+  claim if fails or is_outdone(old db, id, page, choice) {
+    identical(db, old db)
+  } else {
+    stands(db, id, page, choice, none)
+  }
+
   _ = access.score_for(:change_pictures, db, Caller.of(tx), id)
-  db.pictures.remove((id, page))
+  if note(edit db, id, page, choice) { db.pictures.remove((id, page)) }
 }
 
 pub fn send(

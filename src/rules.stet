@@ -188,6 +188,13 @@ pub fn pictures(before: State, after: State, tx: Tx) -> Bool {
   })
 }
 
+pub fn picture_choices(before: State, after: State, tx: Tx) -> Bool {
+  after.picture_choices.all_changes(before.picture_choices, ((score_id, _, _), was, now) => {
+    (some(score), some(number)) = (before.scores.get(score_id), now) else return false
+    score.progress is :grading and engraves(tx, score) and (was else number) <= number
+  })
+}
+
 pub fn draws(before: State, after: State) -> Bool {
   every_edit(before, after, (id, was, now) => {
     (:grading, :sampling(sample)) = (was.progress, now.progress) else return true

@@ -35,6 +35,9 @@ pub type State {
 
   // By score and page.
   pub pictures: store.Table<(Text, Int), SavedFile> = store.Table(),
+
+  // By score, page and tab, the number of the last `pictures.Choice` that was accepted.
+  pub picture_choices: store.Table<(Text, Int, Int), Int> = store.Table(),
 }
 
 pub State is store.Tables
@@ -77,7 +80,7 @@ pub State is saved_state.Stored {
   // is saved. `proved require` has the prover show that none ever is.
   fn rules(before: State, after: State, edit tx: saved_state.Tx) {
     // A new table won't compile until it's listed here. Give it a rule too.
-    State { rate_card: _, names: _, scores: _, sheets: _, pictures: _ } = after
+    State { rate_card: _, names: _, scores: _, sheets: _, pictures: _, picture_choices: _ } = after
 
     kept_rate_card =
       tx.keeps_rule("only a manager changes the rate card", rules.rate_card(before, after, tx))
@@ -133,6 +136,12 @@ pub State is saved_state.Stored {
       rules.pictures(before, after, tx),
     )
     proved require kept_pictures
+
+    kept_picture_choices = tx.keeps_rule(
+      "a choice of picture gives way only to a later one by the engraver",
+      rules.picture_choices(before, after, tx),
+    )
+    proved require kept_picture_choices
 
     kept_draws = tx.keeps_rule(
       "a whole sample is drawn, and only once every page is graded",

@@ -25,13 +25,14 @@ fn sheet(owner: Str, grades: [Grade]) -> Private<Sheet> {
 }
 
 // Returns the name of the rule that stops `user_id` from making this edit to a State that has just
-// this score and both graders' sheets for it, or "" if none does. Mo is a manager, Ed is an editor,
-// and anyone else is an engraver.
+// this score, both graders' sheets for it and one choice of picture, or "" if none does. Mo is a
+// manager, Ed is an editor, and anyone else is an engraver.
 fn broken_rule(score: Score, user_id: Str, make_edit: fn(edit State)) -> Text {
   var before = State {}
   before.scores.insert("trio", score)
   before.sheets.insert(("trio", "ann"), sheet("ann", [:open, :light, :crowded]))
   before.sheets.insert(("trio", "ed"), sheet("ed", [:light, :moderate, :dense]))
+  before.picture_choices.insert(("trio", 1, 0), 5)
   role = match user_id {
     "mo" => Role.manager
     "ed" => Role.editor
@@ -282,6 +283,24 @@ test "only the engraver changes pictures, and only until the lock" {
     (at(:sampling([1, 2])), "ann", rule),
   )
   expect broken_rule(score, user_id, db => db.pictures.put(("trio", 1), picture)) == broken
+}
+
+test "a choice of picture gives way only to a later one by the engraver" {
+  rule = "a choice of picture gives way only to a later one by the engraver"
+  (score, user_id, number, broken) = each<(Score, Str, Int?, Str)>(
+    (at(:grading), "ann", 6, ""),
+    (at(:grading), "ann", 4, rule),
+    (at(:grading), "ann", none, rule),
+    (at(:grading), "ed", 6, rule),
+    (at(:sampling([1, 2])), "ann", 6, rule),
+  )
+  expect broken_rule(score, user_id, db => {
+    if number is some(next) {
+      db.picture_choices.put(("trio", 1, 0), next)
+    } else {
+      db.picture_choices.remove(("trio", 1, 0))
+    }
+  }) == broken
 }
 
 test "a settled or withdrawn score keeps its editor" {

@@ -2,9 +2,10 @@
 import calls
 import icons { Icon }
 import page { Files }
+import storage
 import uploads
 import ../../src/desk { Mark }
-import ../../src/pictures
+import ../../src/pictures { Choice }
 
 // Notation programs end each exported page's name with its number, as in "Trio op45-07.png".
 fn page_in(file_name: Str) -> Int? {
@@ -19,17 +20,60 @@ expect page_in("12.jpg") == 12
 expect page_in("Étude 003 (final).png") == 3
 expect page_in("cover.jp2") is none
 
-action send(score_id: Text, page_number: Int?, file: File) {
+// This outlasts a reload, as a picture that's on its way may.
+live last_choice = storage.slot(
+  "last choice of picture",
+  Choice { tab: 0, number: 0 },
+  area: :session,
+  shows_notice: false,
+)
+
+// A duplicated tab starts with a copy of the slot, so the numbers also keep up with the clock.
+fn next_choice() -> Choice {
+  tab = @last_choice.found?.tab else Random.below(1 << 53)
+  choice = Choice { tab, number: max(@last_choice.value.number + 1, Clock.now().ms()) }
+  @last_choice.set(choice)
+  choice
+}
+
+action send(score_id: Text, page_number: Int, file: File) {
   overlap if running
 
+  choice = next_choice()
   _ = await uploads.send(file, group: score_id, () => {
-    number = page_number else fail calls.invalid("Its name has no page number.")
-    await Server.pictures.add(score_id, number, file)
+    await Server.pictures.add(score_id, page_number, file, choice: choice)
   })
 }
 
+// Lists a file among those that have failed, without sending it.
+action refuse(score_id: Text, file: File, reason: Text) {
+  overlap if running
+
+  _ = await uploads.send<()>(file, group: score_id, () => fail calls.invalid(reason))
+}
+
+// Files that are chosen together have no order, so none of them is the last for its page.
 pub fn send_by_name(score_id: Str, files: List<File>) {
-  for file in files { send(score_id, page_in(Files.name(file)), file) }
+  pages = files.map(file => page_in(Files.name(file)))
+  for i, file in files {
+    if pages[i] is some(number) {
+      match pages.count(other => other == number) {
+        1 => send(score_id, number, file)
+        2 => refuse(
+          score_id,
+          file,
+          "This and another file are both for page {number}, so neither was sent.",
+        )
+        count => refuse(
+          score_id,
+          file,
+          "This and {count - 1} other files are all for page {number}, so none was sent.",
+        )
+      }
+    } else {
+      refuse(score_id, file, "Its name has no page number.")
+    }
+  }
 }
 
 const picture_types = "image/png,image/jpeg,image/gif,image/webp"
@@ -53,7 +97,10 @@ pub view PictureTools(score_id: Text, mark: Mark) {
       if mark.picture is none { "Add this page's picture" } else { "Replace" }
     </uploads.FileButton>
     if mark.picture is not none {
-      <button class="ghost small end" on.click={await Server.pictures.remove(score_id, mark.page)}>
+      <button
+        class="ghost small end"
+        on.click={await Server.pictures.remove(score_id, mark.page, choice: next_choice())}
+      >
         "Remove picture"
       </button>
     }
