@@ -17,17 +17,17 @@ fn picture_on(reader: TestClient, id: Str, page: Int) -> Text {
   reply.bytes()[png().size..].utf8_lossy()
 }
 
-// Chooses a file for the page that's on show. It's a picture if its name says so.
-fn choose(tab: BrowserTab, name: Str) {
+// Chooses a file for the page that's on show, or by "Add pictures". It's a picture if its name says so.
+pub fn choose(tab: BrowserTab, name: Str, is_by_name: Bool = false) {
   tab.add_file(
     name,
     "image/png",
     if name.ends_with(".png") { picture_named(name) } else { concat([name]) },
   )
-  tab.type(css("input[type=file]:not([multiple])"), name)
+  tab.type(css("[type=file]{if is_by_name { "[multiple]" } else { ":not([multiple])" }}"), name)
 }
 
-fn drop(tab: BrowserTab, names: [Str]) {
+pub fn drop(tab: BrowserTab, names: [Str]) {
   for name in names { tab.add_file(name, "image/png", picture_named(name)) }
   tab.drop_files(css("figure h2"), names)
 }
@@ -137,7 +137,7 @@ test "files that are chosen together for one page aren't sent, and the desk says
     expect refused.size == 2 and refused.all(row => row.contains("both for page 2"))
     expect refused[0].contains("Trio-01 v2.png") and refused[1].contains("Trio-03 v2.png")
 
-    tab.type(css("input[type=file][multiple]"), "Trio-03 v2.png")
+    choose(tab, "Trio-03 v2.png", is_by_name: true)
     wait(5s)
     expect picture_on(house.ann, id, 2) == "Trio-03 v2.png"
   })

@@ -1,0 +1,84 @@
+// A lock asks the engraver to look again after someone else's change, and never after their own.
+import calls { Edit }
+import test_tabs { BrowserTab, becomes_true, css }
+import server/scenarios { wait }
+import ./commissions { Commission }
+import ./house { House, grade }
+import ./main { play }
+import ./picture_order { choose, drop }
+import ./score { Details }
+import ./scores
+
+with scenarios, test_tabs
+
+fn wait_until_sent(tab: BrowserTab) {
+  expect becomes_true(1m, () => tab.count(css(".upload-queue li:not([data-stage=failed])")) == 0)
+  wait(2s)
+}
+
+// Presses "Lock and draw". Returns whether that locked, and otherwise expects to be asked to look.
+fn locks(house: House, id: Str, tab: BrowserTab) -> Bool {
+  if not tab.is_visible("Lock and draw") { tab.click("Lock my grades") }
+  tab.click("Lock and draw")
+  wait(3s)
+  if house.office.send(Server.scores.one(id)).stage is :sampling { return true }
+  expect tab.has_text(css("dialog"), "changed since you")
+    and tab.has_text(css("dialog"), "try again")
+  false
+}
+
+type Way = page_button | batch_button | three_dropped | replaced | removed
+
+test "the first press locks after the engraver's own pictures" {
+  set_time_limit(5m)
+  (way, are_pictures_first, is_slow) =
+    (Way.all[each(0..Way.all.size)], each(false, true), each(false, true))
+  play(() => {
+    house = House()
+    id = house.commission(Commission { ..house.trio(), page_count: 3 })
+    tab = house.ann.open_tab("/scores/{id}/desk")
+    for is_pictures_turn in [are_pictures_first, not are_pictures_first] {
+      for round in 0..3 {
+        if is_slow { tab.set_network(:late_reply(1s), optional: true) }
+        match (is_pictures_turn, way, round) {
+          (false, _, _) => tab.press("c")
+          (_, :page_button | :replaced | :removed, 0) => choose(tab, "first.png")
+          (_, :batch_button, 0) => choose(tab, "Trio-2.png", is_by_name: true)
+          (_, :three_dropped, 0) => drop(tab, ["1.png", "2.png", "3.png"])
+          (_, :replaced, 1) => choose(tab, "second.png")
+          (_, :removed, 1) => tab.click("Remove picture")
+          else => {}
+        }
+
+        wait_until_sent(tab)
+      }
+    }
+
+    expect locks(house, id, tab)
+  })
+}
+
+test "a picture from another tab, or a manager's correction, stops just the next press" {
+  is_correction = each(false, true)
+  play(() => {
+    house = House()
+    id = house.new_score()
+    grade(house.ann, id, "DDDDDD")
+    tab = house.ann.open_tab("/scores/{id}/desk")
+    choose(tab, "first.png")
+    wait_until_sent(tab)
+    if is_correction {
+      six = Details { title: "Trio", composer: "Farrenc", page_count: 6 }
+      _ = house.office.send(Server.commissions.amend(id, Edit.of(six, Details {
+        ..six,
+        page_count: 5,
+      })))
+    } else {
+      choose(house.ann.open_tab("/scores/{id}/desk"), "second.png")
+    }
+
+    wait(3s)
+    expect not locks(house, id, tab)
+    expect locks(house, id, tab)
+  })
+}
