@@ -1,11 +1,14 @@
 // A lock asks the engraver to look again after someone else's change, and never after their own.
 import calls { Edit }
+import random { Rng }
 import test_tabs { BrowserTab, becomes_true, css }
 import server/scenarios { wait }
 import ./commissions { Commission }
+import ./desk
 import ./house { House, grade }
 import ./main { play }
-import ./picture_order { choose, drop }
+import ./picture_order { choose, drop, trouble }
+import ./pictures { adding_picture }
 import ./score { Details }
 import ./scores
 
@@ -25,6 +28,14 @@ fn locks(house: House, id: Str, tab: BrowserTab) -> Bool {
   expect tab.has_text(css("dialog"), "changed since you")
     and tab.has_text(css("dialog"), "try again")
   false
+}
+
+fn cut_to_five(house: House, id: Str) {
+  six = Details { title: "Trio", composer: "Farrenc", page_count: 6 }
+  _ = house.office.send(Server.commissions.amend(id, Edit.of(six, Details {
+    ..six,
+    page_count: 5,
+  })))
 }
 
 type Way = page_button | batch_button | three_dropped | replaced | removed
@@ -68,17 +79,67 @@ test "a picture from another tab, or a manager's correction, stops just the next
     choose(tab, "first.png")
     wait_until_sent(tab)
     if is_correction {
-      six = Details { title: "Trio", composer: "Farrenc", page_count: 6 }
-      _ = house.office.send(Server.commissions.amend(id, Edit.of(six, Details {
-        ..six,
-        page_count: 5,
-      })))
+      cut_to_five(house, id)
     } else {
       choose(house.ann.open_tab("/scores/{id}/desk"), "second.png")
     }
 
     wait(3s)
     expect not locks(house, id, tab)
+    expect locks(house, id, tab)
+  })
+}
+
+// The engraver does one thing to the first two pages, and doesn't wait for a picture to arrive.
+fn work(tab: BrowserTab, id: Str, edit rng: Rng, step: Int) {
+  tab.click(css(".tile:nth-child({rng.between(1, 2)})"))
+  trouble(tab, edit rng)
+  match rng.below(6) {
+    0 => tab.press("{rng.between(1, 5)}")
+    1 => choose(tab, "refused {step}.txt")
+    2 if tab.is_visible("Remove picture") => tab.click("Remove picture")
+    3 => drop(tab, ["dropped {step} for 1.png", "dropped {step} for 2.png"])
+    else => choose(tab, "chosen {step}.png")
+  }
+
+  wait(1s)
+}
+
+type Outside = nothing | grade | addition | replacement | removal | correction | several
+
+// Page 3 starts with a picture, and page 4 with none.
+fn interfere(house: House, id: Str, change: Outside) {
+  if change is :grade | :several { house.ann.send(Server.desk.set_grade(id, 3, 3, :open)) }
+  if change is :addition | :several { house.ann.send(adding_picture(id, 4)) }
+  if change is :replacement { house.ann.send(adding_picture(id, 3)) }
+  if change is :removal { house.ann.send(Server.pictures.remove(id, 3)) }
+  if change is :correction | :several { cut_to_five(house, id) }
+}
+
+test "whatever the engraver does, they're stopped once if anything else changed, and otherwise never" {
+  set_time_limit(10m)
+  seed = each(0..4 * Outside.all.size)
+  var rng = random.new(seed)
+  change = Outside.all[seed % Outside.all.size]
+  play(() => {
+    house = House()
+    id = house.new_score()
+    grade(house.ann, id, "DDDDDD")
+    tab = house.ann.open_tab("/scores/{id}/desk")
+    drop(tab, ["3.png"])
+    wait_until_sent(tab)
+    if rng.chance(0.5) { tab.reload() }
+    for step in 0..rng.below(4) { work(tab, id, edit rng, step) }
+
+    // A change that comes with the answer to a save is taken for the person's own.
+    wait(15s)
+    interfere(house, id, change)
+    wait(2s)
+    for step in 4..4 + rng.below(4) { work(tab, id, edit rng, step) }
+    wait(15s)
+    wait_until_sent(tab)
+    tab.set_network(:ok)
+    if change is not :nothing { expect not locks(house, id, tab) }
     expect locks(house, id, tab)
   })
 }

@@ -144,7 +144,7 @@ test "files that are chosen together for one page aren't sent, and the desk says
 }
 
 // Makes the tab's next write late, or loses it or its reply.
-fn trouble(tab: BrowserTab, edit rng: Rng) {
+pub fn trouble(tab: BrowserTab, edit rng: Rng) {
   delay = Duration.from_ms(rng.between(500, 9_000))
   match rng.below(6) {
     0 => tab.set_network(:lost_request(1), optional: true)
