@@ -69,7 +69,7 @@ The estimate:
 - If the sample was the whole score, its fee is already the exact sum, so a full grading can't be asked for, and the offer doesn't speak of one.
 - A full grading needn't be blind. The editor can look up the engraver's grades by then, though the desk doesn't show them.
 - Grading a page turns to the next. A held key, a double click or a double tap grades only one page.
-- Grades are handed in only as the screen showed them. If they, the pictures or the page count have changed meanwhile, the grader is asked to look again.
+- Grades are handed in only as the screen showed them. If another tab or a manager has changed them, the pictures or the page count since the desk was opened, the grader is asked once to look again. So they are if a grade that they gave couldn't be saved, and has gone back. Their own changes in that tab never stop them, and nothing can be handed in while one is being saved.
 - Pictures are optional, have no quota, and are passed on as they came. Each is a PNG, JPEG, GIF or WebP of up to 8 MB, and everyone on the score can see it.
 - A picture that arrives after a later choice for its page is dropped with no message. "Try again" sends the same choice again, so it doesn't undo a later one. A tab is still the same one after a reload, and a browser's duplicate of it counts as that tab too.
 - Everyone on a score sees its history, with any remarks. Mail has only the score's title, its news and a link.

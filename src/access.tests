@@ -125,7 +125,7 @@ pub fn settle_scores(house: House, commission: Commission) {
   })))
 
   grade(house.ann, unlocked, "ABC")
-  for page in 1..=3 { house.ann.send(adding_picture(unlocked, page)) }
+  for page in 1..=3 { _ = house.ann.send(adding_picture(unlocked, page)) }
   expect house.ann.get("/pictures/{unlocked}/1").status() == 200
   for wants_full in [false, true] {
     id = house.commission(commission)

@@ -124,7 +124,7 @@ test "keys that are meant for something else don't grade or turn a page" with te
   play(() => {
     house = House()
     id = house.new_score()
-    house.ann.send(adding_picture(id, 2))
+    _ = house.ann.send(adding_picture(id, 2))
     tab = house.ann.open_tab("/scores/{id}/desk")
     tab.key_down("a")
     tab.key_repeat("a")
@@ -222,7 +222,7 @@ test "at any width, every grader can read each meaning once, and nothing scrolls
   play(() => {
     house = House()
     id = score_at(house, stage)
-    if stage is :grading { house.ann.send(adding_picture(id, 2)) }
+    if stage is :grading { _ = house.ann.send(adding_picture(id, 2)) }
     grader = if stage is :grading { copy house.ann } else { copy house.ed }
     tab = grader.open_tab("/scores/{id}/desk")
     for turn in ["right", "left"] {

@@ -19,14 +19,17 @@ fn wait_until_sent(tab: BrowserTab) {
   wait(2s)
 }
 
+fn is_asked_to_look(tab: BrowserTab) -> Bool {
+  tab.has_text(css("dialog"), "changed since you") and tab.has_text(css("dialog"), "try again")
+}
+
 // Presses "Lock and draw". Returns whether that locked, and otherwise expects to be asked to look.
 fn locks(house: House, id: Str, tab: BrowserTab) -> Bool {
   if not tab.is_visible("Lock and draw") { tab.click("Lock my grades") }
   tab.click("Lock and draw")
   wait(3s)
   if house.office.send(Server.scores.one(id)).stage is :sampling { return true }
-  expect tab.has_text(css("dialog"), "changed since you")
-    and tab.has_text(css("dialog"), "try again")
+  expect is_asked_to_look(tab)
   false
 }
 
@@ -110,8 +113,8 @@ type Outside = nothing | grade | addition | replacement | removal | correction |
 // Page 3 starts with a picture, and page 4 with none.
 fn interfere(house: House, id: Str, change: Outside) {
   if change is :grade | :several { house.ann.send(Server.desk.set_grade(id, 3, 3, :open)) }
-  if change is :addition | :several { house.ann.send(adding_picture(id, 4)) }
-  if change is :replacement { house.ann.send(adding_picture(id, 3)) }
+  if change is :addition | :several { _ = house.ann.send(adding_picture(id, 4)) }
+  if change is :replacement { _ = house.ann.send(adding_picture(id, 3)) }
   if change is :removal { house.ann.send(Server.pictures.remove(id, 3)) }
   if change is :correction | :several { cut_to_five(house, id) }
 }
@@ -130,9 +133,6 @@ test "whatever the engraver does, they're stopped once if anything else changed,
     wait_until_sent(tab)
     if rng.chance(0.5) { tab.reload() }
     for step in 0..rng.below(4) { work(tab, id, edit rng, step) }
-
-    // A change that comes with the answer to a save is taken for the person's own.
-    wait(15s)
     interfere(house, id, change)
     wait(2s)
     for step in 4..4 + rng.below(4) { work(tab, id, edit rng, step) }
@@ -140,6 +140,81 @@ test "whatever the engraver does, they're stopped once if anything else changed,
     wait_until_sent(tab)
     tab.set_network(:ok)
     if change is not :nothing { expect not locks(house, id, tab) }
+    expect locks(house, id, tab)
+  })
+}
+
+type Timing = during_upload | during_late_reply | with_upload | with_press | under_question
+
+test "a change from elsewhere stops one press, whatever the engraver is doing as it comes" {
+  set_time_limit(5m)
+  (change, timing) = (Outside.all[each(1..Outside.all.size)], Timing.all[each(0..Timing.all.size)])
+  play(() => {
+    house = House()
+    id = house.new_score()
+    grade(house.ann, id, "DDDDDD")
+    tab = house.ann.open_tab("/scores/{id}/desk")
+    choose(tab, "3.png", is_by_name: true)
+    wait_until_sent(tab)
+    if timing is :during_upload { tab.set_network(:late_request(3s)) }
+    if timing is :during_late_reply { tab.set_network(:late_reply(3s)) }
+    if timing is :during_upload | :during_late_reply { choose(tab, "slow.png") }
+    if timing is :with_press | :under_question { tab.click("Lock my grades") }
+    if timing is :with_press {
+      tab.set_network(:late_request(1s))
+      tab.click("Lock and draw")
+    }
+
+    interfere(house, id, change)
+    if timing is :with_upload { choose(tab, "quick.png") }
+    wait_until_sent(tab)
+    if timing is :with_press {
+      expect is_asked_to_look(tab)
+    } else {
+      expect not locks(house, id, tab)
+    }
+
+    expect locks(house, id, tab)
+  })
+}
+
+test "a change from elsewhere stops one press, even if it has been undone" {
+  is_picture = each(false, true)
+  play(() => {
+    house = House()
+    id = house.new_score()
+    grade(house.ann, id, "DDDDDD")
+    tab = house.ann.open_tab("/scores/{id}/desk")
+    interfere(house, id, if is_picture { :addition } else { :grade })
+    wait(3s)
+    if is_picture {
+      house.ann.send(Server.pictures.remove(id, 4))
+    } else {
+      grade(house.ann, id, "DDD")
+    }
+
+    wait(3s)
+    expect not locks(house, id, tab)
+    expect locks(house, id, tab)
+  })
+}
+
+test "the first press locks after a run of grades, and a visit to another screen during an upload" {
+  away = each(1s, 10s)
+  play(() => {
+    house = House()
+    id = house.new_score()
+    tab = house.ann.open_tab("/scores/{id}/desk")
+    tab.set_network(:late_request(8s))
+    choose(tab, "slow.png")
+    tab.click("Trio")
+    wait(away)
+    tab.back()
+    tab.click("Grade a run of pages")
+    tab.type("From page", "1")
+    tab.type("To page", "9")
+    tab.click("Apply")
+    wait_until_sent(tab)
     expect locks(house, id, tab)
   })
 }

@@ -17,7 +17,8 @@ fn picture_on(reader: TestClient, id: Str, page: Int) -> Text {
   reply.bytes()[png().size..].utf8_lossy()
 }
 
-// Chooses a file for the page that's on show, or by "Add pictures". It's a picture if its name says so.
+// Chooses a file for the page that's on show, or by "Add pictures". It's a picture if its name says
+// so.
 pub fn choose(tab: BrowserTab, name: Str, is_by_name: Bool = false) {
   tab.add_file(
     name,
@@ -38,7 +39,7 @@ test "a slow picture doesn't undo what was chosen after it, unless that was refu
   play(() => {
     house = House()
     id = house.new_score()
-    if second == "Remove picture" { house.ann.send(adding_picture(id, 1)) }
+    if second == "Remove picture" { _ = house.ann.send(adding_picture(id, 1)) }
     tab = house.ann.open_tab("/scores/{id}/desk")
     tab.set_network(:late_request(8s))
     choose(tab, "wrong.png")
@@ -127,7 +128,7 @@ test "files that are chosen together for one page aren't sent, and the desk says
   play(() => {
     house = House()
     id = house.new_score()
-    house.ann.send(adding_picture(id, 2, bytes: picture_named("old.png")))
+    _ = house.ann.send(adding_picture(id, 2, bytes: picture_named("old.png")))
     tab = house.ann.open_tab("/scores/{id}/desk")
     drop(tab, ["Trio-01 v2.png", "Trio-03 v2.png", "Trio-05.png"])
     wait(5s)

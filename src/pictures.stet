@@ -11,8 +11,10 @@ import ./state { database, State }
 
 // Names the picture that a page has now, so that a screen can tell when it has been replaced.
 pub fn version(db: State, score_id: Str, page: PageNumber) -> Text? {
-  db.pictures.get((score_id, page)).map(saved => Text(saved.file.sha256.first_bytes(12)))
+  db.pictures.get((score_id, page)).map(version_of)
 }
+
+fn version_of(saved: SavedFile) -> Text { saved.file.sha256.first_bytes(12) }
 
 // Pictures can reach the server in any order, even after the page has given up on them. So a tab
 // gives each addition or removal a higher number than its last. A call that comes with no Choice
@@ -53,20 +55,21 @@ pub type NewPicture {
   choice: Choice?,
 }
 
+// Returns the file's version.
 export mutation add(
   _: User,
   id: Text,
   page: Int,
   picture: calls.Upload<8_000_000>,
   choice: Choice? = none,
-) -> After<NewPicture, ()> {
+) -> After<NewPicture, Text> {
   run in background
 
   After(NewPicture { id, page, picture, choice })
 }
 
 pub NewPicture is backend_uploads.Change {
-  fn save(self, _user: User, edit db: State, edit tx: Tx, file: SavedFile) {
+  fn save(self, _user: User, edit db: State, edit tx: Tx, file: SavedFile) -> Text {
     // The page then has this picture, in place of any that it had, unless it came too late.
     claim if fails or is_outdone(old db, @id, @page, @choice) {
       identical(db, old db)
@@ -81,6 +84,7 @@ pub NewPicture is backend_uploads.Change {
     }
 
     if note(edit db, @id, @page, @choice) { db.pictures.put((@id, @page), file) }
+    version_of(file)
   }
 }
 

@@ -21,7 +21,7 @@ fn gif() -> List<u8> {
   codec.from_base64("R0lGODlhAQABAIAAAAAAAP///yH5BAEAAAAALAAAAAABAAEAAAIBRAA7") else never
 }
 
-pub fn adding_picture(id: Str, page: Int, bytes: List<u8> = png()) -> ExportCall<()> {
+pub fn adding_picture(id: Str, page: Int, bytes: List<u8> = png()) -> ExportCall<Text> {
   Server.pictures.add(id, page, calls.Upload {
     client_file_name: "page.png",
     client_content_type: "image/png",
@@ -39,7 +39,7 @@ test "a page's picture is sent only to the score's own people" {
   play(() => {
     house = House()
     id = house.new_score()
-    house.ann.send(adding_picture(id, 2))
+    _ = house.ann.send(adding_picture(id, 2))
     for insider in [copy house.ann, copy house.ed, copy house.office] {
       expect insider.get("/pictures/{id}/2").status() == 200
     }
@@ -71,7 +71,7 @@ test "pictures are locked with the grades, so a drawn page can't be swapped" {
     id = house.new_score()
     grade(house.ann, id, "ABCDEE")
     without_picture = locking(house.ann, id)
-    house.ann.send(adding_picture(id, 1))
+    _ = house.ann.send(adding_picture(id, 1))
     expect house.ann.send(without_picture) fails e and e.code == "changed_elsewhere"
     house.ann.send(locking(house.ann, id))
     expect house.ann.send(adding_picture(id, each(1, 2))) fails e and e.kind is :invalid
@@ -84,9 +84,9 @@ test "the editor grades from the last picture that was sent before the lock" {
   play(() => {
     house = House()
     id = house.new_score()
-    house.ann.send(adding_picture(id, 2, bytes: first))
+    _ = house.ann.send(adding_picture(id, 2, bytes: first))
     version = house.ed.send(Server.scores.one(id)).pages[1].picture
-    house.ann.send(adding_picture(id, 2, bytes: last))
+    _ = house.ann.send(adding_picture(id, 2, bytes: last))
     grade(house.ann, id, "DDDDDD")
     house.ann.send(locking(house.ann, id))
 

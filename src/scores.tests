@@ -90,7 +90,7 @@ test "a page's screen has its picture, and its grades once they're unsealed" wit
   play(() => {
     house = House()
     id = house.new_score()
-    for page in 1..=6 { house.ann.send(adding_picture(id, page)) }
+    for page in 1..=6 { _ = house.ann.send(adding_picture(id, page)) }
     grade(house.ann, id, "DDDDDD")
     house.ann.send(locking(house.ann, id))
     first = house.drawn(id)[0]

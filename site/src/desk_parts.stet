@@ -3,6 +3,7 @@ import widgets/shortcuts { KeyCaps }
 import ../../share/grades { Grade }
 import ../../share/rates { Rates }
 import ../../src/desk { Desk, Mark }
+import ./known_marks
 import ./layout { Field }
 import ./notation { GradeMark, Specimen, money }
 
@@ -84,12 +85,17 @@ pub view PageStrip(marks: List<Mark>, position: Size, on.pick: Size) {
 
 // Whole movements are often alike from page to page.
 pub view RangeForm(id: Text) {
+  fn grade_run(first: Int, last: Int, grade: Grade) {
+    await Server.desk.set_grade(id, first, last, grade)
+    known_marks.note_grade(id, first, last, grade)
+  }
+
   <details>
     <summary>"Grade a run of pages"</summary>
     <form
       class="range"
       on.submit={
-        await Server.desk.set_grade(id, form)
+        await grade_run(form)
         form.reset()
       }
     >

@@ -5,6 +5,7 @@ import ../../share/grades { Grade }
 import ../../src/desk { Desk, Mark }
 import ./desk_parts { GradePicker, PageStrip, RangeForm, Tally }
 import ./hand_in { HandIn, round_at }
+import ./known_marks
 import ./layout { BackLink, Shell }
 import ./page_viewer { PageViewer }
 import ./picture_tools { PictureTools, send_by_name }
@@ -53,6 +54,7 @@ view DeskScreen(id: Text) at "/scores/{id}/desk" in Shell {
   fn give(grade: Grade) {
     page = @marks.get(@position)?.page else return
     Server.desk.set_grade(id, page, page, grade)
+    known_marks.note_grade(id, page, page, grade)
     is_last = @position + 1 == @marks.size
     skipped = @marks.find_where(mark => mark.grade is none and mark.page != page)
     @chosen = if is_last { skipped else @position } else { @position + 1 }

@@ -9,8 +9,10 @@ import ../../src/desk { Desk }
 import ../../src/sampling
 import ../../src/score { Remark }
 import ../../src/settling
+import ./known_marks
 import ./notation { money }
 import ./remark_form { RemarkForm }
+import ../../src/pictures
 
 pub table Round | heading: Str            | button: Str               | confirm: Str    | warning: Str {
   own           | "Grade your pages"      | "Lock my grades"          | "Lock and draw" | "The sample is drawn at once, and nothing can be changed."
@@ -26,20 +28,35 @@ pub table round_at(stage: Stage) -> Round {
 
 pub view HandIn(desk: Desk) {
   live round = round_at(desk.stage)
-  live decision = calls.deciding_on(desk.marks)
+  live decision = calls.deciding_on(known_marks.to_hand_in(desk))
   live given = desk.marks.filter_map(mark => mark.grade)
   live is_ready = @given.size == desk.marks.size
     and Server.desk.set_grade.pending.is_empty()
+    and Server.pictures.remove.pending.is_empty()
     and not uploads.is_sending(group: desk.id)
   live worth = money(@given.sum(grade => desk.rates.price(grade)), desk.rates.currency)
   live unpictured = desk.marks.count(mark => mark.picture is none)
   var is_asking = false
+  var times_asked_to_look = 0
 
-  fn hand_in(remark: Remark = "") {
+  task look {
+    restart on @times_asked_to_look
+
+    known_marks.look_at(desk)
+  }
+
+  fn send(remark: Remark) {
     match @round {
       :own => await Server.sampling.lock(desk.id, @decision.seen)
       :sample => await Server.sampling.finish(desk.id, @decision.seen, remark)
       :full => await Server.settling.finish_full(desk.id, @decision.seen, remark)
+    }
+  }
+
+  fn hand_in(remark: Remark = "") {
+    await send(remark) catch e {
+      if e.code == "changed_elsewhere" { @times_asked_to_look += 1 }
+      fail e
     }
 
     router.push("/scores/{desk.id}")

@@ -6,6 +6,7 @@ import storage
 import uploads
 import ../../src/desk { Mark }
 import ../../src/pictures { Choice }
+import ./known_marks
 
 // Notation programs end each exported page's name with its number, as in "Trio op45-07.png".
 fn page_in(file_name: Str) -> Int? {
@@ -41,8 +42,15 @@ action send(score_id: Text, page_number: Int, file: File) {
 
   choice = next_choice()
   _ = await uploads.send(file, group: score_id, () => {
-    await Server.pictures.add(score_id, page_number, file, choice: choice)
+    version = await Server.pictures.add(score_id, page_number, file, choice: choice)
+    known_marks.note_picture(score_id, page_number, choice, version)
   })
+}
+
+fn remove(score_id: Str, page_number: Int) {
+  choice = next_choice()
+  await Server.pictures.remove(score_id, page_number, choice: choice)
+  known_marks.note_picture(score_id, page_number, choice, none)
 }
 
 // Lists a file among those that have failed, without sending it.
@@ -97,10 +105,7 @@ pub view PictureTools(score_id: Text, mark: Mark) {
       if mark.picture is none { "Add this page's picture" } else { "Replace" }
     </uploads.FileButton>
     if mark.picture is not none {
-      <button
-        class="ghost small end"
-        on.click={await Server.pictures.remove(score_id, mark.page, choice: next_choice())}
-      >
+      <button class="ghost small end" on.click={await remove(score_id, mark.page)}>
         "Remove picture"
       </button>
     }
