@@ -1,0 +1,78 @@
+// Anyone can join under any name, so a manager has only the address to tell who someone is.
+import test_tabs { BrowserTab, css, role }
+import server/scenarios { TestClient, anonymous, checkpoint }
+import ./account { code_mailed_to }
+import ./commissions { Commission }
+import ./house { House, finishing_sample, grade, locking }
+import ./main { play }
+import ./people
+import ./reset
+import ./roles { Role }
+import ./settling
+import ./overview
+
+with scenarios, test_tabs
+
+fn false_bo() -> Text { "Bo Berg (bo@example.com)" + "\u{2003}".repeat(76) }
+
+// Returns the new account's client and its id.
+fn account_of(house: House, name: Str, address: Str, role: Role = :engraver) -> (TestClient, Text) {
+  since = checkpoint()
+  house.office.send(Server.people.invite(name, address, role))
+  anonymous().send(Server.reset.set_password(code_mailed_to(address, since), "a-password"))
+  signing_in = anonymous().post_call(Server.account.sign_in(address, "a-password"))
+  person = house.office.send(Server.people.list()).first_where(it => it.email == address) else never
+  (scenarios.as_user(address).with_login(signing_in), copy person.id)
+}
+
+test "the address that a manager types is the first choice, and gets the commission" {
+  play(() => {
+    house = House()
+    _ = account_of(house, false_bo(), "stranger@example.net")
+    (bo, _) = account_of(house, "Bo Berg", "bo@example.com")
+    office = house.office.open_tab("/commission")
+    office.type("Title", "Trio")
+    office.type("Pages", "6")
+    office.type("Editor", "ed@example.com")
+    office.click(role(:option))
+    office.type("Engraver", "bo@example.com")
+    expect office.texts(role(:option))
+      == ["bo@example.com Bo Berg", "stranger@example.net Bo Berg (bo@example.com)"]
+    office.click(css("[role=option]", text: "bo@example.com Bo Berg"))
+    office.click("Commission")
+    expect bo.send(Server.overview.scores()).size == 1
+  })
+}
+
+// Returns the id of a score whose fee is settled at €156.
+fn settled_for(house: House, engraver: TestClient, engraver_id: Str) -> Text {
+  id = house.commission(Commission { ..house.trio(), engraver_id })
+  grade(engraver, id, "DDDDDD")
+  engraver.send(locking(engraver, id))
+  grade(house.ed, id, "DD")
+  house.ed.send(finishing_sample(house.ed, id))
+  engraver.send(Server.settling.accept(id))
+  id
+}
+
+test "a manager can tell two Anns apart when it's time to pay, and the editor gets neither address" {
+  play(() => {
+    house = House()
+    (other, other_id) = account_of(house, "Ann", "ann.b@example.com")
+    for (id, own, others) in [
+      (settled_for(house, house.ann, house.ann_id), "ann@example.com", "ann.b@example.com"),
+      (settled_for(house, other, other_id), "ann.b@example.com", "ann@example.com"),
+    ] {
+      office = house.office.open_tab("/scores/{id}")
+      expect office.texts(css(".terms dd"))[0] == "{own} Ann"
+      office.click("Record the payment")
+      expect office.has_text(css("dialog"), "€156.00") and office.has_text(css("dialog"), own)
+      expect not office.screen().contains(others)
+
+      reading_room = house.ed.open_tab("/scores/{id}")
+      expect reading_room.texts(css(".terms dd"))[0] == "Ann"
+      expect reading_room.received_text().contains("Farrenc")
+      expect not reading_room.received_text().contains(own)
+    }
+  })
+}
