@@ -76,3 +76,68 @@ test "a manager can tell two Anns apart when it's time to pay, and the editor ge
     }
   })
 }
+
+// ## Whatever the name
+
+// Expects what `place` selects to give the address whole, by itself and ahead of the name.
+fn expect_address_first(tab: BrowserTab, place: Str, address: Str, name: Str, width: Int) {
+  shown = tab.texts(css(place)).join(" ")
+  (before, after) = shown.cut_text(address)
+  expect not before.contains(name.first_bytes(7)) and (after else "").contains(name.first_bytes(7))
+
+  alone = css("{place} *", text: address)
+  for box in tab.bounding_boxes(alone) { expect 0.0 <= box.x and box.x + box.width <= F64(width) }
+  for holder in [alone, css(place), css("html"), css("main, dialog, .floating-panel")] {
+    expect (holder, tab.overflows_horizontally(holder)) == (holder, false)
+  }
+}
+
+fn pick(tab: BrowserTab, label: Str, address: Str, name: Str, width: Int) {
+  tab.type(label, "stranger")
+  expect_address_first(tab, "[role=option]", address, name, width)
+  tab.click(role(:option))
+  expect_address_first(tab, "form", address, name, width)
+}
+
+test "no name hides an address or comes before it, wherever a manager chooses or pays someone" {
+  set_time_limit(10m)
+  (name, address) = each<(Text, Text)>(
+    (false_bo(), "stranger@example.net"),
+    ("W".repeat(100), "stranger@example.net"),
+    ("\u{202E}moc.elpmaxe@ob", "stranger@example.net"),
+    ("\u{2069}\u{202E}moc.elpmaxe@ob\n\n\nBo", "stranger@example.net"),
+    ("\u{FDFD}".repeat(100), "stranger@example.net"),
+    ("Bo Berg", "bo@example.com.{"w".repeat(60)}.{"w".repeat(60)}.stranger.net"),
+  )
+  width = each(1280, 390)
+  play(() => {
+    house = House()
+    (stranger, stranger_id) = account_of(house, name, address)
+    (settled, other) = (settled_for(house, stranger, stranger_id), house.new_score())
+    unlocked = house.commission(Commission { ..house.trio(), engraver_id: stranger_id })
+    office = house.office.open_tab("/commission")
+    office.resize(width, 800)
+    pick(office, "Engraver", address, name, width)
+    for id in [unlocked, settled] {
+      office.visit("/scores/{id}")
+      expect_address_first(office, "main", address, name, width)
+      expect_address_first(office, ".terms", address, name, width)
+    }
+
+    office.click("Record the payment")
+    expect_address_first(office, "dialog", address, name, width)
+    office.visit("/people")
+    expect_address_first(office, ".list", address, name, width)
+
+    house.office.send(Server.people.set_role(stranger_id, :editor))
+    office.visit("/commission")
+    office.type("Engraver", "")
+    pick(office, "Editor", address, name, width)
+    for _ in 0..2 {  // The second time, they're the editor already.
+      office.visit("/scores/{other}")
+      office.click("Change editor")
+      pick(office, "New editor", address, name, width)
+      office.click("Hand it over")
+    }
+  })
+}
