@@ -9,6 +9,7 @@ Who may see and do what:
 - An **editor** sees the scores that they've been given to check. They grade the sample, and the other pages in a full grading. Nobody can do that for them.
 - A **manager** sees every score, sets the rate card, commissions scores, chooses their editors, reviews held fees, records payments and invites people. A manager may also be a score's editor. An **admin** is a manager who also gives out roles.
 - Anyone else can't tell that a score exists.
+- No name can hide an account's address from a manager, or pass for it. Wherever they choose a person, and for the engraver on a score's screen and when recording a payment, they're shown the whole address, first and apart from the name. Nobody else is sent another's address.
 - Nobody checks or manages a score that they engraved.
 - An editor who has been demoted can't grade, and a settled or withdrawn score keeps its editor.
 - A score *needs an editor* when it's neither settled nor withdrawn, and its editor is disabled or has become an engraver. Every such score is shown to every manager who can give it one, and no other score is shown so.
@@ -50,6 +51,7 @@ The estimate:
 
 ## Other rules that a user would notice
 - Anyone can join, and starts as an engraver with no scores. Everyone who is signed in can read the rate card.
+- An engraver or an editor is found by name or address, and chosen by picking them or typing their whole address, with A to Z in either case. An address that's exactly what was typed is the first choice. People also gives each address first. The list of scores and the history have only names.
 - Managers can invite only engravers. An admin invites or appoints editors, managers and admins. Only an admin can change a role by inviting someone again, or delete the invitation of anyone but an engraver.
 - A score can be commissioned only from someone whose role is engraver. An editor who is made an engraver loses sight of the scores that they were checking, and gets no more mail about them.
 - A manager may disable any editor, even the editor of a score that they engraved before they were promoted. That score then goes to the other managers.

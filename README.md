@@ -4,7 +4,8 @@ A web app with which a music publisher settles its freelance engravers' fees. Th
 
 Graders work from pictures of the pages, or from their own proofs. Managers keep the rate card, commission scores, review held fees and record payments. While a score is being graded, the list has an estimate in place of its fee. Engravers and editors are emailed when a score reaches them, and managers when a fee is held. NOTES.md has the rules, and any question that's still open.
 
-Five things to know before you use it:
+Six things to know before you use it:
+- **Go by a person's address, and read all of it, since addresses can look alike.** Anyone can join under any name, but has to show that the address is theirs. That doesn't stop a stranger from getting bo@examp1e.com, or one with a letter from another alphabet that looks just like Bo's. Typing the address that you know chooses that very account.
 - **False grades can pay on average, and a larger sample curbs that.** The scaled fee has no ceiling, and an engraver can keep a lucky sample and appeal an unlucky one. On 100 pages that are all truly C, and so worth €1,800, the best mix of false A's and E's averages €3,488 with a sample of 1, €2,269 with 5, and €1,961 with 20. It can be more if the pages vary.
 - **A tolerance curbs false grades, but doesn't end them.** A lucky sample can still fall within it. With that sample of 5, a tolerance of 25% and every held fee fully graded, the average falls to about €1,960.
 - **An estimate counts only the grades that its reader may see,** so two people's can differ. Until the sample is finished, a manager's has every page at C, unless they grade that score themselves.

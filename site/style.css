@@ -53,6 +53,10 @@
 .facts dt { display: flex; align-items: center; gap: .5rem; color: var(--muted-foreground) }
 .facts dd { margin: 0; text-align: end; overflow-wrap: anywhere }
 
+/* A line between the people in a list, so that a name can't pass for another choice. */
+.person-option { padding-block: .4rem; border-radius: 0 }
+.person-option + .person-option { border-top: 1px solid var(--border) }
+
 /* Signing in */
 .sign-in { width: 100%; max-width: 24rem; margin-inline: auto }
 .signed-out { visibility: hidden }

@@ -1,7 +1,7 @@
 // Anyone can join under any name, so a manager has only the address to tell who someone is.
 import test_tabs { BrowserTab, css, role }
 import server/scenarios { TestClient, anonymous, checkpoint }
-import ./account { code_mailed_to }
+import ./account { code_mailed_to, joined }
 import ./commissions { Commission }
 import ./house { House, finishing_sample, grade, locking }
 import ./main { play }
@@ -44,6 +44,41 @@ test "the address that a manager types is the first choice, and gets the commiss
   })
 }
 
+test "only a whole address chooses someone, in capitals or not, and a name never does" {
+  (typed, chosen) = each(
+    (" Bo@Example.com ", "bo@example.com Bo Berg"),
+    ("bó@example.com", "bó@example.com bo@example.com"),
+    ("rosa@example.com", "rosa@example.com Rosa"),
+    ("bo@example.co", ""),
+    ("Bo Berg", ""),
+  )
+  play(() => {
+    house = House()
+    for (name, address) in [
+      ("bo@example.com", "bó@example.com"),
+      ("Rosa", "roſa@example.com"),
+      ("Bo Berg", "bo@example.com"),
+      ("Rosa", "rosa@example.com"),
+    ] {
+      house.office.send(Server.people.invite(name, address, :engraver))
+    }
+
+    office = house.office.open_tab("/commission")
+    office.type("Engraver", typed)
+    if chosen != "" { expect office.texts(role(:option))[0] == chosen }
+    office.type("Title", "Trio")
+    office.type("Pages", "6")
+    expect office.texts(css(".chosen")).join("") == chosen
+    office.type("Editor", "ed@example.com")
+    office.click("Commission")
+    if chosen == "" {
+      expect office.is_visible("Choose one of the options.")
+    } else {
+      expect office.texts(css(".terms dd"))[0] == chosen
+    }
+  })
+}
+
 // Returns the id of a score whose fee is settled at €156.
 fn settled_for(house: House, engraver: TestClient, engraver_id: Str) -> Text {
   id = house.commission(Commission { ..house.trio(), engraver_id })
@@ -65,6 +100,7 @@ test "a manager can tell two Anns apart when it's time to pay, and the editor ge
     ] {
       office = house.office.open_tab("/scores/{id}")
       expect office.texts(css(".terms dd"))[0] == "{own} Ann"
+      expect office.texts(css(".next-step h2")) == ["Pay {own}"]
       office.click("Record the payment")
       expect office.has_text(css("dialog"), "€156.00") and office.has_text(css("dialog"), own)
       expect not office.screen().contains(others)
@@ -74,6 +110,18 @@ test "a manager can tell two Anns apart when it's time to pay, and the editor ge
       expect reading_room.received_text().contains("Farrenc")
       expect not reading_room.received_text().contains(own)
     }
+  })
+}
+
+test "only a manager is sent an engraver's address, even if they're the score's editor" {
+  play(() => {
+    house = House()
+    asking = Server.addresses.of_engraver(house.new_score())
+    expect house.ed.send(asking) is none and house.ann.send(asking) is none
+    expect joined("bo").send(asking) fails e and e.kind is :not_found
+    house.office.send(Server.people.set_role(house.ed_id, :manager))
+    house.office.send(Server.people.set_disabled(house.ann_id, true))
+    expect house.ed.send(asking) == "ann@example.com"
   })
 }
 

@@ -21,8 +21,8 @@ test "a manager commissions a score, and only its own people are shown it" with 
     office.type("Title", "Nonet")
     office.type("Composer", "Farrenc")
     office.type("Pages", "48")
-    office.type("Engraver", "Ann (ann@example.com)")
-    office.type("Editor", "Ed (ed@example.com)")
+    office.type("Engraver", "ann@example.com")
+    office.type("Editor", "ed@example.com")
     office.click("Commission")
 
     for client in [copy house.office, copy house.ann, copy house.ed] {
@@ -155,7 +155,7 @@ test "a new editor gets the same sample, and none of the last one's unfinished g
     eds_finish = finishing_sample(house.ed, id)
     office = house.office.open_tab("/scores/{id}")
     office.click("Change editor")
-    office.type("New editor", "Flo (flo@example.com)")
+    office.type("New editor", "flo@example.com")
     office.click("Hand it over")
 
     expect house.ed.send(eds_finish) fails e and e.kind is :not_found
@@ -189,8 +189,8 @@ fn commission_by_form(house: House, tolerance: Str) -> BrowserTab {
   office.type("Title", "Trio")
   office.type("Pages", "6")
   office.type("Tolerance in percent (optional)", tolerance)
-  office.type("Engraver", "Ann (ann@example.com)")
-  office.type("Editor", "Ed (ed@example.com)")
+  office.type("Engraver", "ann@example.com")
+  office.type("Editor", "ed@example.com")
   office.click("Commission")
   office
 }
@@ -206,7 +206,8 @@ test "everyone on a score sees its tolerance and what it can lead to, if it has 
       if typed == "" {
         expect tab.count(css(".terms dd")) == 4 and not tab.screen().contains("held")
       } else {
-        expect tab.texts(css(".terms dd")) == ["Ann", "Ed", "6", "5", "{typed}%"]
+        engraver = if tab.is_visible("People") { "ann@example.com Ann" } else { "Ann" }
+        expect tab.texts(css(".terms dd")) == [engraver, "Ed", "6", "5", "{typed}%"]
         expect tab.has_text(css(".tolerance"), "is over {typed}% and some page wasn't drawn")
         expect tab.has_text(css(".tolerance"), "may release it or order a full grading")
       }

@@ -14,7 +14,8 @@ test "a manager records a payment, and the engraver sees it" with test_tabs {
     expect not house.ann.open_tab("/scores/{id}").is_visible("Record the payment")
     office = house.office.open_tab("/scores/{id}")
     office.click("Record the payment")
-    expect office.is_visible("Has Ann been paid €132.00?")
+    expect office.is_visible("Has this engraver been paid €132.00?")
+    expect office.texts(css("dialog .identity")) == ["ann@example.com Ann"]
     office.type("Remark for the engraver (optional)", "Transfer 0412")
     office.click("Mark as paid")
 

@@ -151,7 +151,7 @@ test "a held score that needs an editor shows both, and stays held with a new on
     office = house.office.open_tab("/scores/{id}")
     expect office.texts(css(".yours h2")) == ["Review the fee", "Choose a new editor"]
     office.click("Choose an editor")
-    office.type("New editor", "Flo (flo@example.com)")
+    office.type("New editor", "flo@example.com")
     office.click("Hand it over")
     expect office.texts(css(".next-step h2")) == ["Review the fee"]
     wait(10s)

@@ -4,6 +4,7 @@ import server/http
 import server/verbs { Verbs }
 import ./account
 import ./account_mail
+import ./addresses
 import ./commissions
 import ./desk
 import ./notices
@@ -30,6 +31,7 @@ pub fn config() -> http.Config {
 // A file's add_routes serves its queries and mutations.
 pub fn add(edit router: backend.Router) {
   account.add_routes(edit router)
+  addresses.add_routes(edit router)
   commissions.add_routes(edit router)
   desk.add_routes(edit router)
   overview.add_routes(edit router)

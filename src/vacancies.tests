@@ -31,7 +31,7 @@ test "a sample whose editor is disabled is a manager's turn, until it has anothe
     tab.click(css(".errands a"))
     expect tab.has_text(css(".next-step"), "Ed's account is disabled")
     tab.click("Choose an editor")
-    tab.type("New editor", "Flo (flo@example.com)")
+    tab.type("New editor", "flo@example.com")
     tab.click("Hand it over")
     expect tab.texts(css(".next-step h2")) == ["Flo is grading the sample"] and turns(mo) == []
 

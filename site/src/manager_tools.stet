@@ -78,7 +78,7 @@ pub view EditorDialog(score: ScoreView, on.close) {
       }
     >
       <p>
-        "The sample stays the same, and so do any grades that {score.editor} has handed in. Unfinished grades aren't passed on."
+        "The sample stays the same, and so do any grades that have been handed in. Unfinished grades aren't passed on."
       </p>
       <PersonPicker label="New editor" name="editor_id" people={@roster?.editors else []}/>
       <footer>

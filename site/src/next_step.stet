@@ -44,7 +44,7 @@ fn why_held(score: ScoreView) -> Text {
 }
 
 // The same for someone whose turn it is, or none if it isn't.
-fn errand(score: ScoreView) -> (Text, Text)? {
+fn errand(score: ScoreView, engraver_address: Text?) -> (Text, Text)? {
   drawn = score.sample_size.with_noun("page", "pages")
   others = (score.page_count - score.sample_size).with_noun("page", "pages")
   if score.deeds.has(:lock) {
@@ -74,8 +74,8 @@ fn errand(score: ScoreView) -> (Text, Text)? {
       "Grade the other pages",
       "{cause} a full grading. The sample's grades stand, which leaves {others}.",
     )
-  } else if score.deeds.has(:record_payment) {
-    ("Pay {score.engraver}", "The fee is settled. Record it here once it has been paid.")
+  } else if score.deeds.has(:record_payment) and engraver_address is some(address) {
+    ("Pay {address}", "The fee is settled. Record it here once it has been paid.")
   } else {
     none
   }
@@ -103,14 +103,14 @@ fn vacancy_notice(score: ScoreView, vacancy: Vacancy) -> (Text, Text) {
 }
 
 // A held fee can need a review and an editor at once, and then there's a card for each.
-pub view NextStep(score: ScoreView, vacancy: Vacancy?) {
-  live own_turn = errand(score)
+pub view NextStep(score: ScoreView, vacancy: Vacancy?, engraver_address: Text?) {
+  live own_turn = errand(score, engraver_address)
   live must_choose = vacancy is some(:to_fill(_))
   var is_choosing = false
 
   if @own_turn is not none or vacancy is none {
     <Card words={@own_turn else news(score)} is_yours={@own_turn is not none}>
-      <Actions score={score}/>
+      <Actions score={score} engraver_address={engraver_address}/>
     </Card>
   }
   if vacancy is some(needed) {
@@ -132,7 +132,7 @@ view Card(words: (Text, Text), is_yours: Bool, children: view()) {
   </div>
 }
 
-view Actions(score: ScoreView) {
+view Actions(score: ScoreView, engraver_address: Text?) {
   if score.may_grade {
     <a class="button primary" href="/scores/{score.id}/desk">"Open the desk"</a>
   }
@@ -142,7 +142,9 @@ view Actions(score: ScoreView) {
       <FeeChoice score={score} scaling={scaling}/>
     }
   }
-  if score.deeds.has(:record_payment) and score.fee is some(fee) {
-    <RecordPayment score={score} fee={money(fee, score.rates.currency)}/>
+  if score.deeds.has(:record_payment)
+      and score.fee is some(fee)
+      and engraver_address is some(address) {
+    <RecordPayment score={score} address={address} fee={money(fee, score.rates.currency)}/>
   }
 }

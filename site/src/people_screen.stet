@@ -5,6 +5,7 @@ import widgets/toasts
 import ../../src/account
 import ../../src/people { Person }
 import ../../src/roles { Role }
+import ./identity { Identity }
 import ./layout { Field, Shell }
 
 view PeopleScreen() at "/people" in Shell {
@@ -49,9 +50,9 @@ view PersonRow(person: Person, is_admin: Bool) {
   <li tabindex="-1">
     <Avatar name={person.name}/>
     <div>
-      {person.name}
+      <Identity address={person.email} name={person.name}/>
       <small>
-        "{person.email} · {person.role.name}"
+        {person.role.name}
         if person.is_invited { ", invited" }
         if person.is_disabled { ", disabled" }
       </small>
