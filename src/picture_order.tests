@@ -135,12 +135,17 @@ test "files that are chosen together for one page aren't sent, and the desk says
     expect picture_on(house.ann, id, 2) == "old.png"
     expect picture_on(house.ann, id, 5) == "Trio-05.png"
     refused = tab.texts(css(".upload-queue li"))
-    expect refused.size == 2 and refused.all(row => row.contains("both for page 2"))
-    expect refused[0].contains("Trio-01 v2.png") and refused[1].contains("Trio-03 v2.png")
+    why = "Trio-01 v2.png and Trio-03 v2.png are both for page 2, so neither was sent."
+    expect refused == ["Trio-01 v2.png {why} Remove", "Trio-03 v2.png {why} Remove"]
 
     choose(tab, "Trio-03 v2.png", is_by_name: true)
     wait(5s)
     expect picture_on(house.ann, id, 2) == "Trio-03 v2.png"
+
+    drop(tab, ["a 4.png", "b 04.png", "c 004.png"])
+    wait(5s)
+    expect tab.count(css(".upload-queue li"), showing: "one of 3 files for page 4") == 3
+    expect picture_on(house.ann, id, 4) == "none"
   })
 }
 

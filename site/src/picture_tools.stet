@@ -62,26 +62,28 @@ action refuse(score_id: Text, file: File, reason: Text) {
 
 // Files that are chosen together have no order, so none of them is the last for its page.
 pub fn send_by_name(score_id: Str, files: List<File>) {
-  pages = files.map(file => page_in(Files.name(file)))
-  for i, file in files {
-    if pages[i] is some(number) {
-      match pages.count(other => other == number) {
-        1 => send(score_id, number, file)
-        2 => refuse(
-          score_id,
-          file,
-          "This and another file are both for page {number}, so neither was sent.",
-        )
-        count => refuse(
-          score_id,
-          file,
-          "This and {count - 1} other files are all for page {number}, so none was sent.",
-        )
-      }
+  var by_page = Map<Int, List<File>>()
+  for file in files {
+    if page_in(Files.name(file)) is some(number) {
+      by_page.get_or_insert(number, []).push(file)
     } else {
       refuse(score_id, file, "Its name has no page number.")
     }
   }
+
+  for number, rivals in by_page {
+    if rivals is [only] {
+      send(score_id, number, only)
+    } else {
+      for file in rivals { refuse(score_id, file, why_unsent(number, rivals)) }
+    }
+  }
+}
+
+fn why_unsent(page_number: Int, rivals: [File]) -> Text {
+  [one, other] = rivals
+    else return "It's one of {rivals.size} files for page {page_number}, so none of them was sent."
+  "{Files.name(one)} and {Files.name(other)} are both for page {page_number}, so neither was sent."
 }
 
 const picture_types = "image/png,image/jpeg,image/gif,image/webp"
