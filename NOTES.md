@@ -1,7 +1,7 @@
 # Notes
 
 ## Open questions about the spec
-- **Is a manager's estimate too rough before the sample is finished?** Estimates were asked for at "the best grade that's available". Counting a hidden grade would give it away, since the figure moves by that grade's price. So that's read as available *to whoever is looking*, and a manager's estimate has every page at C until the sample is finished, unless they grade that score themselves. A closer figure would mean giving up a rule under "The grades".
+None.
 
 ## Rules that must always hold
 Who may see and do what:
@@ -45,7 +45,7 @@ The hold:
 The estimate:
 - A score has an *estimate* while it's with its engraver, in its sample check or in a full grading, and at no other time.
 - An estimate counts each of the score's pages exactly once, at one of that score's own prices. That's the price of the editor's grade, else the engraver's, else C. Nothing is scaled, and a grade past the last page doesn't count.
-- It counts only grades that its reader may see, so two people's estimates of one score can differ. The engraver's grades count for the engraver alone until the sample is finished, and the editor's for the editor alone until they're handed in.
+- It counts only grades that its reader may see, so two people's estimates of one score can differ. The engraver's grades count for the engraver alone until the sample is finished, and the editor's for the editor alone until they're handed in. So until the sample is finished, a manager's has every page at C, unless they grade that score themselves.
 - An estimate is never shown as a fee, and never changes what's held, offered, settled or paid, or those totals.
 - "In progress" is exactly the sum of the estimates in that list, currency by currency.
 
