@@ -2,7 +2,7 @@
 
 A web app with which a music publisher settles its freelance engravers' fees. The engraver grades every page of a score from A (open) to E (crowded), and locks those grades. The app draws a few pages without telling the engraver which, an editor grades them blind, and the whole fee is scaled by the editor's value for those pages over the engraver's. The engraver accepts that, or has every page graded and gets the exact sum. If the score was commissioned with a tolerance, and the two graders' gap on the sample is over it, the fee is held until a manager releases it or orders a full grading, or the engraver asks for one.
 
-Graders work from pictures of the pages, or from their own proofs. Managers keep the rate card, commission scores, review held fees and record payments. While a score is being graded, the list has an estimate in place of its fee. Engravers and editors are emailed when a score reaches them, and managers when a fee is held. NOTES.md has the rules, and any question that's still open.
+Graders work from pictures of the pages, or from their own proofs. Managers keep the rate card, commission scores, review held fees and record payments. While a score is being graded, the list has an estimate in place of its fee. Engravers and editors are emailed when a score reaches them, engravers when its page count changes, and managers when a fee is held. NOTES.md has the rules, and any question that's still open.
 
 Six things to know before you use it:
 - **Go by a person's address, and read all of it, since addresses can look alike.** Anyone can join under any name, but has to show that the address is theirs. That doesn't stop a stranger from getting bo@examp1e.com, or one with a letter from another alphabet that looks just like Bo's. Typing the address that you know chooses that very account.
@@ -29,7 +29,7 @@ Every change that the server can save keeps these rules (src/rules.stet):
 - Only a grader changes their own grades, and only in their turn. An editor who has been demoted can't save grades or hand them in.
 - Each step is taken once and in order. Only the engraver locks, accepts or asks for a full grading, and only the editor finishes a grading. Only a manager who isn't the engraver reviews a held fee or records a payment.
 - A score starts with the rate card's prices. It keeps those, its sample size, its tolerance and its engraver, and is never erased. Once it's settled or withdrawn, it keeps its editor too.
-- A score's history is only added to. Each commission, step, correction and change of editor adds one line, with the right deed, person and time.
+- A score's history is only added to. Each commission, step, correction and change of editor adds one line, with the right deed, person and time. That line has the old and new page counts just when the count has changed.
 - The fee that's held or on offer is scaled from just the grades that were handed in, and an accepted fee is that one. After a full grading the fee is the sum of the editor's page prices. A settled fee never changes.
 - Finishing the sample holds the fee exactly when the score has a tolerance, its gap is greater, and some page wasn't drawn. Nothing else holds one, so a released fee isn't held again.
 - A held fee is never accepted or paid unless it has been released, unchanged. The house can order a full grading only of a held fee, with a reason that isn't blank, and the history never calls that the engraver's request.
@@ -55,7 +55,8 @@ Who may do what:
 - The server's check of who is asking lets only a score's engraver, its editor or a manager see it (src/access.stet). It lets someone grade, take a step or alter a score exactly when NOTES.md does (src/permissions.stet). So it always lets an engraver accept a fee that's on offer, and a held fee is the turn of just the managers who didn't engrave it. That each request makes the right check, and then goes through, is only tested.
 - Someone is asked to choose a new editor for exactly the scores that need one, and whose editor they may change (src/vacancies.stet). The reason that they're given, and what others are told, are only tested.
 - Mail about a score is sent only for an account that may see that score, and isn't disabled (src/notices.stet). Who is due a mail, and its address and words, are only tested.
-- A page's picture is the last one that the server accepted for it (src/pictures.stet). That may not be the last one that the engraver chose, since uploads can overtake each other (see REVIEWS.md). That the editor is then sent that very file is only tested.
+- A picture or a removal that the server accepts takes effect, unless that page has already had one with a higher number from the same tab. Then it changes nothing, and nor does one that's refused (src/pictures.stet). The server never forgets or lowers such a number (src/rules.stet). That a tab numbers them in the order that they were chosen, and that the editor is then sent that very file, are only tested.
+- The query for a score's engraver's address gives a manager that account's address, and anyone else none (src/addresses.stet). That no other reply gives an address away is only tested.
 
 The proofs start from what's saved, and stop at what the server sends. So these are only tested:
 - That what's saved is what someone entered, such as a page's grade or a commission's terms, and that grades are handed in just as the screen showed them.
@@ -70,7 +71,12 @@ The proofs go by accounts, so they don't stop one person from using two. They ta
 - That a score is paid what a plain model of the brief says, and each person's estimate on the way is the model's, through drawn runs of regrading, corrected page counts, changes of editor, holds, reviews and restarts (src/whole_runs.tests).
 - That an unpaid score is somebody's turn, whatever becomes of its editor (src/vacancies.tests).
 - That no screen, refusal or mail says that the engraver asked for a full grading that the house ordered, and who is mailed about a hold, a release or an order (src/reviews.tests, src/notices.tests).
-- That scores which were saved before there were tolerances open at every stage, with the same fee and steps in their history (src/old_data.tests).
+- That scores which were saved before there were tolerances open at every stage, with the same fee and steps in their history, and that a correction from before the history had page counts keeps its line (src/old_data.tests).
+- That a change of the page count is shown in the history and mailed (src/recounts.tests).
+- That no name hides an address or comes before it where a manager chooses or pays someone, in a wide window or on a phone (src/addresses.tests).
+- That a page is locked with the last good picture that was chosen for it, through drawn runs of late and lost requests, and that files which share a page aren't sent (src/picture_order.tests).
+- That a lock is stopped once after a change from elsewhere, and not by the engraver's own grades and pictures (src/looking_again.tests).
+- That an offer speaks of a full grading just when one can be had (src/settling.tests).
 - That nothing a manager can ask for changes who has a role.
 - That the draw favors no page, even when the same score is locked again and again.
 - That the list leaves out none of someone's scores, and that a grader is shown their own unfinished grades as they gave them.
@@ -85,6 +91,7 @@ Whoever can read the server's data folder can read every grade and every draw. A
 ## Stet's parts
 The page uses the starter's look, data_table, zoomable, uploads, icons, avatar, dialog, drafts, toasts, combobox, shortcuts and relative_time. It leaves out:
 - data_table's grid, since a grader looks at one page at a time, and the pages' tiles are a map and not a table. People is the starter's list.
+- combobox's SearchableSelect, since it shows the one chosen only in a one-line field, which can cut an address off. The picker is a plain Combobox, with that person shown under it.
 - tabs, so that a fee and the pages behind it can be read or printed together.
 - menus and tooltips, since there are few enough buttons to show, and the desk always shows what each grade means: on its button, or on a phone just under the row of them.
 - panes, since zooming the picture does more for it than a wider column would.

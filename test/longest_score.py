@@ -76,6 +76,13 @@ def settle_longest_score():
     commission = dict(title="Ring", composer="", page_count=PAGES, sample_size=SAMPLE, engraver_id=ann_id, editor_id=ed_id)
     score_id = admin.call("commissions/add", shown_rates=steep, commission=commission)
 
+    whole = dict(title="Ring", composer="", page_count=PAGES)
+    for was, now in (whole, {**whole, "page_count": 1}), ({**whole, "page_count": 1}, whole):
+        admin.call("commissions/amend", id=score_id, change={"was": was, "now": now})
+    recounts = [line["recount"] for line in ann.call("scores/one", id=score_id)["history"][1:]]
+    assert recounts == [{"was": PAGES, "now": 1}, {"was": 1, "now": PAGES}]
+    assert [person.call("addresses/of_engraver", id=score_id) for person in (admin, ed)] == ["ann@example.com", None]
+
     ann.hand_in("sampling/lock", score_id, "crowded")
     assert (ann.count_drawn(score_id), ed.count_drawn(score_id)) == (0, SAMPLE)
     assert (ann.estimate(score_id), admin.estimate(score_id)) == (PAGES * TOP_PRICE, PAGES * 18_00)
