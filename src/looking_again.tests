@@ -5,7 +5,7 @@ import test_tabs { BrowserTab, becomes_true, css }
 import server/scenarios { wait }
 import ./commissions { Commission }
 import ./desk
-import ./house { House, grade }
+import ./house { House, grade, letters }
 import ./main { play }
 import ./picture_order { choose, drop, trouble }
 import ./pictures { adding_picture }
@@ -216,5 +216,21 @@ test "the first press locks after a run of grades, and a visit to another screen
     tab.click("Apply")
     wait_until_sent(tab)
     expect locks(house, id, tab)
+  })
+}
+
+test "the first press locks after a page is regraded while its run is being saved" {
+  play(() => {
+    house = House()
+    id = house.new_score()
+    tab = house.ann.open_tab("/scores/{id}/desk")
+    tab.click("Grade a run of pages")
+    tab.type("From page", "1")
+    tab.type("To page", "6")
+    tab.set_network(:late_reply(1s))
+    tab.click("Apply")
+    tab.click("E · Crowded")
+    wait(3s)
+    expect letters(house.ann, id) == "ECCCCC" and locks(house, id, tab)
   })
 }

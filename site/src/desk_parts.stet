@@ -86,8 +86,8 @@ pub view PageStrip(marks: List<Mark>, position: Size, on.pick: Size) {
 // Whole movements are often alike from page to page.
 pub view RangeForm(id: Text) {
   fn grade_run(first: Int, last: Int, grade: Grade) {
-    await Server.desk.set_grade(id, first, last, grade)
     known_marks.note_grade(id, first, last, grade)
+    await Server.desk.set_grade(id, first, last, grade)
   }
 
   <details>

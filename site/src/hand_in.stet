@@ -6,13 +6,13 @@ import uploads
 import widgets/dialog
 import ../../share/stages { Stage }
 import ../../src/desk { Desk }
+import ../../src/pictures
 import ../../src/sampling
 import ../../src/score { Remark }
 import ../../src/settling
 import ./known_marks
 import ./notation { money }
 import ./remark_form { RemarkForm }
-import ../../src/pictures
 
 pub table Round | heading: Str            | button: Str               | confirm: Str    | warning: Str {
   own           | "Grade your pages"      | "Lock my grades"          | "Lock and draw" | "The sample is drawn at once, and nothing can be changed."

@@ -12,6 +12,7 @@ var choice_numbers = Map<(Text, Int), Int>()  // by score and page
 
 pub fn look_at(desk: Desk) { @known[desk.id] = desk.marks }
 
+// Call this as the grade is sent, which is the order that grades are saved in.
 pub fn note_grade(score_id: Str, first: Int, last: Int, grade: Grade) {
   for edit mark in @known.get_or_insert(score_id, []) {
     if first <= mark.page <= last { mark.grade = grade }
