@@ -3,6 +3,7 @@ import server/access_test { Customer }
 import server/request_search
 import server/scenarios { anonymous }
 import server/two_worlds
+import ../share/rates { Rates, starting_rates }
 import ../share/stages { Stage }
 import ./account { joined, signed_in }
 import ./commissions { Commission }
@@ -11,7 +12,8 @@ import ./house { House, finishing_full, finishing_sample, grade, locking }
 import ./main { play }
 import ./payments
 import ./people { invited }
-import ./pictures { adding_picture }
+import ./pictures { Choice, adding_picture }
+import ./rate_card
 import ./reviews
 import ./score { Details }
 import ./settling
@@ -69,6 +71,9 @@ fn set_up_users(name: Str, has_full_gradings: Bool = false) -> Customer {
   initial = name.first_bytes(1)
   ((clerk, _), (leaver, leaver_id)) =
     (invited("clerk-{initial}", :manager), invited("left-{initial}", :manager))
+  idle_id = invited("idle-{initial}").1
+  for is_disabled in [true, false] { admin.send(Server.people.set_disabled(idle_id, is_disabled)) }
+
   ((engraver, engraver_id), (editor, editor_id)) =
     (invited(name), invited("editor-{name}", :editor))
   commission = Commission {
@@ -100,6 +105,11 @@ fn set_up_users(name: Str, has_full_gradings: Bool = false) -> Customer {
     }
   }
 
+  raised = Rates { ..starting_rates, crowded: 50.00 }
+  for (was, now) in [(starting_rates, raised), (raised, starting_rates)] {
+    _ = admin.send(Server.rate_card.update(Edit.of(was, now)))
+  }
+
   admin.send(Server.people.set_role(editor_id, :editor))
   admin.send(Server.people.invite("late-{name}", "late-{name}@example.com", :engraver))
   Customer {
@@ -125,7 +135,10 @@ pub fn settle_scores(house: House, commission: Commission) {
   })))
 
   grade(house.ann, unlocked, "ABC")
-  for page in 1..=3 { _ = house.ann.send(adding_picture(unlocked, page)) }
+  for page in 1..=3 {
+    _ = house.ann.send(adding_picture(unlocked, page, choice: Choice { tab: 1, number: page }))
+  }
+
   expect house.ann.get("/pictures/{unlocked}/1").status() == 200
   for wants_full in [false, true] {
     id = house.commission(commission)

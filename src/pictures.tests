@@ -21,12 +21,18 @@ fn gif() -> List<u8> {
   codec.from_base64("R0lGODlhAQABAIAAAAAAAP///yH5BAEAAAAALAAAAAABAAEAAAIBRAA7") else never
 }
 
-pub fn adding_picture(id: Str, page: Int, bytes: List<u8> = png()) -> ExportCall<Text> {
-  Server.pictures.add(id, page, calls.Upload {
-    client_file_name: "page.png",
-    client_content_type: "image/png",
-    bytes,
-  })
+pub fn adding_picture(
+  id: Str,
+  page: Int,
+  bytes: List<u8> = png(),
+  choice: Choice? = none,
+) -> ExportCall<Text> {
+  Server.pictures.add(
+    id,
+    page,
+    calls.Upload { client_file_name: "page.png", client_content_type: "image/png", bytes },
+    choice: choice,
+  )
 }
 
 fn pictured(grader: TestClient, id: Str) -> List<Int> {
