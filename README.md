@@ -88,6 +88,14 @@ The proofs go by accounts, so they don't stop one person from using two. They ta
 
 Whoever can read the server's data folder can read every grade and every draw. An editor or a manager could still tell the engraver the draw, and an engraver who is made an admin could invite a second account of their own as a manager. With that they could see the draw, release their own fee, or grade their own sample. Nothing checks that a picture shows the page that it's sent for.
 
+These limits are known too:
+- If a score has a tolerance, one manager can set its fee alone. They can become its editor, grade the sample so that the fee is held, order a full grading, and grade the rest.
+- A sample can wait unnoticed on an editor who never accepted their invitation, since that score isn't counted as needing an editor.
+- An admin's invitations still work after that admin has been removed.
+- A manager can enable an editor whom an admin has disabled.
+- A picture that's cut off is accepted, as long as it begins like one.
+- A "Remark for the engraver" is seen by everyone on the score, as every remark is. So keep bank details out of it.
+
 ## Stet's parts
 The page uses the starter's look, data_table, zoomable, uploads, icons, avatar, dialog, drafts, toasts, combobox, shortcuts and relative_time. It leaves out:
 - data_table's grid, since a grader looks at one page at a time, and the pages' tiles are a map and not a table. People is the starter's list.
