@@ -36,7 +36,7 @@ test "only staff can tell what a member's email address is" with scenarios {
   two_worlds.run(play, worlds => {
     (admin, (bo, _)) = (signed_in("admin"), invited("bo"))
     house = House()
-    settle_scores(house, Commission { ..house.trio(), page_count: 3, sample_size: 1 })
+    settle_scores(house, house.trio(page_count: 3, sample_size: 1))
     _ = worlds.secretly_either(
       owner: admin,
       outsiders: [bo, anonymous()],
@@ -141,9 +141,7 @@ pub fn settle_scores(house: House, commission: Commission) {
 
   expect house.ann.get("/pictures/{unlocked}/1").status() == 200
   for wants_full in [false, true] {
-    id = house.commission(commission)
-    grade(house.ann, id, "ABC")
-    house.ann.send(locking(house.ann, id))
+    id = house.locked_score("ABC", commission)
     grade(house.ed, id, "D")
     house.ed.send(finishing_sample(house.ed, id))
     if wants_full {
@@ -162,24 +160,18 @@ pub fn settle_scores(house: House, commission: Commission) {
 }
 
 fn hold_fee(house: House, commission: Commission) -> Text {
-  finished_sample(house, Commission { ..commission, tolerance: 0 })
+  house.sampled_score("B", Commission { ..of_two_pages(commission), tolerance: 0 })
 }
 
-// Returns the id of a new score of two pages, on whose sample the graders disagree.
-fn finished_sample(house: House, commission: Commission) -> Text {
-  id = house.commission(Commission { ..commission, page_count: 2, sample_size: 1 })
-  house.ann.send(Server.desk.set_grade(id, 1, 2, :light))
-  house.ann.send(locking(house.ann, id))
-  house.ed.send(Server.desk.set_grade(id, 1, 2, :dense))
-  house.ed.send(finishing_sample(house.ed, id))
-  id
+fn of_two_pages(commission: Commission) -> Commission {
+  Commission { ..commission, page_count: 2, sample_size: 1 }
 }
 
 // The search replays these calls, but each replayed lock has a new draw, and a hand-in has to name
 // the very pages that are on the desk. With two pages that's so half of the time, and it can also
 // go on from the scores that are left waiting.
 fn take_toward_full_grading(house: House, commission: Commission, last_stage: Stage) {
-  id = finished_sample(house, commission)
+  id = house.sampled_score("B", of_two_pages(commission))
   if last_stage is :offered { return }
   house.ann.send(Server.settling.ask_for_full(id, ""))
   house.ed.send(Server.desk.set_grade(id, 1, 2, :dense))

@@ -2,13 +2,11 @@
 import test_tabs { BrowserTab, css, role }
 import server/scenarios { TestClient, anonymous, checkpoint }
 import ./account { code_mailed_to, joined }
-import ./commissions { Commission }
 import ./house { House, finishing_sample, grade, locking }
 import ./main { play }
 import ./people
 import ./reset
 import ./roles { Role }
-import ./settling
 import ./overview
 
 with scenarios, test_tabs
@@ -79,30 +77,23 @@ test "only a whole address chooses someone, in capitals or not, and a name never
   })
 }
 
-// Returns the id of a score whose fee is settled at €156.
-fn settled_for(house: House, engraver: TestClient, engraver_id: Str) -> Text {
-  id = house.commission(Commission { ..house.trio(), engraver_id })
-  grade(engraver, id, "DDDDDD")
-  engraver.send(locking(engraver, id))
-  grade(house.ed, id, "DD")
-  house.ed.send(finishing_sample(house.ed, id))
-  engraver.send(Server.settling.accept(id))
-  id
-}
-
 test "a manager can tell two Anns apart when it's time to pay, and the editor gets neither address" {
   play(() => {
     house = House()
     (other, other_id) = account_of(house, "Ann", "ann.b@example.com")
     for (id, own, others) in [
-      (settled_for(house, house.ann, house.ann_id), "ann@example.com", "ann.b@example.com"),
-      (settled_for(house, other, other_id), "ann.b@example.com", "ann@example.com"),
+      (house.accepted_score(), "ann@example.com", "ann.b@example.com"),
+      (
+        house.with_engraver(other, other_id).accepted_score(),
+        "ann.b@example.com",
+        "ann@example.com",
+      ),
     ] {
       office = house.office.open_tab("/scores/{id}")
       expect office.texts(css(".terms dd"))[0] == "{own} Ann"
       expect office.texts(css(".next-step h2")) == ["Pay {own}"]
       office.click("Record the payment")
-      expect office.has_text(css("dialog"), "€156.00") and office.has_text(css("dialog"), own)
+      expect office.has_text(css("dialog"), "€132.00") and office.has_text(css("dialog"), own)
       expect not office.screen().contains(others)
 
       reading_room = house.ed.open_tab("/scores/{id}")
@@ -161,8 +152,9 @@ test "no name hides an address or comes before it, wherever a manager chooses or
   play(() => {
     house = House()
     (stranger, stranger_id) = account_of(house, name, address)
-    (settled, other) = (settled_for(house, stranger, stranger_id), house.new_score())
-    unlocked = house.commission(Commission { ..house.trio(), engraver_id: stranger_id })
+    strangers = house.with_engraver(stranger, stranger_id)
+    (settled, other) = (strangers.accepted_score(), house.new_score())
+    unlocked = strangers.new_score()
     office = house.office.open_tab("/commission")
     office.resize(width, 800)
     pick(office, "Engraver", address, name, width)

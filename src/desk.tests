@@ -6,7 +6,6 @@ import ./account { joined }
 import ./commissions
 import ./house { House, grade, letters }
 import ./main { play }
-import ./permissions { score_at }
 import ./pictures { adding_picture }
 
 with scenarios
@@ -221,7 +220,7 @@ test "at any width, every grader can read each meaning once, and nothing scrolls
   stage = each(Stage.grading, Stage.sampling, Stage.full_grading)
   play(() => {
     house = House()
-    id = score_at(house, stage)
+    id = house.score_at(stage)
     if stage is :grading { _ = house.ann.send(adding_picture(id, 2)) }
     grader = if stage is :grading { copy house.ann } else { copy house.ed }
     tab = grader.open_tab("/scores/{id}/desk")

@@ -3,7 +3,6 @@ import test_tabs { css }
 import server/scenarios { Reply, TestClient, kill, start, wait }
 import server/two_worlds
 import ./account { signed_in }
-import ./commissions { Commission }
 import ./house { House, finishing_sample, grade, locking }
 import ./main { play }
 import ./people
@@ -56,7 +55,7 @@ test "the engraver is told how many pages were drawn, if that's one or all of th
   )
   play(() => {
     house = House()
-    id = house.commission(Commission { ..house.trio(), sample_size })
+    id = house.commission(house.trio(sample_size: sample_size))
     grade(house.ann, id, "DDDDDD")
     tab = house.ann.open_tab("/scores/{id}")
     expect not tab.has_text(css(".legend"), "drawn")

@@ -1,15 +1,16 @@
-// The people and the score that most scenes begin with.
+// The people and the scores that most scenes begin with.
 import calls { ExportCall, Seen }
 import server/scenarios { TestClient }
 import ../share/grades { Grade }
-import ../share/stages { Deed }
+import ../share/stages { Deed, Stage }
 import ./account { signed_in }
 import ./commissions { Commission }
 import ./desk { Mark }
+import ./payments
 import ./people { invited }
 import ./rate_card
 import ./sampling
-import ./score { Tolerance }
+import ./score { PageCount, SampleSize, Tolerance }
 import ./scores
 import ./settling
 
@@ -21,12 +22,23 @@ pub fn House.new() -> House {
   House { office: signed_in("admin"), ann, ann_id, ed, ed_id }
 }
 
-pub fn House.trio(self) -> Commission {
+// The same house, with someone else in Ann's place.
+pub fn House.with_engraver(self, engraver: TestClient, id: Str) -> House {
+  House { ..self, ann: engraver, ann_id: id }
+}
+
+pub fn House.trio(
+  self,
+  page_count: PageCount = 6,
+  sample_size: SampleSize = 2,
+  tolerance: Tolerance? = none,
+) -> Commission {
   Commission {
     title: "Trio",
     composer: "Farrenc",
-    page_count: 6,
-    sample_size: 2,
+    page_count,
+    sample_size,
+    tolerance,
     engraver_id: @ann_id,
     editor_id: @ed_id,
   }
@@ -46,8 +58,14 @@ pub fn letters(grader: TestClient, id: Str) -> Text {
   grader.send(Server.desk.open(id)).marks.map(mark => Text(mark.grade?.letter else "-")).join("")
 }
 
-// Grades the pages on someone's desk in order, skipping any whose letter is a dash.
+// Grades the pages on someone's desk in order, skipping any whose letter is a dash. A letter by
+// itself is for all of them, and is sent as one run.
 pub fn grade(grader: TestClient, id: Str, grades: Str) {
+  if Grade.all.first_where(it => it.letter == grades) is some(for_all) {
+    page_count = grader.send(Server.scores.one(id)).page_count
+    return grader.send(Server.desk.set_grade(id, 1, page_count, for_all))
+  }
+
   for i, mark in grader.send(Server.desk.open(id)).marks {
     given =
       Grade.all.first_where(it => it.letter.bytes.first() == grades.bytes.get(i)) else continue
@@ -71,39 +89,53 @@ pub fn finishing_full(editor: TestClient, id: Str) -> ExportCall<()> {
   Server.settling.finish_full(id, on_desk(editor, id), "")
 }
 
-// Returns the id of a new score that Ann has given these grades, and locked.
-pub fn House.locked_score(self, grades: Str = "DDDDDD") -> Text {
-  id = @new_score()
+// Returns the id of a new score that Ann has given these grades, and locked. It's the trio, unless
+// there's another commission.
+pub fn House.locked_score(self, grades: Str = "D", commission: Commission? = none) -> Text {
+  id = @commission(commission else @trio())
   grade(@ann, id, grades)
   @ann.send(locking(@ann, id))
   id
 }
 
-// Ann has claimed €156 for six dense pages. Whichever two were drawn, they're worth €52 to her and
-// €44 to Ed, so she's offered €132.
-pub fn House.offered_score(self) -> Text {
-  id = @locked_score()
-  grade(@ed, id, "CD")
-  @ed.send(finishing_sample(@ed, id))
-  id
-}
-
-// Returns the id of a score whose pages Ann has all graded D, and whose sample Ed has finished.
-pub fn House.sampled_score(self, tolerance: Tolerance?, grades: Str, page_count: Int = 6) -> Text {
-  id = @commission(Commission { ..@trio(), page_count, tolerance })
-  @ann.send(Server.desk.set_grade(id, 1, page_count, :dense))
-  @ann.send(locking(@ann, id))
+// Returns the id of a new score whose pages Ann has all graded D, and for whose sample Ed has
+// handed in these grades.
+pub fn House.sampled_score(self, grades: Str, commission: Commission? = none) -> Text {
+  id = @locked_score(commission: commission)
   grade(@ed, id, grades)
   @ed.send(finishing_sample(@ed, id))
   id
 }
 
+// Ann has claimed €156 for six dense pages. Whichever two were drawn, they're worth €52 to her and
+// €44 to Ed, so she's offered €132.
+pub fn House.offered_score(self) -> Text { @sampled_score("CD") }
+
 // The same €132 is held, since a gap of 19% is over the tolerance.
-pub fn House.held_score(self) -> Text { @sampled_score(18, "CD") }
+pub fn House.held_score(self) -> Text { @sampled_score("CD", @trio(tolerance: 18)) }
 
 pub fn House.accepted_score(self) -> Text {
   id = @offered_score()
   @ann.send(Server.settling.accept(id))
+  id
+}
+
+// Returns the id of a new score at this stage. If it's someone's turn to grade, they've given all
+// of their pages a B.
+pub fn House.score_at(self, stage: Stage) -> Text {
+  id = match stage {
+    :grading | :withdrawn => @new_score()
+    :sampling => @locked_score()
+    :held => @held_score()
+    :offered | :full_grading => @offered_score()
+    :settled | :paid => @accepted_score()
+  }
+
+  if stage is :withdrawn { @office.send(Server.commissions.withdraw(id)) }
+  if stage is :full_grading { @ann.send(Server.settling.ask_for_full(id, "")) }
+  if stage is :paid { @office.send(Server.payments.record(id, "")) }
+  if stage is :grading { grade(@ann, id, "B") }
+  if stage is :sampling | :full_grading { grade(@ed, id, "B") }
   id
 }
 

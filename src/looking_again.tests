@@ -49,7 +49,7 @@ test "the first press locks after the engraver's own pictures" {
     (Way.all[each(0..Way.all.size)], each(false, true), each(false, true))
   play(() => {
     house = House()
-    id = house.commission(Commission { ..house.trio(), page_count: 3 })
+    id = house.commission(house.trio(page_count: 3))
     tab = house.ann.open_tab("/scores/{id}/desk")
     for is_pictures_turn in [are_pictures_first, not are_pictures_first] {
       for round in 0..3 {

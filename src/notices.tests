@@ -134,16 +134,6 @@ test "mail that the relay held up goes only to someone who may still see the sco
 
 // ## Held fees
 
-// Returns the id of a score whose fee will be held as soon as Ed hands in.
-fn about_to_be_held(house: House) -> Text {
-  id = house.commission(Commission { ..house.trio(), tolerance: 25 })
-  grade(house.ann, id, "DDDDDD")
-  house.ann.send(locking(house.ann, id))
-  grade(house.ed, id, "EE")
-  wait(10s)
-  id
-}
-
 // The subject and the text of each mail that someone has been sent.
 pub fn whole_mail_to(name: Str, since: Checkpoint) -> List<(Text, Text)> {
   wait(10s)
@@ -157,7 +147,9 @@ test "a hold is mailed once to the engraver, and to each manager who may review 
     house = House()
     (_, (_, gone_id), (_, flo_id)) =
       (invited("Mo", :manager), invited("Gone", :manager), invited("Flo", :editor))
-    id = about_to_be_held(house)
+    id = house.locked_score(commission: house.trio(tolerance: 25))
+    grade(house.ed, id, "EE")
+    wait(10s)
     house.office.send(Server.people.set_disabled(gone_id, true))
     house.office.send(Server.people.set_role(house.ann_id, anns_role))
     house.office.send(Server.people.set_role(house.ed_id, eds_role))
@@ -180,7 +172,7 @@ test "a gap that's within the tolerance is no manager's mail" {
   play(() => {
     house = House()
     since = checkpoint()
-    _ = house.sampled_score(19, "CD")
+    _ = house.sampled_score("CD", house.trio(tolerance: 19))
     expect mail_to("ann", since).last() == "Your fee is ready for your decision: Trio"
     expect mail_to("admin", since) == []
   })
@@ -208,7 +200,10 @@ test "a hold's mail that the relay held up goes only to those who may still revi
   is_released = each(false, true)
   play(() => {
     house = House()
-    ((_, mo_id), id) = (invited("Mo", :manager), about_to_be_held(house))
+    (_, mo_id) = invited("Mo", :manager)
+    id = house.locked_score(commission: house.trio(tolerance: 25))
+    grade(house.ed, id, "EE")
+    wait(10s)
     set_peer("smtp", :down)
     house.ed.send(finishing_sample(house.ed, id))
     house.office.send(Server.commissions.change_editor(id, mo_id))

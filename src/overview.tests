@@ -110,7 +110,7 @@ test "an open list follows the engraver's grades, until the sample gives it a fe
   tolerance: Tolerance? = if each(false, true) { 18 } else { none }
   play(() => {
     house = House()
-    id = house.commission(Commission { ..house.trio(), tolerance })
+    id = house.commission(house.trio(tolerance: tolerance))
     (office, ann, ed) = open_lists(house)
     grade(house.ann, id, "AEE---")
     wait(2s)
@@ -185,7 +185,7 @@ test "the list follows a corrected page count, and a withdrawn score has a dash"
 fn commission_the_longest_in_pounds(house: House) {
   in_pounds = Rates { ..starting_rates, currency: :gbp, moderate: 20.00 }
   _ = house.office.send(Server.rate_card.update(Edit.of(starting_rates, in_pounds)))
-  _ = house.commission(Commission { ..house.trio(), page_count: 2_000 })
+  _ = house.commission(house.trio(page_count: 2_000))
 }
 
 test "each estimate is at its score's own prices, and currencies aren't added together"
@@ -203,7 +203,7 @@ test "each estimate is at its score's own prices, and currencies aren't added to
 // Neither their ages nor their texts are in the order of their amounts.
 fn house_with_a_hold() -> House {
   house = House()
-  _ = (house.new_score(), house.commission(Commission { ..house.trio(), page_count: 10 }))
+  _ = (house.new_score(), house.commission(house.trio(page_count: 10)))
   _ = house.held_score()
   house
 }

@@ -48,24 +48,6 @@ table is_fair(person: Person, stage: Stage, request: Request) -> Bool {
   _         | _                         | _                               => false
 }
 
-// Returns a new score at this stage, whose grader has given every page a grade.
-pub fn score_at(house: House, stage: Stage) -> Text {
-  id = match stage {
-    :grading | :withdrawn => house.new_score()
-    :sampling => house.locked_score()
-    :held => house.held_score()
-    :offered | :full_grading => house.offered_score()
-    :settled | :paid => house.accepted_score()
-  }
-
-  if stage is :withdrawn { house.office.send(Server.commissions.withdraw(id)) }
-  if stage is :full_grading { house.ann.send(Server.settling.ask_for_full(id, "")) }
-  if stage is :paid { house.office.send(Server.payments.record(id, "")) }
-  if stage is :grading { house.ann.send(Server.desk.set_grade(id, 1, 6, :light)) }
-  if stage is :sampling | :full_grading { house.ed.send(Server.desk.set_grade(id, 1, 6, :light)) }
-  id
-}
-
 fn reply_to(request: Request, client: TestClient, house: House, id: Str, spare_id: Str) -> Reply {
   details = Details { title: "Trio", composer: "Farrenc", page_count: 6 }
   retitling = Edit.of(details, Details { ..details, title: "Duo" })
@@ -114,7 +96,7 @@ test "every fair request is accepted, and every other is refused" with scenarios
 // Ann can only be commissioned as an engraver, so she gets her role once the score is made.
 fn promoted_after(house: House, stage: Stage, role: Role) -> Text {
   house.office.send(Server.people.set_role(house.ann_id, :engraver))
-  id = score_at(house, stage)
+  id = house.score_at(stage)
   house.office.send(Server.people.set_role(house.ann_id, role))
   id
 }

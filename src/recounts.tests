@@ -15,7 +15,7 @@ with scenarios
 
 // Returns the id of a score whose 100 pages Ann has all graded C, once she has its first mail.
 fn graded_score(house: House) -> Text {
-  id = house.commission(Commission { ..house.trio(), page_count: 100 })
+  id = house.commission(house.trio(page_count: 100))
   house.ann.send(Server.desk.set_grade(id, 1, 100, :moderate))
   wait(10s)
   id

@@ -1,6 +1,7 @@
 // What someone types for a score's history isn't lost on its way there.
 import test_tabs { BrowserTab, css }
 import server/scenarios { wait }
+import ../share/stages { Stage }
 import ./house { House, grade }
 import ./main { play }
 import ./reviews
@@ -8,31 +9,27 @@ import ./scores
 import ./settling
 
 // The steps that take a remark.
-table Step      | opener: Str               | reader: Str | sender: Str {
-  finish_sample | "Finish the sample"       | "engraver"  | "Hand in"
-  release       | "Release the fee"         | "engraver"  | "Release it"
-  ask_for_full  | "Ask for a full grading"  | "editor"    | "Give up the offer and ask"
-  finish_full   | "Finish the full grading" | "engraver"  | "Hand in"
-  pay           | "Record the payment"      | "engraver"  | "Mark as paid"
+table Step      | stage: Stage  | opener: Str               | reader: Str | sender: Str {
+  finish_sample | :sampling     | "Finish the sample"       | "engraver"  | "Hand in"
+  release       | :held         | "Release the fee"         | "engraver"  | "Release it"
+  ask_for_full  | :offered      | "Ask for a full grading"  | "editor"    | "Give up the offer and ask"
+  finish_full   | :full_grading | "Finish the full grading" | "engraver"  | "Hand in"
+  pay           | :settled      | "Record the payment"      | "engraver"  | "Mark as paid"
+}
+
+// Returns a new score's id, and the screen on which this step is taken.
+fn Step.open(self, house: House) -> (Text, BrowserTab) {
+  id = house.score_at(@stage)
+  tab = match self {
+    :finish_sample | :finish_full => house.ed.open_tab("/scores/{id}/desk")
+    :ask_for_full => house.ann.open_tab("/scores/{id}")
+    :release | :pay => house.office.open_tab("/scores/{id}")
+  }
+
+  (id, tab)
 }
 
 type Interruption = not_yet | escape | other_screen | reload
-
-// Returns a new score that's ready for the step, and a tab in which to take it.
-fn ready_for(step: Step, house: House) -> (Text, BrowserTab) {
-  id = match step {
-    :finish_sample => house.locked_score()
-    :release => house.held_score()
-    :ask_for_full | :finish_full => house.offered_score()
-    :pay => house.accepted_score()
-  }
-
-  if step is :ask_for_full { return (copy id, house.ann.open_tab("/scores/{id}")) }
-  if step is :release | :pay { return (copy id, house.office.open_tab("/scores/{id}")) }
-  if step is :finish_full { house.ann.send(Server.settling.ask_for_full(id, "")) }
-  grade(house.ed, id, "CDCD")
-  (copy id, house.ed.open_tab("/scores/{id}/desk"))
-}
 
 fn interrupt(tab: BrowserTab, interruption: Interruption) {
   match interruption {
@@ -55,14 +52,14 @@ test "a remark outlasts any interruption, and goes to just its own score"
   field: Text = "Remark for the {step.reader} (optional)"
   play(() => {
     house = House()
-    (id, tab) = ready_for(step, house)
+    (id, tab) = step.open(house)
     tab.click(step.opener)
     tab.type(field, "See page 4.")
     wait(2s)
     interrupt(tab, interruption)
     expect tab.stored_keys(:unsent) != []
 
-    (_, other_tab) = ready_for(step, house)
+    (_, other_tab) = step.open(house)
     other_tab.click(step.opener)
     expect other_tab.value(field) == ""
 
@@ -79,7 +76,7 @@ test "the editor's remark on the sample doesn't come back for the full grading"
     with scenarios, test_tabs {
   play(() => {
     house = House()
-    (id, tab) = ready_for(:finish_sample, house)
+    (id, tab) = Step.finish_sample.open(house)
     tab.click("Finish the sample")
     tab.type("Remark for the engraver (optional)", "Lovely spacing.")
     tab.click("Hand in")
@@ -94,7 +91,7 @@ test "the editor's remark on the sample doesn't come back for the full grading"
 
 test "a remark that's too long is refused, and kept for shortening" with scenarios, test_tabs {
   play(() => {
-    (_, tab) = ready_for(:pay, House())
+    (_, tab) = Step.pay.open(House())
     tab.click("Record the payment")
     tab.type("Remark for the engraver (optional)", "x".repeat(1_001))
     tab.click("Mark as paid")
@@ -106,7 +103,7 @@ test "a remark that's too long is refused, and kept for shortening" with scenari
 test "a hand-in that's refused keeps its remark for the next try" with scenarios, test_tabs {
   play(() => {
     house = House()
-    (id, tab) = ready_for(:finish_sample, house)
+    (id, tab) = Step.finish_sample.open(house)
     tab.click("Finish the sample")
     tab.type("Remark for the engraver (optional)", "See page 4.")
     grade(house.ed, id, "EE")
@@ -136,7 +133,7 @@ test "an engraver's remark on a held fee outlasts its release" with scenarios, t
 
 test "a reason for a full grading isn't sent with a release" with scenarios, test_tabs {
   play(() => {
-    (_, tab) = ready_for(:release, House())
+    (_, tab) = Step.release.open(House())
     tab.click("Order a full grading")
     tab.type("Reason, for everyone on the score", "Too far apart.")
     tab.click("Not yet")

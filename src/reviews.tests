@@ -40,7 +40,10 @@ test "a fee is held if the gap is over the tolerance, unless every page was draw
   (sample, stage, fee) = samples[each(0..samples.size)]
   play(() => {
     house = House()
-    id = house.sampled_score(sample.tolerance, sample.grades, page_count: sample.page_count)
+    id = house.sampled_score(
+      sample.grades,
+      house.trio(page_count: sample.page_count, tolerance: sample.tolerance),
+    )
     expect stage_and_fee(house, id) == (stage, fee)
   })
 }
@@ -48,7 +51,9 @@ test "a fee is held if the gap is over the tolerance, unless every page was draw
 test "a held fee is totaled apart, and can't be accepted or paid" with test_tabs {
   play(() => {
     house = House()
-    (id, _, _) = (house.held_score(), house.sampled_score(100, "AA"), house.sampled_score(52, "BE"))
+    id = house.held_score()
+    _ = house.sampled_score("AA", house.trio(tolerance: 100))
+    _ = house.sampled_score("BE", house.trio(tolerance: 52))
     for client in [copy house.ann, copy house.office] {
       list = client.open_tab("/")
       expect list.texts(css("tbody .badge")) == ["Fee offered", "Fee held", "Fee held"]
@@ -84,7 +89,7 @@ test "everyone on a held score sees all that an offer shows, and why it's held" 
 test "the engraver of a held fee has no turn, but may ask for a full grading" with test_tabs {
   play(() => {
     house = House()
-    id = house.sampled_score(100, "AA")
+    id = house.sampled_score("AA", house.trio(tolerance: 100))
     wait(10s)
     (since, studio) = (checkpoint(), house.ann.open_tab("/scores/{id}"))
     expect studio.texts(css(".next-step button")) == ["Ask for a full grading"]
@@ -167,7 +172,7 @@ test "a manager sees the least and the most, gives a reason, and the exact sum i
     with test_tabs {
   play(() => {
     house = House()
-    id = house.sampled_score(25, "EE")
+    id = house.sampled_score("EE", house.trio(tolerance: 25))
     for blank in ["", " \n", "\u{a0}\u{3000}"] {
       expect house.office.send(Server.reviews.order_full(id, blank)) fails e and e.kind is :invalid
     }
@@ -230,7 +235,7 @@ test "a fee that's on offer can't be ordered to a full grading" {
     each<(Tolerance?, Text, Int)>((0, "AA", 2), (none, "EE", 6), (19, "CD", 6))
   play(() => {
     house = House()
-    id = house.sampled_score(tolerance, grades, page_count: page_count)
+    id = house.sampled_score(grades, house.trio(page_count: page_count, tolerance: tolerance))
     expect house.office.send(Server.reviews.order_full(id, "Too dear.")) fails e
       and e.kind is :invalid
     house.ann.send(Server.settling.accept(id))

@@ -78,7 +78,7 @@ test "a screen that's out of date can't lock grades that it hasn't shown" {
 test "once locked, the grades and the sample stay, and the score can't be withdrawn" {
   play(() => {
     house = House()
-    id = house.commission(Commission { ..house.trio(), page_count: 200 })
+    id = house.commission(house.trio(page_count: 200))
     house.ann.send(Server.desk.set_grade(id, 1, 200, :light))
     lock = locking(house.ann, id)
     house.ann.send(lock)
@@ -98,10 +98,7 @@ test "each score gets a draw of its own" {
     house = House()
     var draws = Set<List<Int>>()
     for _ in 0..3 {
-      id = house.commission(Commission { ..house.trio(), page_count: 200 })
-      house.ann.send(Server.desk.set_grade(id, 1, 200, :light))
-      house.ann.send(locking(house.ann, id))
-      draws.add(house.drawn(id))
+      draws.add(house.drawn(house.locked_score("B", house.trio(page_count: 200))))
     }
 
     expect draws.size == 3

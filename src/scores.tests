@@ -3,7 +3,6 @@ import test_tabs { css }
 import server/scenarios
 import ../share/rates { starting_rates }
 import ./account { joined }
-import ./commissions { Commission }
 import ./house { House, finishing_sample, grade, locking }
 import ./main { play }
 import ./overview
@@ -35,7 +34,7 @@ test "a score's screen shows the terms that it began with" with test_tabs {
 test "no more pages are drawn than a score has" {
   play(() => {
     house = House()
-    id = house.commission(Commission { ..house.trio(), sample_size: 9 })
+    id = house.commission(house.trio(sample_size: 9))
     expect house.ann.send(Server.scores.one(id)).sample_size == 6
   })
 }
@@ -116,9 +115,7 @@ test "a score with a tolerance shows its gap and the working, once the sample is
     with test_tabs {
   play(() => {
     house = House()
-    id = house.commission(Commission { ..house.trio(), tolerance: 52 })
-    grade(house.ann, id, "DDDDDD")
-    house.ann.send(locking(house.ann, id))
+    id = house.locked_score(commission: house.trio(tolerance: 52))
     grade(house.ed, id, "BE")
     clients = [copy house.ann, copy house.ed, copy house.office]
     for client in clients { expect client.send(Server.scores.one(id)).gap is none }
@@ -130,6 +127,6 @@ test "a score with a tolerance shows its gap and the working, once the sample is
       expect tab.texts(css("#gap b")) == ["€26.00", "€50.00", "52%"]
     }
 
-    expect house.ann.send(Server.scores.one(house.sampled_score(none, "BE"))).gap is none
+    expect house.ann.send(Server.scores.one(house.sampled_score("BE"))).gap is none
   })
 }

@@ -34,7 +34,7 @@ pub fn pry(outsider: TestClient, id: Str) {
 // other scores.
 pub fn working_house() -> House {
   house = House()
-  settle_scores(house, Commission { ..house.trio(), page_count: 3, sample_size: 1 })
+  settle_scores(house, house.trio(page_count: 3, sample_size: 1))
   invite_and_delete(house.office, "typo")
   house
 }

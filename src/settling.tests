@@ -2,7 +2,6 @@ import tasks
 import test_tabs { css }
 import server/scenarios { becomes_true, kill, start, wait }
 import ../share/stages { Deed }
-import ./commissions { Commission }
 import ./house { House, finishing_full, finishing_sample, grade, letters, locking }
 import ./main { play }
 import ./reviews
@@ -116,9 +115,7 @@ test "a fee is accepted once, even if the server crashes or its disk fails" {
 test "if every page was drawn, the fee is already exact" {
   play(() => {
     house = House()
-    id = house.commission(Commission { ..house.trio(), page_count: 2 })
-    grade(house.ann, id, "AE")
-    house.ann.send(locking(house.ann, id))
+    id = house.locked_score("AE", house.trio(page_count: 2))
     grade(house.ed, id, "BC")
     house.ed.send(finishing_sample(house.ed, id))
     expect house.ann.send(Server.scores.one(id)).deeds == [Deed.accept]
@@ -221,11 +218,7 @@ test "an offer on a sample of every page says only that the engraver can accept"
   )
   play(() => {
     house = House()
-    id = house.commission(Commission { ..house.trio(), page_count, sample_size })
-    grade(house.ann, id, "DDDDDD")
-    house.ann.send(locking(house.ann, id))
-    grade(house.ed, id, grades)
-    house.ed.send(finishing_sample(house.ed, id))
+    id = house.sampled_score(grades, house.trio(page_count: page_count, sample_size: sample_size))
     for reader in [copy house.office, copy house.ed] {
       tab = reader.open_tab("/scores/{id}")
       expect tab.texts(css(".fee")) == [offered] and tab.texts(css(".next-step p")) == [words]
@@ -245,11 +238,8 @@ test "whoever reads of an offer hears of a full grading just if the server would
   tolerance: Tolerance? = each(none, 0)
   play(() => {
     house = House()
-    id = house.commission(Commission { ..house.trio(), page_count, sample_size, tolerance })
-    grade(house.ann, id, "DDD")
-    house.ann.send(locking(house.ann, id))
-    grade(house.ed, id, "CCC")
-    house.ed.send(finishing_sample(house.ed, id))
+    commission = house.trio(page_count: page_count, sample_size: sample_size, tolerance: tolerance)
+    id = house.sampled_score("C", commission)
     _ = house.office.post_call(Server.reviews.release(id, ""))  // in case it's held
 
     tabs = [copy house.office, copy house.ed, copy house.ann].map(it => it.open_tab("/scores/{id}"))

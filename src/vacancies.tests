@@ -4,7 +4,6 @@ import ../share/stages { Stage }
 import ./house { House, finishing_sample, grade }
 import ./main { play }
 import ./people { invited }
-import ./permissions { score_at }
 import ./roles { Role }
 import ./commissions { Commission }
 import ./desk
@@ -107,7 +106,7 @@ test "just the scores that need an editor are shown so, to just those who can ch
   play(() => {
     house = House()
     ((mo, _), (flo, flo_id)) = (invited("Mo", :manager), invited("Flo", :editor))
-    ids = Stage.all.map(stage => score_at(house, stage))
+    ids = Stage.all.map(stage => house.score_at(stage))
     flos = house.commission(Commission { ..house.trio(), editor_id: flo_id })
     everything = ids + [flos]
     house.office.send(Server.people.set_role(house.ann_id, anns_role))
@@ -156,7 +155,7 @@ test "whatever becomes of its editor, an unpaid score is the turn of someone who
   play(() => {
     house = House()
     unpaid =
-      Stage.all.filter(stage => stage is not :paid | :withdrawn).map(it => score_at(house, it))
+      Stage.all.filter(stage => stage is not :paid | :withdrawn).map(it => house.score_at(it))
     house.office.send(Server.people.set_role(house.ed_id, eds_role))
     house.office.send(Server.people.set_disabled(house.ed_id, is_disabled))
     var noticed = errands(house.ann, unpaid).0 + errands(house.office, unpaid).0

@@ -138,7 +138,7 @@ test "however a score gets there, it's paid what the brief says" with scenarios 
     ]
     sample_size = rng.between(1, 4)
     _ = house.office.send(Server.rate_card.update(Edit.of(starting_rates, agreed_rates)))
-    id = house.commission(Commission { ..house.trio(), sample_size, tolerance })
+    id = house.commission(house.trio(sample_size: sample_size, tolerance: tolerance))
     _ = house.office.send(Server.rate_card.update(Edit.of(agreed_rates, starting_rates)))
 
     pages = pages_up_to(engrave(house, edit ann, edit rng, id))
