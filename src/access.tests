@@ -15,7 +15,6 @@ import ./people { invited }
 import ./pictures { Choice, adding_picture }
 import ./rate_card
 import ./reviews
-import ./score { Details }
 import ./settling
 
 // This fails if a user can see or change what's another's, or use what's only for staff. It finds
@@ -128,12 +127,7 @@ fn set_up_users(name: Str, has_full_gradings: Bool = false) -> Customer {
 // one fee held.
 pub fn settle_scores(house: House, commission: Commission) {
   unlocked = house.commission(commission)
-  details = Details { title: commission.title, composer: commission.composer, page_count: 3 }
-  _ = house.office.send(Server.commissions.amend(unlocked, Edit.of(details, Details {
-    ..details,
-    composer: "",
-  })))
-
+  house.correct(unlocked, composer: "")
   grade(house.ann, unlocked, "ABC")
   for page in 1..=3 {
     _ = house.ann.send(adding_picture(unlocked, page, choice: Choice { tab: 1, number: page }))

@@ -131,11 +131,8 @@ test "a manager corrects the page count, until the grades are locked" with test_
     expect letters(house.ann, id) == "ABCDEE-"
 
     seven = Details { title: "Trio", composer: "Farrenc", page_count: 7 }
-    _ = house.office.send(Server.commissions.amend(id, Edit.of(seven, Details {
-      ..seven,
-      page_count: 3,
-    })))
-
+    expect house.details(id) == seven
+    house.correct(id, page_count: 3)
     house.ann.send(locking(house.ann, id))
     expect house.office.send(Server.commissions.amend(id, Edit.of(seven, seven))) fails e
       and e.message.starts_with("You can't edit the details now.")

@@ -1,4 +1,3 @@
-import calls { Edit }
 import server/scenarios { TestClient, kill, start }
 import ./commissions
 import ./house { House, finishing_full, finishing_sample, grade, locking }
@@ -6,7 +5,6 @@ import ./main { play }
 import ./overview
 import ./people { invited }
 import ./reviews
-import ./score { Details }
 import ./settling
 
 with scenarios
@@ -17,14 +15,6 @@ fn sent_to(client: TestClient) -> Int? { client.send(Server.overview.scores())[0
 // The manager's, the engraver's and the editor's.
 fn sent_to_each(house: House) -> List<Int?> {
   [sent_to(house.office), sent_to(house.ann), sent_to(house.ed)]
-}
-
-pub fn correct_pages(house: House, id: Str, from: Int, to: Int) {
-  details = Details { title: "Trio", composer: "Farrenc", page_count: from }
-  _ = house.office.send(Server.commissions.amend(id, Edit.of(details, Details {
-    ..details,
-    page_count: to,
-  })))
 }
 
 test "until the sample is finished, each grader's grades count in just their own estimate" {
@@ -74,9 +64,9 @@ test "an estimate follows a corrected page count, and skips a grade past the las
     house = House()
     id = house.new_score()
     grade(house.ann, id, "EEEEEE")
-    correct_pages(house, id, 6, 4)
+    house.correct(id, page_count: 4)
     expect sent_to_each(house) == [72_00, 152_00, 72_00]
-    correct_pages(house, id, 4, 10)
+    house.correct(id, page_count: 10)
     expect sent_to_each(house) == [180_00, 300_00, 180_00]
     house.office.send(Server.commissions.withdraw(id))
     expect sent_to_each(house) == [none, none, none]

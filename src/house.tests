@@ -1,5 +1,6 @@
 // The people and the scores that most scenes begin with.
-import calls { ExportCall, Seen }
+import calls { Edit, ExportCall, Seen }
+import test_tabs { css }
 import server/scenarios { TestClient }
 import ../share/grades { Grade }
 import ../share/stages { Deed, Stage }
@@ -10,7 +11,7 @@ import ./payments
 import ./people { invited }
 import ./rate_card
 import ./sampling
-import ./score { PageCount, SampleSize, Tolerance }
+import ./score { Details, PageCount, SampleSize, Tolerance }
 import ./scores
 import ./settling
 
@@ -53,6 +54,29 @@ pub fn House.commission(self, commission: Commission) -> Text {
 // Returns the id of a score of six pages, of which two will be drawn.
 pub fn House.new_score(self) -> Text { @commission(@trio()) }
 
+pub fn House.details(self, id: Str) -> Details {
+  shown = @office.send(Server.scores.one(id))
+  Details { title: shown.title, composer: shown.composer, page_count: shown.page_count }
+}
+
+// Has the office correct a score's details, from a screen that shows them as they are.
+pub fn House.correct(
+  self,
+  id: Str,
+  title: Text? = none,
+  composer: Text? = none,
+  page_count: Int? = none,
+) {
+  was = @details(id)
+  now = Details {
+    title: title else was.title,
+    composer: composer else was.composer,
+    page_count: page_count else was.page_count,
+  }
+
+  expect @office.send(Server.commissions.amend(id, Edit.of(was, now))) == now
+}
+
 // The grades on someone's desk, as in "AB-E", where the third page has none yet.
 pub fn letters(grader: TestClient, id: Str) -> Text {
   grader.send(Server.desk.open(id)).marks.map(mark => Text(mark.grade?.letter else "-")).join("")
@@ -62,8 +86,7 @@ pub fn letters(grader: TestClient, id: Str) -> Text {
 // itself is for all of them, and is sent as one run.
 pub fn grade(grader: TestClient, id: Str, grades: Str) {
   if Grade.all.first_where(it => it.letter == grades) is some(for_all) {
-    page_count = grader.send(Server.scores.one(id)).page_count
-    return grader.send(Server.desk.set_grade(id, 1, page_count, for_all))
+    return grader.send(Server.desk.set_grade(id, 1, 2_000, for_all))
   }
 
   for i, mark in grader.send(Server.desk.open(id)).marks {
@@ -145,4 +168,9 @@ pub fn House.drawn(self, id: Str) -> List<Int> {
 
 pub fn House.deeds(self, id: Str) -> List<Deed> {
   @office.send(Server.scores.one(id)).history.map(line => line.deed)
+}
+
+// What someone's list has under "Your turn".
+pub fn turns(client: TestClient) -> List<Text> {
+  client.open_tab("/").texts(css(".errands strong"))
 }

@@ -1,15 +1,12 @@
 // A lock asks the engraver to look again after someone else's change, and never after their own.
-import calls { Edit }
 import random { Rng }
 import test_tabs { BrowserTab, becomes_true, css }
 import server/scenarios { wait }
-import ./commissions { Commission }
 import ./desk
 import ./house { House, grade, letters }
 import ./main { play }
 import ./picture_order { choose, drop, trouble }
 import ./pictures { adding_picture }
-import ./score { Details }
 import ./scores
 
 with scenarios, test_tabs
@@ -31,14 +28,6 @@ fn locks(house: House, id: Str, tab: BrowserTab) -> Bool {
   if house.office.send(Server.scores.one(id)).stage is :sampling { return true }
   expect is_asked_to_look(tab)
   false
-}
-
-fn cut_to_five(house: House, id: Str) {
-  six = Details { title: "Trio", composer: "Farrenc", page_count: 6 }
-  _ = house.office.send(Server.commissions.amend(id, Edit.of(six, Details {
-    ..six,
-    page_count: 5,
-  })))
 }
 
 type Way = page_button | batch_button | three_dropped | replaced | removed
@@ -82,7 +71,7 @@ test "a picture from another tab, or a manager's correction, stops just the next
     choose(tab, "first.png")
     wait_until_sent(tab)
     if is_correction {
-      cut_to_five(house, id)
+      house.correct(id, page_count: 5)
     } else {
       choose(house.ann.open_tab("/scores/{id}/desk"), "second.png")
     }
@@ -116,7 +105,7 @@ fn interfere(house: House, id: Str, change: Outside) {
   if change is :addition | :several { _ = house.ann.send(adding_picture(id, 4)) }
   if change is :replacement { _ = house.ann.send(adding_picture(id, 3)) }
   if change is :removal { house.ann.send(Server.pictures.remove(id, 3)) }
-  if change is :correction | :several { cut_to_five(house, id) }
+  if change is :correction | :several { house.correct(id, page_count: 5) }
 }
 
 test "whatever the engraver does, they're stopped once if anything else changed, and otherwise never" {

@@ -4,7 +4,6 @@ import server/scenarios { anonymous, kill, start }
 import ../share/rates { Rates, starting_rates }
 import ./account { join_by_form }
 import ./commissions { Commission }
-import ./estimates { correct_pages }
 import ./house { House, finishing_full, finishing_sample, grade, locking }
 import ./main { play }
 import ./payments
@@ -167,7 +166,7 @@ test "the list follows a corrected page count, and a withdrawn score has a dash"
   play(() => {
     house = House()
     id = house.new_score()
-    correct_pages(house, id, 6, 10)
+    house.correct(id, page_count: 10)
     office = house.office.open_tab("/")
     expect fee_column(office) == ["about €180.00"]
     house.office.send(Server.commissions.withdraw(id))
@@ -177,7 +176,7 @@ test "the list follows a corrected page count, and a withdrawn score has a dash"
 
     shortened = house.new_score()
     grade(house.ann, shortened, "EEEEEE")
-    correct_pages(house, shortened, 6, 4)
+    house.correct(shortened, page_count: 4)
     expect fee_column(house.ann.open_tab("/")) == ["about €152.00", "—"]
   })
 }

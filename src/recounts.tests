@@ -1,5 +1,4 @@
 // Nobody can change a score's page count without its people hearing of it.
-import calls { Edit }
 import test_tabs { css }
 import server/scenarios { TestClient, checkpoint, kill, set_peer, start, wait }
 import ./commissions { Commission }
@@ -8,8 +7,6 @@ import ./house { House, locking }
 import ./main { play }
 import ./notices { whole_mail_to }
 import ./people
-import ./score { Details }
-import ./scores
 
 with scenarios
 
@@ -19,12 +16,6 @@ fn graded_score(house: House) -> Text {
   house.ann.send(Server.desk.set_grade(id, 1, 100, :moderate))
   wait(10s)
   id
-}
-
-fn correct(house: House, id: Str, change: fn(Details) -> Details) {
-  shown = house.office.send(Server.scores.one(id))
-  was = Details { title: shown.title, composer: shown.composer, page_count: shown.page_count }
-  _ = house.office.send(Server.commissions.amend(id, Edit.of(was, change(was))))
 }
 
 // The lines that follow the commission's.
@@ -47,15 +38,15 @@ test "a change of the page count is in the history with both counts, and is mail
   play(() => {
     house = House()
     (id, since) = (graded_score(house), checkpoint())
-    correct(house, id, was => Details { ..was, title: "Duo", page_count: 80 })
+    house.correct(id, title: "Duo", page_count: 80)
     for reader in [copy house.ann, copy house.ed, copy house.office] {
       expect corrections(reader, id) == [cut]
     }
 
     expect whole_mail_to("ann", since) == [recount_mail("Duo", id)]
-    correct(house, id, was => Details { ..was, page_count: 100 })
+    house.correct(id, page_count: 100)
     expect house.ann.open_tab("/scores/{id}/desk").is_visible("Worth €1,800.00")
-    correct(house, id, was => Details { ..was, composer: "Mayer" })
+    house.correct(id, composer: "Mayer")
     wait(10s)
     kill()
     start([])
@@ -70,7 +61,7 @@ test "correcting only the title or the composer sends no mail" with test_tabs {
   play(() => {
     house = House()
     (id, since) = (graded_score(house), checkpoint())
-    correct(house, id, was => Details { ..was, title, composer })
+    house.correct(id, title: title, composer: composer)
     wait(10s)
     times = if title == "Trio" and composer == "Farrenc" { 0 } else { 1 }
     expect corrections(house.ed, id) == List.filled(times, Text("Admin edited the details"))
@@ -86,7 +77,7 @@ test "mail of a new count that the relay held up is sent, unless the score or it
     house = House()
     id = graded_score(house)
     set_peer("smtp", :down)
-    correct(house, id, was => Details { ..was, page_count: 80 })
+    house.correct(id, page_count: 80)
     match meanwhile {
       :restart => {
         kill()

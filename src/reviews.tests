@@ -3,7 +3,7 @@ import test_tabs { css }
 import server/scenarios { checkpoint, kill, start, wait }
 import ../share/stages { Deed, Stage }
 import ./desk
-import ./house { House, finishing_full, grade }
+import ./house { House, finishing_full, grade, turns }
 import ./main { play }
 import ./notices { mail_to }
 import ./payments
@@ -11,7 +11,6 @@ import ./people { invited }
 import ./score { Tolerance }
 import ./scores
 import ./settling
-import ./vacancies { turns }
 
 with scenarios
 

@@ -1,7 +1,7 @@
 import test_tabs { css }
 import server/scenarios { TestClient, becomes_true, checkpoint, kill, start, wait }
 import ../share/stages { Stage }
-import ./house { House, finishing_sample, grade }
+import ./house { House, finishing_sample, grade, turns }
 import ./main { play }
 import ./people { invited }
 import ./roles { Role }
@@ -9,10 +9,6 @@ import ./commissions { Commission }
 import ./desk
 
 with scenarios
-
-pub fn turns(client: TestClient) -> List<Text> {
-  client.open_tab("/").texts(css(".errands strong"))
-}
 
 test "a sample whose editor is disabled is a manager's turn, until it has another" with test_tabs {
   set_time_limit(2m)

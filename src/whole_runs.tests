@@ -53,15 +53,15 @@ fn expect_estimate(client: TestClient, page_count: Int, known: [Map<Int, Int>]) 
 
 // Returns the number of pages that the score had when it was locked.
 fn engrave(house: House, edit ann: Grader, edit rng: Rng, id: Str) -> Int {
-  var details = Details { title: "Trio", composer: "Farrenc", page_count: 6 }
+  var page_count = 6
   loop {
-    pages = pages_up_to(details.page_count)
+    pages = pages_up_to(page_count)
     expect_estimate(ann.client, pages.size, [copy ann.cents])
     for other in [copy house.office, copy house.ed] { expect_estimate(other, pages.size, []) }
     match rng.below(6) {
       0 => {
-        corrected = Details { ..details, page_count: rng.between(1, 9) }
-        details = house.office.send(Server.commissions.amend(id, Edit.of(details, corrected)))
+        page_count = rng.between(1, 9)
+        house.correct(id, page_count: page_count)
       }
       1 => {
         is_ready = ann.value(pages) is not none
