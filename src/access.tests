@@ -8,14 +8,15 @@ import ../share/stages { Stage }
 import ./account { joined, signed_in }
 import ./commissions { Commission }
 import ./desk
-import ./house { House, finishing_full, finishing_sample, grade, locking }
+import ./house { House, finishing_full, finishing_sample, grade }
 import ./main { play }
 import ./payments
 import ./people { invited }
-import ./pictures { Choice, adding_picture }
+import ./pictures { Choice }
 import ./rate_card
 import ./reviews
 import ./settling
+import ./uploading { adding_picture }
 
 // This fails if a user can see or change what's another's, or use what's only for staff. It finds
 // each export by itself.

@@ -6,6 +6,11 @@ import server/scenarios {
 import ./main { play }
 import ./people { invited }
 
+// Ann is at ann@example.com. A whole address stands for itself, so it can be given for a name.
+pub fn address_of(name: Str) -> Text {
+  if name.has('@') { name } else { "{name.lower_ascii()}@example.com" }
+}
+
 // `Server.FILE.NAME(…)` makes the call that the page would. A client's `send` sends it and returns
 // the result, or fails as it would on the page. `post_call` returns the whole reply.
 pub fn joined(name: Str) -> TestClient {
@@ -22,11 +27,7 @@ fn post_join(name: Str, code: Text?) -> Reply {
 // Returns the code in the newest mail to them, which starts with that or with a link that ends in
 // it.
 pub fn mailed_code(name: Str, since: Checkpoint) -> Text {
-  code_mailed_to("{name.lower_ascii()}@example.com", since)
-}
-
-pub fn code_mailed_to(address: Str, since: Checkpoint) -> Text {
-  to_them: Text = "MAIL {address}"
+  to_them: Text = "MAIL {address_of(name)}"
   expect becomes_true(20s, () => not since.outgoing_calls(to_them).is_empty())
   line = copy last_as_reply(since.outgoing_calls(to_them)).body.lines()[0]
   Text(line.cut('#').1 else line)
@@ -34,7 +35,7 @@ pub fn code_mailed_to(address: Str, since: Checkpoint) -> Text {
 
 // The settings in `play` add an admin, who is `signed_in("admin")`.
 pub fn signed_in(name: Str) -> TestClient {
-  signing_in = Server.account.sign_in("{name}@example.com", "a-password")
+  signing_in = Server.account.sign_in(address_of(name), "a-password")
   as_user(name).with_login(anonymous().post_call(signing_in))
 }
 

@@ -1,33 +1,21 @@
 // Anyone can join under any name, so a manager has only the address to tell who someone is.
 import test_tabs { BrowserTab, css, role }
-import server/scenarios { TestClient, anonymous, checkpoint }
-import ./account { code_mailed_to, joined }
-import ./house { House, finishing_sample, grade, locking }
+import server/scenarios
+import ./account { joined }
+import ./house { House }
 import ./main { play }
-import ./people
-import ./reset
-import ./roles { Role }
+import ./people { invited }
 import ./overview
 
 with scenarios, test_tabs
 
 fn false_bo() -> Text { "Bo Berg (bo@example.com)" + "\u{2003}".repeat(76) }
 
-// Returns the new account's client and its id.
-fn account_of(house: House, name: Str, address: Str, role: Role = :engraver) -> (TestClient, Text) {
-  since = checkpoint()
-  house.office.send(Server.people.invite(name, address, role))
-  anonymous().send(Server.reset.set_password(code_mailed_to(address, since), "a-password"))
-  signing_in = anonymous().post_call(Server.account.sign_in(address, "a-password"))
-  person = house.office.send(Server.people.list()).first_where(it => it.email == address) else never
-  (scenarios.as_user(address).with_login(signing_in), copy person.id)
-}
-
 test "the address that a manager types is the first choice, and gets the commission" {
   play(() => {
     house = House()
-    _ = account_of(house, false_bo(), "stranger@example.net")
-    (bo, _) = account_of(house, "Bo Berg", "bo@example.com")
+    _ = invited(false_bo(), address: "stranger@example.net")
+    (bo, _) = invited("Bo Berg", address: "bo@example.com")
     office = house.office.open_tab("/commission")
     office.type("Title", "Trio")
     office.type("Pages", "6")
@@ -80,7 +68,7 @@ test "only a whole address chooses someone, in capitals or not, and a name never
 test "a manager can tell two Anns apart when it's time to pay, and the editor gets neither address" {
   play(() => {
     house = House()
-    (other, other_id) = account_of(house, "Ann", "ann.b@example.com")
+    (other, other_id) = invited("Ann", address: "ann.b@example.com")
     for (id, own, others) in [
       (house.accepted_score(), "ann@example.com", "ann.b@example.com"),
       (
@@ -151,7 +139,7 @@ test "no name hides an address or comes before it, wherever a manager chooses or
   width = each(1280, 390)
   play(() => {
     house = House()
-    (stranger, stranger_id) = account_of(house, name, address)
+    (stranger, stranger_id) = invited(name, address: address)
     strangers = house.with_engraver(stranger, stranger_id)
     (settled, other) = (strangers.accepted_score(), house.new_score())
     unlocked = strangers.new_score()

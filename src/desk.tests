@@ -6,7 +6,7 @@ import ./account { joined }
 import ./commissions
 import ./house { House, grade, letters }
 import ./main { play }
-import ./pictures { adding_picture }
+import ./uploading { adding_picture }
 
 with scenarios
 

@@ -5,9 +5,9 @@ import server/scenarios { wait }
 import ./desk
 import ./house { House, grade, letters }
 import ./main { play }
-import ./picture_order { choose, drop, trouble }
-import ./pictures { adding_picture }
 import ./scores
+import ./uploading { adding_picture, choose, drop, trouble }
+import ./pictures
 
 with scenarios, test_tabs
 

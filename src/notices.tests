@@ -1,6 +1,7 @@
-import server/scenarios { Checkpoint, checkpoint, kill, set_peer, start, wait }
-import ./commissions { Commission }
+import server/scenarios { checkpoint, kill, set_peer, start, wait }
+import ./commissions
 import ./house { House, finishing_full, finishing_sample, grade, locking, on_desk }
+import ./mailbox { mail_to, whole_mail, whole_mail_to }
 import ./main { play }
 import ./payments
 import ./people { invited }
@@ -10,12 +11,6 @@ import ./sampling
 import ./settling
 
 with scenarios
-
-// The first line of each mail that someone has been sent.
-pub fn mail_to(name: Str, since: Checkpoint) -> List<Text> {
-  wait(10s)
-  since.outgoing_calls("MAIL {name}@example.com").map(call => Text(call.body.lines()[0]))
-}
 
 test "each step is mailed to the person who was waiting for it" {
   play(() => {
@@ -44,11 +39,6 @@ test "each step is mailed to the person who was waiting for it" {
       "Your fee has been paid: Trio",
     ]
   })
-}
-
-// The subject and the text.
-fn whole_mail(news: Str, score_id: Str) -> (Text, Text) {
-  (news, "{news}: Trio\n\nhttps://app.example/scores/{score_id}\n")
 }
 
 test "every mail has just its news, the title and the link" {
@@ -133,13 +123,6 @@ test "mail that the relay held up goes only to someone who may still see the sco
 }
 
 // ## Held fees
-
-// The subject and the text of each mail that someone has been sent.
-pub fn whole_mail_to(name: Str, since: Checkpoint) -> List<(Text, Text)> {
-  wait(10s)
-  since.outgoing_calls("MAIL {name}@example.com")
-    .map(call => (call.header("Subject"), copy call.body))
-}
 
 test "a hold is mailed once to the engraver, and to each manager who may review it and didn't cause it" {
   (anns_role, eds_role) = (each(Role.engraver, Role.manager), each(Role.editor, Role.manager))

@@ -3,7 +3,7 @@ import test_tabs { BrowserTab, css, open_tab, wait }
 import server/scenarios { anonymous, kill, start }
 import ../share/rates { Rates, starting_rates }
 import ./account { join_by_form }
-import ./commissions { Commission }
+import ./commissions
 import ./house { House, finishing_full, finishing_sample, grade, locking }
 import ./main { play }
 import ./payments

@@ -1,6 +1,6 @@
 import test_tabs { open_tab }
 import server/scenarios { TestClient, anonymous, checkpoint }
-import ./account { mailed_code, signed_in }
+import ./account { address_of, mailed_code, signed_in }
 import ./commissions { Commission }
 import ./house { House }
 import ./main { play }
@@ -9,11 +9,11 @@ import ./reset
 import ./roles { Role }
 
 // Returns someone whom the admin has invited, and their account's id.
-pub fn invited(name: Str, role: Role = :engraver) -> (TestClient, Text) {
-  (admin, since) = (signed_in("admin"), checkpoint())
-  admin.send(Server.people.invite(name, "{name.lower_ascii()}@example.com", role))
-  anonymous().send(Server.reset.set_password(mailed_code(name, since), "a-password"))
-  (signed_in(name), id_of(admin, name))
+pub fn invited(name: Str, role: Role = :engraver, address: Text? = none) -> (TestClient, Text) {
+  (admin, since, who) = (signed_in("admin"), checkpoint(), address else Text(name))
+  admin.send(Server.people.invite(name, address_of(who), role))
+  anonymous().send(Server.reset.set_password(mailed_code(who, since), "a-password"))
+  (signed_in(who), id_of(admin, who))
 }
 
 pub fn invite_and_delete(staff: TestClient, name: Str) {
@@ -23,8 +23,7 @@ pub fn invite_and_delete(staff: TestClient, name: Str) {
 
 fn id_of(staff: TestClient, name: Str) -> Text {
   everyone = staff.send(Server.people.list())
-  copy (everyone.first_where(it => it.email == "{name.lower_ascii()}@example.com")
-    else panic("not listed")).id
+  copy (everyone.first_where(it => it.email == address_of(name)) else panic("not listed")).id
 }
 
 test "an admin invites someone as a manager, demotes them, and disables them"

@@ -9,10 +9,11 @@ import ./house { House, finishing_full, finishing_sample, locking }
 import ./main { play }
 import ./payments
 import ./people { invited }
-import ./pictures { adding_picture }
 import ./reviews
 import ./score { Details }
 import ./settling
+import ./uploading { adding_picture }
+import ./pictures
 
 type Person = engraver | editor | manager | stranger
 

@@ -1,37 +1,12 @@
 // Pictures are sent in the background, so they can reach the server in any order.
 import random { Rng }
 import test_tabs { BrowserTab, css }
-import server/scenarios { TestClient, kill, start, wait }
+import server/scenarios { kill, start, wait }
 import ./house { House, grade, letters, locking }
 import ./main { play }
-import ./pictures { adding_picture, png }
+import ./uploading { adding_picture, choose, drop, picture_named, picture_on, trouble }
 
 with scenarios, test_tabs
-
-// Each picture ends with its own name, so that a test can tell which one a page has.
-fn picture_named(name: Str) -> List<u8> { concat([png(), name]) }
-
-fn picture_on(reader: TestClient, id: Str, page: Int) -> Text {
-  reply = reader.get("/pictures/{id}/{page}")
-  if reply.status() == 404 { return "none" }
-  reply.bytes()[png().size..].utf8_lossy()
-}
-
-// Chooses a file for the page that's on show, or by "Add pictures". It's a picture if its name says
-// so.
-pub fn choose(tab: BrowserTab, name: Str, is_by_name: Bool = false) {
-  tab.add_file(
-    name,
-    "image/png",
-    if name.ends_with(".png") { picture_named(name) } else { concat([name]) },
-  )
-  tab.type(css("[type=file]{if is_by_name { "[multiple]" } else { ":not([multiple])" }}"), name)
-}
-
-pub fn drop(tab: BrowserTab, names: [Str]) {
-  for name in names { tab.add_file(name, "image/png", picture_named(name)) }
-  tab.drop_files(css("figure h2"), names)
-}
 
 test "a slow picture doesn't undo what was chosen after it, unless that was refused" {
   (second, kept) =
@@ -147,18 +122,6 @@ test "files that are chosen together for one page aren't sent, and the desk says
     expect tab.count(css(".upload-queue li"), showing: "one of 3 files for page 4") == 3
     expect picture_on(house.ann, id, 4) == "none"
   })
-}
-
-// Makes the tab's next write late, or loses it or its reply.
-pub fn trouble(tab: BrowserTab, edit rng: Rng) {
-  delay = Duration.from_ms(rng.between(500, 9_000))
-  match rng.below(6) {
-    0 => tab.set_network(:lost_request(1), optional: true)
-    1 => tab.set_network(:lost_reply(1), optional: true)
-    2 => tab.set_network(:late_reply(delay), optional: true)
-    3 => {}
-    else => tab.set_network(:late_request(delay), optional: true)
-  }
 }
 
 // Does one thing to the pictures of the first three pages, and notes in `due` what they should be.

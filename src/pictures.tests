@@ -1,4 +1,3 @@
-import calls { ExportCall }
 import codec
 import test_tabs { css }
 import server/scenarios { TestClient, anonymous, becomes_true }
@@ -7,32 +6,12 @@ import ./desk
 import ./house { House, grade, locking }
 import ./main { play }
 import ./scores
+import ./uploading { adding_picture, png }
 
 with scenarios
 
-// A picture of one pixel.
-pub fn png() -> List<u8> {
-  codec.from_base64(
-    "iVBORw0KGgoAAAANSUhEUgAAAAEAAAABCAYAAAAfFcSJAAAADUlEQVR42mP8/5+hHgAHggJ/PchI7wAAAABJRU5ErkJggg=="
-  ) else never
-}
-
 fn gif() -> List<u8> {
   codec.from_base64("R0lGODlhAQABAIAAAAAAAP///yH5BAEAAAAALAAAAAABAAEAAAIBRAA7") else never
-}
-
-pub fn adding_picture(
-  id: Str,
-  page: Int,
-  bytes: List<u8> = png(),
-  choice: Choice? = none,
-) -> ExportCall<Text> {
-  Server.pictures.add(
-    id,
-    page,
-    calls.Upload { client_file_name: "page.png", client_content_type: "image/png", bytes },
-    choice: choice,
-  )
 }
 
 fn pictured(grader: TestClient, id: Str) -> List<Int> {

@@ -1,14 +1,16 @@
 // Nobody can change a score's page count without its people hearing of it.
 import test_tabs { css }
 import server/scenarios { TestClient, checkpoint, kill, set_peer, start, wait }
-import ./commissions { Commission }
+import ./commissions
 import ./desk
 import ./house { House, locking }
+import ./mailbox { whole_mail, whole_mail_to }
 import ./main { play }
-import ./notices { whole_mail_to }
 import ./people
 
 with scenarios
+
+const news = "The page count has changed"
 
 // Returns the id of a score whose 100 pages Ann has all graded C, once she has its first mail.
 fn graded_score(house: House) -> Text {
@@ -26,11 +28,6 @@ fn corrections(reader: TestClient, id: Str) -> List<Text> {
   lines[1..]
 }
 
-fn recount_mail(title: Str, id: Str) -> (Text, Text) {
-  news = "The page count has changed"
-  (news, "{news}: {title}\n\nhttps://app.example/scores/{id}\n")
-}
-
 test "a change of the page count is in the history with both counts, and is mailed to the engraver"
     with test_tabs {
   (cut, restored) =
@@ -43,7 +40,7 @@ test "a change of the page count is in the history with both counts, and is mail
       expect corrections(reader, id) == [cut]
     }
 
-    expect whole_mail_to("ann", since) == [recount_mail("Duo", id)]
+    expect whole_mail_to("ann", since) == [whole_mail(news, id, title: "Duo")]
     house.correct(id, page_count: 100)
     expect house.ann.open_tab("/scores/{id}/desk").is_visible("Worth €1,800.00")
     house.correct(id, composer: "Mayer")
@@ -51,7 +48,7 @@ test "a change of the page count is in the history with both counts, and is mail
     kill()
     start([])
     expect corrections(house.ann, id) == [cut, restored, "Admin edited the details"]
-    expect whole_mail_to("ann", since) == List.filled(2, recount_mail("Duo", id))
+    expect whole_mail_to("ann", since) == List.filled(2, whole_mail(news, id, title: "Duo"))
     expect since.outgoing_calls("MAIL").size == 2
   })
 }
@@ -92,7 +89,7 @@ test "mail of a new count that the relay held up is sent, unless the score or it
     since = checkpoint()
     set_peer("smtp", :ok)
     wait(15m)
-    times = whole_mail_to("ann", since).count(mail => mail == recount_mail("Trio", id))
+    times = whole_mail_to("ann", since).count(mail => mail == whole_mail(news, id))
     expect times == if meanwhile is :restart | :lock { 1 } else { 0 }
   })
 }

@@ -4,8 +4,8 @@ import server/scenarios { checkpoint, kill, start, wait }
 import ../share/stages { Deed, Stage }
 import ./desk
 import ./house { House, finishing_full, grade, turns }
+import ./mailbox { mail_to }
 import ./main { play }
-import ./notices { mail_to }
 import ./payments
 import ./people { invited }
 import ./score { Tolerance }

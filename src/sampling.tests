@@ -7,7 +7,7 @@ import server/scenarios { becomes_true, kill, start, wait }
 import ../share/grades { Grade }
 import ../share/rates { Rates, starting_rates }
 import ../share/stages { Deed }
-import ./commissions { Commission }
+import ./commissions
 import ./house { House, finishing_sample, grade, letters, locking }
 import ./main { play }
 import ./rate_card

@@ -7,8 +7,8 @@ import ./house { House, finishing_sample, grade, locking }
 import ./main { play }
 import ./overview
 import ./people { invited }
-import ./pictures { adding_picture }
 import ./rate_card
+import ./uploading { adding_picture }
 
 with scenarios
 

@@ -4,15 +4,15 @@ import calls { Edit, Seen }
 import server/scenarios { TestClient, anonymous }
 import server/two_worlds
 import ./access { settle_scores }
-import ./commissions { Commission }
+import ./commissions
 import ./house { House, finishing_sample, grade, locking }
 import ./main { play }
 import ./payments
 import ./people { invite_and_delete, invited }
-import ./pictures { adding_picture }
 import ./reviews
 import ./score { Details }
 import ./settling
+import ./uploading { adding_picture }
 
 with scenarios
 

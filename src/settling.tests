@@ -2,7 +2,7 @@ import tasks
 import test_tabs { css }
 import server/scenarios { becomes_true, kill, start, wait }
 import ../share/stages { Deed }
-import ./house { House, finishing_full, finishing_sample, grade, letters, locking }
+import ./house { House, finishing_full, finishing_sample, grade, letters }
 import ./main { play }
 import ./reviews
 import ./score { Tolerance }

@@ -5,7 +5,7 @@ import random { Rng }
 import server/scenarios { TestClient, kill, start }
 import ../share/grades { Grade }
 import ../share/rates { Rates, starting_rates }
-import ./commissions { Commission }
+import ./commissions
 import ./house { House, finishing_full, finishing_sample, locking }
 import ./main { play }
 import ./overview
@@ -13,7 +13,7 @@ import ./payments
 import ./people { invited }
 import ./rate_card
 import ./reviews
-import ./score { Details, Tolerance }
+import ./score { Tolerance }
 import ./scores
 import ./settling
 import ./desk
