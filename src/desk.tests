@@ -142,15 +142,6 @@ test "keys that are meant for something else don't grade or turn a page" with te
   })
 }
 
-test "a double click doesn't give its grade to the next page too" with test_tabs {
-  play(() => {
-    house = House()
-    id = house.locked_score()
-    house.ed.open_tab("/scores/{id}/desk").double_click("A · Open")
-    expect letters(house.ed, id) == "A-"
-  })
-}
-
 // The ways in which someone may choose a grade once.
 type Gesture =
   | click
@@ -198,29 +189,28 @@ test "however a grade is chosen, it goes to just the page that was on show" with
     tab.click("Page 6, Crowded")
     choose_light(tab, gesture)
     expect (gesture, letters(house.ann, id)) == (gesture, "EBBB-B")
+
+    sampled = house.locked_score()
+    choose_light(house.ed.open_tab("/scores/{sampled}/desk"), gesture)
+    expect (gesture, letters(house.ed, sampled)) == (gesture, "B-")
   })
 }
 
 // ## Reading the desk
 
-test "on a phone, the desk says what a grade means" with test_tabs {
-  play(() => {
-    house = House()
-    tab = house.ann.open_tab("/scores/{house.new_score()}/desk")
-    tab.resize(390, 800)
-    expect tab.screen().contains("Many voices at once, with collisions to resolve by hand.")
-    expect not tab.overflows_horizontally(css("html"))
-  })
-}
-
 // The desk changes its layout at 640 and at 896 pixels.
 test "at any width, every grader can read each meaning once, and nothing scrolls sideways"
     with test_tabs {
   set_time_limit(2m)
-  stage = each(Stage.grading, Stage.sampling, Stage.full_grading)
+  (stage, is_blank) = each<(Stage, Bool)>(
+    (:grading, true),
+    (:grading, false),
+    (:sampling, false),
+    (:full_grading, false),
+  )
   play(() => {
     house = House()
-    id = house.score_at(stage)
+    id = if is_blank { house.new_score() } else { house.score_at(stage) }
     if stage is :grading { _ = house.ann.send(adding_picture(id, 2)) }
     grader = if stage is :grading { copy house.ann } else { copy house.ed }
     tab = grader.open_tab("/scores/{id}/desk")
@@ -231,6 +221,7 @@ test "at any width, every grader can read each meaning once, and nothing scrolls
         shown = tab.screen()
         times = Grade.all.map(it => shown.split_text(it.description).list().size - 1)
         expect (width, times) == (width, List.filled(5, 1))
+        expect shown.contains("Many voices at once, with collisions to resolve by hand.")
         expect (width, tab.overflows_horizontally(css("html"))) == (width, false)
       }
     }

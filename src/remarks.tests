@@ -29,9 +29,11 @@ fn Step.open(self, house: House) -> (Text, BrowserTab) {
   (id, tab)
 }
 
-type Interruption = not_yet | escape | other_screen | reload
+type Interruption = not_yet | escape | other_screen | look_at_page | reload
 
+// They look at a page as soon as they've typed, and do the rest after a pause.
 fn interrupt(tab: BrowserTab, interruption: Interruption) {
+  if interruption is not :look_at_page { wait(2s) }
   match interruption {
     :not_yet => tab.click("Not yet")
     :escape => tab.press("escape")
@@ -40,6 +42,14 @@ fn interrupt(tab: BrowserTab, interruption: Interruption) {
       tab.press("escape")
       tab.click("Rate card")
       tab.back()
+    }
+    :look_at_page => {
+      is_at_desk = tab.address().ends_with("/desk")
+      tab.click("Not yet")
+      if is_at_desk { tab.click("Trio") }
+      tab.click(css("a.tile[href$='/pages/1']"))
+      tab.back()
+      if is_at_desk { tab.back() }
     }
   }
 }
@@ -55,7 +65,6 @@ test "a remark outlasts any interruption, and goes to just its own score"
     (id, tab) = step.open(house)
     tab.click(step.opener)
     tab.type(field, "See page 4.")
-    wait(2s)
     interrupt(tab, interruption)
     expect tab.stored_keys(:unsent) != []
 

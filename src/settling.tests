@@ -194,21 +194,6 @@ test "an acceptance that's overtaken from another device is refused, in words" w
   })
 }
 
-test "a remark is still there after closing its dialog to look at a page" with test_tabs {
-  play(() => {
-    house = House()
-    id = house.offered_score()
-    studio = house.ann.open_tab("/scores/{id}")
-    studio.click("Ask for a full grading")
-    studio.type("Remark for the editor (optional)", "See the cadenza on page")
-    studio.click("Not yet")
-    studio.click("Page {house.drawn(id)[0]}")
-    studio.back()
-    studio.click("Ask for a full grading")
-    expect studio.value("Remark for the editor (optional)") == "See the cadenza on page"
-  })
-}
-
 // ## What an offer promises
 
 test "an offer on a sample of every page says only that the engraver can accept" with test_tabs {
