@@ -223,3 +223,25 @@ test "the first press locks after a page is regraded while its run is being save
     expect letters(house.ann, id) == "ECCCCC" and locks(house, id, tab)
   })
 }
+
+test "a grade that couldn't be saved stops just the next hand-in" {
+  play(() => {
+    house = House()
+    id = house.locked_score()
+    grade(house.ed, id, "CD")
+    tab = house.ed.open_tab("/scores/{id}/desk")
+    tab.set_network(:offline)
+    tab.press("e")
+    expect tab.texts(css(".tile b")) == ["E", "D"] and tab.is_disabled("Finish the sample")
+    wait(1m)
+    expect tab.texts(css(".tile b")) == ["C", "D"]
+
+    tab.set_network(:ok)
+    tab.click("Finish the sample")
+    tab.click("Hand in")
+    expect tab.texts(css("dialog form [role=alert]"))
+      == ["These pages have changed since you saw them. Look them over, and try again."]
+    tab.click("Hand in")
+    expect tab.texts(css(".statement h2, .fee")) == ["Fee on offer", "€132.00"]
+  })
+}

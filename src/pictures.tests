@@ -1,12 +1,12 @@
 import codec
 import test_tabs { css }
-import server/scenarios { TestClient, anonymous, becomes_true }
+import server/scenarios { TestClient, anonymous, becomes_true, wait }
 import ./account { joined }
 import ./desk
 import ./house { House, grade, locking }
 import ./main { play }
 import ./scores
-import ./uploading { adding_picture, png }
+import ./uploading { adding_picture, drop, picture_on, png }
 
 with scenarios
 
@@ -98,5 +98,17 @@ test "files go to the pages that their names give, and one can be removed" with 
 
     tab.click("Remove picture")
     expect pictured(house.ann, id) == [4] and tab.count(css("figure img")) == 0
+  })
+}
+
+test "the editor's desk takes no pictures" with test_tabs {
+  play(() => {
+    house = House()
+    id = house.locked_score()
+    tab = house.ed.open_tab("/scores/{id}/desk")
+    expect tab.is_visible("Finish the sample") and not tab.is_visible("Add pictures")
+    drop(tab, ["Trio-01.png"])
+    wait(5s)
+    expect tab.count(css(".upload-queue li")) == 0 and picture_on(house.ed, id, 1) == "none"
   })
 }

@@ -3,10 +3,11 @@ import test_tabs { css }
 import server/scenarios { TestClient, checkpoint, kill, set_peer, start, wait }
 import ./commissions
 import ./desk
-import ./house { House, locking }
+import ./house { House, grade, locking }
 import ./mailbox { whole_mail, whole_mail_to }
 import ./main { play }
 import ./people
+import ./uploading { drop, picture_on }
 
 with scenarios
 
@@ -63,6 +64,31 @@ test "correcting only the title or the composer sends no mail" with test_tabs {
     times = if title == "Trio" and composer == "Farrenc" { 0 } else { 1 }
     expect corrections(house.ed, id) == List.filled(times, Text("Admin edited the details"))
     expect since.outgoing_calls("MAIL").is_empty()
+  })
+}
+
+test "a page that's cut from an open desk comes back with its grade and its picture"
+    with test_tabs {
+  play(() => {
+    house = House()
+    id = house.new_score()
+    grade(house.ann, id, "DDDDDE")
+    tab = house.ann.open_tab("/scores/{id}/desk")
+    drop(tab, ["Trio-06.png"])
+    wait(2s)
+    house.correct(id, page_count: 5)
+    wait(2s)
+    expect tab.is_visible("Worth €130.00")
+    drop(tab, ["Trio-06.png"])
+    wait(2s)
+    expect tab.has_text(css(".upload-queue"), "This score has no page 6.")
+
+    house.correct(id, page_count: 1_200)
+    wait(2s)
+    expect tab.is_visible("Worth €168.00")
+    tab.click("Page 6, Crowded")
+    expect tab.count(css("figure img")) == 1 and picture_on(house.ann, id, 6) == "Trio-06.png"
+    expect corrections(house.ann, id).last() == "Admin changed the page count from 5 to 1,200"
   })
 }
 

@@ -198,6 +198,26 @@ test "a manager sees the least and the most, gives a reason, and the exact sum i
   })
 }
 
+test "if one page wasn't drawn, everyone is told so, and what it could come to" with test_tabs {
+  play(() => {
+    house = House()
+    id = house.sampled_score("CD", house.trio(page_count: 3, tolerance: 0))
+    expect stage_and_fee(house, id) == (:held, 66_00)
+    (office, studio) = (house.office.open_tab("/scores/{id}"), house.ann.open_tab("/scores/{id}"))
+    office.click("Order a full grading")
+    expect office.has_text(css("dialog"), "The editor will grade the other 1 page.")
+    expect office.texts(css(".outcomes dd")) == ["€52.00", "€82.00"]
+    studio.click("Ask for a full grading")
+    expect studio.has_text(css("dialog"), "Ed will grade the other 1 page.")
+    expect studio.texts(css(".outcomes dd")) == ["€70.00", "€52.00", "€82.00"]
+
+    office.type(reason_field, "Too far apart.")
+    office.click("Order it")
+    expect house.ed.open_tab("/scores/{id}").texts(css(".next-step p"))
+      == ["The house has ordered a full grading. The sample's grades stand, which leaves 1 page."]
+  })
+}
+
 test "no screen or refusal says that the engraver asked for what the house ordered" with test_tabs {
   is_finished = each(false, true)
   play(() => {

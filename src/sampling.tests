@@ -49,6 +49,25 @@ test "locking draws a sample, and puts just those pages on the editor's desk" wi
   })
 }
 
+test "a score of one page is spoken of as one page, whatever sample was agreed" with test_tabs {
+  play(() => {
+    house = House()
+    tab = house.ann.open_tab(
+      "/scores/{house.commission(house.trio(page_count: 1, sample_size: 5))}"
+    )
+    expect tab.texts(css(".terms dd")) == ["Ann", "Ed", "1", "1"]
+    expect tab.has_text(
+      css(".next-step"),
+      "Ed will grade 1 page drawn at random, without seeing yours.",
+    )
+    tab.click("Open the desk")
+    tab.press("e")
+    tab.click("Lock my grades")
+    expect tab.has_text(css("dialog"), "You value this page at €38.00.")
+    expect tab.is_visible("The editor will need your proofs for 1 page with no picture.")
+  })
+}
+
 test "grades can't be locked while a page has none, or by anyone but the engraver" {
   play(() => {
     house = House()

@@ -179,6 +179,27 @@ test "the engraver is warned, asks for a full grading, and gets the lower sum" w
   })
 }
 
+test "graders who agree on every page are told so, before and after a full grading" with test_tabs {
+  play(() => {
+    house = House()
+    id = house.sampled_score("DD")
+    tab = house.ann.open_tab("/scores/{id}")
+    expect tab.texts(css(".fee, .compared"))
+      == ["€156.00", "Just what the engraver's grades add up to"]
+    tab.click("Ask for a full grading")
+    tab.click("Give up the offer and ask")
+    grade(house.ed, id, "DDDD")
+    house.ed.send(finishing_full(house.ed, id))
+    wait(2s)
+    expect tab.texts(css(".statement h2, .fee, .working small"))
+      == ["Fee after a full grading", "€156.00", "6 × D at €26.00"]
+    expect tab.texts(css("#others h2")) == ["Other pages that were graded differently"]
+    expect tab.has_text(css("#others"), "The two agree on all of them.")
+    expect tab.texts(css(".next-step h2, .next-step p, .next-step button"))
+      == ["The fee is settled", "The house has yet to record its payment."]
+  })
+}
+
 test "an acceptance that's overtaken from another device is refused, in words" with test_tabs {
   play(() => {
     house = House()
@@ -234,5 +255,20 @@ test "whoever reads of an offer hears of a full grading just if the server would
 
     is_granted = house.ann.post_call(Server.settling.ask_for_full(id, "")).status() == 200
     expect heard == List.filled(4, is_granted)
+  })
+}
+
+test "a fee on every page is offered as exact, whatever the gap" with test_tabs {
+  play(() => {
+    house = House()
+    id = house.sampled_score("AA", house.trio(page_count: 2, tolerance: 0))
+    tab = house.ann.open_tab("/scores/{id}")
+    expect tab.texts(css(".next-step h2, .next-step p, .next-step button"))
+      == ["Your fee is ready", "Every page was drawn, so this is the exact sum.", "Accept €16.00"]
+    expect tab.texts(css("#gap p")) == [
+      "225% is over the tolerance of 0%. Every page was drawn, so the fee is exact and is never held.",
+    ]
+    tab.click("Accept €16.00")
+    expect tab.texts(css("dialog h2, dialog p")) == ["Accept €16.00?", "This settles the fee."]
   })
 }

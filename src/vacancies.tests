@@ -54,6 +54,26 @@ test "before the lock, the engraver goes on, and the turn ends when the editor i
   })
 }
 
+test "an offer stands without an editor, and a manager's only card is to choose one"
+    with test_tabs {
+  cards = css(".next-step h2")
+  play(() => {
+    house = House()
+    ((mo, _), id) = (invited("Mo", :manager), house.offered_score())
+    house.office.send(Server.people.set_disabled(house.ed_id, true))
+    (office, studio) = (mo.open_tab("/scores/{id}"), house.ann.open_tab("/scores/{id}"))
+    expect office.texts(cards) == ["Choose a new editor"]
+    expect office.is_visible("Ed's account is disabled, so this score has nobody to check it.")
+    expect studio.texts(cards) == ["The choice is yours"]
+    expect studio.texts(css(".next-step button")) == ["Ask for a full grading", "Accept €132.00"]
+
+    office.click("People")
+    office.click("Enable ed@example.com")
+    office.back()
+    expect office.texts(cards) == ["Ann is considering the fee"]
+  })
+}
+
 test "an engraver who is promoted and disables their editor leaves the choice to the others"
     with test_tabs {
   play(() => {
