@@ -1,10 +1,11 @@
 // The last build without tolerances saved test/before_tolerances/. It has a score at each stage,
 // with that as its title. Ann graded all six pages D, and Ed the two in the sample E.
 import test_tabs { css }
-import server/scenarios { TestClient, anonymous, checkpoint }
+import server/scenarios { Checkpoint, TestClient, anonymous, checkpoint }
 import ../share/stages { Deed }
 import ./account { mailed_code, signed_in }
 import ./house { finishing_sample, grade }
+import ./mailbox { mail_to }
 import ./main { play_with }
 import ./overview
 import ./reset
@@ -62,5 +63,19 @@ test "a score that was corrected before the history gave counts keeps its old li
     expect tab.texts(css(".terms dd")) == ["ann", "ed", "80", "2"]
     expect tab.texts(css(".history p"))
       == ["Admin commissioned the score", "Admin edited the details"]
+  })
+}
+
+// The last build whose notices had `is_recount` saved this, while its mail relay was down. Ann had
+// been given Duo and Trio. Trio's page count had then been corrected, and she had locked it.
+const queued_files = embed "../test/before_news/"
+
+test "mail that an earlier build queued is still sent, unless it has been overtaken"
+    with scenarios {
+  play_with(queued_files, () => {
+    from_the_start = Checkpoint {}
+    expect mail_to("ann", from_the_start).sorted()
+      == ["The page count has changed: Trio", "You have a new commission: Duo"]
+    expect mail_to("ed", from_the_start) == ["A sample is ready for you to grade: Trio"]
   })
 }

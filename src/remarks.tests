@@ -1,4 +1,5 @@
 // What someone types for a score's history isn't lost on its way there.
+import json
 import test_tabs { BrowserTab, css }
 import server/scenarios { wait }
 import ../share/stages { Stage }
@@ -151,5 +152,26 @@ test "a reason for a full grading isn't sent with a release" with scenarios, tes
     tab.click("Not yet")
     tab.click("Order a full grading")
     expect tab.value("Reason, for everyone on the score") == "Too far apart."
+  })
+}
+
+// A draft comes back only to a form with the same name and key, so these can never change.
+test "each remark is kept under the name that earlier releases gave it" with scenarios, test_tabs {
+  (step, opener, name) = each<(Step, Str, Str)>(
+    (:finish_sample, "Finish the sample", "sampling"),
+    (:release, "Release the fee", "release"),
+    (:release, "Order a full grading", "order"),
+    (:ask_for_full, "Ask for a full grading", "offered"),
+    (:finish_full, "Finish the full grading", "full_grading"),
+    (:pay, "Record the payment", "settled"),
+  )
+  play(() => {
+    (_, tab) = step.open(House())
+    tab.click(opener)
+    tab.type(css("textarea"), "See page 4.")
+    wait(2s)
+    draft = json.parse(tab.stored(:unsent, tab.stored_keys(:unsent)[0]) else "")
+    expect draft.at("place").text() == "{tab.address()}#remark {name}"
+    expect draft.at("key").text() == "{name}[]"
   })
 }

@@ -1,0 +1,2 @@
+
+2311988669 16565 14 3 8630
