@@ -3,7 +3,7 @@ import widgets/shortcuts { KeyCaps }
 import ../../share/grades { Grade }
 import ../../share/rates { Rates }
 import ../../src/desk { Desk, Mark }
-import ./known_marks
+import ./desk_changes
 import ./layout { Field }
 import ./notation { GradeMark, Specimen, money }
 
@@ -85,17 +85,12 @@ pub view PageStrip(marks: List<Mark>, position: Size, on.pick: Size) {
 
 // Whole movements are often alike from page to page.
 pub view RangeForm(id: Text) {
-  fn grade_run(first: Int, last: Int, grade: Grade) {
-    known_marks.note_grade(id, first, last, grade)
-    await Server.desk.set_grade(id, first, last, grade)
-  }
-
   <details>
     <summary>"Grade a run of pages"</summary>
     <form
       class="range"
       on.submit={
-        await grade_run(form)
+        await desk_changes.grade_run(id, form)
         form.reset()
       }
     >

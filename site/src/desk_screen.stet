@@ -2,10 +2,10 @@
 import uploads
 import widgets/shortcuts { Command }
 import ../../share/grades { Grade }
-import ../../src/desk { Desk, Mark }
+import ../../src/desk
+import ./desk_changes { grade_page, with_unsaved }
 import ./desk_parts { GradePicker, PageStrip, RangeForm, Tally }
 import ./hand_in { HandIn, round_at }
-import ./known_marks
 import ./layout { BackLink, Shell }
 import ./page_viewer { PageViewer }
 import ./picture_tools { PictureTools, send_by_name }
@@ -31,18 +31,6 @@ fn key_commands() -> List<Command<Key>> {
   commands
 }
 
-// A grade shows as soon as it's chosen, and goes back if it can't be saved.
-fn with_unsaved(id: Str, take marks: List<Mark>) -> List<Mark> {
-  for call in Server.desk.set_grade.pending {
-    if call.args.id != id { continue }
-    for edit mark in marks {
-      if call.args.first <= mark.page <= call.args.last { mark.grade = call.args.grade }
-    }
-  }
-
-  marks
-}
-
 view DeskScreen(id: Text) at "/scores/{id}/desk" in Shell {
   live desk = await Server.desk.open(id)
   live marks = with_unsaved(id, @desk.marks)
@@ -53,8 +41,7 @@ view DeskScreen(id: Text) at "/scores/{id}/desk" in Shell {
   // After the last page, this goes back for any that were skipped.
   fn give(grade: Grade) {
     page = @marks.get(@position)?.page else return
-    Server.desk.set_grade(id, page, page, grade)
-    known_marks.note_grade(id, page, page, grade)
+    grade_page(id, page, grade)
     is_last = @position + 1 == @marks.size
     skipped = @marks.find_where(mark => mark.grade is none and mark.page != page)
     @chosen = if is_last { skipped else @position } else { @position + 1 }

@@ -1,16 +1,11 @@
 // Handing in the grades on the desk, after which they can't be changed.
-import calls
 import icons { Icon }
 import router
-import uploads
 import widgets/dialog
 import ../../share/stages { Stage }
 import ../../src/desk { Desk }
-import ../../src/pictures
-import ../../src/sampling
 import ../../src/score { Remark }
-import ../../src/settling
-import ./known_marks
+import ./desk_changes { handing_in }
 import ./notation { money }
 import ./remark_form { RemarkForm }
 
@@ -28,37 +23,12 @@ pub table round_at(stage: Stage) -> Round {
 
 pub view HandIn(desk: Desk) {
   live round = round_at(desk.stage)
-  live decision = calls.deciding_on(known_marks.to_hand_in(desk))
-  live given = desk.marks.filter_map(mark => mark.grade)
-  live is_ready = @given.size == desk.marks.size
-    and Server.desk.set_grade.pending.is_empty()
-    and Server.pictures.remove.pending.is_empty()
-    and not uploads.is_sending(group: desk.id)
-  live worth = money(@given.sum(grade => desk.rates.price(grade)), desk.rates.currency)
-  live unpictured = desk.marks.count(mark => mark.picture is none)
+  live handing = handing_in(desk)
+  live is_ready = desk.marks.all(mark => mark.grade is not none) and not @handing.is_saving
   var is_asking = false
-  var times_asked_to_look = 0
-
-  task look {
-    restart on @times_asked_to_look
-
-    known_marks.look_at(desk)
-  }
-
-  fn send(remark: Remark) {
-    match @round {
-      :own => await Server.sampling.lock(desk.id, @decision.seen)
-      :sample => await Server.sampling.finish(desk.id, @decision.seen, remark)
-      :full => await Server.settling.finish_full(desk.id, @decision.seen, remark)
-    }
-  }
 
   fn hand_in(remark: Remark = "") {
-    await send(remark) catch e {
-      if e.code == "changed_elsewhere" { @times_asked_to_look += 1 }
-      fail e
-    }
-
+    await @handing.hand_in(remark)
     router.push("/scores/{desk.id}")
   }
 
@@ -66,38 +36,53 @@ pub view HandIn(desk: Desk) {
     <Icon name={icons.lock}/>
     {@round.button}
   </button>
-  if @is_asking {
-    <dialog.Dialog aria-label="Hand in your grades" on.close={@is_asking = false}>
-      <h2>"{@round.button}?"</h2>
-      summary = "You value {these_pages(desk.marks.size)} at {@worth}. {@round.warning}"
-      if @round is :own {
-        <form on.submit={await hand_in()}>
-          <p>{summary}</p>
-          if @unpictured > 0 {
-            <p class="muted">
-              "The editor will need your proofs for {@unpictured.with_noun("page", "pages")} with no picture."
-            </p>
-          }
-          <footer>
-            <button type="button" on.click={@is_asking = false}>"Not yet"</button>
-            <button class="primary">{@round.confirm}</button>
-          </footer>
-        </form>
-      } else {
-        <RemarkForm
-          topic={desk.stage.name}
-          label="Remark for the engraver (optional)"
-          button={@round.confirm}
-          on.send={await hand_in(value)}
-          on.close={@is_asking = false}
-        >
-          <p>{summary}</p>
-        </RemarkForm>
-      }
-    </dialog.Dialog>
+  if not @is_asking { return }
+  if @round is :own {
+    <LockDialog desk={desk} on.lock={await hand_in()} on.close={@is_asking = false}/>
+  } else {
+    <FinishDialog desk={desk} on.finish={await hand_in(value)} on.close={@is_asking = false}/>
   }
 }
 
-fn these_pages(count: Int) -> Text {
-  if count == 1 { "this page" } else { "these {count} pages" }
+view LockDialog(desk: Desk, on.lock, on.close) {
+  live unpictured = desk.marks.count(mark => mark.picture is none)
+
+  <dialog.Dialog aria-label="Hand in your grades" on.close={on.close()}>
+    <h2>"{Round.own.button}?"</h2>
+    <form on.submit={await on.lock()}>
+      <p>{summary(desk)}</p>
+      if @unpictured > 0 {
+        <p class="muted">
+          "The editor will need your proofs for {@unpictured.with_noun("page", "pages")} with no picture."
+        </p>
+      }
+      <footer>
+        <button type="button" on.click={on.close()}>"Not yet"</button>
+        <button class="primary">{Round.own.confirm}</button>
+      </footer>
+    </form>
+  </dialog.Dialog>
+}
+
+view FinishDialog(desk: Desk, on.finish: Remark, on.close) {
+  live round = round_at(desk.stage)
+
+  <dialog.Dialog aria-label="Hand in your grades" on.close={on.close()}>
+    <h2>"{@round.button}?"</h2>
+    <RemarkForm
+      topic={desk.stage.name}
+      label="Remark for the engraver (optional)"
+      button={@round.confirm}
+      on.send={await on.finish(value)}
+      on.close={on.close()}
+    >
+      <p>{summary(desk)}</p>
+    </RemarkForm>
+  </dialog.Dialog>
+}
+
+fn summary(desk: Desk) -> Text {
+  pages: Text = if desk.marks.size == 1 { "this page" } else { "these {desk.marks.size} pages" }
+  worth = desk.marks.filter_map(mark => mark.grade).sum(grade => desk.rates.price(grade))
+  "You value {pages} at {money(worth, desk.rates.currency)}. {round_at(desk.stage).warning}"
 }

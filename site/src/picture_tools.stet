@@ -1,12 +1,10 @@
-// How an engraver sends pictures of their pages.
+// How an engraver chooses pictures of their pages.
 import calls
 import icons { Icon }
 import page { Files }
-import storage
 import uploads
 import ../../src/desk { Mark }
-import ../../src/pictures { Choice }
-import ./known_marks
+import ./desk_changes
 
 // Notation programs end each exported page's name with its number, as in "Trio op45-07.png".
 fn page_in(file_name: Str) -> Int? {
@@ -20,38 +18,6 @@ expect page_in("Trio op45-07.png") == 7
 expect page_in("12.jpg") == 12
 expect page_in("Étude 003 (final).png") == 3
 expect page_in("cover.jp2") is none
-
-// This outlasts a reload, as a picture that's on its way may.
-live last_choice = storage.slot(
-  "last choice of picture",
-  Choice { tab: 0, number: 0 },
-  area: :session,
-  shows_notice: false,
-)
-
-// A duplicated tab starts with a copy of the slot, so the numbers also keep up with the clock.
-fn next_choice() -> Choice {
-  tab = @last_choice.found?.tab else Random.below(1 << 53)
-  choice = Choice { tab, number: max(@last_choice.value.number + 1, Clock.now().ms()) }
-  @last_choice.set(choice)
-  choice
-}
-
-action send(score_id: Text, page_number: Int, file: File) {
-  overlap if running
-
-  choice = next_choice()
-  _ = await uploads.send(file, group: score_id, () => {
-    version = await Server.pictures.add(score_id, page_number, file, choice: choice)
-    known_marks.note_picture(score_id, page_number, choice, version)
-  })
-}
-
-fn remove(score_id: Str, page_number: Int) {
-  choice = next_choice()
-  await Server.pictures.remove(score_id, page_number, choice: choice)
-  known_marks.note_picture(score_id, page_number, choice, none)
-}
 
 // Lists a file among those that have failed, without sending it.
 action refuse(score_id: Text, file: File, reason: Text) {
@@ -73,7 +39,7 @@ pub fn send_by_name(score_id: Str, files: List<File>) {
 
   for number, rivals in by_page {
     if rivals is [only] {
-      send(score_id, number, only)
+      desk_changes.add_picture(score_id, number, only)
     } else {
       for file in rivals { refuse(score_id, file, why_unsent(number, rivals)) }
     }
@@ -102,12 +68,15 @@ pub view PictureTools(score_id: Text, mark: Mark) {
       class="ghost small"
       accept={picture_types}
       multiple={false}
-      on.files={for file in value { send(score_id, mark.page, file) }}
+      on.files={for file in value { desk_changes.add_picture(score_id, mark.page, file) }}
     >
       if mark.picture is none { "Add this page's picture" } else { "Replace" }
     </uploads.FileButton>
     if mark.picture is not none {
-      <button class="ghost small end" on.click={await remove(score_id, mark.page)}>
+      <button
+        class="ghost small end"
+        on.click={await desk_changes.remove_picture(score_id, mark.page)}
+      >
         "Remove picture"
       </button>
     }
