@@ -5,7 +5,7 @@ import ../../src/scores { Scaling, ScoreView }
 import ../../src/settling
 import ./notation { money }
 import ./outcomes { Outcomes }
-import ./remark_form { RemarkForm }
+import ./remark_dialog { RemarkDialog }
 
 pub view FeeChoice(score: ScoreView, scaling: Scaling) {
   live fee = money(scaling.fee, score.rates.currency)
@@ -45,21 +45,17 @@ pub view FeeChoice(score: ScoreView, scaling: Scaling) {
 view FullGradingRequest(score: ScoreView, scaling: Scaling, on.close) {
   live others = score.page_count - score.sample_size
 
-  <dialog.Dialog aria-label="Ask for a full grading" on.close={on.close()}>
-    <h2>"Have every page graded?"</h2>
-    // The topic is the same for a held fee, so that a remark outlasts a release.
-    <RemarkForm
-      topic="offered"
-      label="Remark for the editor (optional)"
-      button="Give up the {if score.stage is :held { "held fee" } else { "offer" }} and ask"
-      on.send={await Server.settling.ask_for_full(score.id, value)}
-      on.close={on.close()}
-    >
-      <p>
-        "{score.editor} will grade the other {@others.with_noun("page", "pages")}. You'll be paid the exact sum of the editor's prices, "
-        <strong>"even if that's less than {money(scaling.fee, score.rates.currency)}."</strong>
-      </p>
-      <Outcomes score={score} scaling={scaling} is_for_engraver={true}/>
-    </RemarkForm>
-  </dialog.Dialog>
+  <RemarkDialog
+    topic={:request}
+    heading="Have every page graded?"
+    button="Give up the {if score.stage is :held { "held fee" } else { "offer" }} and ask"
+    on.send={await Server.settling.ask_for_full(score.id, value)}
+    on.close={on.close()}
+  >
+    <p>
+      "{score.editor} will grade the other {@others.with_noun("page", "pages")}. You'll be paid the exact sum of the editor's prices, "
+      <strong>"even if that's less than {money(scaling.fee, score.rates.currency)}."</strong>
+    </p>
+    <Outcomes score={score} scaling={scaling} is_for_engraver={true}/>
+  </RemarkDialog>
 }

@@ -1,10 +1,9 @@
 // A manager's review of a held fee.
-import widgets/dialog
 import ../../src/reviews
 import ../../src/scores { Scaling, ScoreView }
 import ./notation { money }
 import ./outcomes { Outcomes }
-import ./remark_form { RemarkForm }
+import ./remark_dialog { RemarkDialog }
 
 type Choice = release | order_full
 
@@ -24,39 +23,33 @@ pub view FeeReview(score: ScoreView, scaling: Scaling) {
 }
 
 view ReleaseDialog(score: ScoreView, scaling: Scaling, on.close) {
-  <dialog.Dialog aria-label="Release" on.close={on.close()}>
-    <h2>"Offer {score.engraver} {money(scaling.fee, score.rates.currency)}?"</h2>
-    <RemarkForm
-      topic="release"
-      label="Remark for the engraver (optional)"
-      button="Release it"
-      on.send={await Server.reviews.release(score.id, value)}
-      on.close={on.close()}
-    >
-      <p>"The fee can't be held again, and the house can no longer order a full grading."</p>
-    </RemarkForm>
-  </dialog.Dialog>
+  <RemarkDialog
+    topic={:release}
+    heading="Offer {score.engraver} {money(scaling.fee, score.rates.currency)}?"
+    button="Release it"
+    on.send={await Server.reviews.release(score.id, value)}
+    on.close={on.close()}
+  >
+    <p>"The fee can't be held again, and the house can no longer order a full grading."</p>
+  </RemarkDialog>
 }
 
 view OrderDialog(score: ScoreView, scaling: Scaling, on.close) {
   live others = score.page_count - score.sample_size
 
-  <dialog.Dialog aria-label="Order a full grading" on.close={on.close()}>
-    <h2>"Have every page graded?"</h2>
-    <RemarkForm
-      topic="order"
-      label="Reason, for everyone on the score"
-      button="Order it"
-      on.send={await Server.reviews.order_full(score.id, value)}
-      on.close={on.close()}
-    >
-      <p>
-        "The editor will grade the other {@others.with_noun("page", "pages")}. The fee will be the exact sum of the editor's prices, "
-        <strong>
-          "whether that's more or less than {money(scaling.fee, score.rates.currency)}."
-        </strong>
-      </p>
-      <Outcomes score={score} scaling={scaling}/>
-    </RemarkForm>
-  </dialog.Dialog>
+  <RemarkDialog
+    topic={:order}
+    heading="Have every page graded?"
+    button="Order it"
+    on.send={await Server.reviews.order_full(score.id, value)}
+    on.close={on.close()}
+  >
+    <p>
+      "The editor will grade the other {@others.with_noun("page", "pages")}. The fee will be the exact sum of the editor's prices, "
+      <strong>
+        "whether that's more or less than {money(scaling.fee, score.rates.currency)}."
+      </strong>
+    </p>
+    <Outcomes score={score} scaling={scaling}/>
+  </RemarkDialog>
 }

@@ -7,7 +7,7 @@ import ../../src/desk { Desk }
 import ../../src/score { Remark }
 import ./desk_changes { handing_in }
 import ./notation { money }
-import ./remark_form { RemarkForm }
+import ./remark_dialog { RemarkDialog }
 
 pub table Round | heading: Str            | button: Str               | confirm: Str    | warning: Str {
   own           | "Grade your pages"      | "Lock my grades"          | "Lock and draw" | "The sample is drawn at once, and nothing can be changed."
@@ -40,7 +40,15 @@ pub view HandIn(desk: Desk) {
   if @round is :own {
     <LockDialog desk={desk} on.lock={await hand_in()} on.close={@is_asking = false}/>
   } else {
-    <FinishDialog desk={desk} on.finish={await hand_in(value)} on.close={@is_asking = false}/>
+    <RemarkDialog
+      topic={if @round is :sample { :sample } else { :full_grading }}
+      heading="{@round.button}?"
+      button={@round.confirm}
+      on.send={await hand_in(value)}
+      on.close={@is_asking = false}
+    >
+      <p>{summary(desk)}</p>
+    </RemarkDialog>
   }
 }
 
@@ -61,23 +69,6 @@ view LockDialog(desk: Desk, on.lock, on.close) {
         <button class="primary">{Round.own.confirm}</button>
       </footer>
     </form>
-  </dialog.Dialog>
-}
-
-view FinishDialog(desk: Desk, on.finish: Remark, on.close) {
-  live round = round_at(desk.stage)
-
-  <dialog.Dialog aria-label="Hand in your grades" on.close={on.close()}>
-    <h2>"{@round.button}?"</h2>
-    <RemarkForm
-      topic={desk.stage.name}
-      label="Remark for the engraver (optional)"
-      button={@round.confirm}
-      on.send={await on.finish(value)}
-      on.close={on.close()}
-    >
-      <p>{summary(desk)}</p>
-    </RemarkForm>
   </dialog.Dialog>
 }
 
