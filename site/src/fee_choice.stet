@@ -6,6 +6,7 @@ import ../../src/settling
 import ./notation { money }
 import ./outcomes { Outcomes }
 import ./remark_dialog { RemarkDialog }
+import ./undrawn { undrawn_in_words }
 
 pub view FeeChoice(score: ScoreView, scaling: Scaling) {
   live fee = money(scaling.fee, score.rates.currency)
@@ -43,8 +44,6 @@ pub view FeeChoice(score: ScoreView, scaling: Scaling) {
 
 // The choice can't be taken back, so this spells out what could come of it.
 view FullGradingRequest(score: ScoreView, scaling: Scaling, on.close) {
-  live others = score.page_count - score.sample_size
-
   <RemarkDialog
     topic={:request}
     heading="Have every page graded?"
@@ -53,7 +52,7 @@ view FullGradingRequest(score: ScoreView, scaling: Scaling, on.close) {
     on.close={on.close()}
   >
     <p>
-      "{score.editor} will grade the other {@others.with_noun("page", "pages")}. You'll be paid the exact sum of the editor's prices, "
+      "{score.editor} will grade the other {undrawn_in_words(score)}. You'll be paid the exact sum of the editor's prices, "
       <strong>"even if that's less than {money(scaling.fee, score.rates.currency)}."</strong>
     </p>
     <Outcomes score={score} scaling={scaling} is_for_engraver={true}/>

@@ -4,6 +4,7 @@ import ../../src/scores { Scaling, ScoreView }
 import ./notation { money }
 import ./outcomes { Outcomes }
 import ./remark_dialog { RemarkDialog }
+import ./undrawn { undrawn_in_words }
 
 type Choice = release | order_full
 
@@ -35,8 +36,6 @@ view ReleaseDialog(score: ScoreView, scaling: Scaling, on.close) {
 }
 
 view OrderDialog(score: ScoreView, scaling: Scaling, on.close) {
-  live others = score.page_count - score.sample_size
-
   <RemarkDialog
     topic={:order}
     heading="Have every page graded?"
@@ -45,7 +44,7 @@ view OrderDialog(score: ScoreView, scaling: Scaling, on.close) {
     on.close={on.close()}
   >
     <p>
-      "The editor will grade the other {@others.with_noun("page", "pages")}. The fee will be the exact sum of the editor's prices, "
+      "The editor will grade the other {undrawn_in_words(score)}. The fee will be the exact sum of the editor's prices, "
       <strong>
         "whether that's more or less than {money(scaling.fee, score.rates.currency)}."
       </strong>

@@ -4,6 +4,7 @@ import ../../share/rates { Cents, Currency }
 import ../../src/fees { Gap }
 import ../../src/scores { Scaling, ScoreView }
 import ./notation { money, signed_money }
+import ./undrawn { is_drawn_whole }
 
 pub view FeeStatement(score: ScoreView, scaling: Scaling) {
   live currency = score.rates.currency
@@ -88,7 +89,7 @@ pub view GapStatement(score: ScoreView, scaling: Scaling, gap: Gap, tolerance: I
       <h2>"Gap between the graders"</h2>
       <p>
         "{gap.percent.with_commas()}% is {if gap.percent > tolerance { "over" } else { "within" }} the tolerance of {tolerance}%."
-        if score.sample_size == score.page_count {
+        if is_drawn_whole(score) {
           " Every page was drawn, so the fee is exact and is never held."
         }
       </p>

@@ -2,10 +2,9 @@
 import ../../share/rates { Cents }
 import ../../src/scores { Scaling, ScoreView }
 import ./notation { money }
+import ./undrawn { undrawn_count }
 
 pub view Outcomes(score: ScoreView, scaling: Scaling, is_for_engraver: Bool = false) {
-  live others = score.page_count - score.sample_size
-
   // The sample's grades stand, so only the other pages' value is unknown.
   fn outcome(others_value: Cents) -> Text {
     money(scaling.editors_sample + others_value, score.rates.currency)
@@ -20,11 +19,11 @@ pub view Outcomes(score: ScoreView, scaling: Scaling, is_for_engraver: Bool = fa
     }
     <div>
       <dt>"The least it could be"</dt>
-      <dd class="number">{outcome(@others * score.rates.price(:open))}</dd>
+      <dd class="number">{outcome(undrawn_count(score) * score.rates.price(:open))}</dd>
     </div>
     <div>
       <dt>"The most it could be"</dt>
-      <dd class="number">{outcome(@others * score.rates.price(:crowded))}</dd>
+      <dd class="number">{outcome(undrawn_count(score) * score.rates.price(:crowded))}</dd>
     </div>
   </dl>
 }

@@ -1,6 +1,7 @@
 // Every page of a score at a glance, with whichever grades the reader may see.
 import ../../src/scores { PageView, ScoreView }
 import ./notation { money }
+import ./undrawn { is_drawn_whole }
 
 pub view PageMap(score: ScoreView) {
   live claimed = score.pages.filter_map(page => page.by_engraver)
@@ -29,7 +30,7 @@ pub view PageMap(score: ScoreView) {
 }
 
 fn hidden_draw(score: ScoreView) -> Text {
-  if score.sample_size == score.page_count { return "Every page was drawn." }
+  if is_drawn_whole(score) { return "Every page was drawn." }
   drawn = score.sample_size.with_noun("page was", "pages were")
   "{drawn} drawn. You'll see which once the sample is finished."
 }
