@@ -122,6 +122,13 @@ test "mail that the relay held up goes only to someone who may still see the sco
   })
 }
 
+test "a notice from before page counts were mailed is news of its stage" {
+  stage = Stage.all[each(0..Stage.all.size)]
+  queued = json.fill(`{"score_id": "trio", "reader_id": "ann", "stage": ?}`, stage.name)
+  expect json.decode_saved<Notice>(queued)
+    == Notice { score_id: "trio", reader_id: "ann", news: :reached(stage) }
+}
+
 // ## Held fees
 
 test "a hold is mailed once to the engraver, and to each manager who may review it and didn't cause it" {

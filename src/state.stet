@@ -42,7 +42,7 @@ pub type State {
 
 pub State is store.Tables
 
-// Saves a score, with a line in its history for what was just done, and tells whoever is next.
+// Saves a score, with a line in its history for what was just done, and queues the mail about it.
 pub fn State.record(
   edit self,
   edit tx: saved_state.Tx,
@@ -55,7 +55,8 @@ pub fn State.record(
   spec untold = score
   score.history.push(Event { deed, by: tx.user_id, at: tx.now, remark, recount })
   prove rules.keeps_history(untold, score)  // Each mutation's proof then has this ready.
-  notices.queue(edit tx, id, @scores.get(id), score)
+  notices.queue_stage(edit tx, id, @scores.get(id), score)
+  if recount is not none { notices.queue_recount(edit tx, id, score) }
   @scores.put(id, score)
 }
 
