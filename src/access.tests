@@ -12,7 +12,7 @@ import ./house { House, finishing_full, finishing_sample, grade }
 import ./main { play }
 import ./payments
 import ./people { invited }
-import ./pictures { Choice }
+import ./pictures { ChoiceStamp }
 import ./rate_card
 import ./reviews
 import ./settling
@@ -131,7 +131,7 @@ pub fn settle_scores(house: House, commission: Commission) {
   house.correct(unlocked, composer: "")
   grade(house.ann, unlocked, "ABC")
   for page in 1..=3 {
-    _ = house.ann.send(adding_picture(unlocked, page, choice: Choice { tab: 1, number: page }))
+    _ = house.ann.send(adding_picture(unlocked, page, choice: ChoiceStamp { tab: 1, number: page }))
   }
 
   expect house.ann.get("/pictures/{unlocked}/1").status() == 200

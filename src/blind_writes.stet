@@ -8,7 +8,7 @@ import ../share/grades { Grade }
 import ./commissions
 import ./desk { Mark }
 import ./payments
-import ./pictures { Choice, NewPicture }
+import ./pictures { ChoiceStamp, NewPicture }
 import ./reviews
 import ./sampling { Lock }
 import ./score { Details, Remark }
@@ -107,7 +107,7 @@ pub fn removing_a_picture(
   trial: Trial,
   id: Text,
   page: Int,
-  choice: Choice?,
+  choice: ChoiceStamp?,
 ) -> ProofOnly<Bool> fails nothing {
   claim result
 

@@ -21,8 +21,8 @@ pub fn estimate(db: State, caller: Caller, id: Str, score: Score) -> Cents? {
   is_editor = caller.plays(:editor, score)
   match score.progress {
     :grading | :sampling(_) => {
-      is_grader = is_editor or caller.plays(:engraver, score)
-      while_sealed(score, if is_grader { sheets.own(db, caller, id) } else { Sheet {} })
+      is_engraver_or_editor = is_editor or caller.plays(:engraver, score)
+      while_sealed(score, if is_engraver_or_editor { sheets.own(db, caller, id) } else { Sheet {} })
     }
     :full_grading(offer) =>
       in_full_grading(score, offer, if is_editor { sheets.own(db, caller, id) } else { Sheet {} })

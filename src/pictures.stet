@@ -17,29 +17,36 @@ pub fn version(db: State, score_id: Str, page: PageNumber) -> Text? {
 fn version_of(saved: SavedFile) -> Text { saved.file.sha256.first_bytes(12) }
 
 // Pictures can reach the server in any order, even after the page has given up on them. So a tab
-// gives each addition or removal a higher number than its last. A call that comes with no Choice
-// counts from when it arrives.
-pub data Choice { tab: Int, number: Int }
+// stamps each choice, whether an addition or a removal, with a higher number than its last. A call
+// that comes with no stamp counts from when it arrives.
+pub data ChoiceStamp { tab: Int, number: Int }
 
-pub Choice is Json
+pub ChoiceStamp is Json
 
-// Notes a choice as its tab's latest for the page, or returns false if a later one has been noted.
-fn note(edit db: State, id: Str, page: PageNumber, choice: Choice?) -> Bool {
-  Choice { tab, number } = choice else return true
+// Decides whether a choice takes effect. It's dropped if the page has had a later one from the same
+// tab, and is otherwise saved as that tab's latest.
+fn admit_if_latest(edit db: State, id: Str, page: PageNumber, choice: ChoiceStamp?) -> Bool {
+  ChoiceStamp { tab, number } = choice else return true
   if db.picture_choices.get((id, page, tab)) is some(latest) and latest > number { return false }
   db.picture_choices.put((id, page, tab), number)
   true
 }
 
 // Whether the page has had a later choice from the same tab.
-spec fn is_outdone(db: State, id: Str, page: PageNumber, choice: Choice?) -> Bool {
+spec fn is_outdone(db: State, id: Str, page: PageNumber, choice: ChoiceStamp?) -> Bool {
   choice is some(made)
     and db.picture_choices.row((id, page, made.tab)) is some(latest)
     and made.number < latest
 }
 
 // Whether the page's picture is `due`, and this is the last choice that it has had from its tab.
-spec fn stands(db: State, id: Str, page: PageNumber, choice: Choice?, due: SavedFile?) -> Bool {
+spec fn stands(
+  db: State,
+  id: Str,
+  page: PageNumber,
+  choice: ChoiceStamp?,
+  due: SavedFile?,
+) -> Bool {
   identical(db.pictures.get((id, page)), due)
     and if choice is some(made) {
       db.picture_choices.get((id, page, made.tab)) == made.number
@@ -52,7 +59,7 @@ pub type NewPicture {
   id: Text,
   page: PageNumber,
   picture: calls.Upload<8_000_000>,
-  choice: Choice?,
+  choice: ChoiceStamp?,
 }
 
 // Returns the file's version.
@@ -61,7 +68,7 @@ export mutation add(
   id: Text,
   page: Int,
   picture: calls.Upload<8_000_000>,
-  choice: Choice? = none,
+  choice: ChoiceStamp? = none,
 ) -> After<NewPicture, Text> {
   run in background
 
@@ -83,12 +90,18 @@ pub NewPicture is backend_uploads.Change {
       fail calls.invalid("That isn't a PNG, JPEG, GIF or WebP picture.")
     }
 
-    if note(edit db, @id, @page, @choice) { db.pictures.put((@id, @page), file) }
+    if admit_if_latest(edit db, @id, @page, @choice) { db.pictures.put((@id, @page), file) }
     version_of(file)
   }
 }
 
-export mutation remove(edit db: State, edit tx: Tx, id: Text, page: Int, choice: Choice? = none) {
+export mutation remove(
+  edit db: State,
+  edit tx: Tx,
+  id: Text,
+  page: Int,
+  choice: ChoiceStamp? = none,
+) {
   claim if fails or is_outdone(old db, id, page, choice) {
     identical(db, old db)
   } else {
@@ -96,7 +109,7 @@ export mutation remove(edit db: State, edit tx: Tx, id: Text, page: Int, choice:
   }
 
   _ = access.score_for(:change_pictures, db, Caller.of(tx), id)
-  if note(edit db, id, page, choice) { db.pictures.remove((id, page)) }
+  if admit_if_latest(edit db, id, page, choice) { db.pictures.remove((id, page)) }
 }
 
 pub fn send(

@@ -3,7 +3,6 @@ import calls
 import server/backend { Staff, Tx }
 import ./access { Caller }
 import ./score { Remark, Score }
-import ./settling { offer_in }
 import ./state { State }
 
 export mutation release(_: Staff, edit db: State, edit tx: Tx, id: Text, remark: Remark) {
@@ -12,7 +11,7 @@ export mutation release(_: Staff, edit db: State, edit tx: Tx, id: Text, remark:
     edit tx,
     :release,
     id,
-    Score { ..score, progress: :offered(offer_in(score)) },
+    Score { ..score, progress: :offered(score.required_offer()) },
     remark: remark,
   )
 }
@@ -24,7 +23,7 @@ export mutation order_full(_: Staff, edit db: State, edit tx: Tx, id: Text, reas
     edit tx,
     :order_full,
     id,
-    Score { ..score, progress: :full_grading(offer_in(score)) },
+    Score { ..score, progress: :full_grading(score.required_offer()) },
     remark: reason,
   )
 }

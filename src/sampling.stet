@@ -65,7 +65,7 @@ export mutation finish(
   pages = side_by_side(score, sample, locked, checked)
   offer = Offer { fee: fees.scaled_fee(score.terms.rates, pages), pages }
   prove rules.has_their_grades(offer, sample, locked, checked)
-  progress: Progress = if score.is_doubtful(offer) { :held(offer) } else { :offered(offer) }
+  progress: Progress = if score.calls_for_hold(offer) { :held(offer) } else { :offered(offer) }
   db.record(edit tx, :finish_sample, id, Score { ..score, progress }, remark: remark)
 }
 

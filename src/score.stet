@@ -25,7 +25,8 @@ pub Details is Json
 // What was agreed when the score was commissioned.
 pub data Terms { rates: Rates, sample_size: SampleSize, tolerance: Tolerance? = none }
 
-// What the sample showed. `pages` has every page of the score, in order.
+// What the sample showed, and the fee that's scaled from it. A held fee is an Offer too, though it
+// can't be accepted until it's released. `pages` has every page of the score, in order.
 pub data Offer { pages: List<GradedPage>, fee: Cents }
 
 // `full_grades` has the editor's grade for every page, and is none if the offer was accepted.
@@ -77,6 +78,9 @@ pub fn Score.offer(self) -> Offer? {
   }
 }
 
+// For a deed that's only allowed once the sample is finished.
+pub fn Score.required_offer(self) -> Offer { @offer() else panic("access has tested the stage") }
+
 pub fn Score.settlement(self) -> Settlement? {
   if @progress is :settled(settlement) | :paid(settlement) { settlement } else { none }
 }
@@ -110,7 +114,7 @@ pub fn Score.sample_size(self) -> Size { min(@terms.sample_size, @details.page_c
 pub fn Score.is_drawn_whole(self) -> Bool { @sample_size() == @details.page_count }
 
 // Whether the sample calls for its fee to be held. One of every page leaves nothing in doubt.
-pub fn Score.is_doubtful(self, offer: Offer) -> Bool {
+pub fn Score.calls_for_hold(self, offer: Offer) -> Bool {
   claim result
     == (@terms.sample_size < @details.page_count and rules.is_over_tolerance(@terms, offer))
 

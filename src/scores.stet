@@ -79,7 +79,7 @@ export query one(user: User, db: State, id: Text) -> ScoreView {
     is_draw_hidden: caller.is_kept_from_draw(score),
     scaling: score.offer().map(offer => scaling(score.terms.rates, offer)),
     gap: gap(score),
-    was_held: score.offer() is some(offer) and score.is_doubtful(offer),
+    was_held: score.offer() is some(offer) and score.calls_for_hold(offer),
     was_released: score.has_had(:release),
     was_full_grading_ordered: score.has_had(:order_full),
     fee: score.fee(),

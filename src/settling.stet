@@ -13,7 +13,7 @@ import ./state { State }
 
 export mutation accept(edit db: State, edit tx: Tx, id: Text) {
   score = access.score_for(:accept, db, Caller.of(tx), id)
-  offer = offer_in(score)
+  offer = score.required_offer()
   settlement = Settlement { fee: offer.fee, offer, full_grades: none }
   db.record(edit tx, :accept, id, Score { ..score, progress: :settled(settlement) })
 }
@@ -24,7 +24,7 @@ export mutation ask_for_full(edit db: State, edit tx: Tx, id: Text, remark: Rema
     edit tx,
     :ask_for_full,
     id,
-    Score { ..score, progress: :full_grading(offer_in(score)) },
+    Score { ..score, progress: :full_grading(score.required_offer()) },
     remark: remark,
   )
 }
@@ -38,7 +38,7 @@ export mutation finish_full(
 ) {
   caller = Caller.of(tx)
   score = access.score_for(:finish_full, db, caller, id)
-  offer = offer_in(score)
+  offer = score.required_offer()
   grades = editors_grades(offer, desk.finished_sheet(db, caller, id, score, shown))
   settlement = Settlement {
     fee: fees.exact_fee(score.terms.rates, grades),
@@ -56,8 +56,6 @@ export mutation finish_full(
     remark: remark,
   )
 }
-
-pub fn offer_in(score: Score) -> Offer { score.offer() else panic("access has tested the stage") }
 
 // The sample's grades stand, since they were given without sight of the engraver's.
 fn editors_grades(offer: Offer, sheet: Sheet) -> List<Grade> {

@@ -36,7 +36,7 @@ pub type State {
   // By score and page.
   pub pictures: store.Table<(Text, Int), SavedFile> = store.Table(),
 
-  // By score, page and tab, the number of the last `pictures.Choice` that was accepted.
+  // By score, page and tab, the number on the last `pictures.ChoiceStamp` that was admitted.
   pub picture_choices: store.Table<(Text, Int, Int), Int> = store.Table(),
 }
 

@@ -389,7 +389,7 @@ fn with_tolerance(tolerance: Tolerance?, progress: Progress) -> Score {
   Score { ..at(progress), terms: Terms { ..new_score().terms, tolerance } }
 }
 
-fn doubtful(progress: Progress) -> Score { with_tolerance(42, progress) }
+fn over_tolerance(progress: Progress) -> Score { with_tolerance(42, progress) }
 
 const wrong_hold =
   "a fee is held just when its gap is over the tolerance, and some page wasn't drawn"
@@ -413,39 +413,40 @@ test "a fee isn't held if every page was drawn" {
 }
 
 test "a held fee is the scaled one, and only the editor's hand-in holds it" {
-  (sampling, held) = (doubtful(:sampling([3, 1])), doubtful(:held(true_offer())))
-  expect broken_by_edit(sampling, "ed", doubtful(:held(Offer { ..true_offer(), fee: 47_92 })))
+  (sampling, held) = (over_tolerance(:sampling([3, 1])), over_tolerance(:held(true_offer())))
+  expect broken_by_edit(sampling, "ed", over_tolerance(:held(Offer { ..true_offer(), fee: 47_92 })))
     == "the fee on offer is scaled from the grades that were handed in"
   expect broken_by_edit(sampling, each("ann", "mo"), held) == out_of_turn
-  expect broken_by_edit(doubtful(:offered(true_offer())), each("ann", "ed", "mo"), held)
+  expect broken_by_edit(over_tolerance(:offered(true_offer())), each("ann", "ed", "mo"), held)
     == out_of_turn
 }
 
 test "nobody accepts or pays a held fee" {
   settlement = Settlement { offer: true_offer(), full_grades: none, fee: 47_91 }
-  taken = doubtful(each(:settled(copy settlement), :paid(copy settlement)))
-  expect broken_by_edit(doubtful(:held(true_offer())), each("ann", "ed", "mo"), taken)
+  taken = over_tolerance(each(:settled(copy settlement), :paid(copy settlement)))
+  expect broken_by_edit(over_tolerance(:held(true_offer())), each("ann", "ed", "mo"), taken)
     == out_of_turn
 }
 
 test "only a manager who didn't engrave the score releases its fee, and unchanged" {
-  (held, offered) = (doubtful(:held(true_offer())), doubtful(:offered(true_offer())))
+  (held, offered) = (over_tolerance(:held(true_offer())), over_tolerance(:offered(true_offer())))
   expect broken_by_edit(held, "mo", offered) == ""
   expect broken_by_edit(held, each("ann", "ed"), offered) == out_of_turn
   expect broken_by_edit(engraved_by_mo(held), "mo", engraved_by_mo(offered)) == out_of_turn
-  expect broken_by_edit(held, "mo", doubtful(:offered(Offer { ..true_offer(), fee: 47_90 })))
+  expect broken_by_edit(held, "mo", over_tolerance(:offered(Offer { ..true_offer(), fee: 47_90 })))
     == out_of_turn
 }
 
 fn engraved_by_mo(score: Score) -> Score { Score { ..score, engraver_id: "mo" } }
 
 test "a manager orders a full grading only of a held fee, with a reason, and in their own name" {
-  (held, in_full) = (doubtful(:held(true_offer())), doubtful(:full_grading(true_offer())))
+  (held, in_full) =
+    (over_tolerance(:held(true_offer())), over_tolerance(:full_grading(true_offer())))
   ordered = with_line(in_full, :order_full, "mo", remark: "Too far apart.")
   expect broken_by_saving(held, "mo", ordered) == "" and broken_by_edit(held, "ann", in_full) == ""
-  expect broken_by_saving(doubtful(:offered(true_offer())), "mo", ordered) == out_of_turn
+  expect broken_by_saving(over_tolerance(:offered(true_offer())), "mo", ordered) == out_of_turn
   expect broken_by_edit(held, "ed", in_full) == out_of_turn
-  expect broken_by_edit(held, "mo", doubtful(:full_grading(Offer { ..true_offer(), fee: 1 })))
+  expect broken_by_edit(held, "mo", over_tolerance(:full_grading(Offer { ..true_offer(), fee: 1 })))
     == out_of_turn
   expect broken_by_saving(held, "mo", with_line(in_full, :order_full, "mo", remark: " "))
     == "the house gives a reason for a full grading that it orders"

@@ -4,7 +4,7 @@ import codec
 import random { Rng }
 import test_tabs { BrowserTab, css }
 import server/scenarios { TestClient }
-import ./pictures { Choice }
+import ./pictures { ChoiceStamp }
 
 // A picture of one pixel.
 pub fn png() -> List<u8> {
@@ -26,7 +26,7 @@ pub fn adding_picture(
   id: Str,
   page: Int,
   bytes: List<u8> = png(),
-  choice: Choice? = none,
+  choice: ChoiceStamp? = none,
 ) -> ExportCall<Text> {
   Server.pictures.add(
     id,

@@ -5,7 +5,7 @@ import storage
 import uploads
 import ../../share/grades { Grade }
 import ../../src/desk { Desk, Mark }
-import ../../src/pictures { Choice }
+import ../../src/pictures { ChoiceStamp }
 import ../../src/sampling
 import ../../src/score { Remark }
 import ../../src/settling
@@ -53,7 +53,7 @@ fn regrade(edit marks: List<Mark>, first: Int, last: Int, grade: Grade) {
 pub action add_picture(score_id: Text, page: Int, file: File) {
   overlap if running
 
-  choice = next_choice()
+  choice = stamp_choice()
   _ = await uploads.send(file, group: score_id, () => {
     version = await Server.pictures.add(score_id, page, file, choice: choice)
     remember_picture(score_id, page, choice, version)
@@ -61,7 +61,7 @@ pub action add_picture(score_id: Text, page: Int, file: File) {
 }
 
 pub fn remove_picture(score_id: Str, page: Int) {
-  choice = next_choice()
+  choice = stamp_choice()
   await Server.pictures.remove(score_id, page, choice: choice)
   remember_picture(score_id, page, choice, none)
 }
@@ -69,15 +69,15 @@ pub fn remove_picture(score_id: Str, page: Int) {
 // This outlasts a reload, as a picture that's on its way may.
 live last_choice = storage.slot(
   "last choice of picture",
-  Choice { tab: 0, number: 0 },
+  ChoiceStamp { tab: 0, number: 0 },
   area: :session,
   shows_notice: false,
 )
 
 // A duplicated tab starts with a copy of the slot, so the numbers also keep up with the clock.
-fn next_choice() -> Choice {
+fn stamp_choice() -> ChoiceStamp {
   tab = @last_choice.found?.tab else Random.below(1 << 53)
-  choice = Choice { tab, number: max(@last_choice.value.number + 1, Clock.now().ms()) }
+  choice = ChoiceStamp { tab, number: max(@last_choice.value.number + 1, Clock.now().ms()) }
   @last_choice.set(choice)
   choice
 }
@@ -86,7 +86,7 @@ fn next_choice() -> Choice {
 var accepted_numbers = Map<(Text, Int), Int>()
 
 // A picture is remembered once the server has accepted it. Those replies may come in any order.
-fn remember_picture(score_id: Str, page: Int, choice: Choice, picture: Text?) {
+fn remember_picture(score_id: Str, page: Int, choice: ChoiceStamp, picture: Text?) {
   if @accepted_numbers.get((score_id, page)) is some(latest) and latest > choice.number { return }
   @accepted_numbers[(score_id, page)] = choice.number
   for edit mark in @known.get_or_insert(score_id, []) {

@@ -6,10 +6,10 @@ import ./outcomes { Outcomes }
 import ./remark_dialog { RemarkDialog }
 import ./undrawn { undrawn_in_words }
 
-type Choice = release | order_full
+type OpenDialog = release | order_full
 
 pub view FeeReview(score: ScoreView, scaling: Scaling) {
-  var open: Choice? = none
+  var open: OpenDialog? = none
 
   <div class="row">
     <button on.click={@open = :order_full}>"Order a full grading"</button>
