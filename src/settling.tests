@@ -106,7 +106,11 @@ test "a fee is accepted once, even if the server crashes or its disk fails" {
     house = House()
     id = house.offered_score()
     same_call = house.ann.with_header("idempotency-key", "accepting")
-    _ = simulate(() => same_call.post_call(Server.settling.accept(id)))
+    simulate(() => {
+      _ = same_call.post_call(Server.settling.accept(id))
+      wait(2s)  // so that faults also strike what the server does in the background
+    })
+
     same_call.send(Server.settling.accept(id))
     expect fee(house, id) == 132_00 and house.deeds(id).count(deed => deed is :accept) == 1
   })
